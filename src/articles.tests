@@ -1,0 +1,59 @@
+fn article(number: Str, overrides: [Str] = [], exception_to: [Str] = []) -> Article {
+  Article {
+    number,
+    scope: Region.empty(),
+    overrides: overrides.map(target => copy target),
+    exception_to: exception_to.map(target => copy target),
+  }
+}
+
+fn step(number: Str, is_exception: Bool = false) -> Step { Step { number, is_exception } }
+
+test "an article is ranked after those that have precedence over it" {
+  ranking = rank([article("1"), article("2", ["1"]), article("3", exception_to: ["2"])])
+  expect ranking.articles.map(each_one => each_one.number) == ["3", "2", "1"]
+}
+
+test "a circle of overrides and exceptions is refused, and named from its lowest number" {
+  draft = [
+    article("10", ["2"]),
+    article("7", ["2"]),
+    article("3", exception_to: ["10"]),
+    article("2", ["3"]),
+  ]
+
+  steps = [step("2"), step("3", is_exception: true), step("10")]
+  expect rank(draft) fails CircularPrecedence(circle) and circle.steps == steps
+}
+
+test "an article can't override itself" {
+  expect rank([article("1", ["1"])]) fails CircularPrecedence { .. }
+}
+
+test "of all the ways to link three articles, just those with a circle are refused" {
+  for links in 0..512 {
+    var draft = List<Article>()
+    for from in 0..3 {
+      targets = [0, 1, 2].filter(to => ((links >> (3 * from + to)) & 1) == 1)
+      draft.push(Article { ..article("{from}"), overrides: targets.map(to => "{to}") })
+    }
+
+    orders = [[0, 1, 2], [0, 2, 1], [1, 0, 2], [1, 2, 0], [2, 0, 1], [2, 1, 0]]
+    has_order = orders.any(place => {
+      every link in 0..9 {
+        ((links >> link) & 1) == 0 or place[link / 3] < place[link % 3]
+      }
+    })
+
+    if has_order {
+      expect rank(draft).articles.map(each_one => each_one.number).sorted() == ["0", "1", "2"]
+    } else {
+      expect rank(draft) fails CircularPrecedence { .. }
+    }
+  }
+}
+
+test "numbers are sorted as people count" {
+  numbers = ["10", "annex", "4bis", "4.10", "2", "4.9", "4"]
+  expect numbers.sorted_by(number => number_order(number)).join(" ") == "2 4 4.9 4.10 4bis 10 annex"
+}
