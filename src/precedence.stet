@@ -1,0 +1,256 @@
+// Works out where each article is in force, once exceptions and overrides have had their say.
+//
+// The three spec functions define that for one situation. The code finds it for all situations at
+// once. Both only look at earlier articles, since in a Ranking no later one has precedence.
+import ./actions { Actions }
+import ./articles { Article, Ranking }
+import ./regions { Region, Situation }
+
+// An article applies within its scope, except where an exception to it is in force.
+pub spec fn applies(actions: Actions, articles: [Article], at: Int, situation: Situation) -> Bool {
+  decreases (at, 0, 0)
+
+  0 <= at < articles.size and articles[at].scope.has(situation) and not any higher in 0..at {
+    articles[higher].is_exception_to(articles[at])
+      and is_in_force(actions, articles, higher, situation)
+  }
+}
+
+// An article prevails over those that it overrides, and through any of them that apply.
+pub spec fn prevails(
+  actions: Actions,
+  articles: [Article],
+  higher: Int,
+  lower: Int,
+  situation: Situation,
+) -> Bool {
+  decreases (lower, 1, lower - higher)
+
+  if not 0 <= higher < lower < articles.size { return false }
+  articles[higher].does_override(articles[lower]) or any middle in higher + 1..lower {
+    articles[higher].does_override(articles[middle])
+      and applies(actions, articles, middle, situation)
+      and prevails(actions, articles, middle, lower, situation)
+  }
+}
+
+// An article that applies is in force, unless it loses a conflict to one that's in force.
+pub spec fn is_in_force(
+  actions: Actions,
+  articles: [Article],
+  at: Int,
+  situation: Situation,
+) -> Bool {
+  decreases (at, 2, 0)
+
+  0 <= at < articles.size
+    and applies(actions, articles, at, situation)
+    and not any higher in 0..at {
+      conflict(actions, articles[higher], articles[at])
+        and is_in_force(actions, articles, higher, situation)
+        and prevails(actions, articles, higher, at, situation)
+    }
+}
+
+// Nobody is let off an article by one that doesn't cover their situation, or has itself lost.
+pub proof fn only_set_aside_within_scope(
+  actions: Actions,
+  articles: [Article],
+  at: Int,
+  situation: Situation,
+) {
+  require 0 <= at < articles.size and articles[at].scope.has(situation)
+  claim is_in_force(actions, articles, at, situation) or any other in 0..at {
+    articles[other].scope.has(situation) and is_in_force(actions, articles, other, situation)
+  }
+}
+
+// An article that nothing claims precedence over is in force throughout its scope.
+pub proof fn only_set_aside_as_declared(
+  actions: Actions,
+  articles: [Article],
+  at: Int,
+  situation: Situation,
+) {
+  require 0 <= at < articles.size
+  require every other in articles { not other.has_precedence_over(articles[at]) }
+  claim is_in_force(actions, articles, at, situation) == articles[at].scope.has(situation)
+
+  prove every higher in 0..at { not prevails(actions, articles, higher, at, situation) } by {
+    chains_end_in_an_override(actions, articles, higher, at, situation)
+  }
+}
+
+proof fn chains_end_in_an_override(
+  actions: Actions,
+  articles: [Article],
+  higher: Int,
+  lower: Int,
+  situation: Situation,
+) {
+  decreases lower - higher
+  claim if prevails(actions, articles, higher, lower, situation) {
+    any last in 0..lower { articles[last].does_override(articles[lower]) }
+  }
+
+  prove every middle in higher + 1..lower {
+    if prevails(actions, articles, middle, lower, situation) {
+      any last in 0..lower { articles[last].does_override(articles[lower]) }
+    }
+  } by {
+    chains_end_in_an_override(actions, articles, middle, lower, situation)
+  }
+}
+
+pub fn conflict(actions: Actions, a: Article, b: Article) -> Bool {
+  a.rule is some(first) and b.rule is some(second) and actions.conflict(first, second)
+}
+
+pub data Standing { applies: Region, in_force: Region }
+
+// Whether these are the standings of the first articles.
+pub spec fn are_right(actions: Actions, articles: [Article], standings: [Standing]) -> Bool {
+  every at in 0..standings.size {
+    every situation: Situation {
+      standings[at].applies.has(situation) == applies(actions, articles, at, situation)
+        and standings[at].in_force.has(situation) == is_in_force(actions, articles, at, situation)
+    }
+  }
+}
+
+pub fn find_standings(actions: Actions, ranking: Ranking) -> List<Standing> {
+  claim result.size == ranking.articles.size and are_right(actions, ranking.articles, result)
+
+  var standings = List<Standing>()
+  for at in 0..ranking.articles.size {
+    invariant standings.size == at and are_right(actions, ranking.articles, standings)
+
+    standings.push(next_standing(actions, ranking.articles, standings))
+  }
+
+  standings
+}
+
+fn next_standing(actions: Actions, articles: [Article], above: [Standing]) -> Standing {
+  proved require above.size < articles.size and are_right(actions, articles, above)
+  claim every situation: Situation {
+    result.applies.has(situation) == applies(actions, articles, above.size, situation)
+      and result.in_force.has(situation) == is_in_force(actions, articles, above.size, situation)
+  }
+
+  article = articles[above.size]
+  applying = scope_after_exceptions(actions, articles, above)
+  var in_force = copy applying
+  for higher, prevailing in where_prevailing(actions, articles, above, applying) {
+    invariant every situation: Situation {
+      in_force.has(situation)
+        == (applying.has(situation) and not any done in 0..higher {
+          conflict(actions, articles[done], article)
+            and is_in_force(actions, articles, done, situation)
+            and prevails(actions, articles, done, above.size, situation)
+        })
+    }
+
+    if not prevailing.is_empty() and conflict(actions, articles[higher], article) {
+      in_force = in_force.without(prevailing.intersection(above[higher].in_force))
+    }
+  }
+
+  Standing { applies: applying, in_force }
+}
+
+fn scope_after_exceptions(actions: Actions, articles: [Article], above: [Standing]) -> Region {
+  proved require above.size < articles.size and are_right(actions, articles, above)
+  claim every situation: Situation {
+    result.has(situation) == applies(actions, articles, above.size, situation)
+  }
+
+  article = articles[above.size]
+  var scope = copy article.scope
+  for higher, standing in above {
+    invariant every situation: Situation {
+      scope.has(situation)
+        == (article.scope.has(situation) and not any done in 0..higher {
+          articles[done].is_exception_to(article)
+            and is_in_force(actions, articles, done, situation)
+        })
+    }
+
+    if articles[higher].is_exception_to(article) { scope = scope.without(standing.in_force) }
+  }
+
+  scope
+}
+
+// For each article above the next one, the part of `area` where it prevails over that one.
+pub fn where_prevailing(
+  actions: Actions,
+  articles: [Article],
+  above: [Standing],
+  area: Region,
+) -> List<Region> {
+  proved require above.size < articles.size and are_right(actions, articles, above)
+  claim result.size == above.size
+  claim every higher in 0..above.size {
+    every situation: Situation {
+      result[higher].has(situation)
+        == (area.has(situation) and prevails(actions, articles, higher, above.size, situation))
+    }
+  }
+
+  lower = above.size
+  var prevailing = List.filled_by(lower, higher => {
+    if articles[higher].does_override(articles[lower]) { copy area } else { Region.empty() }
+  })
+
+  // Going upward, each article's region is complete by the time that it's passed on.
+  for middle in reverse 0..lower {
+    invariant prevailing.size == lower
+    invariant every higher in 0..lower {
+      every situation: Situation {
+        prevailing[higher].has(situation)
+          == (area.has(situation)
+            and (articles[higher].does_override(articles[lower]) or any link in middle..lower {
+              higher < link
+                and articles[higher].does_override(articles[link])
+                and applies(actions, articles, link, situation)
+                and prevails(actions, articles, link, lower, situation)
+            }))
+      }
+    }
+
+    through = prevailing[middle].intersection(above[middle].applies)
+    prove every situation: Situation {
+      through.has(situation)
+        == (area.has(situation)
+          and applies(actions, articles, middle, situation)
+          and prevails(actions, articles, middle, lower, situation))
+    }
+
+    if not through.is_empty() { pass_up(edit prevailing, articles, middle, through) }
+  }
+
+  prevailing
+}
+
+// Adds `through` to the region of each article that overrides the one at `middle`.
+fn pass_up(edit regions: List<Region>, articles: [Article], middle: Size, through: Region) {
+  proved require middle < regions.size <= articles.size
+  claim regions.size == (old regions).size
+  claim every higher in 0..regions.size {
+    every situation: Situation {
+      regions[higher].has(situation)
+        == ((old regions)[higher].has(situation)
+          or (higher < middle
+            and articles[higher].does_override(articles[middle])
+            and through.has(situation)))
+    }
+  }
+
+  for higher in 0..middle {
+    if articles[higher].does_override(articles[middle]) {
+      edit region = regions[higher]
+      region = region.union(through)
+    }
+  }
+}

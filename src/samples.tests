@@ -1,0 +1,31 @@
+// Small drafts for tests, with one action and four zones. The other dimensions have one value.
+import bitset { BitSet }
+import ./actions { Actions, Mode, Rule }
+import ./articles { Article }
+import ./regions { Dimension, Region }
+
+pub fn one_action() -> Actions { Actions(1, [], []) }
+
+pub fn in_zones(zones: [Size]) -> Region {
+  var values = [BitSet.of([0]); regions.dimension_count]
+  values[Int(Dimension.zone)] = BitSet.of(zones)
+  Region.of(values)
+}
+
+pub fn zones_of(region: Region) -> List<Size> { region.values_of(:zone).list() }
+
+pub fn article(
+  number: Str,
+  mode: Mode?,
+  zones: [Size] = [0, 1, 2, 3],
+  overrides: [Str] = [],
+  exception_to: [Str] = [],
+) -> Article {
+  Article {
+    number,
+    rule: mode.map(given => Rule { mode: given, action: 0 }),
+    scope: in_zones(zones),
+    overrides: overrides.map(target => copy target),
+    exception_to: exception_to.map(target => copy target),
+  }
+}
