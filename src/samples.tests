@@ -1,4 +1,4 @@
-// Small drafts for tests, with one action and four zones. The other dimensions have one value.
+// Small drafts for tests, with four zones. The other dimensions have one value each.
 import bitset { BitSet }
 import ./actions { Actions, Mode, Rule }
 import ./articles { Article }
@@ -29,3 +29,15 @@ pub fn article(
     exception_to: exception_to.map(target => copy target),
   }
 }
+
+// The top of a treaty file with the same zones.
+pub const declarations = """
+  party: Norland
+  species: cod
+  zone: north, east, south, west
+  season: spring
+  gear: trawl
+  action: keep, land, discard
+  action land implies keep
+  action discard excludes keep
+  """

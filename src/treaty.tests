@@ -1,0 +1,73 @@
+import ./actions { Rule }
+import ./samples { declarations, zones_of }
+
+fn refusal(articles: Str) -> Text {
+  _ = parse("{declarations}\n{articles}") catch mistake {
+    return "{mistake.line - declarations.lines().size}: {mistake.message}"
+  }
+
+  "accepted"
+}
+
+test "an article has a rule, a scope and links to others, which may come later" {
+  treaty = parse(
+    declarations + """
+
+      article 4.1: Closed areas
+        must not keep
+        when zone north, east
+        or when zone west
+        unless zone north
+        overrides 5
+        overrides 6
+        exception to 5, 6
+      article 5
+        may land
+      article 6
+        exception to 5
+      """
+  )
+
+  [closed, general, exemption] = treaty.draft else panic("there are three articles")
+  expect closed.number == "4.1" and closed.title == "Closed areas"
+  expect closed.rule == Rule { mode: :must_not, action: 0 }
+  expect zones_of(closed.scope) == [1, 3]
+  expect closed.overrides.join(" ") == "5 6" and closed.exception_to.join(" ") == "5 6"
+  expect general.rule == Rule { mode: :may, action: 1 } and zones_of(general.scope) == [0, 1, 2, 3]
+  expect exemption.rule is none
+}
+
+test "every dimension has to be declared" {
+  expect parse("") fails Mistake {
+    line: 1,
+    message: "a `party:` line has to come before the articles",
+  }
+
+  expect parse("party: a\narticle 1") fails Mistake { line: 2, .. }
+}
+
+table Faulty | text: Str                          | refusal: Str {
+  no_number  | "article: Title"                   | "1: expected an article number, but found `:`"
+  no_colon   | "article 1 Title"                  | "1: expected `:`, but found `Title`"
+  twice      | "article 1\nmay land\narticle 1"   | "3: there is already an article 1"
+  no_rule    | "article 1"                        | "1: article 1 needs a `must`, `may`, `must not` or `exception to` line"
+  no_action  | "article 1\nmust sell"             | "2: unknown action `sell`"
+  no_target  | "article 1\nmay land\noverrides 2" | "3: there is no article 2"
+  no_comma   | "article 1\noverrides 1 1"         | "2: expected the end of the line, but found `1`"
+  lone_or    | "article 1\nor when zone east"     | "2: `or when` has to follow a `when`"
+}
+
+test "a faulty article is refused with its line" {
+  for faulty in Faulty.all { expect refusal(faulty.text) == faulty.refusal }
+}
+
+test "wording that could be misread is refused" {
+  expect refusal("article 1\nmay not land")
+    == "2: `may not` is ambiguous, so write `must not` for a ban"
+  expect refusal("article 1\nwhen zone east\nwhen gear trawl")
+    .starts_with("3: join this to the first")
+  expect refusal("article 1\nmay land\nmust keep").starts_with("3: an article has one rule")
+  expect refusal("article 1\nmay land\nzone: east").starts_with("3: expected `must`")
+  expect refusal("article 1\nmay land\nwhen zone east\nunless zone not west")
+    == "1: article 1's `unless` leaves it no situation"
+}
