@@ -47,6 +47,7 @@ pub fn Actions.exclusion(self, a: Action, b: Action) -> (Action, Action)? {
 
 // The shortest chain of implications from `action` to one that it involves, with both ends.
 pub fn Actions.chain(self, action: Action, involved: Action) -> List<Int> {
+  if action == involved { return [action] }
   @implications.shortest_path(action, step => step == involved)
     else panic("the first action involves the second")
 }

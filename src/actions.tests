@@ -13,6 +13,7 @@ test "a ban on keeping is a ban on landing and selling, but not the other way ro
   expect conflict((each(:must, :may), each(keep, land, sell)), (:must_not, keep))
   expect not conflict((:must, keep), (:must_not, land))
   expect fishing().chain(sell, keep) == [sell, land, keep]
+  expect fishing().chain(keep, keep) == [keep]
 }
 
 test "actions that exclude each other can both be allowed, unless one is required" {

@@ -17,9 +17,15 @@ test "a title is the rest of the line" {
 
 test "a list can't end with a comma" {
   var line = copy split("cod,")[0]
-  expect line.words("a species") fails Mistake { message: "expected a species, but the line ends", .. }
+  expect line.words("a species") fails Mistake {
+    message: "expected a species, but the line ends",
+    ..,
+  }
 }
 
 test "a stray line break can't hide a line in a comment" {
-  expect split("# note" + each("\r", "\u{2028}", "\u{1b}") + "must land") fails Mistake { line: 1, .. }
+  expect split("# note" + each("\r", "\u{2028}", "\u{1b}") + "must land") fails Mistake {
+    line: 1,
+    ..,
+  }
 }

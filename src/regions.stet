@@ -71,6 +71,7 @@ fn Block.without(take self, hole: Block) -> Region {
     invariant every situation: Situation {
       @has(situation) == ((old self).has(situation) and hole.has_up_to(axis, situation))
     }
+
     invariant every situation: Situation {
       pieces.has(situation) == ((old self).has(situation) and not hole.has_up_to(axis, situation))
     }

@@ -15,7 +15,12 @@ type Wording {
 }
 
 // `heading` has had its first word taken. `known` has the article numbers that may be named.
-pub fn read_article(vocabulary: Vocabulary, known: Set<Text>, take heading: Line, body: [Line]) -> Article {
+pub fn read_article(
+  vocabulary: Vocabulary,
+  known: Set<Text>,
+  take heading: Line,
+  body: [Line],
+) -> Article {
   number = heading.word("an article number")
   title = heading.title()
   var wording = Wording {}
@@ -23,11 +28,15 @@ pub fn read_article(vocabulary: Vocabulary, known: Set<Text>, take heading: Line
 
   Wording { rule, when, unless, overrides, exception_to } = take wording
   if rule is none and exception_to.is_empty() {
-    fail heading.mistake("article {number} needs a `must`, `may`, `must not` or `exception to` line")
+    fail heading.mistake(
+      "article {number} needs a `must`, `may`, `must not` or `exception to` line"
+    )
   }
 
   scope = (when else vocabulary.everywhere()).without(unless)
-  if scope.is_empty() { fail heading.mistake("article {number}'s `unless` leaves it no situation") }
+  if scope.is_empty() {
+    fail heading.mistake("article {number}'s `unless` leaves it no situation")
+  }
 
   Article { number, title, rule, scope, overrides, exception_to }
 }
@@ -65,9 +74,15 @@ fn Wording.read_line(edit self, vocabulary: Vocabulary, known: Set<Text>, take l
 }
 
 fn read_mode(edit line: Line) -> Mode? {
-  if line.eat("must") { return if line.eat("not") { :must_not } else { :must } }
+  if line.eat("must") {
+    return if line.eat("not") { :must_not } else { :must }
+  }
+
   if not line.eat("may") { return none }
-  if line.eat("not") { fail line.mistake("`may not` is ambiguous, so write `must not` for a ban") }
+  if line.eat("not") {
+    fail line.mistake("`may not` is ambiguous, so write `must not` for a ban")
+  }
+
   :may
 }
 
