@@ -85,6 +85,8 @@ pub data Side { number: Text, title: Text, rule: Rule }
 // `first` has the lower number, so two drafts name the same clash in the same way.
 pub data Clash { first: Side, second: Side, situations: Region, example: Situation }
 
+pub fn Clash.numbers(self) -> (Text, Text) { (@first.number, @second.number) }
+
 // Lists a draft's clashes by their articles' numbers. Fails if its precedence is circular.
 pub fn find(actions: Actions, draft: [Article]) -> List<Clash> {
   ranking = articles.rank(draft)

@@ -1,0 +1,87 @@
+// Alternative wordings, and what they do to a draft's clashes.
+import ./articles { Article }
+import ./clashes { Clash }
+import ./regions { Region, Situation }
+
+pub data Proposal {
+  name: Text,
+  title: Text = "",
+  wordings: List<Article> = [],  // each replaces the article with its number, or else is added
+  deletions: List<Text> = [],
+}
+
+pub fn Proposal.applied_to(self, take draft: List<Article>) -> List<Article> {
+  draft.retain(article => not @deletions.has(article.number))
+  for wording in @wordings {
+    if edit draft.first_where(article => article.number == wording.number) is some(article) {
+      title: Text = if wording.title.is_empty() { article.title } else { wording.title }
+      article = Article { ..wording, title }
+    } else {
+      draft.push(wording)
+    }
+  }
+
+  draft
+}
+
+// What becomes of one clash.
+pub type Effect =
+  | removed
+  | unchanged
+  | narrowed(remaining: Region)
+  | spread(added: Region)  // it may have left some of its old situations too
+
+// `effects` has an item for each clash that there was before.
+pub data Comparison { effects: List<Effect>, new_clashes: List<Clash> }
+
+pub fn compare(before: [Clash], after: [Clash]) -> Comparison {
+  // A clash is called removed just when its two articles no longer clash anywhere.
+  claim result.effects.size == before.size
+  claim every at, clash in before {
+    (result.effects[at] is :removed) == not after.any(other => other.numbers() == clash.numbers())
+  }
+
+  // Every pair of articles that clashes afterward is an old one, or is listed as new.
+  claim every clash in after {
+    before.any(other => other.numbers() == clash.numbers())
+      or result.new_clashes.any(other => other.numbers() == clash.numbers())
+  }
+
+  old_positions = positions(before)
+  new_positions = positions(after)
+  effects = before.map(clash => {
+    at = new_positions.get(clash.numbers()) else return Effect.removed
+    effect_on_situations(clash.situations, after[at].situations)
+  })
+
+  Comparison { effects, new_clashes: after.filter(clash => not old_positions.has(clash.numbers())) }
+}
+
+fn positions(list: [Clash]) -> Map<(Text, Text), Size> {
+  claim every clash in list { result.has(clash.numbers()) }
+  claim every numbers, at in result { at < list.size and list[at].numbers() == numbers }
+
+  var found = Map<(Text, Text), Size>()
+  for at, clash in list { found[clash.numbers()] = at }
+  found
+}
+
+// For two articles that still clash.
+fn effect_on_situations(before: Region, after: Region) -> Effect {
+  claim result is not :removed
+
+  // No new situation goes unreported.
+  claim every situation: Situation {
+    (after.has(situation) and not before.has(situation))
+      == (result is :spread(added) and added.has(situation))
+  }
+
+  added = after.without(before)
+  if not added.is_empty() { return :spread(added) }
+  if before.without(after).is_empty() { :unchanged } else { :narrowed(after) }
+}
+
+// Whether there's a clash in some situation where those two articles had none.
+pub fn Comparison.has_side_effects(self) -> Bool {
+  not @new_clashes.is_empty() or @effects.any(effect => effect is :spread(_))
+}
