@@ -1,22 +1,33 @@
-// Reads a treaty file: its declarations, and then its articles.
+// Reads a treaty file: its declarations, and then its articles and proposals.
 import ./actions { Actions }
 import ./articles { Article }
 import ./lines { Line, Mistake }
+import ./proposals { Proposal }
 import ./vocabulary { Vocabulary }
 import ./wording { read_article }
 
-pub data Treaty { vocabulary: Vocabulary, actions: Actions, draft: List<Article> }
+pub data Treaty {
+  vocabulary: Vocabulary,
+  actions: Actions,
+  draft: List<Article>,
+  proposals: List<Proposal>,
+}
 
-// A heading, whose first word has been taken, and the lines up to the next one.
-data Section { heading: Line, body: List<Line> = [] }
+// The words that begin a heading.
+type Kind = article | proposal | amend | add | delete
+
+// A heading, and the lines up to the next one.
+data Section { kind: Kind, name: Text, title: Text, heading: Line, body: List<Line> = [] }
+
+// A proposal's heading, and the `amend`, `add` and `delete` sections that follow it.
+data Bundle { top: Section, changes: List<Section> = [] }
 
 // Fails with the first Mistake that it meets.
 pub fn parse(text: Str) -> Treaty {
   var declarations = List<Line>(), sections = List<Section>()
   for line in lines.split(text) {
-    var heading = copy line
-    if heading.eat("article") {
-      sections.push(Section { heading })
+    if Kind.from_name(line.peek()) is some(kind) {
+      sections.push(read_heading(kind, line))
     } else if edit sections.last() is some(section) {
       section.body.push(line)
     } else {
@@ -33,25 +44,91 @@ pub fn parse(text: Str) -> Treaty {
   }
 
   actions = vocabulary.actions()
-  known = article_numbers(sections)
-  draft = sections.map(section => read_article(vocabulary, known, section.heading, section.body))
-  Treaty { vocabulary, actions, draft }
+  articles = sections.filter(section => section.kind == :article)
+  numbers = unique_names(articles, "there is already an article")
+  draft = articles.map(section => section.article(vocabulary, numbers))
+
+  _ = unique_names(
+    sections.filter(section => section.kind == :proposal),
+    "there is already a proposal",
+  )
+  proposals = bundle_proposals(sections).map(bundle => read_proposal(vocabulary, numbers, bundle))
+  Treaty { vocabulary, actions, draft, proposals }
 }
 
-fn Section.number(self) -> Text {
-  var heading = copy @heading
-  heading.word("an article number")
+fn read_heading(kind: Kind, take heading: Line) -> Section {
+  heading.skip(kind.name)
+  name = heading.word(if kind == :proposal { "the proposal's name" } else { "an article number" })
+  if kind == :delete { heading.finish() }
+  title = heading.title()
+  Section { kind, name, title, heading }
 }
 
-// These are gathered first, since an article may name a later one.
-fn article_numbers(sections: [Section]) -> Set<Text> {
-  var numbers = Set<Text>()
+fn Section.article(self, vocabulary: Vocabulary, known: Set<Text>) -> Article {
+  Article { ..read_article(vocabulary, known, @name, @heading, @body), title: @title }
+}
+
+fn unique_names(sections: [Section], complaint: Str) -> Set<Text> {
+  var names = Set<Text>()
   for section in sections {
-    number = section.number()
-    if not numbers.add(number) {
-      fail section.heading.mistake("there is already an article {number}")
+    if not names.add(section.name) { fail section.heading.mistake("{complaint} {section.name}") }
+  }
+
+  names
+}
+
+// An `article` heading ends a proposal, so a proposal can stand beside the article that it amends.
+fn bundle_proposals(sections: [Section]) -> List<Bundle> {
+  var bundles = List<Bundle>(), is_in_proposal = false
+  for section in sections {
+    if section.kind is :proposal | :delete and section.body.first() is some(line) {
+      fail line.expected("`amend`, `add`, `delete`, `article` or `proposal`")
+    }
+
+    match section.kind {
+      :article => is_in_proposal = false
+      :proposal => {
+        bundles.push(Bundle { top: section })
+        is_in_proposal = true
+      }
+      :amend | :add | :delete => {
+        if not is_in_proposal {
+          fail section.heading.mistake("`{section.kind.name}` has to be part of a proposal")
+        }
+
+        bundles[bundles.size - 1].changes.push(section)
+      }
     }
   }
 
-  numbers
+  bundles
+}
+
+fn read_proposal(vocabulary: Vocabulary, in_draft: Set<Text>, bundle: Bundle) -> Proposal {
+  if bundle.changes.is_empty() {
+    fail bundle.top.heading.mistake("proposal {bundle.top.name} changes nothing")
+  }
+
+  var known = in_draft.union(unique_names(bundle.changes, "this proposal already changes article"))
+  var proposal = Proposal { name: bundle.top.name, title: bundle.top.title }
+  for change in bundle.changes {
+    if change.kind == :add and in_draft.has(change.name) {
+      fail change.heading.mistake("there is already an article {change.name}")
+    }
+
+    if change.kind != :add and not in_draft.has(change.name) {
+      fail change.heading.mistake("there is no article {change.name}")
+    }
+
+    if change.kind == :delete {
+      proposal.deletions.push(change.name)
+      _ = known.swap_remove(change.name)
+    }
+  }
+
+  for change in bundle.changes {
+    if change.kind != :delete { proposal.wordings.push(change.article(vocabulary, known)) }
+  }
+
+  proposal
 }

@@ -71,3 +71,48 @@ test "wording that could be misread is refused" {
   expect refusal("article 1\nmay land\nwhen zone east\nunless zone not west")
     == "1: article 1's `unless` leaves it no situation"
 }
+
+test "a proposal amends, adds and deletes, and can stand between articles" {
+  treaty = parse(
+    declarations + """
+
+      article 1
+        must land
+      proposal north-1: A fresh start
+        amend 1
+          may land
+          overrides 3
+        add 3: Closure
+          must not keep
+        delete 2
+      article 2
+        may keep
+      """
+  )
+
+  expect treaty.draft.map(article => article.number).join(" ") == "1 2"
+  [proposal] = treaty.proposals else panic("there is one proposal")
+  expect proposal.name == "north-1" and proposal.title == "A fresh start"
+  expect proposal.wordings.map(article => "{article.number} {article.title}").join(",")
+    == "1 ,3 Closure"
+  expect proposal.deletions.join(" ") == "2"
+}
+
+test "a faulty proposal is refused with its line" {
+  for (text, expected) in [
+    ("delete 1", "3: `delete` has to be part of a proposal"),
+    ("proposal p", "3: proposal p changes nothing"),
+    ("proposal p\ndelete 1\nproposal p\ndelete 1", "5: there is already a proposal p"),
+    ("proposal p\namend 2\nmay land", "4: there is no article 2"),
+    ("proposal p\nadd 1\nmay land", "4: there is already an article 1"),
+    ("proposal p\ndelete 1, 2", "4: expected the end of the line, but found `,`"),
+    ("proposal p\ndelete 1\namend 1\nmay land", "5: this proposal already changes article 1"),
+    ("proposal p\nadd 2\nexception to 1\ndelete 1", "5: there is no article 1"),
+    ("proposal p\nadd 2\nmay land\nproposal q\nadd 3\nexception to 2", "8: there is no article 2"),
+  ] {
+    expect refusal("article 1\nmay land\n{text}") == expected
+  }
+
+  expect refusal("article 1\nmay land\nproposal p\n" + each("", "delete 1\n") + "must land")
+    .ends_with("expected `amend`, `add`, `delete`, `article` or `proposal`, but found `must`")
+}

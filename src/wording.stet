@@ -1,4 +1,4 @@
-// Reads an article: its heading, and the lines below it.
+// Reads the lines below an article's heading.
 import ./actions { Mode, Rule }
 import ./articles { Article }
 import ./lines { Line }
@@ -14,15 +14,14 @@ type Wording {
   exception_to: List<Text> = [],
 }
 
-// `heading` has had its first word taken. `known` has the article numbers that may be named.
+// `known` has the article numbers that may be named.
 pub fn read_article(
   vocabulary: Vocabulary,
   known: Set<Text>,
-  take heading: Line,
+  number: Str,
+  heading: Line,
   body: [Line],
 ) -> Article {
-  number = heading.word("an article number")
-  title = heading.title()
   var wording = Wording {}
   for line in body { wording.read_line(vocabulary, known, line) }
 
@@ -38,7 +37,7 @@ pub fn read_article(
     fail heading.mistake("article {number}'s `unless` leaves it no situation")
   }
 
-  Article { number, title, rule, scope, overrides, exception_to }
+  Article { number, rule, scope, overrides, exception_to }
 }
 
 fn Wording.read_line(edit self, vocabulary: Vocabulary, known: Set<Text>, take line: Line) {
