@@ -1,28 +1,58 @@
 // The report that `duties check` prints.
+import ./articles { CircularPrecedence }
 import ./clashes { Clash }
 import ./phrases
+import ./proposals { Comparison, Effect, Proposal }
+import ./regions { Region }
 import ./treaty { Treaty }
 
-pub table Verdict | exit_code: u8 {
-  consistent      | 0
-  clashing        | 1
-}
+// `errors` has a message for each proposal that couldn't be tried.
+pub data Report { text: Text, has_clashes: Bool, errors: List<Text> }
 
-pub data Report { text: Text, verdict: Verdict }
+// What came of trying one proposal, alone, on the draft.
+data Trial { proposal: read Proposal, outcome: Outcome }
+type Outcome = compared(Comparison) | circular(CircularPrecedence)
 
-// Fails if the draft's precedence is circular.
+// Fails if the draft's own precedence is circular.
 pub fn report(treaty: Treaty) -> Report {
   found = clashes.find(treaty.actions, treaty.draft)
-  var paragraphs = found.map(clash => describe_clash(treaty, clash))
-  paragraphs.push(summary(found.size, treaty.draft.size))
+  var trials = List<Trial>(), errors = List<Text>()
+  for proposal in treaty.proposals {
+    outcome = try_proposal(treaty, found, proposal)
+    if outcome is :circular(circle) {
+      errors.push("proposal {proposal.name}: {phrases.circle(circle)}")
+    }
 
-  Report {
-    text: paragraphs.join("\n"),
-    verdict: if found.is_empty() { :consistent } else { :clashing },
+    trials.push(Trial { proposal, outcome })
   }
+
+  var text = ""
+  for at, clash in found {
+    text += "Clash {describe_clash(treaty, clash, "  ")}"
+    if not trials.is_empty() { text += "  Removed by: {removers(trials, at)}\n" }
+    text += "\n"
+  }
+
+  for trial in trials { text += describe_trial(treaty, found, trial) + "\n" }
+
+  text += "{count_clashes(found.size)} among {treaty.draft.size.with_noun("article")}.\n"
+  Report { text, has_clashes: not found.is_empty(), errors }
 }
 
-fn describe_clash(treaty: Treaty, clash: Clash) -> Text {
+fn try_proposal(treaty: Treaty, before: [Clash], proposal: Proposal) -> Outcome {
+  after = clashes.find(treaty.actions, proposal.applied_to(treaty.draft)) catch circle {
+    return :circular(circle)
+  }
+
+  :compared(proposals.compare(before, after))
+}
+
+fn between(clash: Clash) -> Text { "between {clash.first.number} and {clash.second.number}" }
+
+fn count_clashes(count: Int) -> Text { count.with_noun("unresolved clash", "unresolved clashes") }
+
+// The rest of a line that ends with "clash", and then the details.
+fn describe_clash(treaty: Treaty, clash: Clash, indent: Str) -> Text {
   is_permission = clash.first.rule.mode == :may or clash.second.rule.mode == :may
   problem = if is_permission {
     "one rules out what the other permits"
@@ -30,17 +60,64 @@ fn describe_clash(treaty: Treaty, clash: Clash) -> Text {
     "a party can't obey both"
   }
 
-  var text = "Clash between {clash.first.number} and {clash.second.number}: {problem}\n"
+  var text = "{between(clash)}: {problem}\n"
   for side in [clash.first, clash.second] {
-    text += "  {phrases.titled("Article", side.number, side.title)}: {phrases.rule(treaty, side.rule)}\n"
+    label = phrases.titled("Article", side.number, side.title)
+    text += "{indent}{label}: {phrases.rule(treaty, side.rule)}\n"
   }
 
   reasons = phrases.reasons(treaty, clash.first.rule, clash.second.rule)
-  if not reasons.is_empty() { text += "  Because: {reasons.join(", ")}\n" }
-  text += "  Example: {phrases.situation(treaty, clash.example)}\n"
-  text + "  Extent:  {phrases.extent(treaty, clash.situations)}\n"
+  if not reasons.is_empty() { text += "{indent}Because: {reasons.join(", ")}\n" }
+  text += "{indent}Example: {phrases.situation(treaty, clash.example)}\n"
+  text + "{indent}Extent: {phrases.extent(treaty, clash.situations)}\n"
 }
 
-fn summary(clash_count: Int, article_count: Int) -> Text {
-  "{clash_count.with_noun("unresolved clash", "unresolved clashes")} among {article_count.with_noun("article")}.\n"
+// The proposals that remove the clash at this position.
+fn removers(trials: [Trial], at: Size) -> Text {
+  var names = List<Text>()
+  for trial in trials {
+    if trial.outcome is :compared(comparison) and comparison.effects[at] is :removed {
+      warning = if comparison.has_side_effects() { " (but it causes another)" } else { "" }
+      names.push("{trial.proposal.name}{warning}")
+    }
+  }
+
+  if names.is_empty() { "no proposal" } else { names.join(", ") }
+}
+
+fn describe_trial(treaty: Treaty, before: [Clash], trial: Trial) -> Text {
+  details = match trial.outcome {
+    :compared(comparison) => describe_comparison(treaty, before, comparison)
+    :circular(circle) => "  Error: {phrases.circle(circle)}\n"
+  }
+
+  "{phrases.titled("Proposal", trial.proposal.name, trial.proposal.title)}\n{details}"
+}
+
+fn describe_comparison(treaty: Treaty, before: [Clash], comparison: Comparison) -> Text {
+  var text = ""
+  for at, effect in comparison.effects { text += describe_effect(treaty, before[at], effect) }
+  for clash in comparison.new_clashes {
+    text += "  Causes a new clash {describe_clash(treaty, clash, "    ")}"
+  }
+
+  if text.is_empty() { text = "  Changes no clash\n" }
+  left = comparison.effects.count(effect => effect is not :removed) + comparison.new_clashes.size
+  text + "  Would leave {count_clashes(left)}\n"
+}
+
+fn describe_effect(treaty: Treaty, clash: Clash, effect: Effect) -> Text {
+  match effect {
+    :unchanged => ""
+    :removed => "  Removes the clash {between(clash)}\n"
+    :narrowed(remaining) =>
+      "  Narrows the clash {between(clash)}\n" + describe_part(treaty, "Still in", remaining)
+    :spread(added) =>
+      "  Spreads the clash {between(clash)}\n" + describe_part(treaty, "Newly in", added)
+  }
+}
+
+fn describe_part(treaty: Treaty, label: Str, part: Region) -> Text {
+  example = part.first() else panic("a clash has a situation")
+  "    {label}: {phrases.extent(treaty, part)}\n    Example: {phrases.situation(treaty, example)}\n"
 }

@@ -31,14 +31,14 @@ test "each clash is shown with its reason and a situation" with scenarios {
       Article 2 (Closed areas): must not keep
       Because: land implies keep
       Example: party Norland, species cod, zone east, season spring, gear trawl
-      Extent:  3 situations, within zone not north
+      Extent: 3 situations, within zone not north
 
     Clash between 1 and 3: one rules out what the other permits
       Article 1 (Landing obligation): must land
       Article 3: may discard
       Because: land implies keep, keep excludes discard
       Example: party Norland, species cod, zone west, season spring, gear trawl
-      Extent:  1 situation, within zone west
+      Extent: 1 situation, within zone west
 
     2 unresolved clashes among 3 articles.
 
@@ -68,4 +68,105 @@ test "a mistake is reported with its file and line" with scenarios {
 
 test "a missing file is an error" with scenarios {
   expect_run("check other", "", refused("other: no such file or folder"))
+}
+
+const negotiation = """
+  article 1
+    must keep
+    when zone north, east
+  article 2
+    must not keep
+  proposal settle: Closure comes first
+    amend 2
+      must not keep
+      overrides 1
+  proposal trim
+    amend 1
+      must keep
+      when zone east
+  proposal move
+    amend 1
+      must keep
+      when zone west
+  proposal swap
+    delete 1
+    add 3
+      may land
+  proposal idle
+    add 3
+      may discard
+      when zone south
+
+  """
+
+test "each proposal is shown with what it removes, leaves and causes" with scenarios {
+  stdout = """
+    Clash between 1 and 2: a party can't obey both
+      Article 1: must keep
+      Article 2: must not keep
+      Example: party Norland, species cod, zone north, season spring, gear trawl
+      Extent: 2 situations, within zone north, east
+      Removed by: settle, swap (but it causes another)
+
+    Proposal settle (Closure comes first)
+      Removes the clash between 1 and 2
+      Would leave 0 unresolved clashes
+
+    Proposal trim
+      Narrows the clash between 1 and 2
+        Still in: 1 situation, within zone east
+        Example: party Norland, species cod, zone east, season spring, gear trawl
+      Would leave 1 unresolved clash
+
+    Proposal move
+      Spreads the clash between 1 and 2
+        Newly in: 1 situation, within zone west
+        Example: party Norland, species cod, zone west, season spring, gear trawl
+      Would leave 1 unresolved clash
+
+    Proposal swap
+      Removes the clash between 1 and 2
+      Causes a new clash between 2 and 3: one rules out what the other permits
+        Article 2: must not keep
+        Article 3: may land
+        Because: land implies keep
+        Example: party Norland, species cod, zone north, season spring, gear trawl
+        Extent: 4 situations
+      Would leave 1 unresolved clash
+
+    Proposal idle
+      Changes no clash
+      Would leave 1 unresolved clash
+
+    1 unresolved clash among 2 articles.
+
+    """
+
+  expect_run("check draft", negotiation, CommandResult { exit_code: 1, stdout })
+}
+
+test "a proposal that makes a circle is an error, and removes nothing" with scenarios {
+  articles = "article 1\nmust keep\narticle 2\nmust not keep\n"
+    + "proposal both\namend 1\nmust keep\noverrides 2\namend 2\nmust not keep\noverrides 1"
+
+  circle = "circular precedence: 1 overrides 2, 2 overrides 1"
+  stdout = """
+    Clash between 1 and 2: a party can't obey both
+      Article 1: must keep
+      Article 2: must not keep
+      Example: party Norland, species cod, zone north, season spring, gear trawl
+      Extent: 4 situations
+      Removed by: no proposal
+
+    Proposal both
+      Error: {circle}
+
+    1 unresolved clash among 2 articles.
+
+    """
+
+  expect_run("check draft", articles, CommandResult {
+    ..refused("draft: proposal both: {circle}"),
+    stdout,
+  })
 }
