@@ -11,7 +11,7 @@ pub data Report { text: Text, has_clashes: Bool, errors: List<Text> }
 
 // What came of trying one proposal, alone, on the draft.
 data Trial { proposal: read Proposal, outcome: Outcome }
-type Outcome = compared(Comparison) | circular(CircularPrecedence)
+type Outcome = compared(Comparison) | circular(CircularPrecedence) | not_tried(reason: Text)
 
 // Fails if the draft's own precedence is circular.
 pub fn report(treaty: Treaty) -> Report {
@@ -26,7 +26,7 @@ pub fn report(treaty: Treaty) -> Report {
     trials.push(Trial { proposal, outcome })
   }
 
-  var text = ""
+  var text = phrases.adoptions(treaty)
   for at, clash in found {
     text += "Clash {describe_clash(treaty, clash, "  ")}"
     if not trials.is_empty() { text += "  Removed by: {removers(trials, at)}\n" }
@@ -40,6 +40,7 @@ pub fn report(treaty: Treaty) -> Report {
 }
 
 fn try_proposal(treaty: Treaty, before: [Clash], proposal: Proposal) -> Outcome {
+  if treaty.obstacle(proposal) is some(reason) { return :not_tried(reason) }
   after = clashes.find(treaty.actions, proposal.applied_to(treaty.draft)) catch circle {
     return :circular(circle)
   }
@@ -89,6 +90,7 @@ fn describe_trial(treaty: Treaty, before: [Clash], trial: Trial) -> Text {
   details = match trial.outcome {
     :compared(comparison) => describe_comparison(treaty, before, comparison)
     :circular(circle) => "  Error: {phrases.circle(circle)}\n"
+    :not_tried(reason) => "  Not tried: {reason}\n"
   }
 
   "{phrases.titled("Proposal", trial.proposal.name, trial.proposal.title)}\n{details}"

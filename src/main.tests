@@ -170,3 +170,65 @@ test "a proposal that makes a circle is an error, and removes nothing" with scen
     stdout,
   })
 }
+
+const harmless_alone = """
+  article 1
+    must keep
+    when zone north
+  article 2
+    must not keep
+    when zone south
+  proposal wider-duty
+    amend 1
+      must keep
+      when zone north, east
+  proposal wider-ban
+    amend 2
+      must not keep
+      when zone south, east
+  proposal no-duty
+    delete 1
+  """
+
+test "open proposals are tried on top of adopted ones, unless they're rivals" with scenarios {
+  stdout = """
+    As if adopted: wider-duty
+
+    Proposal wider-ban
+      Causes a new clash between 1 and 2: a party can't obey both
+        Article 1: must keep
+        Article 2: must not keep
+        Example: party Norland, species cod, zone east, season spring, gear trawl
+        Extent: 1 situation, within zone east
+      Would leave 1 unresolved clash
+
+    Proposal no-duty
+      Not tried: proposal wider-duty already changes article 1
+
+    0 unresolved clashes among 2 articles.
+
+    """
+
+  arguments = "check draft --adopt wider-duty" + each("", " --adopt wider-duty")
+  expect_run(arguments, harmless_alone, CommandResult { stdout })
+}
+
+test "rivals can't both be adopted" with scenarios {
+  expect_run(
+    "check draft --adopt wider-duty --adopt no-duty",
+    harmless_alone,
+    refused("draft: can't adopt no-duty: proposal wider-duty already changes article 1"),
+  )
+}
+
+test "an unknown proposal can't be adopted" with scenarios {
+  expect_run("check draft --adopt x", harmless_alone, refused("draft: there is no proposal x"))
+}
+
+test "adopting a proposal can break a circle" with scenarios {
+  expect_run(
+    "check draft --adopt p",
+    "article 1\nmust keep\noverrides 2\narticle 2\nmust not keep\noverrides 1\nproposal p\ndelete 2",
+    CommandResult { stdout: "As if adopted: p\n\n0 unresolved clashes among 1 article.\n" },
+  )
+}

@@ -10,6 +10,12 @@ pub fn titled(label: Str, name: Str, title: Str) -> Text {
   if title.is_empty() { "{label} {name}" } else { "{label} {name} ({title})" }
 }
 
+// A paragraph to open a report with, if it isn't about the draft as written.
+pub fn adoptions(treaty: Treaty) -> Text {
+  names = treaty.adopted.map(proposal => proposal.name)
+  if names.is_empty() { "" } else { "As if adopted: {names.join(", ")}\n\n" }
+}
+
 pub fn rule(treaty: Treaty, given: Rule) -> Text {
   "{given.mode.words} {treaty.vocabulary.action_name(given.action)}"
 }

@@ -24,6 +24,14 @@ pub fn Proposal.applied_to(self, take draft: List<Article>) -> List<Article> {
   draft
 }
 
+fn Proposal.numbers(self) -> List<Text> { @wordings.map(wording => wording.number) + @deletions }
+
+// An article that both proposals change, which makes them rivals.
+pub fn Proposal.shared_article(self, other: Proposal) -> Text? {
+  theirs = other.numbers()
+  @numbers().first_where(number => theirs.has(number))
+}
+
 // What becomes of one clash.
 pub type Effect =
   | removed

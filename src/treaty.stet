@@ -10,7 +10,37 @@ pub data Treaty {
   vocabulary: Vocabulary,
   actions: Actions,
   draft: List<Article>,
-  proposals: List<Proposal>,
+  proposals: List<Proposal>,     // those that are still open
+  adopted: List<Proposal> = [],  // those that `draft` includes
+}
+
+// The command line asks for something that this treaty doesn't allow.
+pub data BadRequest { message: Text }
+
+// Makes a proposal part of the draft.
+pub fn Treaty.adopt(edit self, name: Str) {
+  if @adopted.any(proposal => proposal.name == name) { return }
+  at = @proposals.find_where(proposal => proposal.name == name)
+    else fail BadRequest { message: "there is no proposal {name}" }
+
+  if @obstacle(@proposals[at]) is some(reason) {
+    fail BadRequest { message: "can't adopt {name}: {reason}" }
+  }
+
+  proposal = @proposals.remove(at)
+  @draft = proposal.applied_to(@draft)
+  @adopted.push(proposal)
+}
+
+// Why a proposal can't be applied. If a rival could, the order of adoption would pick the wording.
+pub fn Treaty.obstacle(self, proposal: Proposal) -> Text? {
+  for rival in @adopted {
+    if proposal.shared_article(rival) is some(number) {
+      return "proposal {rival.name} already changes article {number}"
+    }
+  }
+
+  none
 }
 
 // The words that begin a heading.
