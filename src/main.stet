@@ -3,42 +3,60 @@ import cli
 import io
 import system
 import ./articles { CircularPrecedence }
-import ./check
+import ./check { Report }
+import ./explain
 import ./lines { Mistake }
 import ./phrases
-import ./treaty { BadRequest }
+import ./treaty { BadRequest, Treaty }
 
 const clash_code: u8 = 1
 const error_code: u8 = 2
 
 // Finds conflicting duties in a draft treaty.
 type Command =
-  | check(file: cli.File, Check)  // list the unresolved clashes, and try each proposal
+  | check(file: cli.File, Check)      // list the unresolved clashes, and try each proposal
+  | explain(file: cli.File, Explain)  // show how each article stands in one situation
 
 data Check {
-  adopt: List<Text>,  // take this proposal as adopted (may be repeated)
+  adopt: List<Text>,  // take this proposal as adopted
+}
+
+data Explain {
+  party: Text,
+  species: Text,
+  zone: Text,
+  season: Text,
+  gear: Text,
+  adopt: List<Text>,  // take this proposal as adopted
 }
 
 Command is cli.Cli
 Check is cli.Cli { adopt as "--adopt PROPOSAL" }
+Explain is cli.Cli { adopt as "--adopt PROPOSAL" }
 
-fn load(file: cli.File, adopted: [Text]) -> treaty.Treaty {
+fn load(file: cli.File, adopted: [Text]) -> Treaty {
   var loaded = treaty.parse(io.read_text(file.path()))
   for name in adopted { loaded.adopt(name) }
   loaded
 }
 
-fn run(file: cli.File, options: Check) -> u8 {
-  report = check.report(load(file, options.adopt))
-  io.write_stdout(report.text)
-  for message in report.errors { _ = report_error("{file.text()}: {message}") }
-  if not report.errors.is_empty() {
-    error_code
-  } else if report.has_clashes {
-    clash_code
-  } else {
-    0
+fn make_report(command: Command) -> Report {
+  match command {
+    :check(file, options) => check.report(load(file, options.adopt))
+    :explain(file, options) => {
+      loaded = load(file, options.adopt)
+      names = [options.party, options.species, options.zone, options.season, options.gear]
+      explain.report(loaded, loaded.situation(names))
+    }
   }
+}
+
+fn run(command: Command, file_name: Str) -> u8 {
+  report = make_report(command)
+  io.write_stdout(report.text)
+  for message in report.errors { _ = report_error("{file_name}: {message}") }
+  if not report.errors.is_empty() { return error_code }
+  if report.has_clashes { clash_code } else { 0 }
 }
 
 fn report_error(message: Str) -> u8 {
@@ -46,13 +64,16 @@ fn report_error(message: Str) -> u8 {
 }
 
 fn main() -> u8 {
-  command = cli.read<Command>("duties") catch e { return cli.report(e) }
-  :check(file, options) = command
-  run(file, options) catch e {
+  command = cli.read<Command>("duties", reject_repeats: true) catch e { return cli.report(e) }
+  file_name = match command {
+    :check(file, _) | :explain(file, _) => file.text()
+  }
+
+  run(command, file_name) catch e {
     message = match e {
-      Mistake(mistake) => "{file.text()}:{mistake.line}: {mistake.message}"
-      CircularPrecedence(circle) => "{file.text()}: {phrases.circle(circle)}"
-      BadRequest(request) => "{file.text()}: {request.message}"
+      Mistake(mistake) => "{file_name}:{mistake.line}: {mistake.message}"
+      CircularPrecedence(circle) => "{file_name}: {phrases.circle(circle)}"
+      BadRequest(request) => "{file_name}: {request.message}"
       io.Error(error) => "{error.unquoted()}"
     }
 

@@ -232,3 +232,77 @@ test "adopting a proposal can break a circle" with scenarios {
     CommandResult { stdout: "As if adopted: p\n\n0 unresolved clashes among 1 article.\n" },
   )
 }
+
+fn explain_in(zone: Str) -> Text {
+  "explain draft --party Norland --species cod --zone {zone} --season spring --gear trawl"
+}
+
+const layered = """
+  article 1: Landing obligation
+    must land
+    unless zone west
+  article 2
+    must not keep
+    when zone north
+  article 3: Exemption
+    exception to 1
+    when zone east
+  article 10
+    must discard
+    when zone north
+    overrides 11
+  article 11
+    may keep
+    when zone north
+  """
+
+test "explain shows who is overridden, and who clashes" with scenarios {
+  stdout = """
+    Situation: party Norland, species cod, zone north, season spring, gear trawl
+
+    Article 1 (Landing obligation): must land
+      In force, and clashes with 2, 10
+    Article 2: must not keep
+      In force, and clashes with 1
+    Article 10: must discard
+      In force, and clashes with 1
+    Article 11: may keep
+      Overridden by 10
+
+    """
+
+  expect_run(explain_in("north"), layered, CommandResult { exit_code: 1, stdout })
+}
+
+test "explain shows which exception displaces an article" with scenarios {
+  stdout = """
+    Situation: party Norland, species cod, zone east, season spring, gear trawl
+
+    Article 1 (Landing obligation): must land
+      Displaced by the exception in 3
+    Article 3 (Exemption)
+      In force
+
+    """
+
+  expect_run(explain_in("east"), layered, CommandResult { stdout })
+}
+
+test "explain says so if no article covers the situation" with scenarios {
+  stdout = "Situation: party Norland, species cod, zone west, season spring, gear trawl\n\n"
+    + "No article covers it.\n"
+
+  expect_run(explain_in("west"), layered, CommandResult { stdout })
+}
+
+test "explain refuses an unknown value" with scenarios {
+  expect_run(explain_in("sea"), layered, refused("draft: `sea` isn't a single declared zone"))
+}
+
+test "explain refuses a circle, even one that's elsewhere" with scenarios {
+  expect_run(
+    explain_in("west"),
+    "article 1\nmay keep\nwhen zone east\noverrides 1",
+    refused("draft: circular precedence: 1 overrides 1"),
+  )
+}

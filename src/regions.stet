@@ -2,6 +2,7 @@
 //
 // A treaty can have billions of situations, so a set of them is never listed. It's kept as a few
 // blocks, such as "any party, cod or haddock, the north bank, any season, trawl".
+import arrays
 import big
 import bitset { BitSet }
 
@@ -94,6 +95,10 @@ pub fn Region.empty() -> Region { Region { blocks: [] } }
 // Every combination of these values.
 pub fn Region.of(take values: [BitSet; dimension_count]) -> Region {
   Region { blocks: [Block { values }] }
+}
+
+pub fn Region.only(situation: Situation) -> Region {
+  Region.of(arrays.map(situation.values, value => BitSet.of([value])))
 }
 
 pub fn Region.has(self, situation: Situation) -> Bool { @blocks.any(block => block.has(situation)) }

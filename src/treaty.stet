@@ -3,6 +3,7 @@ import ./actions { Actions }
 import ./articles { Article }
 import ./lines { Line, Mistake }
 import ./proposals { Proposal }
+import ./regions { Dimension, Situation, dimension_count }
 import ./vocabulary { Vocabulary }
 import ./wording { read_article }
 
@@ -41,6 +42,17 @@ pub fn Treaty.obstacle(self, proposal: Proposal) -> Text? {
   }
 
   none
+}
+
+// `names` has a value's name for each dimension, in order.
+pub fn Treaty.situation(self, names: [Text; dimension_count]) -> Situation {
+  var values: [Size; dimension_count] = [0; dimension_count]
+  for axis, dimension in Dimension.all {
+    values[axis] = @vocabulary.values(dimension).find(names[axis])
+      else fail BadRequest { message: "`{names[axis]}` isn't a single declared {dimension.name}" }
+  }
+
+  Situation { values }
 }
 
 // The words that begin a heading.
