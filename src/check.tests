@@ -1,0 +1,124 @@
+// Compares the report with the model's findings, on random treaties.
+import random
+import ./model { Clause, Point }
+
+// Leaves out the quoted articles and the explanations, which main.tests covers.
+fn findings(text: Str) -> List<Text> {
+  report(treaty.parse(text)).text
+    .lines()
+    .map(
+      line => line.trim().cut_text(", within").0.cut_text(": a party").0.cut_text(": one rules").0
+    )
+    .filter(
+      line => not (line.is_empty() or line.starts_with("Article") or line.starts_with("Because"))
+    )
+    .map(line => copy line)
+}
+
+fn example(points: [Point]) -> Text { "Example: {model.describe(points[0])}" }
+
+fn size(points: [Point]) -> Text { points.size.with_noun("situation") }
+
+fn total(count: Int) -> Text {
+  "{count} unresolved clash{if count == 1 { "" } else { "es" }}"
+}
+
+fn expected_findings(draft: [Clause], amended: [Clause]) -> List<Text> {
+  before = model.clashes_in(draft)
+  after = model.clashes_in(amended)
+  causes_another = after.any(
+    (pair, points) => points.any(
+      point => not (before.get(pair) is some(old_points) and old_points.has(point))
+    )
+  )
+
+  var lines = List<Text>(), effects = List<Text>()
+  for (a, b) in before.keys().sorted() {
+    points = before[(a, b)]
+    remover = if after.has((a, b)) {
+      "no proposal"
+    } else if causes_another {
+      "p (but it causes another)"
+    } else {
+      "p"
+    }
+
+    lines.append([
+      "Clash between {a} and {b}",
+      example(points),
+      "Extent: {size(points)}",
+      "Removed by: {remover}",
+    ])
+
+    left = after.get((a, b)) else {
+      effects.push("Removes the clash between {a} and {b}")
+      continue
+    }
+
+    added = left.filter(point => not points.has(point))
+    if not added.is_empty() {
+      effects.append([
+        "Spreads the clash between {a} and {b}",
+        "Newly in: {size(added)}",
+        example(added),
+      ])
+    } else if left.size < points.size {
+      effects.append([
+        "Narrows the clash between {a} and {b}",
+        "Still in: {size(left)}",
+        example(left),
+      ])
+    }
+  }
+
+  for (a, b) in after.keys().sorted() {
+    if before.has((a, b)) { continue }
+    points = after[(a, b)]
+    effects.append([
+      "Causes a new clash between {a} and {b}",
+      example(points),
+      "Extent: {size(points)}",
+    ])
+  }
+
+  if effects.is_empty() { effects.push("Changes no clash") }
+  lines
+    + ["Proposal p"]
+    + effects
+    + ["Would leave {total(after.size)}", "{total(before.size)} among {draft.size} articles."]
+}
+
+test "the report agrees with the model" (seed: u64) {
+  var rng = random.new(seed)
+  draft = model.random_draft(edit rng)
+  var amended = copy draft, text = model.file_text(edit rng, draft) + "proposal p\n"
+  at = rng.below(draft.size)
+  below = draft[..at].map(clause => clause.number)
+  match rng.below(4) {
+    0 => text += "delete {amended.remove(at).number}\n"
+    1 => {
+      added = model.random_clause(edit rng, 1, below)
+      text += added.text("add")
+      amended.push(added)
+    }
+    else => {
+      amended[at] = model.random_clause(edit rng, draft[at].number, below)
+      text += amended[at].text("amend")
+    }
+  }
+
+  expect findings(text) == expected_findings(draft, amended)
+}
+
+// The program only looks at pairs, so this asks whether three articles could ever trap a party.
+test "where no two articles contradict each other, a party can obey them all" (seed: u64) {
+  var rng = random.new(seed)
+  clauses = model.random_draft(edit rng)
+    .map(clause => Clause { ..clause, when: [], unless: [], overrides: [], exception_to: [] })
+    .filter(clause => clause.mode != "")
+
+  duties = clauses.filter(clause => clause.mode != "may")
+  can_comply =
+    model.can_follow(duties) and clauses.all(clause => model.can_follow(duties + [clause]))
+  expect report(treaty.parse(model.file_text(edit rng, clauses))).has_clashes == not can_comply
+}

@@ -1,0 +1,32 @@
+import arrays
+import random
+import ./model { Clause, Point }
+
+fn listed(clauses: [Clause]) -> Text {
+  clauses.map(clause => clause.number).sorted().map(number => "{number}").join(", ")
+}
+
+fn expected_status(draft: [Clause], clause: Clause, point: Point) -> Text {
+  displacers = model.displacers(draft, clause, point)
+  if not displacers.is_empty() { return "Displaced by the exception in {listed(displacers)}" }
+  overriders = model.overriders(draft, clause, point)
+  if not overriders.is_empty() { return "Overridden by {listed(overriders)}" }
+  opponents =
+    draft.filter(other => model.contradict(clause, other) and model.binds(draft, other, point))
+  if opponents.is_empty() { "In force" } else { "In force, and clashes with {listed(opponents)}" }
+}
+
+test "each article's status agrees with the model" (seed: u64) {
+  var rng = random.new(seed)
+  draft = model.random_draft(edit rng).sorted_by(clause => clause.number)
+  parsed = treaty.parse(model.file_text(edit rng, draft))
+  point = model.points()[rng.below(48)]
+  explained = report(parsed, parsed.situation(arrays.map(point, value => "v{value}")))
+
+  expected = draft
+    .filter(clause => clause.covers(point))
+    .map(clause => expected_status(draft, clause, point))
+  expect explained.text.lines().filter_map(line => line.strip_prefix("  ")).join("\n")
+    == expected.join("\n")
+  expect explained.has_clashes == expected.any(status => status.contains("clashes"))
+}
