@@ -65,8 +65,6 @@ fn Block.without(take self, hole: Block) -> Region {
     result.has(situation) == ((old self).has(situation) and not hole.has(situation))
   }
 
-  if not @may_meet(hole) { return Region { blocks: [self] } }
-
   var pieces = Region.empty()
   for axis in 0..dimension_count {
     invariant every situation: Situation {
@@ -80,7 +78,7 @@ fn Block.without(take self, hole: Block) -> Region {
     if hole.values[axis].has_all(@values[axis]) { continue }
     var piece = copy self
     piece.values[axis].remove_all(hole.values[axis])
-    pieces.blocks.push(piece)
+    pieces.blocks.push(Frozen.of(piece))
     @values[axis].retain_all(hole.values[axis])
   }
 
@@ -88,20 +86,20 @@ fn Block.without(take self, hole: Block) -> Region {
 }
 
 // A set of situations. Its blocks never overlap, which `count` relies on.
-pub type Region { blocks: List<Block> }
+pub type Region { blocks: List<Frozen<Block>> }
 
 pub fn Region.empty() -> Region { Region { blocks: [] } }
 
 // Every combination of these values.
 pub fn Region.of(take values: [BitSet; dimension_count]) -> Region {
-  Region { blocks: [Block { values }] }
+  Region { blocks: [Frozen.of(Block { values })] }
 }
 
 pub fn Region.only(situation: Situation) -> Region {
   Region.of(arrays.map(situation.values, value => BitSet.of([value])))
 }
 
-pub fn Region.has(self, situation: Situation) -> Bool { @blocks.any(block => block.has(situation)) }
+pub fn Region.has(self, situation: Situation) -> Bool { is_among(situation, @blocks) }
 
 // The earliest situation, by the order in which the treaty declares its values.
 pub fn Region.first(self) -> Situation? {
@@ -124,33 +122,15 @@ pub fn Region.intersection(self, other: Region) -> Region {
     result.has(situation) == (@has(situation) and other.has(situation))
   }
 
-  var common = Region.empty()
-  for mine in @blocks {
-    for theirs in other.blocks {
-      if mine.may_meet(theirs) { common.blocks.push(mine.intersection(theirs)) }
-    }
-  }
-
-  common
+  intersection(@blocks, other.blocks)
 }
 
-pub fn Region.without(take self, other: Region) -> Region {
+pub fn Region.without(self, other: Region) -> Region {
   claim every situation: Situation {
-    result.has(situation) == ((old self).has(situation) and not other.has(situation))
+    result.has(situation) == (@has(situation) and not other.has(situation))
   }
 
-  for hole in other.blocks { self = @without_block(hole) }
-  self
-}
-
-fn Region.without_block(take self, hole: Block) -> Region {
-  claim every situation: Situation {
-    result.has(situation) == ((old self).has(situation) and not hole.has(situation))
-  }
-
-  var rest = Region.empty()
-  for block in take @blocks { rest.blocks.append(block.without(hole).blocks) }
-  rest
+  difference(@blocks, other.blocks)
 }
 
 pub fn Region.union(take self, take other: Region) -> Region {
@@ -159,8 +139,7 @@ pub fn Region.union(take self, take other: Region) -> Region {
   }
 
   added = other.without(self)
-  @blocks.append(added.blocks)
-  self
+  @joined(added)
 }
 
 pub fn Region.count(self) -> big.Nat {
@@ -182,4 +161,79 @@ pub fn Region.values_of(self, dimension: Dimension) -> BitSet {
   }
 
   values
+}
+
+fn is_among(situation: Situation, blocks: [Frozen<Block>]) -> Bool {
+  blocks.any(block => block.has(situation))
+}
+
+// A general article with many exceptions breaks into thousands of blocks, too many to compare in
+// pairs. But neighbors in a list were cut from the same block, so the two functions below halve the
+// list, and keep only the other list's blocks that are near each half.
+fn intersection(blocks: [Frozen<Block>], others: [Frozen<Block>]) -> Region {
+  claim every situation: Situation {
+    result.has(situation) == (is_among(situation, blocks) and is_among(situation, others))
+  }
+
+  near = near_to(blocks, others)
+  if near.is_empty() { return Region.empty() }
+  if blocks.size == 1 {
+    return Region { blocks: near.map(other => Frozen.of(blocks[0].intersection(other))) }
+  }
+
+  half = blocks.size / 2
+  intersection(blocks[..half], near).joined(intersection(blocks[half..], near))
+}
+
+fn difference(blocks: [Frozen<Block>], holes: [Frozen<Block>]) -> Region {
+  claim every situation: Situation {
+    result.has(situation) == (is_among(situation, blocks) and not is_among(situation, holes))
+  }
+
+  near = near_to(blocks, holes)
+  if near.is_empty() { return Region { blocks: copy blocks } }
+  if blocks.size > 1 {
+    half = blocks.size / 2
+    return difference(blocks[..half], near).joined(difference(blocks[half..], near))
+  }
+
+  if near.size == 1 { return (copy blocks[0].value).without(near[0]) }
+  half = near.size / 2
+  difference(difference(blocks, near[..half]).blocks, near[half..])
+}
+
+// Leaves out some of the `others` that overlap none of the `blocks`.
+fn near_to(blocks: [Frozen<Block>], others: [Frozen<Block>]) -> List<Frozen<Block>> {
+  claim if blocks.is_empty() { result.is_empty() }
+  claim every situation: Situation {
+    if is_among(situation, blocks) { is_among(situation, result) == is_among(situation, others) }
+  }
+
+  if blocks.is_empty() or others.is_empty() { return [] }
+  if blocks.size == 1 { return others.filter(other => other.may_meet(blocks[0])) }
+  around = bounds(blocks)
+  others.filter(other => other.may_meet(around))
+}
+
+fn bounds(blocks: [Frozen<Block>]) -> Block {
+  claim every situation: Situation {
+    if is_among(situation, blocks) { result.has(situation) }
+  }
+
+  var values = [BitSet.new(); dimension_count]
+  for block in blocks {
+    for axis in 0..dimension_count { values[axis].add_all(block.values[axis]) }
+  }
+
+  Block { values }
+}
+
+// The union of two regions that don't overlap.
+fn Region.joined(take self, take other: Region) -> Region {
+  claim every situation: Situation {
+    result.has(situation) == ((old self).has(situation) or (old other).has(situation))
+  }
+
+  @blocks.append(other.blocks)
+  self
 }
