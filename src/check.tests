@@ -122,3 +122,15 @@ test "where no two articles contradict each other, a party can obey them all" (s
     model.can_follow(duties) and clauses.all(clause => model.can_follow(duties + [clause]))
   expect report(treaty.parse(model.file_text(edit rng, clauses))).has_clashes == not can_comply
 }
+
+const example_treaty: [u8] = embed "../examples/northern-banks.treaty"
+
+test "a damaged treaty is reported on or refused, and never causes a panic" (
+  position: u16,
+  new_byte: u8?,
+) {
+  var damaged = copy example_treaty
+  at = Int(position) % damaged.size
+  if new_byte is some(byte) { damaged[at] = byte } else { damaged.truncate(at) }
+  _ = report(treaty.parse(damaged.utf8_lossy())) catch _ {}
+}

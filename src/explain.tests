@@ -1,6 +1,6 @@
-import arrays
 import random
 import ./model { Clause, Point }
+import ./regions
 
 fn listed(clauses: [Clause]) -> Text {
   clauses.map(clause => clause.number).sorted().map(number => "{number}").join(", ")
@@ -21,7 +21,7 @@ test "each article's status agrees with the model" (seed: u64) {
   draft = model.random_draft(edit rng).sorted_by(clause => clause.number)
   parsed = treaty.parse(model.file_text(edit rng, draft))
   point = model.points()[rng.below(48)]
-  explained = report(parsed, parsed.situation(arrays.map(point, value => "v{value}")))
+  explained = report(parsed, regions.Situation { values: point })
 
   expected = draft
     .filter(clause => clause.covers(point))

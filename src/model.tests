@@ -20,7 +20,7 @@ pub const declarations = """
   """
 
 // A value for each dimension.
-pub type Point = [Int; 5]
+pub type Point = [Size; 5]
 
 pub fn points() -> List<Point> {
   List.filled_by(48, n => [n / 24, n / 12 % 2, n / 4 % 3, n / 2 % 2, n % 2])

@@ -1,8 +1,7 @@
 // Situations, and sets of them.
 //
-// A treaty can have billions of situations, so a set of them is never listed. It's kept as a few
-// blocks, such as "any party, cod or haddock, the north bank, any season, trawl".
-import arrays
+// A treaty can have billions of situations, so a set of them is never listed. It's kept as a tree
+// that tests one dimension at each level, with a branch for each group of values that fare alike.
 import big
 import bitset { BitSet }
 
@@ -13,93 +12,68 @@ pub const dimension_count = 5
 // One value for each dimension. Values are numbered in the order that the treaty declares them.
 pub data Situation { values: [Size; dimension_count] }
 
-// Every combination of some values of each dimension.
-type Block { values: [BitSet; dimension_count] }
-
-fn Block.has(self, situation: Situation) -> Bool {
-  every axis in 0..dimension_count { @values[axis].has(situation.values[axis]) }
+// The dimension that each level tests. The last level never needs more than one branch, so a tree
+// is smallest if that has the most values, as species usually does.
+table dimension_at(level: Int) -> Dimension {
+  0    => :season
+  1    => :gear
+  2    => :party
+  3    => :zone
+  else => :species
 }
 
-spec fn Block.has_up_to(self, end: Int, situation: Situation) -> Bool {
-  every axis in 0..dimension_count {
-    if axis < end { @values[axis].has(situation.values[axis]) }
+fn axis_at(level: Int) -> Int { Int(dimension_at(level)) }
+
+// `everything` is only found below the last level. No two branches of a split share a value.
+type Tree = nothing | everything | split(Frozen<List<Branch>>)
+type Branch { values: BitSet, rest: Tree }
+
+// A set of situations.
+pub type Region { tree: Tree }
+
+pub spec fn Region.has(self, situation: Situation) -> Bool { holds(@tree, 0, situation) }
+
+spec fn holds(tree: Tree, level: Int, situation: Situation) -> Bool {
+  decreases (dimension_count - level, 2)
+
+  match tree {
+    :nothing => false
+    :everything => true
+    :split(branches) => any_holds(branches, level, situation)
   }
 }
 
-fn Block.first(self) -> Situation? {
-  claim if result is some(first) { @has(first) }
-  claim every situation: Situation {
-    if @has(situation) { result is not none }
-  }
+spec fn any_holds(branches: [Branch], level: Int, situation: Situation) -> Bool {
+  decreases (dimension_count - level, 1)
 
-  var values: [Size; dimension_count] = [0; dimension_count]
-  for axis in 0..dimension_count {
-    invariant every done in 0..axis { @values[done].has(values[done]) }
-
-    values[axis] = try @values[axis].first_from(0)
-  }
-
-  Situation { values }
+  any branch in branches { branch.holds(level, situation) }
 }
 
-fn Block.may_meet(self, other: Block) -> Bool {
-  claim every situation: Situation {
-    if @has(situation) and other.has(situation) { result }
-  }
+spec fn Branch.holds(self, level: Int, situation: Situation) -> Bool {
+  decreases (dimension_count - level, 0)
 
-  every axis in 0..dimension_count { @values[axis].has_any(other.values[axis]) }
+  0 <= level < dimension_count
+    and @values.has(situation.values[axis_at(level)])
+    and holds(@rest, level + 1, situation)
 }
 
-fn Block.intersection(take self, other: Block) -> Block {
-  claim every situation: Situation {
-    result.has(situation) == ((old self).has(situation) and other.has(situation))
-  }
-
-  for axis in 0..dimension_count { @values[axis].retain_all(other.values[axis]) }
-  self
-}
-
-// Cuts off what's outside `hole`, one dimension at a time, so that the pieces don't overlap.
-fn Block.without(take self, hole: Block) -> Region {
-  claim every situation: Situation {
-    result.has(situation) == ((old self).has(situation) and not hole.has(situation))
-  }
-
-  var pieces = Region.empty()
-  for axis in 0..dimension_count {
-    invariant every situation: Situation {
-      @has(situation) == ((old self).has(situation) and hole.has_up_to(axis, situation))
-    }
-
-    invariant every situation: Situation {
-      pieces.has(situation) == ((old self).has(situation) and not hole.has_up_to(axis, situation))
-    }
-
-    if hole.values[axis].has_all(@values[axis]) { continue }
-    var piece = copy self
-    piece.values[axis].remove_all(hole.values[axis])
-    pieces.blocks.push(Frozen.of(piece))
-    @values[axis].retain_all(hole.values[axis])
-  }
-
-  pieces
-}
-
-// A set of situations. Its blocks never overlap, which `count` relies on.
-pub type Region { blocks: List<Frozen<Block>> }
-
-pub fn Region.empty() -> Region { Region { blocks: [] } }
+pub fn Region.empty() -> Region { Region { tree: :nothing } }
 
 // Every combination of these values.
-pub fn Region.of(take values: [BitSet; dimension_count]) -> Region {
-  Region { blocks: [Frozen.of(Block { values })] }
+pub fn Region.of(values: [BitSet; dimension_count]) -> Region {
+  var tree = Tree.everything
+  for level in reverse 0..dimension_count {
+    tree = tree_of([Branch { values: values[axis_at(level)], rest: tree }])
+  }
+
+  Region { tree }
 }
 
 pub fn Region.only(situation: Situation) -> Region {
-  Region.of(arrays.map(situation.values, value => BitSet.of([value])))
+  var values = [BitSet.new(); dimension_count]
+  for axis, value in situation.values { values[axis].add(value) }
+  Region.of(values)
 }
-
-pub fn Region.has(self, situation: Situation) -> Bool { is_among(situation, @blocks) }
 
 // The earliest situation, by the order in which the treaty declares its values.
 pub fn Region.first(self) -> Situation? {
@@ -108,13 +82,13 @@ pub fn Region.first(self) -> Situation? {
     if @has(situation) { result is not none }
   }
 
-  @blocks.filter_map(block => block.first()).min_by(situation => situation.values)
+  first(@tree, 0)
 }
 
 pub fn Region.is_empty(self) -> Bool {
   claim result == every situation: Situation { not @has(situation) }
 
-  @blocks.all(block => block.first() is none)
+  @first() is none
 }
 
 pub fn Region.intersection(self, other: Region) -> Region {
@@ -122,7 +96,7 @@ pub fn Region.intersection(self, other: Region) -> Region {
     result.has(situation) == (@has(situation) and other.has(situation))
   }
 
-  intersection(@blocks, other.blocks)
+  Region { tree: intersection(@tree, other.tree, 0) }
 }
 
 pub fn Region.without(self, other: Region) -> Region {
@@ -130,110 +104,275 @@ pub fn Region.without(self, other: Region) -> Region {
     result.has(situation) == (@has(situation) and not other.has(situation))
   }
 
-  difference(@blocks, other.blocks)
+  Region { tree: difference(@tree, other.tree, 0) }
 }
 
-pub fn Region.union(take self, take other: Region) -> Region {
+pub fn Region.union(self, other: Region) -> Region {
   claim every situation: Situation {
-    result.has(situation) == ((old self).has(situation) or (old other).has(situation))
+    result.has(situation) == (@has(situation) or other.has(situation))
   }
 
-  added = other.without(self)
-  @joined(added)
+  Region { tree: union(@tree, other.tree, 0) }
 }
 
-pub fn Region.count(self) -> big.Nat {
+pub fn Region.count(self) -> big.Nat { count(@tree) }
+
+// The values of this dimension that some situation in the region has.
+pub fn Region.values_of(self, dimension: Dimension) -> BitSet {
+  var values = BitSet.new()
+  gather(edit values, @tree, 0, Int(dimension))
+  values
+}
+
+// Drops the empty branches, which `gather` relies on. Joins those that lead to the same tree, or
+// else each operation would leave its result in smaller pieces than the last.
+fn tree_of(take branches: List<Branch>) -> Tree {
+  claim every level: Int {
+    every situation: Situation {
+      holds(result, level, situation) == any_holds(old branches, level, situation)
+    }
+  }
+
+  var joined = List<Branch>()
+  for branch in take branches {
+    if branch.rest is not :nothing and branch.values.first_from(0) is not none {
+      join(edit joined, branch)
+    }
+  }
+
+  // In one fixed order, so that `is_same` can compare two trees branch by branch.
+  joined.sort_by(branch => branch.values.first_from(0) else panic("empty branches were dropped"))
+  if joined.is_empty() { :nothing } else { :split(Frozen.of(joined)) }
+}
+
+fn join(edit branches: List<Branch>, take branch: Branch) {
+  claim every level: Int {
+    every situation: Situation {
+      any_holds(branches, level, situation)
+        == (any_holds(old branches, level, situation) or (old branch).holds(level, situation))
+    }
+  }
+
+  if branches.find_where(other => is_same(other.rest, branch.rest)) is some(at) {
+    branches[at].values.add_all(branch.values)
+  } else {
+    branches.push(branch)
+  }
+}
+
+fn is_same(a: Tree, b: Tree) -> Bool {
+  claim if result {
+    every level: Int {
+      every situation: Situation { holds(a, level, situation) == holds(b, level, situation) }
+    }
+  }
+
+  (:split(mine), :split(theirs)) = (a, b) else return a is :everything and b is :everything
+  if mine.size != theirs.size { return false }
+  for at, left in mine {
+    right = theirs[at]
+    if not (left.values.has_all(right.values)
+        and right.values.has_all(left.values)
+        and is_same(left.rest, right.rest)) {
+      return false
+    }
+  }
+
+  true
+}
+
+fn shared(take values: BitSet, others: BitSet) -> BitSet {
+  values.retain_all(others)
+  values
+}
+
+spec fn agree_from(level: Int, a: Situation, b: Situation) -> Bool {
+  every below in level..dimension_count { a.values[axis_at(below)] == b.values[axis_at(below)] }
+}
+
+fn first(tree: Tree, level: Int) -> Situation? {
+  proved require 0 <= level <= dimension_count
+  claim every situation: Situation {
+    if result is some(found) and agree_from(level, found, situation) {
+      holds(tree, level, situation)
+    }
+  }
+
+  claim every situation: Situation {
+    if holds(tree, level, situation) { result is not none }
+  }
+
+  branches = match tree {
+    :nothing => return none
+    :everything => return Situation { values: [0; dimension_count] }
+    :split(branches) => branches
+  }
+
+  if level == dimension_count { panic("a tree has a level for each dimension") }
+  var earliest: Situation? = none
+  for branch in branches {
+    var found = first(branch.rest, level + 1) else continue
+    found.values[axis_at(level)] = branch.values.first_from(0) else continue
+    if not (earliest is some(best) and best.values < found.values) { earliest = found }
+  }
+
+  earliest
+}
+
+fn intersection(a: Tree, b: Tree, level: Int) -> Tree {
+  claim every situation: Situation {
+    holds(result, level, situation) == (holds(a, level, situation) and holds(b, level, situation))
+  }
+
+  if a is :everything or b is :nothing { return b }
+  (:split(mine), :split(theirs)) = (a, b) else return a
+
+  var branches = List<Branch>()
+  for at, left in mine {
+    invariant every situation: Situation {
+      any_holds(branches, level, situation)
+        == (any_holds(mine[..at], level, situation) and any_holds(theirs, level, situation))
+    }
+
+    for next, right in theirs {
+      invariant every situation: Situation {
+        any_holds(branches, level, situation)
+          == ((any_holds(mine[..at], level, situation) and any_holds(theirs, level, situation))
+            or (left.holds(level, situation) and any_holds(theirs[..next], level, situation)))
+      }
+
+      if not left.values.has_any(right.values) { continue }
+      rest = intersection(left.rest, right.rest, level + 1)
+      branches.push(Branch { values: shared(left.values, right.values), rest })
+    }
+  }
+
+  tree_of(branches)
+}
+
+fn difference(a: Tree, b: Tree, level: Int) -> Tree {
+  claim every situation: Situation {
+    holds(result, level, situation)
+      == (holds(a, level, situation) and not holds(b, level, situation))
+  }
+
+  if a is :nothing or b is :nothing { return a }
+  if b is :everything { return :nothing }
+  (:split(mine), :split(holes)) = (a, b) else panic("every path tests every dimension")
+
+  var branches = copy mine.value
+  for at, hole in holes {
+    invariant every situation: Situation {
+      any_holds(branches, level, situation)
+        == (any_holds(mine, level, situation) and not any_holds(holes[..at], level, situation))
+    }
+
+    branches = cut(branches, hole, level)
+  }
+
+  tree_of(branches)
+}
+
+fn cut(take branches: List<Branch>, hole: Branch, level: Int) -> List<Branch> {
+  claim every situation: Situation {
+    any_holds(result, level, situation)
+      == (any_holds(old branches, level, situation) and not hole.holds(level, situation))
+  }
+
+  var pieces = List<Branch>()
+  for branch in take branches {
+    Branch { values, rest } = take branch
+    var outside = values
+    if outside.has_any(hole.values) {
+      pieces.push(Branch {
+        values: shared(outside, hole.values),
+        rest: difference(rest, hole.rest, level + 1),
+      })
+
+      outside.remove_all(hole.values)
+    }
+
+    pieces.push(Branch { values: outside, rest })
+  }
+
+  pieces
+}
+
+fn union(a: Tree, b: Tree, level: Int) -> Tree {
+  claim every situation: Situation {
+    holds(result, level, situation) == (holds(a, level, situation) or holds(b, level, situation))
+  }
+
+  if a is :nothing or b is :everything { return b }
+  (:split(mine), :split(theirs)) = (a, b) else return a
+
+  var branches = copy mine.value
+  for at, extra in theirs {
+    invariant every situation: Situation {
+      any_holds(branches, level, situation)
+        == (any_holds(mine, level, situation) or any_holds(theirs[..at], level, situation))
+    }
+
+    branches = graft(branches, extra, level)
+  }
+
+  tree_of(branches)
+}
+
+fn graft(take branches: List<Branch>, extra: Branch, level: Int) -> List<Branch> {
+  claim every situation: Situation {
+    any_holds(result, level, situation)
+      == (any_holds(old branches, level, situation) or extra.holds(level, situation))
+  }
+
+  var pieces = List<Branch>(), unmatched = copy extra
+  for at, branch in take branches {
+    invariant identical(unmatched.rest, extra.rest)
+    invariant every value: Int {
+      if unmatched.values.has(value) { extra.values.has(value) }
+    }
+
+    invariant every situation: Situation {
+      (any_holds(pieces, level, situation) or unmatched.holds(level, situation))
+        == (any_holds((old branches)[..at], level, situation) or extra.holds(level, situation))
+    }
+
+    Branch { values, rest } = take branch
+    var outside = values
+    if outside.has_any(extra.values) {
+      pieces.push(Branch {
+        values: shared(outside, extra.values),
+        rest: union(rest, extra.rest, level + 1),
+      })
+
+      unmatched.values.remove_all(outside)
+      outside.remove_all(extra.values)
+    }
+
+    pieces.push(Branch { values: outside, rest })
+  }
+
+  pieces.push(unmatched)
+  pieces
+}
+
+fn count(tree: Tree) -> big.Nat {
+  :split(branches) = tree else return big.Nat.from_u64(if tree is :everything { 1 } else { 0 })
   var total = big.Nat.zero()
-  for block in @blocks {
-    var product = big.Nat.from_u64(1)
-    for values in block.values { product = product.mul(big.Nat.from_u64(u64(values.count()))) }
-    total = total.add(product)
+  for branch in branches {
+    total = total.add(count(branch.rest).mul(big.Nat.from_u64(u64(branch.values.count()))))
   }
 
   total
 }
 
-// The values of this dimension that some situation in the region has.
-pub fn Region.values_of(self, dimension: Dimension) -> BitSet {
-  var values = BitSet.new()
-  for block in @blocks {
-    if block.first() is not none { values.add_all(block.values[Int(dimension)]) }
+fn gather(edit values: BitSet, tree: Tree, level: Int, axis: Int) {
+  :split(branches) = tree else return
+  for branch in branches {
+    if axis_at(level) == axis {
+      values.add_all(branch.values)
+    } else {
+      gather(edit values, branch.rest, level + 1, axis)
+    }
   }
-
-  values
-}
-
-fn is_among(situation: Situation, blocks: [Frozen<Block>]) -> Bool {
-  blocks.any(block => block.has(situation))
-}
-
-// A general article with many exceptions breaks into thousands of blocks, too many to compare in
-// pairs. But neighbors in a list were cut from the same block, so the two functions below halve the
-// list, and keep only the other list's blocks that are near each half.
-fn intersection(blocks: [Frozen<Block>], others: [Frozen<Block>]) -> Region {
-  claim every situation: Situation {
-    result.has(situation) == (is_among(situation, blocks) and is_among(situation, others))
-  }
-
-  near = near_to(blocks, others)
-  if near.is_empty() { return Region.empty() }
-  if blocks.size == 1 {
-    return Region { blocks: near.map(other => Frozen.of(blocks[0].intersection(other))) }
-  }
-
-  half = blocks.size / 2
-  intersection(blocks[..half], near).joined(intersection(blocks[half..], near))
-}
-
-fn difference(blocks: [Frozen<Block>], holes: [Frozen<Block>]) -> Region {
-  claim every situation: Situation {
-    result.has(situation) == (is_among(situation, blocks) and not is_among(situation, holes))
-  }
-
-  near = near_to(blocks, holes)
-  if near.is_empty() { return Region { blocks: copy blocks } }
-  if blocks.size > 1 {
-    half = blocks.size / 2
-    return difference(blocks[..half], near).joined(difference(blocks[half..], near))
-  }
-
-  if near.size == 1 { return (copy blocks[0].value).without(near[0]) }
-  half = near.size / 2
-  difference(difference(blocks, near[..half]).blocks, near[half..])
-}
-
-// Leaves out some of the `others` that overlap none of the `blocks`.
-fn near_to(blocks: [Frozen<Block>], others: [Frozen<Block>]) -> List<Frozen<Block>> {
-  claim if blocks.is_empty() { result.is_empty() }
-  claim every situation: Situation {
-    if is_among(situation, blocks) { is_among(situation, result) == is_among(situation, others) }
-  }
-
-  if blocks.is_empty() or others.is_empty() { return [] }
-  if blocks.size == 1 { return others.filter(other => other.may_meet(blocks[0])) }
-  around = bounds(blocks)
-  others.filter(other => other.may_meet(around))
-}
-
-fn bounds(blocks: [Frozen<Block>]) -> Block {
-  claim every situation: Situation {
-    if is_among(situation, blocks) { result.has(situation) }
-  }
-
-  var values = [BitSet.new(); dimension_count]
-  for block in blocks {
-    for axis in 0..dimension_count { values[axis].add_all(block.values[axis]) }
-  }
-
-  Block { values }
-}
-
-// The union of two regions that don't overlap.
-fn Region.joined(take self, take other: Region) -> Region {
-  claim every situation: Situation {
-    result.has(situation) == ((old self).has(situation) or (old other).has(situation))
-  }
-
-  @blocks.append(other.blocks)
-  self
 }

@@ -41,7 +41,9 @@ test "a region agrees with a list of its situations" (steps: List<Step>) {
       }
     })
 
-    expect everything.filter(situation => region.has(situation)) == model
+    expect everything.filter(
+      situation => not region.intersection(Region.only(situation)).is_empty()
+    ) == model
     expect region.count().to_u64() == u64(model.size)
     expect region.first() == model.first()
     expect region.is_empty() == model.is_empty()

@@ -1,0 +1,61 @@
+#!/usr/bin/env python3
+"""Checks a treaty with 86 million situations, where 150 exceptions riddle one general duty.
+
+The expected counts come from integers that have a bit for each situation.
+"""
+import os
+import random
+import re
+import subprocess
+
+SIZES = {"party": 30, "species": 200, "zone": 60, "season": 12, "gear": 20}
+rng = random.Random(1)
+
+
+def names(values):
+    return ", ".join(f"v{value}" for value in values)
+
+
+def random_condition(term_count):
+    dimensions = rng.sample(list(SIZES), term_count)
+    return {name: rng.sample(range(SIZES[name]), SIZES[name] // 4) for name in dimensions}
+
+
+def when(condition):
+    return "when " + " and ".join(f"{name} {names(values)}" for name, values in condition.items())
+
+
+def bits(condition):
+    gears = condition.get("gear", range(SIZES["gear"]))
+    part = sum(1 << gear for gear in gears).to_bytes(3, "little")
+    for name in ["season", "zone", "species", "party"]:
+        values = range(SIZES[name])
+        chosen, blank = condition.get(name, values), bytes(len(part))
+        part = b"".join(part if value in chosen else blank for value in values)
+    return int.from_bytes(part, "little")
+
+
+lines = [f"{name}: {names(range(size))}" for name, size in SIZES.items()]
+lines += ["action: keep, land", "action land implies keep", "article 1", "must land"]
+in_force = bits({})
+for number in range(2, 152):
+    condition = random_condition(rng.randint(3, 4))
+    lines += [f"article {number}", "exception to 1", when(condition)]
+    in_force &= ~bits(condition)
+
+counts = []
+for number in range(152, 172):
+    condition = random_condition(2)
+    lines += [f"article {number}", "must not keep", when(condition)]
+    counts.append(bin(in_force & bits(condition)).count("1"))
+
+lines += ["proposal repeal", "delete 1", "proposal trim", "delete 152"]
+with open("large.treaty", "w") as file:
+    file.write("\n".join(lines))
+
+run = subprocess.run(
+    [os.environ["PROGRAM"], "check", "large.treaty"], capture_output=True, text=True, timeout=60
+)
+assert run.returncode == 1, run.stderr
+assert [int(count) for count in re.findall(r"Extent: (\d+)", run.stdout)] == counts
+assert re.findall(r"Removed by: (.*)", run.stdout) == ["repeal, trim"] + ["repeal"] * 19
