@@ -14,3 +14,19 @@
 5. Circular precedence is an error, and the order of the articles in the file never picks a winner.
 6. A proposal is said to remove a clash only if that clash is gone in every situation, and any clash that it brings in is shown.
 7. A line that can't be understood is an error, and is never skipped.
+
+## Other rules
+- A chain of precedence is made of overrides only. An exception doesn't inherit the precedence of the article that it displaces.
+- An exception that has been overridden displaces nothing, so the general article applies again there.
+- Two articles that clash with each other are both still in force, and can set others aside.
+- Actions may imply each other in a circle, which makes them synonyms. An action that involves two which exclude each other is an error.
+- A condition that nothing meets is an error, and so is an article that covers no situation, or has neither a rule nor an `exception to`.
+- Names are case-sensitive, can't be `not`, and are declared before they're used. Only article numbers may refer forward. A second `species:` line, say, adds to the first.
+- A line with a control character or a text-direction mark is an error. Only a file's first mistake is reported.
+- Clashes are listed by article number. The example is the earliest by declared party, then species, zone, season and gear.
+- An extent's "within" is a bound: every situation of the clash meets it, but not every one that meets it need clash.
+- An `article` heading ends a proposal. A proposal may only name the draft's articles and its own, and not one that it deletes.
+- An amended article keeps its title unless it's given one, and other articles' overrides of it and exceptions to it stay. Those that name a deleted article lapse.
+- Two proposals that change the same article can't both be adopted. Once one is, the other isn't tried.
+- A circle in the draft, after any adoptions, stops the report. A circle that an open proposal would make is shown under that proposal, and the rest of the report is printed. `explain` doesn't try open proposals.
+- The clashes that an open proposal would cause don't affect the exit code.

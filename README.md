@@ -1,3 +1,119 @@
 # duties
 
-Finds conflicting duties in a draft fisheries treaty. SPEC.md has the brief, and NOTES.md the rules.
+Finds conflicting duties in a draft fisheries treaty. You write down who must, may or must not act,
+and which articles override others. It lists each unresolved clash with a concrete situation, and
+shows which proposed wordings remove it.
+
+    stet build      # writes the program to tmp/main
+
+## Checking a draft
+
+    tmp/main check examples/northern-banks.treaty
+
+prints, among other things:
+
+    Clash between 4 and 7: a party can't obey both
+      Article 4 (Landing obligation): must land
+      Article 7 (Spawning closure): must not keep
+      Because: land implies keep
+      Example: party Norland, species cod, zone north-bank, season spring, gear trawl
+      Extent: 6 situations, within species cod and zone north-bank and season spring and gear not handline
+      Removed by: norland-1
+
+    Proposal sudmark-1 (Exempt trawlers in spring)
+      Narrows the clash between 4 and 7
+        Still in: 3 situations, within species cod and zone north-bank and season spring and gear longline
+        Example: party Norland, species cod, zone north-bank, season spring, gear longline
+      Would leave 2 unresolved clashes
+
+Each proposal is tried alone, and any clash that it causes is shown too. To see how proposals
+combine, take some as adopted. The others are then tried on top of those.
+
+    tmp/main check examples/northern-banks.treaty --adopt norland-1 --adopt estria-1
+
+To see which articles are in force, displaced or overridden in one situation:
+
+    tmp/main explain examples/northern-banks.treaty --party Norland --species cod \
+      --zone north-bank --season spring --gear handline
+
+The exit code is 0 for no clash, 1 for a clash, and 2 for an error. Circular precedence is an error,
+even if only a proposal would bring it about.
+
+## Writing a treaty
+A file begins with its declarations. A name is one word, `#` starts a comment, and indentation is
+only for the reader.
+
+    party: Norland, Estria
+    species: cod, haddock, herring
+    species group demersal: cod, haddock
+    zone: coastal, north-bank
+    season: spring, autumn
+    gear: trawl, handline
+
+    action: keep, land, release
+    action land implies keep
+    action release excludes keep       # nobody can do both
+
+    article 4: Landing obligation
+      must land
+      when species demersal and gear not handline
+      or when party Estria
+      unless zone coastal and season autumn
+
+    article 7: Spawning closure
+      must not keep
+      when species cod and season spring
+
+    proposal norland-1: The closure comes first
+      amend 7
+        must not keep
+        when species cod and season spring
+        overrides 4
+      add 8: Herring
+        exception to 4
+        when species herring
+
+A *situation* is one party, species, zone, season and gear, so the values of each mustn't overlap.
+For a zone that lies inside another, declare the pieces, and make the larger one a group. Any of the
+five can have groups.
+
+| In an article | Meaning |
+|-|-|
+| `must A`, `may A`, `must not A` | Its one rule. Number an article's paragraphs 4.1, 4.2 if it has more. |
+| `when …`, `or when …` | Its scope. Commas mean "any of". What isn't named is unrestricted. |
+| `unless …` | Takes situations out of its scope. There can be several. |
+| `overrides 4, 5` | Where it's in force and conflicts with one of those, it wins. |
+| `exception to 4, 5` | Where it's in force, those don't apply, conflict or not. It needs no rule of its own. An exception to this one brings them back. |
+
+| In a proposal | Meaning |
+|-|-|
+| `amend 7` | Replaces all of the article's lines, so repeat those that should stay. |
+| `add 8` | Adds an article. |
+| `delete 7` | Removes one. |
+
+Two rules conflict if one requires or permits an action that involves what the other bans, or if
+their actions exclude each other and at least one is required. They *clash* where both articles are
+in force. NOTES.md has the finer points.
+
+## What's proved, and what's tested
+These are proved for every draft and situation, given the articles in order of precedence and the
+test of whether two rules conflict:
+- The search finds two articles just where both are in force and their rules conflict. It misses no
+  such pair, and each example is such a situation.
+- A clash that it finds is within both articles' scopes, and neither overrides the other or is an
+  exception to it.
+- An article is only set aside where another one is in force and within its own scope. One that no
+  article overrides or makes an exception to is in force throughout its scope.
+- Given the clashes before and after a proposal, one is called removed just when its two articles
+  no longer clash at all, and every newly clashing pair is listed.
+
+That the order of precedence has no circle is checked on every run, before any clash is looked for.
+
+The rest is only tested: reading the file, ranking the articles, following implied actions, deciding
+whether two rules conflict, applying proposals, sorting and counting what was found, `explain`, and
+the report's text. Both commands are compared, on random treaties, with a plain model that visits
+every situation and tries every way to act.
+
+There are no limits on size. With 86 million situations, 300 articles and 30 proposals took under a
+second, and 1,000 articles took about 7 seconds. Hundreds of overlapping exceptions to one article
+cost the most: 150 took a few seconds and some hundreds of MB.
