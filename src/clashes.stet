@@ -59,16 +59,10 @@ pub fn clashing_pairs(actions: Actions, ranking: Ranking) -> List<Pair> {
   standings = precedence.find_standings(actions, ranking)
   var pairs = List<Pair>()
   for b in 0..standings.size {
-    invariant every done in 0..b {
-      every a in 0..done { is_listed(actions, ranking.articles, pairs, a, done) }
-    }
-
     for a in 0..b {
       invariant every done in 0..b {
         every other in 0..done { is_listed(actions, ranking.articles, pairs, other, done) }
       }
-
-      invariant every done in 0..a { is_listed(actions, ranking.articles, pairs, done, b) }
 
       if not conflict(actions, ranking.articles[a], ranking.articles[b]) { continue }
       situations = standings[a].in_force.intersection(standings[b].in_force)

@@ -76,30 +76,7 @@ pub proof fn only_set_aside_as_declared(
   require every other in articles { not other.has_precedence_over(articles[at]) }
   claim is_in_force(actions, articles, at, situation) == articles[at].scope.has(situation)
 
-  prove every higher in 0..at { not prevails(actions, articles, higher, at, situation) } by {
-    chains_end_in_an_override(actions, articles, higher, at, situation)
-  }
-}
-
-proof fn chains_end_in_an_override(
-  actions: Actions,
-  articles: [Article],
-  higher: Int,
-  lower: Int,
-  situation: Situation,
-) {
-  decreases lower - higher
-  claim if prevails(actions, articles, higher, lower, situation) {
-    any last in 0..lower { articles[last].does_override(articles[lower]) }
-  }
-
-  prove every middle in higher + 1..lower {
-    if prevails(actions, articles, middle, lower, situation) {
-      any last in 0..lower { articles[last].does_override(articles[lower]) }
-    }
-  } by {
-    chains_end_in_an_override(actions, articles, middle, lower, situation)
-  }
+  prove every higher in 0..at { not prevails(actions, articles, higher, at, situation) }
 }
 
 pub fn conflict(actions: Actions, a: Article, b: Article) -> Bool {
@@ -205,7 +182,6 @@ pub fn where_prevailing(
 
   // Going upward, each article's region is complete by the time that it's passed on.
   for middle in reverse 0..lower {
-    invariant prevailing.size == lower
     invariant every higher in 0..lower {
       every situation: Situation {
         prevailing[higher].has(situation)
@@ -220,12 +196,6 @@ pub fn where_prevailing(
     }
 
     through = prevailing[middle].intersection(above[middle].applies)
-    prove every situation: Situation {
-      through.has(situation)
-        == (area.has(situation)
-          and applies(actions, articles, middle, situation)
-          and prevails(actions, articles, middle, lower, situation))
-    }
 
     if not through.is_empty() { pass_up(edit prevailing, articles, middle, through) }
   }

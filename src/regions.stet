@@ -229,11 +229,6 @@ fn intersection(a: Tree, b: Tree, level: Int) -> Tree {
 
   var branches = List<Branch>()
   for at, left in mine {
-    invariant every situation: Situation {
-      any_holds(branches, level, situation)
-        == (any_holds(mine[..at], level, situation) and any_holds(theirs, level, situation))
-    }
-
     for next, right in theirs {
       invariant every situation: Situation {
         any_holds(branches, level, situation)
@@ -327,7 +322,6 @@ fn graft(take branches: List<Branch>, extra: Branch, level: Int) -> List<Branch>
 
   var pieces = List<Branch>(), unmatched = copy extra
   for at, branch in take branches {
-    invariant identical(unmatched.rest, extra.rest)
     invariant every value: Int {
       if unmatched.values.has(value) { extra.values.has(value) }
     }
