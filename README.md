@@ -109,11 +109,17 @@ test of whether two rules conflict:
 
 That the order of precedence has no circle is checked on every run, before any clash is looked for.
 
-The rest is only tested: reading the file, ranking the articles, following implied actions, deciding
-whether two rules conflict, applying proposals, sorting and counting what was found, `explain`, and
-the report's text. Both commands are compared, on random treaties, with a plain model that visits
-every situation and tries every way to act.
+The rest is only tested: reading the file into scopes and links, ranking the articles, following
+implied actions, deciding whether two rules conflict, applying proposals, sorting and counting what
+was found, `explain`, and the report's text. Both commands are compared, on random treaties, with a
+plain model that visits every situation and tries every way to act.
 
-There are no limits on size. With 86 million situations, 300 articles and 30 proposals took under a
-second, and 1,000 articles took about 7 seconds. Hundreds of overlapping exceptions to one article
-cost the most: 150 took a few seconds and some hundreds of MB.
+There are no limits on size. These times are for random treaties with 86 million situations. Each
+proposal costs about as much as the draft itself.
+
+| Treaty | Time | Memory |
+|-|-|-|
+| 300 articles with a few overrides, and 30 proposals | 0.5 s | 13 MB |
+| 150 overlapping exceptions to one article, and 2 proposals | 3 s | 260 MB |
+| 300 articles, each of which overrides all before it | 7 s | 70 MB |
+| 5,000 articles, with 870,000 clashes | 5 s | 1.2 GB |
