@@ -2,9 +2,9 @@
 import server/scenarios { CommandResult, run_command, write_file }
 import ./samples { declarations }
 
-// Runs a command on the file `draft`, which has the sample declarations and then `articles`.
-fn expect_run(arguments: Str, articles: Str, expected: CommandResult) {
-  scenarios.run(main, autostart: false, files: [("draft", "{declarations}\n{articles}")], () => {
+// Runs a command on the file `draft`, which has the declarations in `top` and then `articles`.
+fn expect_run(arguments: Str, articles: Str, expected: CommandResult, top: Str = declarations) {
+  scenarios.run(main, autostart: false, files: [("draft", "{top}\n{articles}")], () => {
     expect run_command(arguments) == expected
   })
 }
@@ -305,4 +305,227 @@ test "explain refuses a circle, even one that's elsewhere" with scenarios {
     "article 1\nmay keep\nwhen zone east\noverrides 1",
     refused("draft: circular precedence: 1 overrides 1"),
   )
+}
+
+// Landing and sampling are two particular ways of keeping a catch.
+const sharks = """
+  party: Norland
+  species: cod, shark
+  zone: bank
+  season: spring
+  gear: trawl, line
+  action: keep, land, sell, sample, release
+  action sell implies land
+  action land implies keep
+  action sample implies keep
+  action release excludes keep
+  """
+
+test "leave to take samples doesn't remove a ban's clash with a duty to land" with scenarios {
+  articles = """
+    article 4
+      must land
+    article 8
+      must not keep
+      when species shark
+    proposal science
+    add 12
+      may sample
+      overrides 8
+    """
+
+  stdout = """
+    Clash between 4 and 8: a party can't obey both
+      Article 4: must land
+      Article 8: must not keep
+      Because: land implies keep
+      Example: party Norland, species shark, zone bank, season spring, gear trawl
+      Extent: 2 situations, within species shark
+      Removed by: no proposal
+
+    Proposal science
+      Changes no clash
+      Would leave 1 unresolved clash
+
+    1 unresolved clash among 2 articles.
+
+    """
+
+  expect_run("check draft", articles, CommandResult { exit_code: 1, stdout }, sharks)
+}
+
+test "leave to take samples doesn't hide a clash between two duties" with scenarios {
+  articles = """
+    article 4
+      must land
+    article 8
+      must release
+      when species shark
+    article 12
+      may sample
+      overrides 8
+    """
+
+  stdout = """
+    Clash between 4 and 8: a party can't obey both
+      Article 4: must land
+      Article 8: must release
+      Because: land implies keep, keep excludes release
+      Example: party Norland, species shark, zone bank, season spring, gear trawl
+      Extent: 2 situations, within species shark
+
+    1 unresolved clash among 3 articles.
+
+    """
+
+  expect_run("check draft", articles, CommandResult { exit_code: 1, stdout }, sharks)
+}
+
+test "leave for a synonym, or for the excluded action itself, sets an article aside"
+    with scenarios {
+  articles = """
+    action: retain
+    action retain implies keep
+    action keep implies retain
+    article 1
+      must land
+      when species shark
+    article 2
+      must not keep
+      when species shark
+    article 3
+      may retain
+      when species shark
+      overrides 2
+    article 4
+      must land
+      when species cod
+    article 5
+      must not keep
+      when species cod
+    article 6
+      may release
+      when species cod
+      overrides 4
+    """
+
+  stdout = "0 unresolved clashes among 6 articles.\n"
+  expect_run("check draft", articles, CommandResult { stdout }, sharks)
+}
+
+const explain_shark =
+  "explain draft --party Norland --species shark --zone bank --season spring --gear trawl"
+
+test "explain shows whom an article gives way to, and whom it still clashes with" with scenarios {
+  articles = """
+    article 4
+      must land
+      overrides 8
+    article 8
+      must not keep
+      when species shark
+    article 9
+      may sell
+    article 12
+      may sample
+      overrides 8
+    """
+
+  stdout = """
+    Situation: party Norland, species shark, zone bank, season spring, gear trawl
+
+    Article 4: must land
+      In force
+    Article 8: must not keep
+      In force, but gives way to 4, 12, and clashes with 9
+    Article 9: may sell
+      In force, and clashes with 8
+    Article 12: may sample
+      In force
+
+    """
+
+  expect_run(explain_shark, articles, CommandResult { exit_code: 1, stdout }, sharks)
+}
+
+test "an article that gives way still overrides others" with scenarios {
+  articles = """
+    article 4
+      must land
+    article 8
+      must not keep
+      when species shark
+      overrides 4
+    article 12
+      may sample
+      overrides 8
+    """
+
+  stdout = """
+    Situation: party Norland, species shark, zone bank, season spring, gear trawl
+
+    Article 4: must land
+      Overridden by 8
+    Article 8: must not keep
+      In force, but gives way to 12
+    Article 12: may sample
+      In force
+
+    """
+
+  expect_run(explain_shark, articles, CommandResult { stdout }, sharks)
+}
+
+test "an article that gives way still displaces others" with scenarios {
+  articles = """
+    article 4
+      must land
+    article 8
+      must not keep
+      exception to 4
+    article 12
+      may sample
+      overrides 8
+    """
+
+  stdout = """
+    Situation: party Norland, species shark, zone bank, season spring, gear trawl
+
+    Article 4: must land
+      Displaced by the exception in 8
+    Article 8: must not keep
+      In force, but gives way to 12
+    Article 12: may sample
+      In force
+
+    """
+
+  expect_run(explain_shark, articles, CommandResult { stdout }, sharks)
+}
+
+test "an article that's set aside is overridden by all that win against it" with scenarios {
+  articles = """
+    article 8
+      must not keep
+    article 9
+      may keep
+      overrides 8
+    article 12
+      may sample
+      overrides 8
+    """
+
+  stdout = """
+    Situation: party Norland, species shark, zone bank, season spring, gear trawl
+
+    Article 8: must not keep
+      Overridden by 9, 12
+    Article 9: may keep
+      In force
+    Article 12: may sample
+      In force
+
+    """
+
+  expect_run(explain_shark, articles, CommandResult { stdout }, sharks)
 }
