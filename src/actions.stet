@@ -15,7 +15,7 @@ pub data Rule { mode: Mode, action: Action }
 pub type Actions {
   implications: graph.Graph,
   involvements: Set<(Action, Action)>,  // where the implications lead, in any number of steps
-  exclusions: List<(Action, Action)>,   // each one both ways round
+  pub readonly exclusions: List<(Action, Action)>,  // each one both ways round
 }
 
 // Actions may imply each other in a circle, which makes them synonyms.

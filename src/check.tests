@@ -110,6 +110,20 @@ test "the report agrees with the model" (seed: u64) {
   expect findings(text) == expected_findings(draft, amended)
 }
 
+// Tagging is one more way to do some action, and no other article or `excludes` names it.
+test "leave for one particular action changes no clash, whatever it overrides" (seed: u64) {
+  var rng = random.new(seed)
+  draft = model.random_draft(edit rng)
+  implied = model.action_names[rng.below(model.action_names.size)]
+  text = model.declarations
+    + "action: tag\naction tag implies {implied}\n"
+    + draft.map(clause => clause.text("article")).join("")
+    + "proposal p\nadd 1\nmay tag\n"
+    + draft.map(clause => "overrides {clause.number}\n").join("")
+
+  expect findings(text).has("Changes no clash")
+}
+
 // The program only looks at pairs, so this asks whether three articles could ever trap a party.
 test "where no two articles contradict each other, a party can obey them all" (seed: u64) {
   var rng = random.new(seed)

@@ -1,7 +1,7 @@
 // Finds the clashes that a draft leaves unresolved.
 import ./actions { Actions, Rule }
 import ./articles { Article, Ranking, number_order }
-import ./precedence { conflict, is_in_force }
+import ./precedence { conflict, is_in_force, prevails }
 import ./regions { Region, Situation }
 
 // Two articles clash where both are in force, if their rules conflict.
@@ -30,6 +30,7 @@ pub proof fn no_false_alarm(
   claim ranking.articles[a].scope.has(situation) and ranking.articles[b].scope.has(situation)
   claim not ranking.articles[a].has_precedence_over(ranking.articles[b])
   claim not ranking.articles[b].has_precedence_over(ranking.articles[a])
+  claim not prevails(actions, ranking.articles, a, b, situation)
 }
 
 // `a` and `b` are positions in a Ranking.

@@ -10,10 +10,15 @@ fn expected_status(draft: [Clause], clause: Clause, point: Point) -> Text {
   displacers = model.displacers(draft, clause, point)
   if not displacers.is_empty() { return "Displaced by the exception in {listed(displacers)}" }
   overriders = model.overriders(draft, clause, point)
-  if not overriders.is_empty() { return "Overridden by {listed(overriders)}" }
-  opponents =
-    draft.filter(other => model.contradict(clause, other) and model.binds(draft, other, point))
-  if opponents.is_empty() { "In force" } else { "In force, and clashes with {listed(opponents)}" }
+  if not model.binds(draft, clause, point) { return "Overridden by {listed(overriders)}" }
+  opponents = draft.filter(other => {
+    model.is_unsettled(draft, clause, other, point) and model.binds(draft, other, point)
+  })
+
+  var status = "In force"
+  if not overriders.is_empty() { status += ", but gives way to {listed(overriders)}" }
+  if not opponents.is_empty() { status += ", and clashes with {listed(opponents)}" }
+  status
 }
 
 test "each article's status agrees with the model" (seed: u64) {

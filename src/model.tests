@@ -4,7 +4,7 @@ import random
 
 pub const dimensions = ["party", "species", "zone", "season", "gear"]
 const sizes = [2, 2, 3, 2, 2]
-const action_names = ["keep", "land", "sell", "discard", "report"]
+pub const action_names = ["keep", "land", "sell", "discard", "report", "retain", "dump"]
 
 pub const declarations = """
   party: v0, v1
@@ -12,12 +12,19 @@ pub const declarations = """
   zone: v0, v1, v2
   season: v0, v1
   gear: v0, v1
-  action: keep, land, sell, discard, report
+  action: keep, land, sell, discard, report, retain, dump
   action sell implies land
   action land implies keep
+  action keep implies retain
+  action retain implies keep
+  action dump implies discard
   action discard excludes keep
+  action sell excludes dump
 
   """
+
+// The two `excludes` lines above, each both ways round.
+const exclusions = [(3, 0), (0, 3), (2, 6), (6, 2)]
 
 // A value for each dimension.
 pub type Point = [Size; 5]
@@ -54,16 +61,24 @@ pub fn Clause.covers(self, point: Point) -> Bool {
 // Each way to act is the list of the actions that are done.
 const conducts: List<List<Int>> = [
   [],
-  [0],
-  [0, 1],
-  [0, 1, 2],
+  [0, 5],
+  [0, 1, 5],
+  [0, 1, 2, 5],
   [3],
+  [3, 6],
   [4],
-  [0, 4],
-  [0, 1, 4],
-  [0, 1, 2, 4],
+  [0, 4, 5],
+  [0, 1, 4, 5],
+  [0, 1, 2, 4, 5],
   [3, 4],
+  [3, 4, 6],
 ]
+
+fn involves(action: Int, other: Int) -> Bool {
+  conducts.all(done => done.has(other) or not done.has(action))
+}
+
+fn are_synonyms(a: Int, b: Int) -> Bool { conducts.all(done => done.has(a) == done.has(b)) }
 
 // Whether a party can obey all of these while it uses every permission among them.
 pub fn can_follow(clauses: [Clause]) -> Bool {
@@ -99,10 +114,21 @@ pub fn overriders(draft: [Clause], clause: Clause, point: Point) -> List<Clause>
   })
 }
 
+fn only_gives_way(loser: Clause, winner: Clause) -> Bool {
+  if loser.mode == "must not" { return not are_synonyms(winner.action, loser.action) }
+  loser.mode == "must" and winner.mode == "may" and not exclusions.any(((one, other)) => {
+    are_synonyms(one, winner.action) and involves(loser.action, other)
+  })
+}
+
 pub fn binds(draft: [Clause], clause: Clause, point: Point) -> Bool {
   clause.covers(point)
     and displacers(draft, clause, point).is_empty()
-    and overriders(draft, clause, point).is_empty()
+    and overriders(draft, clause, point).all(winner => only_gives_way(clause, winner))
+}
+
+pub fn is_unsettled(draft: [Clause], a: Clause, b: Clause, point: Point) -> Bool {
+  contradict(a, b) and not outranks(draft, a, b, point) and not outranks(draft, b, a, point)
 }
 
 // The situations in which each pair of articles clashes.
@@ -112,7 +138,7 @@ pub fn clashes_in(draft: [Clause]) -> Map<(Int, Int), List<Point>> {
     binding = draft.filter(clause => binds(draft, clause, point))
     for a in binding {
       for b in binding {
-        if a.number < b.number and contradict(a, b) {
+        if a.number < b.number and is_unsettled(draft, a, b, point) {
           found.get_or_insert((a.number, b.number), []).push(point)
         }
       }
@@ -163,7 +189,7 @@ pub fn random_clause(edit rng: random.Rng, number: Int, below: [Int]) -> Clause 
     var clause = Clause {
       number,
       mode: ["must", "must", "may", "must not", "must not", ""][rng.below(6)],
-      action: [0, 0, 1, 1, 2, 3, 4][rng.below(7)],
+      action: [0, 0, 1, 1, 2, 2, 3, 3, 4, 5, 6][rng.below(11)],
       when: random_conditions(edit rng),
       unless: random_conditions(edit rng),
       overrides: [],

@@ -2,7 +2,7 @@
 //
 // The three spec functions define that for one situation. The code finds it for all situations at
 // once. Both only look at earlier articles, since in a Ranking no later one has precedence.
-import ./actions { Actions }
+import ./actions { Actions, Rule }
 import ./articles { Article, Ranking }
 import ./regions { Region, Situation }
 
@@ -77,6 +77,45 @@ pub proof fn only_set_aside_as_declared(
   claim is_in_force(actions, articles, at, situation) == articles[at].scope.has(situation)
 
   prove every higher in 0..at { not prevails(actions, articles, higher, at, situation) }
+}
+
+// An override for one particular way of doing a banned action never lifts the whole ban, which
+// would hide its other clashes. Only one that covers every way of doing it can.
+pub proof fn ban_only_lifted_as_a_whole(
+  actions: Actions,
+  articles: [Article],
+  at: Int,
+  ban: Rule,
+  situation: Situation,
+) {
+  require applies(actions, articles, at, situation)
+  require articles[at].rule == ban and ban.mode == :must_not
+  claim is_in_force(actions, articles, at, situation) or any winner in 0..at {
+    is_in_force(actions, articles, winner, situation)
+      and prevails(actions, articles, winner, at, situation)
+      and articles[winner].rule is some(rule)
+      and actions.involves(ban.action, rule.action)
+  }
+}
+
+// Nor does a permission lift a duty, unless it covers every way of doing what the duty excludes.
+pub proof fn duty_only_lifted_as_a_whole(
+  actions: Actions,
+  articles: [Article],
+  at: Int,
+  duty: Rule,
+  situation: Situation,
+) {
+  require applies(actions, articles, at, situation)
+  require articles[at].rule == duty and duty.mode == :must
+  claim is_in_force(actions, articles, at, situation) or any winner in 0..at {
+    is_in_force(actions, articles, winner, situation)
+      and prevails(actions, articles, winner, at, situation)
+      and articles[winner].rule is some(rule)
+      and (rule.mode != :may or any pair in actions.exclusions {
+        actions.involves(duty.action, pair.1) and actions.involves(pair.0, rule.action)
+      })
+  }
 }
 
 pub fn conflict(actions: Actions, a: Article, b: Article) -> Bool {
