@@ -1,10 +1,7 @@
 # Notes
 
 ## Open questions about the spec
-- **Does precedence carry along a chain?** If 1 overrides 2 and 2 overrides 3, then 1 prevails over 3 here, but only in situations where 2 applies too. Elsewhere nobody has ranked 1 and 3, so their clash is reported.
-- **Does an article that has lost still clash with a third one?** Here it doesn't. Where it's overridden it binds nobody, so it clashes with nothing, and sets nothing else aside.
-- **Is a circle an error if its articles never meet in one situation?** Here it is, since widening one scope would make it matter. Exceptions count as links in a circle.
-- **Is a permission against a prohibition a clash?** A party could comply by not using the permission, but the text contradicts itself. It's reported, under a heading that says so.
+None.
 
 ## Rules that must always hold
 1. A clash is reported only where both articles apply, and no declared override or exception settles it.
@@ -14,10 +11,16 @@
 5. Circular precedence is an error, and the order of the articles in the file never picks a winner.
 6. A proposal is said to remove a clash only if that clash is gone in every situation, and any clash that it brings in is shown.
 7. A line that can't be understood is an error, and is never skipped.
+8. An override for one particular action never hides the loser's clash with a third article. The loser only gives way, as README.md sets out.
+9. Two articles are never reported to clash where one prevails over the other.
 
 ## Other rules
+- If 1 overrides 2 and 2 overrides 3, then 1 prevails over 3, but only in situations where 2 applies too. Elsewhere nobody has ranked 1 and 3, so their clash is reported.
+- Any declared circle is an error, even if its articles never meet in one situation. Exceptions count as links in a circle.
+- A permission against a ban is a clash, though a party could comply by not using the permission.
 - A chain of precedence is made of overrides only. An exception doesn't inherit the precedence of the article that it displaces.
-- An exception that has been overridden displaces nothing, so the general article applies again there.
+- An article that's set aside clashes with nothing there, and overrides nothing. If it's an exception, it displaces nothing, so the general article applies again.
+- `explain` lists the winners that an article gives way to on its own line, and their lines don't mention it. One that's set aside is "Overridden by" all that win against it, even those that it would only give way to.
 - Two articles that clash with each other are both still in force, and can set others aside.
 - Actions may imply each other in a circle, which makes them synonyms. An action that involves two which exclude each other is an error.
 - A condition that nothing meets is an error, and so is an article that covers no situation, or has neither a rule nor an `exception to`.

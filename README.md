@@ -31,7 +31,7 @@ combine, take some as adopted. The others are then tried on top of those.
 
     tmp/main check examples/northern-banks.treaty --adopt norland-1 --adopt estria-1
 
-To see which articles are in force, displaced or overridden in one situation:
+To see which articles are in force, give way, or are displaced or overridden in one situation:
 
     tmp/main explain examples/northern-banks.treaty --party Norland --species cod \
       --zone north-bank --season spring --gear handline
@@ -93,26 +93,40 @@ five can have groups.
 
 Two rules conflict if one requires or permits an action that involves what the other bans, or if
 their actions exclude each other and at least one is required. They *clash* where both articles are
-in force. NOTES.md has the finer points.
+in force and neither prevails over the other.
+
+An article that loses a conflict only *gives way* to the winner if:
+- it's a ban, and the winner's action is neither the banned action nor a synonym of it; or
+- it's a `must`, the winner is a `may`, and no `excludes` sets the permitted action itself, or a
+  synonym of it, against an action that the duty involves.
+
+It then has no clash with that winner, but stays in force, so it still clashes with other articles,
+overrides them and displaces them. Any other loss *sets it aside*, whatever else it gives way to.
+So `must not keep` gives way to `may land`, but is set aside by `may keep`. NOTES.md has the finer
+points.
 
 ## What's proved, and what's tested
-These are proved for every draft and situation, given the articles in order of precedence and the
-test of whether two rules conflict:
-- The search finds two articles just where both are in force and their rules conflict. It misses no
-  such pair, and each example is such a situation.
+These are proved for every draft and situation, given the articles in order of precedence, what
+each action involves, and the tests of whether two rules conflict and whether a loser only gives way:
+- The search finds two articles just where both are in force, their rules conflict and neither
+  prevails. It misses no such pair, and each example is such a situation.
 - A clash that it finds is within both articles' scopes, and neither overrides the other or is an
   exception to it.
 - An article is only set aside where another one is in force and within its own scope. One that no
   article overrides or makes an exception to is in force throughout its scope.
+- An override for one particular action leaves the loser in force, so its other clashes are found.
+  That is, an override only sets a ban aside if the banned action involves the winner's. A `may`
+  only sets a duty aside if the duty excludes an action that involves the permitted one.
 - Given the clashes before and after a proposal, one is called removed just when its two articles
   no longer clash at all, and every newly clashing pair is listed.
 
 That the order of precedence has no circle is checked on every run, before any clash is looked for.
 
 The rest is only tested: reading the file into scopes and links, ranking the articles, following
-implied actions, deciding whether two rules conflict, applying proposals, sorting and counting what
-was found, `explain`, and the report's text. Both commands are compared, on random treaties, with a
-plain model that visits every situation and tries every way to act.
+implied actions, deciding whether two rules conflict, that the other losses do set an article aside,
+applying proposals, sorting and counting what was found, `explain`, and the report's text. Both
+commands are compared, on random treaties, with a plain model that visits every situation and tries
+every way to act.
 
 There are no limits on size. These times are for random treaties with 86 million situations. Each
 proposal costs about as much as the draft itself.

@@ -1,4 +1,5 @@
-// Actions, how they bear on each other, and when two rules about them conflict.
+// Actions, how they bear on each other, when two rules about them conflict, and what the loser
+// keeps.
 import graph
 
 // A position in the treaty's list of actions.
@@ -40,6 +41,8 @@ pub fn Actions.involves(self, action: Action, other: Action) -> Bool {
   @involvements.has((action, other))
 }
 
+fn Actions.are_synonyms(self, a: Action, b: Action) -> Bool { @involves(a, b) and @involves(b, a) }
+
 // Two actions that exclude each other, of which `a` involves the first and `b` the second.
 pub fn Actions.exclusion(self, a: Action, b: Action) -> (Action, Action)? {
   @exclusions.first_where(((left, right)) => @involves(a, left) and @involves(b, right))
@@ -59,5 +62,17 @@ pub fn Actions.conflict(self, a: Rule, b: Rule) -> Bool {
     (_, :must_not) => @involves(a.action, b.action)
     (:must_not, _) => @involves(b.action, a.action)
     else => @exclusion(a.action, b.action) is not none
+  }
+}
+
+// Of two rules that conflict, whether the winner is only about one particular way of going against
+// the loser. If so, the loser gives way to it, and isn't set aside.
+pub fn Actions.only_gives_way(self, loser: Rule, winner: Rule) -> Bool {
+  match (loser.mode, winner.mode) {
+    (:must_not, _) => not @are_synonyms(winner.action, loser.action)
+    (:must, :may) => not @exclusions.any(((left, right)) => {
+      @are_synonyms(winner.action, left) and @involves(loser.action, right)
+    })
+    else => false
   }
 }

@@ -22,6 +22,16 @@ test "actions that exclude each other can both be allowed, unless one is require
   expect fishing().exclusion(sell, discard) == (keep, discard)
 }
 
+test "a duty gives way to a permission, unless any exclusion names the permitted action" {
+  dump = 4
+  actions =
+    Actions(5, [(land, keep), (sell, land), (dump, discard)], [(discard, keep), (sell, dump)])
+
+  leave = Rule { mode: :may, action: dump }
+  expect actions.only_gives_way(Rule { mode: :must, action: land }, leave)
+  expect not actions.only_gives_way(Rule { mode: :must, action: sell }, leave)
+}
+
 type Few = Size where it < 4
 
 // A conduct is a set of actions, with one bit for each.

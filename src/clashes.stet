@@ -1,10 +1,11 @@
 // Finds the clashes that a draft leaves unresolved.
 import ./actions { Actions, Rule }
 import ./articles { Article, Ranking, number_order }
-import ./precedence { conflict, is_in_force, prevails }
+import ./precedence { Standing, are_right, conflict, is_in_force, prevails }
 import ./regions { Region, Situation }
 
-// Two articles clash where both are in force, if their rules conflict.
+// Two articles clash where both are in force and neither prevails, if their rules conflict. Only
+// the earlier one could prevail.
 pub spec fn is_clash(
   actions: Actions,
   articles: [Article],
@@ -16,6 +17,7 @@ pub spec fn is_clash(
     and conflict(actions, articles[a], articles[b])
     and is_in_force(actions, articles, a, situation)
     and is_in_force(actions, articles, b, situation)
+    and not prevails(actions, articles, a, b, situation)
 }
 
 // Negotiators are never sent after a clash that's outside an article's scope, or that they settled.
@@ -65,13 +67,29 @@ pub fn clashing_pairs(actions: Actions, ranking: Ranking) -> List<Pair> {
         every other in 0..done { is_listed(actions, ranking.articles, pairs, other, done) }
       }
 
-      if not conflict(actions, ranking.articles[a], ranking.articles[b]) { continue }
-      situations = standings[a].in_force.intersection(standings[b].in_force)
+      situations = where_clashing(actions, ranking.articles, standings, a, b)
       if situations.first() is some(example) { pairs.push(Pair { a, b, situations, example }) }
     }
   }
 
   pairs
+}
+
+fn where_clashing(
+  actions: Actions,
+  articles: [Article],
+  standings: [Standing],
+  a: Size,
+  b: Size,
+) -> Region {
+  proved require a < b < standings.size == articles.size and are_right(actions, articles, standings)
+  claim every situation: Situation {
+    result.has(situation) == is_clash(actions, articles, a, b, situation)
+  }
+
+  if not conflict(actions, articles[a], articles[b]) { return Region.empty() }
+  both_in_force = standings[a].in_force.intersection(standings[b].in_force)
+  both_in_force.without(standings[b].where_giving_way(a))
 }
 
 // What a report quotes of an article.

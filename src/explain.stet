@@ -8,7 +8,10 @@ import ./regions { Region, Situation }
 import ./treaty { Treaty }
 
 // Each case holds the positions of the other articles that are involved.
-type Status = displaced(by: List<Int>) | overridden(by: List<Int>) | in_force(clashes: List<Int>)
+type Status =
+  | displaced(by: List<Int>)
+  | overridden(by: List<Int>)
+  | in_force(gives_way_to: List<Int>, clashes: List<Int>)
 
 // Fails if the draft's precedence is circular, even among articles that don't apply here.
 pub fn report(treaty: Treaty, situation: Situation) -> Report {
@@ -24,7 +27,7 @@ pub fn report(treaty: Treaty, situation: Situation) -> Report {
   for at, article in ranking.articles {
     if article.scope.is_empty() { continue }
     status = status_of(treaty.actions, ranking.articles, standings, at)
-    if status is :in_force(others) and not others.is_empty() { has_clashes = true }
+    if status is :in_force(_, others) and not others.is_empty() { has_clashes = true }
     entries.push((article.number, "{heading(treaty, article)}\n  {describe(ranking, status)}\n"))
   }
 
@@ -48,10 +51,21 @@ fn status_of(actions: Actions, articles: [Article], standings: [Standing], at: S
   }
 
   opponents = in_force.filter(other => conflict(actions, articles[other], article))
-  if not standings[at].in_force.is_empty() { return :in_force(opponents) }
+  if not standings[at].in_force.is_empty() {
+    winners = opponents.filter(other => gives_way(standings, at, other))
+    unranked = opponents.filter(other => {
+      not gives_way(standings, at, other) and not gives_way(standings, other, at)
+    })
+
+    return :in_force(winners, unranked)
+  }
 
   prevailing = precedence.where_prevailing(actions, articles, standings[..at], article.scope)
   :overridden(opponents.filter(other => other < at and not prevailing[other].is_empty()))
+}
+
+fn gives_way(standings: [Standing], loser: Size, winner: Size) -> Bool {
+  not standings[loser].where_giving_way(winner).is_empty()
 }
 
 fn heading(treaty: Treaty, article: Article) -> Text {
@@ -63,8 +77,12 @@ fn describe(ranking: Ranking, status: Status) -> Text {
   match status {
     :displaced(by) => "Displaced by the exception in {numbers(ranking, by)}"
     :overridden(by) => "Overridden by {numbers(ranking, by)}"
-    :in_force(others) if others.is_empty() => "In force"
-    :in_force(others) => "In force, and clashes with {numbers(ranking, others)}"
+    :in_force(winners, others) => {
+      var text = "In force"
+      if not winners.is_empty() { text += ", but gives way to {numbers(ranking, winners)}" }
+      if not others.is_empty() { text += ", and clashes with {numbers(ranking, others)}" }
+      text
+    }
   }
 }
 

@@ -34,7 +34,8 @@ pub spec fn prevails(
   }
 }
 
-// An article that applies is in force, unless it loses a conflict to one that's in force.
+// An article that applies is in force, unless it loses a conflict to one that's in force, and does
+// more than give way to it.
 pub spec fn is_in_force(
   actions: Actions,
   articles: [Article],
@@ -47,6 +48,7 @@ pub spec fn is_in_force(
     and applies(actions, articles, at, situation)
     and not any higher in 0..at {
       conflict(actions, articles[higher], articles[at])
+        and not only_gives_way(actions, articles[at], articles[higher])
         and is_in_force(actions, articles, higher, situation)
         and prevails(actions, articles, higher, at, situation)
     }
@@ -122,14 +124,48 @@ pub fn conflict(actions: Actions, a: Article, b: Article) -> Bool {
   a.rule is some(first) and b.rule is some(second) and actions.conflict(first, second)
 }
 
-pub data Standing { applies: Region, in_force: Region }
+pub fn only_gives_way(actions: Actions, loser: Article, winner: Article) -> Bool {
+  loser.rule is some(lost) and winner.rule is some(won) and actions.only_gives_way(lost, won)
+}
+
+pub data Standing {
+  applies: Region,
+  in_force: Region,
+  giving_way: Map<Size, Region>,  // by the winner's position
+}
+
+// Where the article gives way to the one at `winner`, provided that both are in force.
+pub fn Standing.where_giving_way(self, winner: Size) -> Region {
+  @giving_way.get(winner) else Region.empty()
+}
 
 // Whether these are the standings of the first articles.
 pub spec fn are_right(actions: Actions, articles: [Article], standings: [Standing]) -> Bool {
   every at in 0..standings.size {
+    has_winners(actions, articles, at, standings[at].giving_way, at)
+      and every situation: Situation {
+        standings[at].applies.has(situation) == applies(actions, articles, at, situation)
+          and standings[at].in_force.has(situation) == is_in_force(actions, articles, at, situation)
+      }
+  }
+}
+
+// Whether `giving_way` is right for the article at `at`, as to the first `count` articles.
+pub spec fn has_winners(
+  actions: Actions,
+  articles: [Article],
+  at: Int,
+  giving_way: Map<Size, Region>,
+  count: Int,
+) -> Bool {
+  0 <= count <= at < articles.size and every winner: Size {
     every situation: Situation {
-      standings[at].applies.has(situation) == applies(actions, articles, at, situation)
-        and standings[at].in_force.has(situation) == is_in_force(actions, articles, at, situation)
+      (giving_way.get(winner) is some(region) and region.has(situation))
+        == (winner < count
+          and conflict(actions, articles[winner], articles[at])
+          and only_gives_way(actions, articles[at], articles[winner])
+          and applies(actions, articles, at, situation)
+          and prevails(actions, articles, winner, at, situation))
     }
   }
 }
@@ -154,25 +190,33 @@ fn next_standing(actions: Actions, articles: [Article], above: [Standing]) -> St
       and result.in_force.has(situation) == is_in_force(actions, articles, above.size, situation)
   }
 
+  claim has_winners(actions, articles, above.size, result.giving_way, above.size)
+
   article = articles[above.size]
   applying = scope_after_exceptions(actions, articles, above)
-  var in_force = copy applying
+  var in_force = copy applying, giving_way = Map<Size, Region>()
   for higher, prevailing in where_prevailing(actions, articles, above, applying) {
     invariant every situation: Situation {
       in_force.has(situation)
         == (applying.has(situation) and not any done in 0..higher {
           conflict(actions, articles[done], article)
+            and not only_gives_way(actions, article, articles[done])
             and is_in_force(actions, articles, done, situation)
             and prevails(actions, articles, done, above.size, situation)
         })
     }
 
-    if not prevailing.is_empty() and conflict(actions, articles[higher], article) {
+    invariant has_winners(actions, articles, above.size, giving_way, higher)
+
+    if prevailing.is_empty() or not conflict(actions, articles[higher], article) { continue }
+    if only_gives_way(actions, article, articles[higher]) {
+      giving_way[higher] = prevailing
+    } else {
       in_force = in_force.without(prevailing.intersection(above[higher].in_force))
     }
   }
 
-  Standing { applies: applying, in_force }
+  Standing { applies: applying, in_force, giving_way }
 }
 
 fn scope_after_exceptions(actions: Actions, articles: [Article], above: [Standing]) -> Region {

@@ -31,7 +31,7 @@ test "an override only sets aside an article that it conflicts with" {
   expect zones_in_force("1", [article("1", :must), article("2", :may, [1], ["1"])]) == [0, 1, 2, 3]
 }
 
-test "an article that has lost sets nothing aside" {
+test "an article that has been set aside sets nothing aside" {
   draft = [
     article("1", :must),
     article("2", :must_not, overrides: ["1"]),
