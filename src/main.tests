@@ -529,3 +529,126 @@ test "an article that's set aside is overridden by all that win against it" with
 
   expect_run(explain_shark, articles, CommandResult { stdout }, sharks)
 }
+
+test "turning a permission into a duty hardens its clash" with scenarios {
+  articles = """
+    article 8
+      must not keep
+      when species shark
+    article 9
+      may sell
+    proposal shall
+    amend 9
+      must sell
+    proposal ports
+    amend 9
+      may land
+    """
+
+  stdout = """
+    Clash between 8 and 9: one rules out what the other permits
+      Article 8: must not keep
+      Article 9: may sell
+      Because: sell implies land, land implies keep
+      Example: party Norland, species shark, zone bank, season spring, gear trawl
+      Extent: 2 situations, within species shark
+      Removed by: no proposal
+
+    Proposal shall
+      Hardens the clash between 8 and 9: a party can't obey both
+      Would leave 1 unresolved clash
+
+    Proposal ports
+      Changes no clash
+      Would leave 1 unresolved clash
+
+    1 unresolved clash among 2 articles.
+
+    """
+
+  expect_run("check draft", articles, CommandResult { exit_code: 1, stdout }, sharks)
+}
+
+test "hardening a clash earns a warning, even if it's narrowed too" with scenarios {
+  articles = """
+    article 4
+      must land
+    article 8
+      must not keep
+      when species shark
+    article 9
+      may sell
+    proposal swap
+    delete 4
+    amend 9
+      must sell
+      when gear trawl
+    """
+
+  stdout = """
+    Clash between 4 and 8: a party can't obey both
+      Article 4: must land
+      Article 8: must not keep
+      Because: land implies keep
+      Example: party Norland, species shark, zone bank, season spring, gear trawl
+      Extent: 2 situations, within species shark
+      Removed by: swap (but it causes another)
+
+    Clash between 8 and 9: one rules out what the other permits
+      Article 8: must not keep
+      Article 9: may sell
+      Because: sell implies land, land implies keep
+      Example: party Norland, species shark, zone bank, season spring, gear trawl
+      Extent: 2 situations, within species shark
+      Removed by: no proposal
+
+    Proposal swap
+      Removes the clash between 4 and 8
+      Hardens the clash between 8 and 9: a party can't obey both
+      Narrows the clash between 8 and 9
+        Still in: 1 situation, within species shark and gear trawl
+        Example: party Norland, species shark, zone bank, season spring, gear trawl
+      Would leave 1 unresolved clash
+
+    2 unresolved clashes among 3 articles.
+
+    """
+
+  expect_run("check draft", articles, CommandResult { exit_code: 1, stdout }, sharks)
+}
+
+test "turning a duty into a permission softens its clash, which may spread too" with scenarios {
+  articles = """
+    article 4
+      must land
+      when gear trawl
+    article 8
+      must not keep
+      when species shark
+    proposal optional
+    amend 4
+      may land
+    """
+
+  stdout = """
+    Clash between 4 and 8: a party can't obey both
+      Article 4: must land
+      Article 8: must not keep
+      Because: land implies keep
+      Example: party Norland, species shark, zone bank, season spring, gear trawl
+      Extent: 1 situation, within species shark and gear trawl
+      Removed by: no proposal
+
+    Proposal optional
+      Softens the clash between 4 and 8: one rules out what the other permits
+      Spreads the clash between 4 and 8
+        Newly in: 1 situation, within species shark and gear line
+        Example: party Norland, species shark, zone bank, season spring, gear line
+      Would leave 1 unresolved clash
+
+    1 unresolved clash among 2 articles.
+
+    """
+
+  expect_run("check draft", articles, CommandResult { exit_code: 1, stdout }, sharks)
+}
