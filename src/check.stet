@@ -54,14 +54,7 @@ fn count_clashes(count: Int) -> Text { count.with_noun("unresolved clash", "unre
 
 // The rest of a line that ends with "clash", and then the details.
 fn describe_clash(treaty: Treaty, clash: Clash, indent: Str) -> Text {
-  is_permission = clash.first.rule.mode == :may or clash.second.rule.mode == :may
-  problem = if is_permission {
-    "one rules out what the other permits"
-  } else {
-    "a party can't obey both"
-  }
-
-  var text = "{between(clash)}: {problem}\n"
+  var text = "{between(clash)}: {clash.severity().heading}\n"
   for side in [clash.first, clash.second] {
     label = phrases.titled("Article", side.number, side.title)
     text += "{indent}{label}: {phrases.rule(treaty, side.rule)}\n"

@@ -6,9 +6,7 @@ import ./model { Clause, Point }
 fn findings(text: Str) -> List<Text> {
   report(treaty.parse(text)).text
     .lines()
-    .map(
-      line => line.trim().cut_text(", within").0.cut_text(": a party").0.cut_text(": one rules").0
-    )
+    .map(line => line.trim().cut_text(", within").0)
     .filter(
       line => not (line.is_empty() or line.starts_with("Article") or line.starts_with("Because"))
     )
@@ -23,14 +21,29 @@ fn total(count: Int) -> Text {
   "{count} unresolved clash{if count == 1 { "" } else { "es" }}"
 }
 
+// Whether a party that uses no permission can obey both of these articles.
+fn can_obey(draft: [Clause], pair: (Int, Int)) -> Bool {
+  model.can_follow(
+    draft.filter(clause => [pair.0, pair.1].has(clause.number) and clause.mode != "may")
+  )
+}
+
+fn heading(draft: [Clause], pair: (Int, Int)) -> Str {
+  if can_obey(draft, pair) {
+    "one rules out what the other permits"
+  } else {
+    "a party can't obey both"
+  }
+}
+
 fn expected_findings(draft: [Clause], amended: [Clause]) -> List<Text> {
   before = model.clashes_in(draft)
   after = model.clashes_in(amended)
-  causes_another = after.any(
-    (pair, points) => points.any(
-      point => not (before.get(pair) is some(old_points) and old_points.has(point))
-    )
-  )
+  causes_another = after.any((pair, points) => {
+    old_points = before.get(pair) else return true
+    is_hardened = can_obey(draft, pair) and not can_obey(amended, pair)
+    is_hardened or points.any(point => not old_points.has(point))
+  })
 
   var lines = List<Text>(), effects = List<Text>()
   for (a, b) in before.keys().sorted() {
@@ -44,7 +57,7 @@ fn expected_findings(draft: [Clause], amended: [Clause]) -> List<Text> {
     }
 
     lines.append([
-      "Clash between {a} and {b}",
+      "Clash between {a} and {b}: {heading(draft, (a, b))}",
       example(points),
       "Extent: {size(points)}",
       "Removed by: {remover}",
@@ -53,6 +66,11 @@ fn expected_findings(draft: [Clause], amended: [Clause]) -> List<Text> {
     left = after.get((a, b)) else {
       effects.push("Removes the clash between {a} and {b}")
       continue
+    }
+
+    if heading(draft, (a, b)) != heading(amended, (a, b)) {
+      verb = if can_obey(amended, (a, b)) { "Softens" } else { "Hardens" }
+      effects.push("{verb} the clash between {a} and {b}: {heading(amended, (a, b))}")
     }
 
     added = left.filter(point => not points.has(point))
@@ -75,7 +93,7 @@ fn expected_findings(draft: [Clause], amended: [Clause]) -> List<Text> {
     if before.has((a, b)) { continue }
     points = after[(a, b)]
     effects.append([
-      "Causes a new clash between {a} and {b}",
+      "Causes a new clash between {a} and {b}: {heading(amended, (a, b))}",
       example(points),
       "Extent: {size(points)}",
     ])
@@ -105,6 +123,24 @@ test "the report agrees with the model" (seed: u64) {
       amended[at] = model.random_clause(edit rng, draft[at].number, below)
       text += amended[at].text("amend")
     }
+  }
+
+  expect findings(text) == expected_findings(draft, amended)
+}
+
+// The deletion removes clashes, so that the warning under "Removed by" is put to the test.
+test "the report agrees with the model when duties and permissions change places" (seed: u64) {
+  var rng = random.new(seed)
+  draft = model.random_draft(edit rng).map(clause => Clause { ..clause, when: [] })
+  var amended = copy draft, text = model.file_text(edit rng, draft) + "proposal p\n"
+  deleted = amended.remove(rng.below(draft.size)).number
+  text += "delete {deleted}\n"
+  for edit clause in amended {
+    if (clause.mode != "may" and clause.mode != "must") or rng.below(2) == 0 { continue }
+    clause.mode = if clause.mode == "may" { "must" } else { "may" }
+    clause.overrides.retain(number => number != deleted)
+    clause.exception_to.retain(number => number != deleted)
+    text += clause.text("amend")
   }
 
   expect findings(text) == expected_findings(draft, amended)

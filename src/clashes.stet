@@ -100,6 +100,16 @@ pub data Clash { first: Side, second: Side, situations: Region, example: Situati
 
 pub fn Clash.numbers(self) -> (Text, Text) { (@first.number, @second.number) }
 
+pub table Severity | heading: Str {
+  soft             | "one rules out what the other permits"
+  hard             | "a party can't obey both"
+}
+
+// A party can always get round a clash with a permission, by not using it.
+pub fn Clash.severity(self) -> Severity {
+  if @first.rule.mode == :may or @second.rule.mode == :may { :soft } else { :hard }
+}
+
 // Lists a draft's clashes by their articles' numbers. Fails if its precedence is circular.
 pub fn find(actions: Actions, draft: [Article]) -> List<Clash> {
   ranking = articles.rank(draft)

@@ -42,6 +42,15 @@ pub type Effect =
 // `effects` has an item for each clash that there was before.
 pub data Comparison { effects: List<Effect>, new_clashes: List<Clash> }
 
+// Whether these are the same two articles, and no party is worse off under them in any situation.
+spec fn is_no_worse(clash: Clash, than: Clash) -> Bool {
+  clash.numbers() == than.numbers()
+    and (clash.severity() == :soft or than.severity() == :hard)
+    and every situation: Situation {
+      if clash.situations.has(situation) { than.situations.has(situation) }
+    }
+}
+
 pub fn compare(before: [Clash], after: [Clash]) -> Comparison {
   // A clash is called removed just when its two articles no longer clash anywhere.
   claim result.effects.size == before.size
@@ -53,6 +62,22 @@ pub fn compare(before: [Clash], after: [Clash]) -> Comparison {
   claim every clash in after {
     before.any(other => other.numbers() == clash.numbers())
       or result.new_clashes.any(other => other.numbers() == clash.numbers())
+  }
+
+  // A clash is only passed over in silence if it's just as bad as it was, in the same situations.
+  claim every at, clash in before {
+    if result.effects[at] is :unchanged {
+      any other in after {
+        is_no_worse(other, than: clash) and is_no_worse(clash, than: other)
+      }
+    }
+  }
+
+  // A proposal only goes without a warning if it makes no clash worse.
+  claim if not result.has_side_effects() {
+    every at, clash in before {
+      result.effects[at] is :removed or any other in after { is_no_worse(other, than: clash) }
+    }
   }
 
   old_positions = positions(before)
