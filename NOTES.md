@@ -13,6 +13,7 @@ None.
 7. A line that can't be understood is an error, and is never skipped.
 8. An override for one particular action never hides the loser's clash with a third article. The loser only gives way, as README.md sets out.
 9. Two articles are never reported to clash where one prevails over the other.
+10. A proposal that turns a clash with a permission into one that nobody can obey is always shown to do so.
 
 ## Other rules
 - If 1 overrides 2 and 2 overrides 3, then 1 prevails over 3, but only in situations where 2 applies too. Elsewhere nobody has ranked 1 and 3, so their clash is reported.
@@ -32,4 +33,5 @@ None.
 - An amended article keeps its title unless it's given one, and other articles' overrides of it and exceptions to it stay. Those that name a deleted article lapse.
 - Two proposals that change the same article can't both be adopted. Once one is, the other isn't tried.
 - A circle in the draft, after any adoptions, stops the report. A circle that an open proposal would make is shown under that proposal, and the rest of the report is printed. `explain` doesn't try open proposals.
+- A clash's "Hardens" or "Softens" line comes before its "Narrows" or "Spreads" lines. A rewording that keeps a clash's heading and its situations doesn't change that clash.
 - The clashes that an open proposal would cause don't affect the exit code.

@@ -26,8 +26,12 @@ prints, among other things:
         Example: party Norland, species cod, zone north-bank, season spring, gear longline
       Would leave 2 unresolved clashes
 
-Each proposal is tried alone, and any clash that it causes is shown too. To see how proposals
-combine, take some as adopted. The others are then tried on top of those.
+Each proposal is tried alone, and any clash that it causes is shown too. It *hardens* a clash if it
+turns "one rules out what the other permits" into "a party can't obey both", and *softens* it if it
+does the reverse. Under "Removed by", a proposal that causes, spreads or hardens any clash is marked
+"(but it causes another)".
+
+To see how proposals combine, take some as adopted. The others are then tried on top of those.
 
     tmp/main check examples/northern-banks.treaty --adopt norland-1 --adopt estria-1
 
@@ -119,14 +123,17 @@ each action involves, and the tests of whether two rules conflict and whether a 
   only sets a duty aside if the duty excludes an action that involves the permitted one.
 - Given the clashes before and after a proposal, one is called removed just when its two articles
   no longer clash at all, and every newly clashing pair is listed.
+- Given those, and each clash's heading, one is called hardened or softened just when its heading
+  changes, and is only left unmentioned if it keeps its heading and its situations. A proposal only
+  goes without a warning if it hardens no clash and spreads none.
 
 That the order of precedence has no circle is checked on every run, before any clash is looked for.
 
 The rest is only tested: reading the file into scopes and links, ranking the articles, following
 implied actions, deciding whether two rules conflict, that the other losses do set an article aside,
-applying proposals, sorting and counting what was found, `explain`, and the report's text. Both
-commands are compared, on random treaties, with a plain model that visits every situation and tries
-every way to act.
+applying proposals, choosing a clash's heading, sorting and counting what was found, `explain`, and
+the report's text. Both commands are compared, on random treaties, with a plain model that visits
+every situation and tries every way to act.
 
 There are no limits on size. These times are for random treaties with 86 million situations. Each
 proposal costs about as much as the draft itself.

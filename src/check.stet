@@ -1,8 +1,8 @@
 // The report that `duties check` prints.
 import ./articles { CircularPrecedence }
-import ./clashes { Clash }
+import ./clashes { Clash, Severity }
 import ./phrases
-import ./proposals { Comparison, Effect, Proposal }
+import ./proposals { Comparison, Effect, Proposal, Reach }
 import ./regions { Region }
 import ./treaty { Treaty }
 
@@ -103,8 +103,21 @@ fn describe_comparison(treaty: Treaty, before: [Clash], comparison: Comparison) 
 
 fn describe_effect(treaty: Treaty, clash: Clash, effect: Effect) -> Text {
   match effect {
-    :unchanged => ""
     :removed => "  Removes the clash {between(clash)}\n"
+    :remains(none, reach) => describe_reach(treaty, clash, reach)
+    :remains(some(severity), reach) =>
+      describe_new_severity(clash, severity) + describe_reach(treaty, clash, reach)
+  }
+}
+
+fn describe_new_severity(clash: Clash, severity: Severity) -> Text {
+  verb = if severity == :hard { "Hardens" } else { "Softens" }
+  "  {verb} the clash {between(clash)}: {severity.heading}\n"
+}
+
+fn describe_reach(treaty: Treaty, clash: Clash, reach: Reach) -> Text {
+  match reach {
+    :same => ""
     :narrowed(remaining) =>
       "  Narrows the clash {between(clash)}\n" + describe_part(treaty, "Still in", remaining)
     :spread(added) =>

@@ -1,6 +1,6 @@
 // Alternative wordings, and what they do to a draft's clashes.
 import ./articles { Article }
-import ./clashes { Clash }
+import ./clashes { Clash, Severity }
 import ./regions { Region, Situation }
 
 pub data Proposal {
@@ -32,10 +32,12 @@ pub fn Proposal.shared_article(self, other: Proposal) -> Text? {
   @numbers().first_where(number => theirs.has(number))
 }
 
-// What becomes of one clash.
-pub type Effect =
-  | removed
-  | unchanged
+// What becomes of one clash. `new_severity` is none if it keeps the one that it had.
+pub type Effect = removed | remains(new_severity: Severity?, reach: Reach)
+
+// What becomes of a clash's situations.
+pub type Reach =
+  | same
   | narrowed(remaining: Region)
   | spread(added: Region)  // it may have left some of its old situations too
 
@@ -64,9 +66,19 @@ pub fn compare(before: [Clash], after: [Clash]) -> Comparison {
       or result.new_clashes.any(other => other.numbers() == clash.numbers())
   }
 
+  // A clash is said to harden or soften just when it does.
+  claim every at, clash in before {
+    if result.effects[at] is :remains(new_severity, _) {
+      new_severity != clash.severity() and any other in after {
+        other.numbers() == clash.numbers()
+          and other.severity() == (new_severity else clash.severity())
+      }
+    }
+  }
+
   // A clash is only passed over in silence if it's just as bad as it was, in the same situations.
   claim every at, clash in before {
-    if result.effects[at] is :unchanged {
+    if result.effects[at] is :remains(none, :same) {
       any other in after {
         is_no_worse(other, than: clash) and is_no_worse(clash, than: other)
       }
@@ -84,7 +96,9 @@ pub fn compare(before: [Clash], after: [Clash]) -> Comparison {
   new_positions = positions(after)
   effects = before.map(clash => {
     at = new_positions.get(clash.numbers()) else return Effect.removed
-    effect_on_situations(clash.situations, after[at].situations)
+    severity = after[at].severity()
+    new_severity: Severity? = if severity == clash.severity() { none } else { severity }
+    :remains(new_severity, effect_on_situations(clash.situations, after[at].situations))
   })
 
   Comparison { effects, new_clashes: after.filter(clash => not old_positions.has(clash.numbers())) }
@@ -100,9 +114,7 @@ fn positions(list: [Clash]) -> Map<(Text, Text), Size> {
 }
 
 // For two articles that still clash.
-fn effect_on_situations(before: Region, after: Region) -> Effect {
-  claim result is not :removed
-
+fn effect_on_situations(before: Region, after: Region) -> Reach {
   // No new situation goes unreported.
   claim every situation: Situation {
     (after.has(situation) and not before.has(situation))
@@ -111,10 +123,11 @@ fn effect_on_situations(before: Region, after: Region) -> Effect {
 
   added = after.without(before)
   if not added.is_empty() { return :spread(added) }
-  if before.without(after).is_empty() { :unchanged } else { :narrowed(after) }
+  if before.without(after).is_empty() { :same } else { :narrowed(after) }
 }
 
-// Whether there's a clash in some situation where those two articles had none.
+// Whether a clash has hardened, or there's one in some situation where those two articles had none.
 pub fn Comparison.has_side_effects(self) -> Bool {
-  not @new_clashes.is_empty() or @effects.any(effect => effect is :spread(_))
+  not @new_clashes.is_empty()
+    or @effects.any(effect => effect is :remains(some(:hard), _) | :remains(_, :spread(_)))
 }

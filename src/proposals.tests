@@ -4,14 +4,21 @@ fn draft() -> List<Article> {
   [article("1", :must, [0, 1, 2]), article("2", :must_not, [1, 2, 3])]
 }
 
+fn describe(reach: Reach) -> Text {
+  match reach {
+    :same => "same situations"
+    :narrowed(remaining) => "narrowed to {zones_of(remaining)}"
+    :spread(added) => "spread to {zones_of(added)}"
+  }
+}
+
 fn outcome(wordings: [Article], deletions: [Text] = []) -> Text {
   amended = Proposal { name: "p", wordings, deletions }.applied_to(draft())
   comparison = compare(clashes.find(one_action(), draft()), clashes.find(one_action(), amended))
   effect = match comparison.effects[0] {
     :removed => "removed"
-    :unchanged => "unchanged"
-    :narrowed(remaining) => "narrowed to {zones_of(remaining)}"
-    :spread(added) => "spread to {zones_of(added)}"
+    :remains(none, reach) => describe(reach)
+    :remains(some(severity), reach) => "now {severity.name}, {describe(reach)}"
   }
 
   effect
@@ -30,7 +37,8 @@ test "a clash is removed by a narrower scope, an override, an exception or a del
 test "a clash that's left anywhere isn't removed, even if its example is gone" {
   expect outcome([article("1", :must, [0, 2])]) == "narrowed to [2]"
   expect outcome([article("1", :must, [3])]) == "spread to [3]"
-  expect outcome([article("1", :may, [1, 2])]) == "unchanged"
+  expect outcome([article("1", :must, [1, 2])]) == "same situations"
+  expect outcome([article("1", :may, [1, 2])]) == "now soft, same situations"
 }
 
 test "renumbering an article doesn't hide its clash" {
