@@ -118,9 +118,9 @@ each action involves, and the tests of whether two rules conflict and whether a 
   exception to it.
 - An article is only set aside where another one is in force and within its own scope. One that no
   article overrides or makes an exception to is in force throughout its scope.
-- An override for one particular action leaves the loser in force, so its other clashes are found.
-  That is, an override only sets a ban aside if the banned action involves the winner's. A `may`
-  only sets a duty aside if the duty excludes an action that involves the permitted one.
+- An override only sets a ban aside if the banned action involves the winner's. A `may` only sets a
+  duty aside if the duty excludes an action that involves the permitted one. So a ban or a duty
+  that only gives way stays in force, and its clashes with third articles are found.
 - Given the clashes before and after a proposal, one is called removed just when its two articles
   no longer clash at all, and every newly clashing pair is listed.
 - Given those, and each clash's heading, one is called hardened or softened just when its heading

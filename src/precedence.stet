@@ -54,7 +54,7 @@ pub spec fn is_in_force(
     }
 }
 
-// Nobody is let off an article by one that doesn't cover their situation, or has itself lost.
+// Nobody is let off an article by one that doesn't cover their situation, or is itself set aside.
 pub proof fn only_set_aside_within_scope(
   actions: Actions,
   articles: [Article],
