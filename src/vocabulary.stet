@@ -112,13 +112,25 @@ pub fn Vocabulary.read_action(self, edit line: Line) -> Action {
 // Fails if some action could never be done. A duty to do it would clash with no other article, and
 // yet nobody could comply.
 pub fn Vocabulary.actions(self) -> Actions {
+  claim if succeeds {
+    result.count == @action_names.size
+      and every action in 0..result.count { result.can_be_done(action) }
+  }
+
   actions = Actions(
     @action_names.size,
     @implications.map(link => (link.from, link.to)),
     @exclusions.map(link => (link.from, link.to)),
   )
 
-  for link in @exclusions {
+  for at, link in @exclusions {
+    invariant every done in 0..at {
+      every action in 0..actions.count {
+        not (actions.involves(action, @exclusions[done].from)
+          and actions.involves(action, @exclusions[done].to))
+      }
+    }
+
     for action, name in @action_names {
       if actions.involves(action, link.from) and actions.involves(action, link.to) {
         both = "`{@action_name(link.from)}` and `{@action_name(link.to)}`"
