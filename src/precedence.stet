@@ -67,6 +67,22 @@ pub proof fn only_set_aside_within_scope(
   }
 }
 
+// An exception displaces an article wherever it's in force itself, and nowhere outside its scope.
+pub proof fn only_displaced_within_scope(
+  actions: Actions,
+  ranking: Ranking,
+  at: Int,
+  situation: Situation,
+) {
+  require 0 <= at < ranking.articles.size and ranking.articles[at].scope.has(situation)
+  claim applies(actions, ranking.articles, at, situation)
+    == not any other in 0..ranking.articles.size {
+      ranking.articles[other].is_exception_to(ranking.articles[at])
+        and ranking.articles[other].scope.has(situation)
+        and is_in_force(actions, ranking.articles, other, situation)
+    }
+}
+
 // An article that nothing claims precedence over is in force throughout its scope.
 pub proof fn only_set_aside_as_declared(
   actions: Actions,
@@ -96,7 +112,9 @@ pub proof fn ban_only_lifted_as_a_whole(
     is_in_force(actions, articles, winner, situation)
       and prevails(actions, articles, winner, at, situation)
       and articles[winner].rule is some(rule)
+      and rule.mode != :must_not
       and actions.involves(ban.action, rule.action)
+      and actions.involves(rule.action, ban.action)
   }
 }
 
@@ -114,10 +132,87 @@ pub proof fn duty_only_lifted_as_a_whole(
     is_in_force(actions, articles, winner, situation)
       and prevails(actions, articles, winner, at, situation)
       and articles[winner].rule is some(rule)
+      and actions.conflict(rule, duty)
       and (rule.mode != :may or any pair in actions.exclusions {
-        actions.involves(duty.action, pair.1) and actions.involves(pair.0, rule.action)
+        actions.involves(duty.action, pair.1)
+          and actions.involves(pair.0, rule.action)
+          and actions.involves(rule.action, pair.0)
       })
   }
+}
+
+// Whether the article at `winner` is in force, prevails over the one at `loser`, and has this rule.
+spec fn wins_with(
+  actions: Actions,
+  articles: [Article],
+  winner: Int,
+  rule: Rule,
+  loser: Int,
+  situation: Situation,
+) -> Bool {
+  is_in_force(actions, articles, winner, situation)
+    and prevails(actions, articles, winner, loser, situation)
+    and articles[winner].rule == rule
+}
+
+// The other way round, an override that requires or permits the banned action itself, or a synonym
+// of it, always lifts the ban. If it didn't, negotiators would be sent after clashes that are gone.
+pub proof fn ban_is_lifted(
+  actions: Actions,
+  articles: [Article],
+  at: Int,
+  ban: Rule,
+  winner: Int,
+  rule: Rule,
+  situation: Situation,
+) {
+  require wins_with(actions, articles, winner, rule, at, situation) and rule.mode != :must_not
+  require articles[at].rule == ban and ban.mode == :must_not
+  require actions.involves(rule.action, ban.action) and actions.involves(ban.action, rule.action)
+  claim not is_in_force(actions, articles, at, situation)
+}
+
+// A duty is always lifted by a ban or a duty that goes against it, and by leave for an action that
+// it excludes, or for a synonym of one.
+pub proof fn duty_is_lifted(
+  actions: Actions,
+  articles: [Article],
+  at: Int,
+  duty: Rule,
+  winner: Int,
+  rule: Rule,
+  situation: Situation,
+) {
+  require wins_with(actions, articles, winner, rule, at, situation)
+  require articles[at].rule == duty and duty.mode == :must
+  require if rule.mode == :may {
+    any pair in actions.exclusions {
+      actions.involves(duty.action, pair.1)
+        and actions.involves(pair.0, rule.action)
+        and actions.involves(rule.action, pair.0)
+    }
+  } else {
+    actions.conflict(rule, duty)
+  }
+
+  claim not is_in_force(actions, articles, at, situation)
+}
+
+// A permission never just gives way, so nobody is told that they may do what a higher article
+// stops.
+pub proof fn permission_is_withdrawn(
+  actions: Actions,
+  articles: [Article],
+  at: Int,
+  permission: Rule,
+  winner: Int,
+  rule: Rule,
+  situation: Situation,
+) {
+  require wins_with(actions, articles, winner, rule, at, situation)
+  require articles[at].rule == permission and permission.mode == :may
+  require actions.conflict(rule, permission)
+  claim not is_in_force(actions, articles, at, situation)
 }
 
 pub fn conflict(actions: Actions, a: Article, b: Article) -> Bool {
