@@ -32,7 +32,11 @@ pub type Ranking { pub readonly articles: List<Article> }
     every earlier in 0..=later { not articles[later].has_precedence_over(articles[earlier]) }
   }
 
+// Fails if precedence is circular.
 pub fn rank(articles: [Article]) -> Ranking {
+  // No article is lost, repeated or changed.
+  claim if succeeds { is_permutation(result.articles, articles) }
+
   superiors = graph.Graph.of(articles, (edges, article) => {
     for at, other in articles {
       if other.has_precedence_over(article) { edges.add(at) }
@@ -43,7 +47,63 @@ pub fn rank(articles: [Article]) -> Ranking {
     fail describe_circle(cycle.nodes.reversed().map(at => articles[at]))
   }
 
+  proof is_reordering(articles, order)
   Ranking { articles: order.map(at => articles[at]) }
+}
+
+// A list of every position has none twice, since it has no room to.
+proof fn is_reordering(articles: [Article], order: [u32]) {
+  require order.size == articles.size and every at in order { Int(at) < articles.size }
+  require every at in 0..articles.size {
+    any found in order { Int(found) == at }
+  }
+
+  claim is_permutation(order.map(at => articles[at]), articles)
+
+  positions = range_list(0, articles.size)
+  ranked = order.map(at => Int(at))
+  prove every at in positions { ranked.has(at) }
+  pigeonhole(positions, at => at, ranked)
+  prove ranked.all_distinct(at => at)
+  prove every at: Int { ranked.count_of(at) == positions.count_of(at) }
+  prove is_permutation(ranked, positions)
+  permutation_map(ranked, positions, at => articles[at])
+  prove identical(positions.map(at => articles[at]), articles)
+  prove identical(ranked.map(at => articles[at]), order.map(at => articles[at]))
+}
+
+// A draft that has a circle is never ranked. `circle` has articles that each have precedence over
+// the next, and ends where it began.
+pub proof fn circle_is_never_ranked(draft: [Article], circle: [Article], ranking: Ranking) {
+  require circle.size > 1 and identical(circle[0], circle[circle.size - 1])
+  require every article in circle {
+    any other in draft { identical(article, other) }
+  }
+
+  require every at in 1..circle.size { circle[at - 1].has_precedence_over(circle[at]) }
+  claim not is_permutation(ranking.articles, draft)
+
+  if is_permutation(ranking.articles, draft) {
+    permutation_has_same_items(ranking.articles, draft)
+    chain_points_forward(ranking, circle, circle.size - 1)
+  }
+}
+
+spec fn Ranking.position(self, article: Article) -> Int {
+  @articles.find_where(other => identical(other, article)) else -1
+}
+
+proof fn chain_points_forward(ranking: Ranking, chain: [Article], last: Int) {
+  require 0 <= last < chain.size
+  require every article in chain {
+    any other in ranking.articles { identical(article, other) }
+  }
+
+  require every at in 1..chain.size { chain[at - 1].has_precedence_over(chain[at]) }
+  claim ranking.position(chain[0]) + last <= ranking.position(chain[last])
+  decreases last
+
+  if last > 0 { chain_points_forward(ranking, chain, last - 1) }
 }
 
 fn describe_circle(circle: [Article]) -> CircularPrecedence {
