@@ -21,6 +21,10 @@ pub fn Article.has_precedence_over(self, other: Article) -> Bool {
   @does_override(other) or @is_exception_to(other)
 }
 
+pub spec fn have_own_numbers(articles: [Article]) -> Bool {
+  articles.all_distinct(article => article.number)
+}
+
 // Each article has precedence over the next, and the last over the first.
 pub data CircularPrecedence { steps: List<Step> }
 pub data Step { number: Text, is_exception: Bool }
@@ -119,9 +123,23 @@ fn describe_circle(circle: [Article]) -> CircularPrecedence {
   CircularPrecedence { steps }
 }
 
-// A sort key that puts 2 before 10, and 4.9 before 4.10. Different numbers get different keys.
+// A sort key that puts 2 before 10, and 4.9 before 4.10.
 pub fn number_order(number: Str) -> List<(Int, List<u8>)> {
-  number.bytes.chunks_by(byte => byte.is_digit()).map(run => {
-    (if run[0].is_digit() { run.size } else { Int.max_value() }, copy run)
-  })
+  // The key spells the number out, so different numbers get different keys.
+  claim result.flat_map(part => part.1) == number.bytes
+
+  runs = number.bytes.chunks_by(byte => byte.is_digit())
+  key = runs.map(run => (if run[0].is_digit() { run.size } else { Int.max_value() }, copy run))
+  proof runs_join_up(number.bytes)
+  proof flat_map_same(key, part => part.1, runs, run => run)
+  key
+}
+
+proof fn runs_join_up(bytes: [u8]) {
+  claim bytes.chunks_by(byte => byte.is_digit()).flat_map(run => run) == bytes
+  decreases bytes.size
+
+  if bytes.size > 0 {
+    runs_join_up(bytes[bytes.chunks_by(byte => byte.is_digit())[0].size..])
+  }
 }

@@ -1,6 +1,6 @@
 // Finds the clashes that a draft leaves unresolved.
 import ./actions { Actions, Rule }
-import ./articles { Article, Ranking, number_order }
+import ./articles { Article, Ranking, have_own_numbers, number_order, rank }
 import ./precedence { Standing, are_right, conflict, is_in_force, prevails }
 import ./regions { Region, Situation }
 
@@ -59,10 +59,18 @@ pub fn clashing_pairs(actions: Actions, ranking: Ranking) -> List<Pair> {
     every a in 0..b { is_listed(actions, ranking.articles, result, a, b) }
   }
 
+  // None is listed twice.
+  claim result.all_distinct(pair => (pair.a, pair.b))
+
   standings = precedence.find_standings(actions, ranking)
   var pairs = List<Pair>()
   for b in 0..standings.size {
+    invariant every pair in pairs { pair.b < b }
+    invariant pairs.all_distinct(pair => (pair.a, pair.b))
+
     for a in 0..b {
+      invariant every pair in pairs { pair.b < b or (pair.b == b and pair.a < a) }
+      invariant pairs.all_distinct(pair => (pair.a, pair.b))
       invariant every done in 0..b {
         every other in 0..done { is_listed(actions, ranking.articles, pairs, other, done) }
       }
@@ -110,19 +118,113 @@ pub fn Clash.severity(self) -> Severity {
   if @first.rule.mode == :may or @second.rule.mode == :may { :soft } else { :hard }
 }
 
+// Whether the articles with these numbers clash, whichever of them is ranked first.
+pub spec fn is_clash_between(
+  actions: Actions,
+  articles: [Article],
+  one: Text,
+  other: Text,
+  situation: Situation,
+) -> Bool {
+  any a in 0..articles.size {
+    any b in 0..articles.size {
+      articles[a].number == one
+        and articles[b].number == other
+        and (is_clash(actions, articles, a, b, situation)
+          or is_clash(actions, articles, b, a, situation))
+    }
+  }
+}
+
+pub spec fn Side.quotes(self, article: Article) -> Bool {
+  @number == article.number and @title == article.title and article.rule == @rule
+}
+
+pub spec fn Clash.is_between(self, one: Text, other: Text) -> Bool {
+  (@first.number == one and @second.number == other)
+    or (@first.number == other and @second.number == one)
+}
+
+// Whether it quotes two of the articles, and has just the situations in which those two clash.
+pub spec fn Clash.is_right(self, actions: Actions, articles: [Article]) -> Bool {
+  (any article in articles { @first.quotes(article) })
+    and (any article in articles { @second.quotes(article) })
+    and number_order(@first.number) < number_order(@second.number)
+    and @situations.has(@example)
+    and every situation: Situation {
+      @situations.has(situation)
+        == is_clash_between(actions, articles, @first.number, @second.number, situation)
+    }
+}
+
+// Whether the list has every clash among these ranked articles, once, and nothing else.
+pub spec fn are_the_clashes(actions: Actions, articles: [Article], clashes: [Clash]) -> Bool {
+  (every clash in clashes { clash.is_right(actions, articles) })
+    and clashes.all_distinct(clash => (clash.first.number, clash.second.number))
+    and every b in 0..articles.size {
+      every a in 0..b {
+        every situation: Situation {
+          if is_clash(actions, articles, a, b, situation) {
+            any clash in clashes { clash.is_between(articles[a].number, articles[b].number) }
+          }
+        }
+      }
+    }
+}
+
 // Lists a draft's clashes by their articles' numbers. Fails if its precedence is circular.
 pub fn find(actions: Actions, draft: [Article]) -> List<Clash> {
-  ranking = articles.rank(draft)
-  var clashes = List<Clash>()
-  for pair in take clashing_pairs(actions, ranking) {
-    Pair { a, b, situations, example } = take pair
-    var first = side_of(ranking.articles[a]), second = side_of(ranking.articles[b])
-    if number_order(second.number) < number_order(first.number) { swap(edit first, edit second) }
-    clashes.push(Clash { first, second, situations, example })
+  claim fails == (rank(draft) fails _)
+  claim if succeeds and have_own_numbers(draft) {
+    are_the_clashes(actions, rank(draft).articles, result)
   }
 
+  ranking = rank(draft)
+  proof permutation_distinct(ranking.articles, draft, article => article.number)
+  var clashes = unsorted_clashes(actions, ranking)
+  spec unsorted = clashes
   clashes.sort_by(clash => (number_order(clash.first.number), number_order(clash.second.number)))
+  proof permutation_has_same_items(clashes, unsorted)
+  proof permutation_distinct(clashes, unsorted, clash => (clash.first.number, clash.second.number))
   clashes
+}
+
+fn unsorted_clashes(actions: Actions, ranking: Ranking) -> List<Clash> {
+  claim if have_own_numbers(ranking.articles) { are_the_clashes(actions, ranking.articles, result) }
+
+  pairs = clashing_pairs(actions, ranking)
+  spec all = pairs
+  var clashes = List<Clash>()
+  for at, pair in take pairs {
+    invariant clashes.size == at
+    invariant every done in 0..at {
+      clashes[done].is_between(
+        ranking.articles[all[done].a].number,
+        ranking.articles[all[done].b].number,
+      )
+    }
+
+    invariant if have_own_numbers(ranking.articles) {
+      every clash in clashes { clash.is_right(actions, ranking.articles) }
+    }
+
+    clashes.push(clash_of(ranking.articles, pair))
+  }
+
+  clashes
+}
+
+fn clash_of(articles: [Article], take pair: Pair) -> Clash {
+  claim identical(result.situations, old pair.situations) and result.example == old pair.example
+  claim result.first.number == result.second.number
+    or number_order(result.first.number) < number_order(result.second.number)
+  claim (result.first.quotes(articles[old pair.a]) and result.second.quotes(articles[old pair.b]))
+    or (result.first.quotes(articles[old pair.b]) and result.second.quotes(articles[old pair.a]))
+
+  Pair { a, b, situations, example } = take pair
+  var first = side_of(articles[a]), second = side_of(articles[b])
+  if number_order(second.number) < number_order(first.number) { swap(edit first, edit second) }
+  Clash { first, second, situations, example }
 }
 
 fn side_of(article: Article) -> Side {
