@@ -25,6 +25,10 @@ pub spec fn have_own_numbers(articles: [Article]) -> Bool {
   articles.all_distinct(article => article.number)
 }
 
+pub spec fn numbered(articles: [Article], number: Text) -> Article? {
+  articles.first_where(article => article.number == number)
+}
+
 // Each article has precedence over the next, and the last over the first.
 pub data CircularPrecedence { steps: List<Step> }
 pub data Step { number: Text, is_exception: Bool }

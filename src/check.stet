@@ -1,5 +1,5 @@
 // The report that `duties check` prints.
-import ./articles { CircularPrecedence }
+import ./articles { CircularPrecedence, have_own_numbers }
 import ./clashes { Clash, Severity }
 import ./phrases
 import ./proposals { Comparison, Effect, Proposal, Reach }
@@ -40,6 +40,8 @@ pub fn report(treaty: Treaty) -> Report {
 }
 
 fn try_proposal(treaty: Treaty, before: [Clash], proposal: Proposal) -> Outcome {
+  proved require have_own_numbers(proposal.wordings)
+
   if treaty.obstacle(proposal) is some(reason) { return :not_tried(reason) }
   after = clashes.find(treaty.actions, proposal.applied_to(treaty.draft)) catch circle {
     return :circular(circle)

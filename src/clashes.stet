@@ -174,10 +174,9 @@ pub spec fn are_the_clashes(actions: Actions, articles: [Article], clashes: [Cla
 
 // Lists a draft's clashes by their articles' numbers. Fails if its precedence is circular.
 pub fn find(actions: Actions, draft: [Article]) -> List<Clash> {
+  proved require have_own_numbers(draft)
   claim fails == (rank(draft) fails _)
-  claim if succeeds and have_own_numbers(draft) {
-    are_the_clashes(actions, rank(draft).articles, result)
-  }
+  claim if succeeds { are_the_clashes(actions, rank(draft).articles, result) }
 
   ranking = rank(draft)
   proof permutation_distinct(ranking.articles, draft, article => article.number)
@@ -190,7 +189,8 @@ pub fn find(actions: Actions, draft: [Article]) -> List<Clash> {
 }
 
 fn unsorted_clashes(actions: Actions, ranking: Ranking) -> List<Clash> {
-  claim if have_own_numbers(ranking.articles) { are_the_clashes(actions, ranking.articles, result) }
+  proved require have_own_numbers(ranking.articles)
+  claim are_the_clashes(actions, ranking.articles, result)
 
   pairs = clashing_pairs(actions, ranking)
   spec all = pairs
@@ -204,9 +204,7 @@ fn unsorted_clashes(actions: Actions, ranking: Ranking) -> List<Clash> {
       )
     }
 
-    invariant if have_own_numbers(ranking.articles) {
-      every clash in clashes { clash.is_right(actions, ranking.articles) }
-    }
+    invariant every clash in clashes { clash.is_right(actions, ranking.articles) }
 
     clashes.push(clash_of(ranking.articles, pair))
   }

@@ -1,5 +1,5 @@
 // Alternative wordings, and what they do to a draft's clashes.
-import ./articles { Article }
+import ./articles { Article, have_own_numbers, numbered }
 import ./clashes { Clash, Severity }
 import ./regions { Region, Situation }
 
@@ -10,24 +10,91 @@ pub data Proposal {
   deletions: List<Text> = [],
 }
 
+pub spec fn Proposal.changes(self, number: Text) -> Bool {
+  @deletions.has(number) or any wording in @wordings { wording.number == number }
+}
+
+// What the proposal leaves under a number, given what the draft had there.
+pub spec fn Proposal.outcome(self, number: Text, before: Article?) -> Article? {
+  kept: Article? = if @deletions.has(number) { none } else { before }
+  wording = numbered(@wordings, number) else return kept
+  reworded(kept, wording)
+}
+
+// An amended article keeps its title, unless it's given one.
+spec fn reworded(before: Article?, wording: Article) -> Article {
+  if before is some(article) and wording.title.is_empty() {
+    Article { ..wording, title: article.title }
+  } else {
+    wording
+  }
+}
+
 pub fn Proposal.applied_to(self, take draft: List<Article>) -> List<Article> {
+  proved require have_own_numbers(draft) and have_own_numbers(@wordings)
+  claim have_own_numbers(result)
+  claim every number: Text {
+    identical(numbered(result, number), @outcome(number, numbered(old draft, number)))
+  }
+
+  // It leaves alone every article that it doesn't name.
+  claim every number: Text {
+    @changes(number) or identical(numbered(result, number), numbered(old draft, number))
+  }
+
   draft.retain(article => not @deletions.has(article.number))
-  for wording in @wordings {
-    if edit draft.first_where(article => article.number == wording.number) is some(article) {
-      title: Text = if wording.title.is_empty() { article.title } else { wording.title }
-      article = Article { ..wording, title }
+  spec kept = draft
+  prove every number: Text {
+    if @deletions.has(number) {
+      numbered(kept, number) is none
     } else {
-      draft.push(wording)
+      identical(numbered(kept, number), numbered(old draft, number))
     }
   }
 
+  for at, wording in @wordings {
+    invariant have_own_numbers(draft)
+    invariant every number: Text {
+      if numbered(@wordings[..at], number) is some(done) {
+        numbered(draft, number) is some(article)
+          and identical(article, reworded(numbered(kept, number), done))
+      } else {
+        identical(numbered(draft, number), numbered(kept, number))
+      }
+    }
+
+    reword(edit draft, wording)
+  }
+
   draft
+}
+
+fn reword(edit draft: List<Article>, wording: Article) {
+  proved require have_own_numbers(draft)
+  claim have_own_numbers(draft)
+  claim numbered(draft, wording.number) is some(article)
+    and identical(article, reworded(numbered(old draft, wording.number), wording))
+  claim every number: Text {
+    number == wording.number or identical(numbered(draft, number), numbered(old draft, number))
+  }
+
+  if edit draft.first_where(article => article.number == wording.number) is some(article) {
+    title: Text = if wording.title.is_empty() { article.title } else { wording.title }
+    article = Article { ..wording, title }
+  } else {
+    draft.push(wording)
+  }
 }
 
 fn Proposal.numbers(self) -> List<Text> { @wordings.map(wording => wording.number) + @deletions }
 
 // An article that both proposals change, which makes them rivals.
 pub fn Proposal.shared_article(self, other: Proposal) -> Text? {
+  claim if result is some(number) { @changes(number) and other.changes(number) }
+  claim every number: Text {
+    if @changes(number) and other.changes(number) { result is not none }
+  }
+
   theirs = other.numbers()
   @numbers().first_where(number => theirs.has(number))
 }

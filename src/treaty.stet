@@ -1,19 +1,22 @@
 // Reads a treaty file: its declarations, and then its articles and proposals.
 import ./actions { Actions }
-import ./articles { Article }
+import ./articles { Article, have_own_numbers }
 import ./lines { Line, Mistake }
 import ./proposals { Proposal }
 import ./regions { Dimension, Situation, dimension_count }
 import ./vocabulary { Vocabulary }
 import ./wording { read_article }
 
-pub data Treaty {
-  vocabulary: Vocabulary,
-  actions: Actions,
-  draft: List<Article>,
-  proposals: List<Proposal>,     // those that are still open
-  adopted: List<Proposal> = [],  // those that `draft` includes
+pub type Treaty {
+  pub readonly vocabulary: Vocabulary,
+  pub readonly actions: Actions,
+  pub readonly draft: List<Article>,
+  pub readonly proposals: List<Proposal>,     // those that are still open
+  pub readonly adopted: List<Proposal> = [],  // those that `draft` includes
 }
+  // Reports and links name articles by number, so no two have the same one.
+  claim have_own_numbers(@draft)
+  claim every proposal in @proposals { have_own_numbers(proposal.wordings) }
 
 // The command line asks for something that this treaty doesn't allow.
 pub data BadRequest { message: Text }
@@ -107,10 +110,14 @@ fn read_heading(kind: Kind, take heading: Line) -> Section {
 }
 
 fn Section.article(self, vocabulary: Vocabulary, known: Set<Text>) -> Article {
+  claim if succeeds { result.number == @name }
+
   Article { ..read_article(vocabulary, known, @name, @heading, @body), title: @title }
 }
 
 fn unique_names(sections: [Section], complaint: Str) -> Set<Text> {
+  claim if succeeds { sections.all_distinct(section => section.name) }
+
   var names = Set<Text>()
   for section in sections {
     if not names.add(section.name) { fail section.heading.mistake("{complaint} {section.name}") }
@@ -147,6 +154,8 @@ fn bundle_proposals(sections: [Section]) -> List<Bundle> {
 }
 
 fn read_proposal(vocabulary: Vocabulary, in_draft: Set<Text>, bundle: Bundle) -> Proposal {
+  claim if succeeds { have_own_numbers(result.wordings) }
+
   if bundle.changes.is_empty() {
     fail bundle.top.heading.mistake("proposal {bundle.top.name} changes nothing")
   }
@@ -168,7 +177,12 @@ fn read_proposal(vocabulary: Vocabulary, in_draft: Set<Text>, bundle: Bundle) ->
     }
   }
 
-  for change in bundle.changes {
+  for at, change in bundle.changes {
+    invariant have_own_numbers(proposal.wordings)
+    invariant every wording in proposal.wordings {
+      any done in 0..at { bundle.changes[done].name == wording.number }
+    }
+
     if change.kind != :delete { proposal.wordings.push(change.article(vocabulary, known)) }
   }
 

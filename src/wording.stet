@@ -22,6 +22,8 @@ pub fn read_article(
   heading: Line,
   body: [Line],
 ) -> Article {
+  claim if succeeds { result.number == number }
+
   var wording = Wording {}
   for line in body { wording.read_line(vocabulary, known, line) }
 
