@@ -14,6 +14,10 @@ pub spec fn Proposal.changes(self, number: Text) -> Bool {
   @deletions.has(number) or any wording in @wordings { wording.number == number }
 }
 
+pub spec fn Proposal.is_rival_of(self, other: Proposal) -> Bool {
+  any number: Text { @changes(number) and other.changes(number) }
+}
+
 // What the proposal leaves under a number, given what the draft had there.
 pub spec fn Proposal.outcome(self, number: Text, before: Article?) -> Article? {
   kept: Article? = if @deletions.has(number) { none } else { before }

@@ -1,13 +1,14 @@
-// Proves that the order of the articles never picks a winner.
+// Proves that neither the order of the articles nor the order of adoption picks a winner.
 //
 // Most drafts can be ranked in many ways, and the order of the file chooses among them. The rules
 // in precedence.stet are stated for one ranking, so this shows that any other gives the same
 // answers.
 import ./actions { Actions }
-import ./articles { Article, Ranking, have_own_numbers, rank }
+import ./articles { Article, Ranking, have_own_numbers, numbered, rank }
 import ./clashes { is_clash, is_clash_between }
 import ./precedence { applies, is_in_force, prevails }
 import ./regions { Situation }
+import ./treaty { Treaty }
 
 // Whether two articles say the same about this situation.
 pub spec fn is_alike(a: Article, b: Article, situation: Situation) -> Bool {
@@ -47,6 +48,46 @@ pub proof fn order_picks_no_winner(
   permutation_distinct(shuffled, draft, article => article.number)
   if rank(draft) returns one and rank(shuffled) returns other {
     alike_drafts_clash_alike(actions, draft, one, shuffled, other, first, second, situation)
+  }
+}
+
+// Adopting the same proposals in any order gives the same articles, and the same clashes.
+pub proof fn order_of_adoption_is_ignored(
+  one: Treaty,
+  other: Treaty,
+  first: Text,
+  second: Text,
+  situation: Situation,
+) {
+  require identical(one.actions, other.actions) and identical(one.as_written, other.as_written)
+  require is_permutation(one.adopted, other.adopted)
+  claim every number: Text {
+    identical(numbered(one.draft, number), numbered(other.draft, number))
+  }
+
+  claim if rank(one.draft) returns ranking and rank(other.draft) returns other_ranking {
+    is_clash_between(one.actions, ranking.articles, first, second, situation)
+      == is_clash_between(other.actions, other_ranking.articles, first, second, situation)
+  }
+
+  permutation_has_same_items(one.adopted, other.adopted)
+  prove every number: Text {
+    identical(numbered(one.draft, number), numbered(other.draft, number))
+  }
+
+  prove every article in one.draft {
+    numbered(one.draft, article.number) is some(found) and identical(found, article)
+  }
+
+  prove every article in other.draft {
+    numbered(other.draft, article.number) is some(found) and identical(found, article)
+  }
+
+  prove are_alike(one.draft, other.draft, situation)
+  if rank(one.draft) returns ranking and rank(other.draft) returns other_ranking {
+    alike_drafts_clash_alike(
+      one.actions, one.draft, ranking, other.draft, other_ranking, first, second, situation,
+    )
   }
 }
 

@@ -1,6 +1,6 @@
 // Reads a treaty file: its declarations, and then its articles and proposals.
 import ./actions { Actions }
-import ./articles { Article, have_own_numbers }
+import ./articles { Article, have_own_numbers, numbered }
 import ./lines { Line, Mistake }
 import ./proposals { Proposal }
 import ./regions { Dimension, Situation, dimension_count }
@@ -11,18 +11,63 @@ pub type Treaty {
   pub readonly vocabulary: Vocabulary,
   pub readonly actions: Actions,
   pub readonly draft: List<Article>,
-  pub readonly proposals: List<Proposal>,     // those that are still open
-  pub readonly adopted: List<Proposal> = [],  // those that `draft` includes
+  pub readonly proposals: List<Proposal>,             // those that are still open
+  pub readonly adopted: List<Proposal> = [],          // those that `draft` includes
+  pub readonly as_written: ProofOnly<List<Article>>,  // the draft before any adoption
 }
   // Reports and links name articles by number, so no two have the same one.
   claim have_own_numbers(@draft)
   claim every proposal in @proposals { have_own_numbers(proposal.wordings) }
+
+  // Rivals are never both adopted.
+  claim every at, proposal in @adopted {
+    every earlier in 0..at { not proposal.is_rival_of(@adopted[earlier]) }
+  }
+
+  // An article is as an adopted proposal has it, or else as it was written. So no adoption undoes
+  // another.
+  claim every proposal in @adopted {
+    every number: Text {
+      if proposal.changes(number) {
+        identical(numbered(@draft, number), proposal.outcome(number, numbered(@as_written, number)))
+      }
+    }
+  }
+
+  claim every number: Text {
+    (any proposal in @adopted { proposal.changes(number) })
+      or identical(numbered(@draft, number), numbered(@as_written, number))
+  }
 
 // The command line asks for something that this treaty doesn't allow.
 pub data BadRequest { message: Text }
 
 // Makes a proposal part of the draft.
 pub fn Treaty.adopt(edit self, name: Str) {
+  claim identical(self, Treaty {
+    ..old self,
+    draft: @draft,
+    proposals: @proposals,
+    adopted: @adopted,
+  })
+
+  // The named proposal moves from the open ones to the adopted ones, and no other does.
+  claim if fails or (old @adopted).any(proposal => proposal.name == name) {
+    identical(self, old self)
+  } else {
+    any at, proposal in old @proposals {
+      proposal.name == name
+        and identical(@adopted, old @adopted + [proposal])
+        and identical(@proposals, (old @proposals).without(at))
+    }
+  }
+
+  // It's only refused if it's unknown, or has an adopted rival.
+  claim if fails {
+    (every proposal in @proposals { proposal.name != name })
+      or any proposal in @proposals { proposal.name == name and @has_adopted_rival(proposal) }
+  }
+
   if @adopted.any(proposal => proposal.name == name) { return }
   at = @proposals.find_where(proposal => proposal.name == name)
     else fail BadRequest { message: "there is no proposal {name}" }
@@ -36,8 +81,14 @@ pub fn Treaty.adopt(edit self, name: Str) {
   @adopted.push(proposal)
 }
 
+pub spec fn Treaty.has_adopted_rival(self, proposal: Proposal) -> Bool {
+  any rival in @adopted { proposal.is_rival_of(rival) }
+}
+
 // Why a proposal can't be applied. If a rival could, the order of adoption would pick the wording.
 pub fn Treaty.obstacle(self, proposal: Proposal) -> Text? {
+  claim (result is not none) == @has_adopted_rival(proposal)
+
   for rival in @adopted {
     if proposal.shared_article(rival) is some(number) {
       return "proposal {rival.name} already changes article {number}"
@@ -69,6 +120,10 @@ data Bundle { top: Section, changes: List<Section> = [] }
 
 // Fails with the first Mistake that it meets.
 pub fn parse(text: Str) -> Treaty {
+  claim if succeeds {
+    result.adopted.is_empty() and identical(result.as_written, result.draft)
+  }
+
   var declarations = List<Line>(), sections = List<Section>()
   for line in lines.split(text) {
     if Kind.from_name(line.peek()) is some(kind) {
@@ -98,7 +153,7 @@ pub fn parse(text: Str) -> Treaty {
     "there is already a proposal",
   )
   proposals = bundle_proposals(sections).map(bundle => read_proposal(vocabulary, numbers, bundle))
-  Treaty { vocabulary, actions, draft, proposals }
+  Treaty { vocabulary, actions, draft, proposals, as_written: proof_only(draft) }
 }
 
 fn read_heading(kind: Kind, take heading: Line) -> Section {
