@@ -124,6 +124,23 @@ spec fn is_no_worse(clash: Clash, than: Clash) -> Bool {
     }
 }
 
+// Whether `reach` is the truth about a clash that was in one region, and is now in another.
+pub spec fn is_reach(reach: Reach, before: Region, after: Region) -> Bool {
+  match reach {
+    :same => every situation: Situation { after.has(situation) == before.has(situation) }
+    :narrowed(remaining) => (every situation: Situation {
+      remaining.has(situation) == after.has(situation)
+    })
+      and (every situation: Situation {
+        if after.has(situation) { before.has(situation) }
+      })
+      and any situation: Situation { before.has(situation) and not after.has(situation) }
+    :spread(added) => (every situation: Situation {
+      added.has(situation) == (after.has(situation) and not before.has(situation))
+    }) and any situation: Situation { added.has(situation) }
+  }
+}
+
 pub fn compare(before: [Clash], after: [Clash]) -> Comparison {
   // A clash is called removed just when its two articles no longer clash anywhere.
   claim result.effects.size == before.size
@@ -135,6 +152,26 @@ pub fn compare(before: [Clash], after: [Clash]) -> Comparison {
   claim every clash in after {
     before.any(other => other.numbers() == clash.numbers())
       or result.new_clashes.any(other => other.numbers() == clash.numbers())
+  }
+
+  // A clash that's listed as new is one of those afterward, and its articles didn't clash before.
+  claim every clash in result.new_clashes {
+    (any other in after { identical(other, clash) })
+      and not before.any(other => other.numbers() == clash.numbers())
+  }
+
+  // None is listed twice.
+  claim if after.all_distinct(clash => clash.numbers()) {
+    result.new_clashes.all_distinct(clash => clash.numbers())
+  }
+
+  // What's said of a clash's situations is true of the same two articles' clash afterward.
+  claim every at, clash in before {
+    if result.effects[at] is :remains(_, reach) {
+      any other in after {
+        other.numbers() == clash.numbers() and is_reach(reach, clash.situations, other.situations)
+      }
+    }
   }
 
   // A clash is said to harden or soften just when it does.
@@ -186,6 +223,8 @@ fn positions(list: [Clash]) -> Map<(Text, Text), Size> {
 
 // For two articles that still clash.
 fn effect_on_situations(before: Region, after: Region) -> Reach {
+  claim is_reach(result, before, after)
+
   // No new situation goes unreported.
   claim every situation: Situation {
     (after.has(situation) and not before.has(situation))
