@@ -166,6 +166,9 @@ pub spec fn Rule.suits(self, conduct: Conduct) -> Bool {
   conduct.has(@action) == (@mode != :must_not)
 }
 
+// Nobody breaks a permission by not using it.
+pub spec fn Rule.allows(self, conduct: Conduct) -> Bool { @mode == :may or @suits(conduct) }
+
 // Whether the action is declared, and doesn't involve two that exclude each other.
 pub spec fn Actions.can_be_done(self, action: Action) -> Bool {
   action < @count and every pair in @exclusions {

@@ -1,9 +1,10 @@
 // The report that `duties check` prints.
-import ./articles { CircularPrecedence, have_own_numbers }
-import ./clashes { Clash, Severity }
+import ./articles { CircularPrecedence, have_own_numbers, rank }
+import ./clashes { Clash, Severity, are_the_clashes, is_clash }
+import ./outcomes { comparison_is_true, is_true }
 import ./phrases
 import ./proposals { Comparison, Effect, Proposal, Reach }
-import ./regions { Region }
+import ./regions { Region, Situation }
 import ./treaty { Treaty }
 
 // `errors` has a message for each proposal that couldn't be tried.
@@ -15,6 +16,18 @@ type Outcome = compared(Comparison) | circular(CircularPrecedence) | not_tried(r
 
 // Fails if the draft's own precedence is circular.
 pub fn report(treaty: Treaty) -> Report {
+  claim if fails { rank(treaty.draft) fails _ }
+
+  // The exit code says that there's a clash just when there is one.
+  claim if succeeds {
+    rank(treaty.draft) returns ranking
+      and result.has_clashes == any a: Int {
+        any b: Int {
+          any situation: Situation { is_clash(treaty.actions, ranking.articles, a, b, situation) }
+        }
+      }
+  }
+
   found = clashes.find(treaty.actions, treaty.draft)
   var trials = List<Trial>(), errors = List<Text>()
   for proposal in treaty.proposals {
@@ -41,12 +54,29 @@ pub fn report(treaty: Treaty) -> Report {
 
 fn try_proposal(treaty: Treaty, before: [Clash], proposal: Proposal) -> Outcome {
   proved require have_own_numbers(proposal.wordings)
-
-  if treaty.obstacle(proposal) is some(reason) { return :not_tried(reason) }
-  after = clashes.find(treaty.actions, proposal.applied_to(treaty.draft)) catch circle {
-    return :circular(circle)
+  proved require rank(treaty.draft) returns ranking
+    and are_the_clashes(treaty.actions, ranking.articles, before)
+  claim (result is :not_tried(_)) == treaty.has_adopted_rival(proposal)
+  claim if proposal.applied_to(treaty.draft) returns amended {
+    match result {
+      :not_tried(_) => true
+      :circular(_) => rank(amended) fails _
+      :compared(comparison) => rank(treaty.draft) returns ranking
+        and rank(amended) returns reranked
+        and is_true(comparison, treaty.actions, ranking.articles, before, reranked.articles)
+    }
   }
 
+  if treaty.obstacle(proposal) is some(reason) { return :not_tried(reason) }
+  draft = proposal.applied_to(treaty.draft)
+  after = clashes.find(treaty.actions, draft) catch circle { return :circular(circle) }
+  proof comparison_is_true(
+    treaty.actions,
+    rank(treaty.draft).articles,
+    before,
+    rank(draft).articles,
+    after,
+  )
   :compared(proposals.compare(before, after))
 }
 

@@ -1,5 +1,5 @@
 // Finds the clashes that a draft leaves unresolved.
-import ./actions { Actions, Rule }
+import ./actions { Actions, Conduct, Rule, no_conflict_is_missed }
 import ./articles { Article, Ranking, have_own_numbers, number_order, rank }
 import ./precedence { Standing, are_right, conflict, is_in_force, prevails }
 import ./regions { Region, Situation }
@@ -118,6 +118,22 @@ pub fn Clash.severity(self) -> Severity {
   if @first.rule.mode == :may or @second.rule.mode == :may { :soft } else { :hard }
 }
 
+// A clash is headed "a party can't obey both" just when no way to act would obey both.
+pub proof fn heading_is_true(actions: Actions, clash: Clash) {
+  require actions.conflict(clash.first.rule, clash.second.rule)
+  require actions.can_be_done(clash.first.rule.action)
+    and actions.can_be_done(clash.second.rule.action)
+  claim (clash.severity() == :hard) == not any conduct: Conduct {
+    actions.is_possible(conduct)
+      and clash.first.rule.allows(conduct)
+      and clash.second.rule.allows(conduct)
+  }
+
+  // A rule never conflicts with itself, so the one that isn't a permission can be obeyed.
+  binding = if clash.first.rule.mode == :may { clash.second.rule } else { clash.first.rule }
+  no_conflict_is_missed(actions, binding, binding)
+}
+
 // Whether the articles with these numbers clash, whichever of them is ranked first.
 pub spec fn is_clash_between(
   actions: Actions,
@@ -175,8 +191,10 @@ pub spec fn are_the_clashes(actions: Actions, articles: [Article], clashes: [Cla
 // Lists a draft's clashes by their articles' numbers. Fails if its precedence is circular.
 pub fn find(actions: Actions, draft: [Article]) -> List<Clash> {
   proved require have_own_numbers(draft)
-  claim fails == (rank(draft) fails _)
-  claim if succeeds { are_the_clashes(actions, rank(draft).articles, result) }
+  claim if fails { rank(draft) fails _ }
+  claim if succeeds {
+    rank(draft) returns ranked and are_the_clashes(actions, ranked.articles, result)
+  }
 
   ranking = rank(draft)
   proof permutation_distinct(ranking.articles, draft, article => article.number)

@@ -148,10 +148,10 @@ pub fn compare(before: [Clash], after: [Clash]) -> Comparison {
     (result.effects[at] is :removed) == not after.any(other => other.numbers() == clash.numbers())
   }
 
-  // Every pair of articles that clashes afterward is an old one, or is listed as new.
+  // Every clash afterward is between an old pair of articles, or is listed as new.
   claim every clash in after {
     before.any(other => other.numbers() == clash.numbers())
-      or result.new_clashes.any(other => other.numbers() == clash.numbers())
+      or any other in result.new_clashes { identical(other, clash) }
   }
 
   // A clash that's listed as new is one of those afterward, and its articles didn't clash before.
