@@ -1,10 +1,14 @@
 // The report that `duties explain` prints: how each article stands in one situation.
 import ./actions { Actions }
-import ./articles { Article, Ranking, number_order }
+import ./articles { Article, Ranking, have_own_numbers, number_order, rank }
 import ./check { Report }
+import ./clashes { is_clash, is_clash_between }
 import ./phrases
-import ./precedence { Standing, are_right, conflict }
+import ./precedence {
+  Standing, applies, are_right, conflict, conflict_is_mutual, is_in_force, prevails,
+}
 import ./regions { Region, Situation }
+import ./reordering { alike_drafts_clash_alike, are_alike }
 import ./treaty { Treaty }
 
 // Each case holds the positions of the other articles that are involved.
@@ -15,18 +19,24 @@ type Status =
 
 // Fails if the draft's precedence is circular, even among articles that don't apply here.
 pub fn report(treaty: Treaty, situation: Situation) -> Report {
-  here = Region.only(situation)
-  ranking = articles.rank(treaty.draft.map(article => Article {
-    ..article,
-    scope: article.scope.intersection(here),
-  }))
+  // The exit code says that there's a clash just when `check` finds one in this situation.
+  claim if succeeds and rank(treaty.draft) returns whole {
+    result.has_clashes == has_clash(treaty.actions, whole.articles, situation)
+  }
 
+  ranking = rank_in(treaty, situation)
   standings = precedence.find_standings(treaty.actions, ranking)
 
   var entries = List<(Text, Text)>(), has_clashes = false
   for at, article in ranking.articles {
+    invariant has_clashes == any done in 0..at {
+      any other: Int {
+        clash(treaty.actions, ranking.articles, done, other, situation)
+      }
+    }
+
     if article.scope.is_empty() { continue }
-    status = status_of(treaty.actions, ranking.articles, standings, at)
+    status = status_of(treaty.actions, ranking.articles, standings, at, proof_only(situation))
     if status is :in_force(_, others) and not others.is_empty() { has_clashes = true }
     entries.push((article.number, "{heading(treaty, article)}\n  {describe(ranking, status)}\n"))
   }
@@ -35,12 +45,175 @@ pub fn report(treaty: Treaty, situation: Situation) -> Report {
   var text = "{phrases.adoptions(treaty)}Situation: {phrases.situation(treaty, situation)}\n\n"
   for (_, entry) in entries { text += entry }
   if entries.is_empty() { text += "No article covers it.\n" }
+  proof any_clash_as_in_whole(treaty, ranking, situation)
   Report { text, has_clashes, errors: [] }
 }
 
+// Ranks the draft with every scope cut down to the one situation, which is far less work to follow.
+fn rank_in(treaty: Treaty, situation: Situation) -> Ranking {
+  claim if succeeds {
+    are_within(result.articles, situation) and are_alike(result.articles, treaty.draft, situation)
+  }
+
+  // The same articles clash there as in the whole draft, which is what `check` looks at.
+  claim if succeeds and rank(treaty.draft) returns whole {
+    have_same_clashes(treaty.actions, result.articles, whole.articles, situation)
+  }
+
+  here = Region.only(situation)
+  cut_down =
+    treaty.draft.map(article => Article { ..article, scope: article.scope.intersection(here) })
+  ranking = rank(cut_down)
+  proof permutation_has_same_items(ranking.articles, cut_down)
+  prove every at, article in cut_down { reordering.is_alike(article, treaty.draft[at], situation) }
+  prove are_alike(cut_down, treaty.draft, situation)
+  proof clashes_as_in_whole(treaty, cut_down, ranking, situation)
+  ranking
+}
+
+proof fn clashes_as_in_whole(
+  treaty: Treaty,
+  cut_down: [Article],
+  ranking: Ranking,
+  situation: Situation,
+) {
+  require have_own_numbers(cut_down) and is_permutation(ranking.articles, cut_down)
+  require are_alike(cut_down, treaty.draft, situation)
+  claim if rank(treaty.draft) returns whole {
+    have_same_clashes(treaty.actions, ranking.articles, whole.articles, situation)
+  }
+
+  if rank(treaty.draft) returns whole {
+    prove every one: Text {
+      every other: Text {
+        is_clash_between(treaty.actions, ranking.articles, one, other, situation)
+          == is_clash_between(treaty.actions, whole.articles, one, other, situation)
+      }
+    } by {
+      alike_drafts_clash_alike(
+        treaty.actions, cut_down, ranking, treaty.draft, whole, one, other, situation,
+      )
+    }
+  }
+}
+
+proof fn any_clash_as_in_whole(treaty: Treaty, ranking: Ranking, situation: Situation) {
+  require if rank(treaty.draft) returns whole {
+    have_same_clashes(treaty.actions, ranking.articles, whole.articles, situation)
+  }
+
+  claim if rank(treaty.draft) returns whole {
+    has_clash(treaty.actions, ranking.articles, situation)
+      == has_clash(treaty.actions, whole.articles, situation)
+  }
+
+  if rank(treaty.draft) returns whole {
+    any_clash_carries_over(treaty.actions, ranking.articles, whole.articles, situation)
+    any_clash_carries_over(treaty.actions, whole.articles, ranking.articles, situation)
+  }
+}
+
+proof fn any_clash_carries_over(
+  actions: Actions,
+  one: [Article],
+  other: [Article],
+  situation: Situation,
+) {
+  require have_same_clashes(actions, one, other, situation)
+  claim if has_clash(actions, one, situation) { has_clash(actions, other, situation) }
+
+  prove every b in 0..one.size {
+    every a in 0..b {
+      if is_clash(actions, one, a, b, situation) {
+        is_clash_between(actions, other, one[a].number, one[b].number, situation)
+      }
+    }
+  }
+}
+
+spec fn has_clash(actions: Actions, articles: [Article], situation: Situation) -> Bool {
+  any b in 0..articles.size {
+    any a in 0..b { is_clash(actions, articles, a, b, situation) }
+  }
+}
+
+spec fn have_same_clashes(
+  actions: Actions,
+  articles: [Article],
+  whole: [Article],
+  situation: Situation,
+) -> Bool {
+  every one: Text {
+    every other: Text {
+      is_clash_between(actions, articles, one, other, situation)
+        == is_clash_between(actions, whole, one, other, situation)
+    }
+  }
+}
+
+// Whether no article covers any other situation.
+spec fn are_within(articles: [Article], situation: Situation) -> Bool {
+  every article in articles {
+    every other: Situation {
+      if article.scope.has(other) { other == situation }
+    }
+  }
+}
+
+spec fn clash(actions: Actions, articles: [Article], a: Int, b: Int, situation: Situation) -> Bool {
+  is_clash(actions, articles, a, b, situation) or is_clash(actions, articles, b, a, situation)
+}
+
+spec fn wins(
+  actions: Actions,
+  articles: [Article],
+  winner: Int,
+  loser: Int,
+  situation: Situation,
+) -> Bool {
+  prevails(actions, articles, winner, loser, situation)
+    and is_in_force(actions, articles, winner, situation)
+    and conflict(actions, articles[winner], articles[loser])
+}
+
+// Whether the article at `at` has this status, with just those other articles.
+spec fn is_status(
+  actions: Actions,
+  articles: [Article],
+  at: Int,
+  status: Status,
+  situation: Situation,
+) -> Bool {
+  0 <= at < articles.size and match status {
+    :displaced(by) => not applies(actions, articles, at, situation) and every other: Int {
+      by.has(other)
+        == (is_in_force(actions, articles, other, situation)
+          and articles[other].is_exception_to(articles[at]))
+    }
+    :overridden(by) => applies(actions, articles, at, situation)
+      and not is_in_force(actions, articles, at, situation)
+      and every other: Int {
+        by.has(other) == wins(actions, articles, other, at, situation)
+      }
+    :in_force(winners, others) => is_in_force(actions, articles, at, situation)
+      and every other: Int {
+        winners.has(other) == wins(actions, articles, other, at, situation)
+          and others.has(other) == clash(actions, articles, at, other, situation)
+      }
+  }
+}
+
 // Every scope has been cut down to the one situation, so a region holds either that or nothing.
-fn status_of(actions: Actions, articles: [Article], standings: [Standing], at: Size) -> Status {
+fn status_of(
+  actions: Actions,
+  articles: [Article],
+  standings: [Standing],
+  at: Size,
+  situation: ProofOnly<Situation>,
+) -> Status {
   proved require at < standings.size == articles.size and are_right(actions, articles, standings)
+  proved require are_within(articles, situation)
+  claim is_status(actions, articles, at, result, situation)
 
   article = articles[at]
   in_force = List
@@ -50,8 +223,31 @@ fn status_of(actions: Actions, articles: [Article], standings: [Standing], at: S
     return :displaced(in_force.filter(other => articles[other].is_exception_to(article)))
   }
 
-  opponents = in_force.filter(other => conflict(actions, articles[other], article))
+  opponents = in_force.filter(other => other != at and conflict(actions, articles[other], article))
+  prove every other: Int {
+    opponents.has(other)
+      == (other != at
+        and is_in_force(actions, articles, other, situation)
+        and conflict(actions, articles[other], article))
+  }
+
   if not standings[at].in_force.is_empty() {
+    prove every other in opponents { conflict(actions, article, articles[other]) } by {
+      conflict_is_mutual(actions, articles[other], article)
+    }
+
+    prove every other in opponents {
+      is_giving_way(standings[at], other) == prevails(actions, articles, other, at, situation)
+    } by {
+      giving_way_is_prevailing(actions, articles, standings, at, other, situation)
+    }
+
+    prove every other in opponents {
+      is_giving_way(standings[other], at) == prevails(actions, articles, at, other, situation)
+    } by {
+      giving_way_is_prevailing(actions, articles, standings, other, at, situation)
+    }
+
     winners = opponents.filter(other => gives_way(standings, at, other))
     unranked = opponents.filter(other => {
       not gives_way(standings, at, other) and not gives_way(standings, other, at)
@@ -65,7 +261,41 @@ fn status_of(actions: Actions, articles: [Article], standings: [Standing], at: S
 }
 
 fn gives_way(standings: [Standing], loser: Size, winner: Size) -> Bool {
+  claim result == is_giving_way(standings[loser], winner)
+
   not standings[loser].where_giving_way(winner).is_empty()
+}
+
+spec fn is_giving_way(standing: Standing, winner: Size) -> Bool {
+  standing.giving_way.get(winner) is some(region)
+    and any situation: Situation { region.has(situation) }
+}
+
+// Of two conflicting articles that are both in force, one gives way just if the other prevails.
+proof fn giving_way_is_prevailing(
+  actions: Actions,
+  articles: [Article],
+  standings: [Standing],
+  loser: Size,
+  winner: Size,
+  situation: Situation,
+) {
+  require standings.size == articles.size
+    and are_right(actions, articles, standings)
+    and are_within(articles, situation)
+  require is_in_force(actions, articles, loser, situation)
+    and is_in_force(actions, articles, winner, situation)
+  require conflict(actions, articles[winner], articles[loser])
+  claim is_giving_way(standings[loser], winner)
+    == prevails(actions, articles, winner, loser, situation)
+
+  prove precedence.has_winners(actions, articles, loser, standings[loser].giving_way, loser)
+  prove every other: Situation {
+    if applies(actions, articles, loser, other) { other == situation }
+  }
+
+  prove (standings[loser].giving_way.get(winner) is some(region) and region.has(situation))
+    == prevails(actions, articles, winner, loser, situation)
 }
 
 fn heading(treaty: Treaty, article: Article) -> Text {

@@ -219,6 +219,10 @@ pub fn conflict(actions: Actions, a: Article, b: Article) -> Bool {
   a.rule is some(first) and b.rule is some(second) and actions.conflict(first, second)
 }
 
+pub proof fn conflict_is_mutual(actions: Actions, a: Article, b: Article) {
+  claim conflict(actions, a, b) == conflict(actions, b, a)
+}
+
 pub fn only_gives_way(actions: Actions, loser: Article, winner: Article) -> Bool {
   loser.rule is some(lost) and winner.rule is some(won) and actions.only_gives_way(lost, won)
 }

@@ -61,8 +61,19 @@ pub fn Region.empty() -> Region { Region { tree: :nothing } }
 
 // Every combination of these values.
 pub fn Region.of(values: [BitSet; dimension_count]) -> Region {
+  claim every situation: Situation {
+    result.has(situation)
+      == every axis in 0..dimension_count { values[axis].has(situation.values[axis]) }
+  }
+
   var tree = Tree.everything
   for level in reverse 0..dimension_count {
+    invariant every situation: Situation {
+      holds(tree, level, situation) == every below in level..dimension_count {
+        values[axis_at(below)].has(situation.values[axis_at(below)])
+      }
+    }
+
     tree = tree_of([Branch { values: values[axis_at(level)], rest: tree }])
   }
 
@@ -70,6 +81,8 @@ pub fn Region.of(values: [BitSet; dimension_count]) -> Region {
 }
 
 pub fn Region.only(situation: Situation) -> Region {
+  claim every other: Situation { result.has(other) == (other == situation) }
+
   var values = [BitSet.new(); dimension_count]
   for axis, value in situation.values { values[axis].add(value) }
   Region.of(values)
