@@ -21,6 +21,13 @@ pub fn Article.has_precedence_over(self, other: Article) -> Bool {
   @does_override(other) or @is_exception_to(other)
 }
 
+// Whether each rule is about one of the first `count` actions.
+pub spec fn use_actions(articles: [Article], count: Int) -> Bool {
+  every article in articles {
+    if article.rule is some(rule) { rule.action < count }
+  }
+}
+
 pub spec fn have_own_numbers(articles: [Article]) -> Bool {
   articles.all_distinct(article => article.number)
 }

@@ -41,6 +41,11 @@ pub fn Proposal.applied_to(self, take draft: List<Article>) -> List<Article> {
     identical(numbered(result, number), @outcome(number, numbered(old draft, number)))
   }
 
+  // It makes up no rule.
+  claim every article in result {
+    any source in old draft + @wordings { source.rule == article.rule }
+  }
+
   // It leaves alone every article that it doesn't name.
   claim every number: Text {
     @changes(number) or identical(numbered(result, number), numbered(old draft, number))
@@ -68,6 +73,10 @@ pub fn Proposal.applied_to(self, take draft: List<Article>) -> List<Article> {
     }
 
     reword(edit draft, wording)
+  }
+
+  prove every article in draft {
+    numbered(draft, article.number) is some(found) and identical(found, article)
   }
 
   draft

@@ -1,6 +1,6 @@
 // Reads a treaty file: its declarations, and then its articles and proposals.
 import ./actions { Actions }
-import ./articles { Article, have_own_numbers, numbered }
+import ./articles { Article, have_own_numbers, numbered, use_actions }
 import ./lines { Line, Mistake }
 import ./proposals { Proposal }
 import ./regions { Dimension, Situation, dimension_count }
@@ -18,6 +18,11 @@ pub type Treaty {
   // Reports and links name articles by number, so no two have the same one.
   claim have_own_numbers(@draft)
   claim every proposal in @proposals { have_own_numbers(proposal.wordings) }
+
+  // Every rule is about an action that can be done, so none of its conflicts is missed.
+  claim every action in 0..@actions.count { @actions.can_be_done(action) }
+  claim use_actions(@draft, @actions.count)
+  claim every proposal in @proposals { use_actions(proposal.wordings, @actions.count) }
 
   // Rivals are never both adopted.
   claim every at, proposal in @adopted {
@@ -166,6 +171,7 @@ fn read_heading(kind: Kind, take heading: Line) -> Section {
 
 fn Section.article(self, vocabulary: Vocabulary, known: Set<Text>) -> Article {
   claim if succeeds { result.number == @name }
+  claim if succeeds and result.rule is some(rule) { rule.action < vocabulary.action_count() }
 
   Article { ..read_article(vocabulary, known, @name, @heading, @body), title: @title }
 }
@@ -209,7 +215,9 @@ fn bundle_proposals(sections: [Section]) -> List<Bundle> {
 }
 
 fn read_proposal(vocabulary: Vocabulary, in_draft: Set<Text>, bundle: Bundle) -> Proposal {
-  claim if succeeds { have_own_numbers(result.wordings) }
+  claim if succeeds {
+    have_own_numbers(result.wordings) and use_actions(result.wordings, vocabulary.action_count())
+  }
 
   if bundle.changes.is_empty() {
     fail bundle.top.heading.mistake("proposal {bundle.top.name} changes nothing")
@@ -234,6 +242,7 @@ fn read_proposal(vocabulary: Vocabulary, in_draft: Set<Text>, bundle: Bundle) ->
 
   for at, change in bundle.changes {
     invariant have_own_numbers(proposal.wordings)
+    invariant use_actions(proposal.wordings, vocabulary.action_count())
     invariant every wording in proposal.wordings {
       any done in 0..at { bundle.changes[done].name == wording.number }
     }

@@ -29,6 +29,8 @@ pub fn Vocabulary.missing_dimension(self) -> Dimension? {
 
 pub fn Vocabulary.values(self, dimension: Dimension) -> [Text] { @names[Int(dimension)].values }
 
+pub spec fn Vocabulary.action_count(self) -> Int { @action_names.size }
+
 pub fn Vocabulary.action_name(self, action: Action) -> Str { @action_names[action] }
 
 fn Vocabulary.declare(edit self, take line: Line) {
@@ -105,6 +107,8 @@ fn Vocabulary.declare_actions(edit self, edit line: Line) {
 }
 
 pub fn Vocabulary.read_action(self, edit line: Line) -> Action {
+  claim if succeeds { result < @action_count() }
+
   name = line.word("an action")
   @action_names.find(name) else fail line.mistake("unknown action `{name}`")
 }
@@ -113,7 +117,7 @@ pub fn Vocabulary.read_action(self, edit line: Line) -> Action {
 // yet nobody could comply.
 pub fn Vocabulary.actions(self) -> Actions {
   claim if succeeds {
-    result.count == @action_names.size
+    result.count == @action_count()
       and every action in 0..result.count { result.can_be_done(action) }
   }
 

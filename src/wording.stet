@@ -23,6 +23,7 @@ pub fn read_article(
   body: [Line],
 ) -> Article {
   claim if succeeds { result.number == number }
+  claim if succeeds and result.rule is some(rule) { rule.action < vocabulary.action_count() }
 
   var wording = Wording {}
   for line in body { wording.read_line(vocabulary, known, line) }
