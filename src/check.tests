@@ -1,6 +1,7 @@
 // Compares the report with the model's findings, on random treaties.
 import random
-import ./model { Clause, Point }
+import ./model { Clause }
+import ./worlds { Kind, Point, World }
 
 // Leaves out the quoted articles and the explanations, which main.tests covers.
 fn findings(text: Str) -> List<Text> {
@@ -13,7 +14,7 @@ fn findings(text: Str) -> List<Text> {
     .map(line => copy line)
 }
 
-fn example(points: [Point]) -> Text { "Example: {model.describe(points[0])}" }
+fn example(points: [Point]) -> Text { "Example: {worlds.describe(points[0])}" }
 
 fn size(points: [Point]) -> Text { points.size.with_noun("situation") }
 
@@ -22,26 +23,27 @@ fn total(count: Int) -> Text {
 }
 
 // Whether a party that uses no permission can obey both of these articles.
-fn can_obey(draft: [Clause], pair: (Int, Int)) -> Bool {
+fn can_obey(world: World, draft: [Clause], pair: (Int, Int)) -> Bool {
   model.can_follow(
-    draft.filter(clause => [pair.0, pair.1].has(clause.number) and clause.mode != "may")
+    world,
+    draft.filter(clause => [pair.0, pair.1].has(clause.number) and clause.mode != "may"),
   )
 }
 
-fn heading(draft: [Clause], pair: (Int, Int)) -> Str {
-  if can_obey(draft, pair) {
+fn heading(world: World, draft: [Clause], pair: (Int, Int)) -> Str {
+  if can_obey(world, draft, pair) {
     "one rules out what the other permits"
   } else {
     "a party can't obey both"
   }
 }
 
-fn expected_findings(draft: [Clause], amended: [Clause]) -> List<Text> {
-  before = model.clashes_in(draft)
-  after = model.clashes_in(amended)
+fn expected_findings(world: World, draft: [Clause], amended: [Clause]) -> List<Text> {
+  before = model.clashes_in(world, draft)
+  after = model.clashes_in(world, amended)
   causes_another = after.any((pair, points) => {
     old_points = before.get(pair) else return true
-    is_hardened = can_obey(draft, pair) and not can_obey(amended, pair)
+    is_hardened = can_obey(world, draft, pair) and not can_obey(world, amended, pair)
     is_hardened or points.any(point => not old_points.has(point))
   })
 
@@ -57,7 +59,7 @@ fn expected_findings(draft: [Clause], amended: [Clause]) -> List<Text> {
     }
 
     lines.append([
-      "Clash between {a} and {b}: {heading(draft, (a, b))}",
+      "Clash between {a} and {b}: {heading(world, draft, (a, b))}",
       example(points),
       "Extent: {size(points)}",
       "Removed by: {remover}",
@@ -68,9 +70,9 @@ fn expected_findings(draft: [Clause], amended: [Clause]) -> List<Text> {
       continue
     }
 
-    if heading(draft, (a, b)) != heading(amended, (a, b)) {
-      verb = if can_obey(amended, (a, b)) { "Softens" } else { "Hardens" }
-      effects.push("{verb} the clash between {a} and {b}: {heading(amended, (a, b))}")
+    if heading(world, draft, (a, b)) != heading(world, amended, (a, b)) {
+      verb = if can_obey(world, amended, (a, b)) { "Softens" } else { "Hardens" }
+      effects.push("{verb} the clash between {a} and {b}: {heading(world, amended, (a, b))}")
     }
 
     added = left.filter(point => not points.has(point))
@@ -93,7 +95,7 @@ fn expected_findings(draft: [Clause], amended: [Clause]) -> List<Text> {
     if before.has((a, b)) { continue }
     points = after[(a, b)]
     effects.append([
-      "Causes a new clash between {a} and {b}: {heading(amended, (a, b))}",
+      "Causes a new clash between {a} and {b}: {heading(world, amended, (a, b))}",
       example(points),
       "Extent: {size(points)}",
     ])
@@ -108,31 +110,33 @@ fn expected_findings(draft: [Clause], amended: [Clause]) -> List<Text> {
 
 test "the report agrees with the model" (seed: u64) {
   var rng = random.new(seed)
-  draft = model.random_draft(edit rng)
-  var amended = copy draft, text = model.file_text(edit rng, draft) + "proposal p\n"
+  world = each(Kind.all).world(edit rng)
+  draft = model.random_draft(edit rng, world)
+  var amended = copy draft, text = model.file_text(edit rng, world, draft) + "proposal p\n"
   at = rng.below(draft.size)
   below = draft[..at].map(clause => clause.number)
   match rng.below(4) {
     0 => text += "delete {amended.remove(at).number}\n"
     1 => {
-      added = model.random_clause(edit rng, 1, below)
+      added = model.random_clause(edit rng, world, 1, below)
       text += added.text("add")
       amended.push(added)
     }
     else => {
-      amended[at] = model.random_clause(edit rng, draft[at].number, below)
+      amended[at] = model.random_clause(edit rng, world, draft[at].number, below)
       text += amended[at].text("amend")
     }
   }
 
-  expect findings(text) == expected_findings(draft, amended)
+  expect findings(text) == expected_findings(world, draft, amended)
 }
 
 // The deletion removes clashes, so that the warning under "Removed by" is put to the test.
 test "the report agrees with the model when duties and permissions change places" (seed: u64) {
   var rng = random.new(seed)
-  draft = model.random_draft(edit rng).map(clause => Clause { ..clause, when: [] })
-  var amended = copy draft, text = model.file_text(edit rng, draft) + "proposal p\n"
+  world = each(Kind.all).world(edit rng)
+  draft = model.random_draft(edit rng, world).map(clause => Clause { ..clause, when: [] })
+  var amended = copy draft, text = model.file_text(edit rng, world, draft) + "proposal p\n"
   deleted = amended.remove(rng.below(draft.size)).number
   text += "delete {deleted}\n"
   for edit clause in amended {
@@ -143,15 +147,16 @@ test "the report agrees with the model when duties and permissions change places
     text += clause.text("amend")
   }
 
-  expect findings(text) == expected_findings(draft, amended)
+  expect findings(text) == expected_findings(world, draft, amended)
 }
 
 // Tagging is one more way to do some action, and no other article or `excludes` names it.
 test "leave for one particular action changes no clash, whatever it overrides" (seed: u64) {
   var rng = random.new(seed)
-  draft = model.random_draft(edit rng)
-  implied = model.action_names[rng.below(model.action_names.size)]
-  text = model.declarations
+  world = each(Kind.all).world(edit rng)
+  draft = model.random_draft(edit rng, world)
+  implied = worlds.action_names[rng.below(world.action_count)]
+  text = world.declarations()
     + "action: tag\naction tag implies {implied}\n"
     + draft.map(clause => clause.text("article")).join("")
     + "proposal p\nadd 1\nmay tag\n"
@@ -163,14 +168,16 @@ test "leave for one particular action changes no clash, whatever it overrides" (
 // The program only looks at pairs, so this asks whether three articles could ever trap a party.
 test "where no two articles contradict each other, a party can obey them all" (seed: u64) {
   var rng = random.new(seed)
-  clauses = model.random_draft(edit rng)
+  world = each(Kind.all).world(edit rng)
+  clauses = model.random_draft(edit rng, world)
     .map(clause => Clause { ..clause, when: [], unless: [], overrides: [], exception_to: [] })
     .filter(clause => clause.mode != "")
 
   duties = clauses.filter(clause => clause.mode != "may")
-  can_comply =
-    model.can_follow(duties) and clauses.all(clause => model.can_follow(duties + [clause]))
-  expect report(treaty.parse(model.file_text(edit rng, clauses))).has_clashes == not can_comply
+  can_comply = model.can_follow(world, duties)
+    and clauses.all(clause => model.can_follow(world, duties + [clause]))
+  expect report(treaty.parse(model.file_text(edit rng, world, clauses))).has_clashes
+    == not can_comply
 }
 
 const example_treaty: [u8] = embed "../examples/northern-banks.treaty"

@@ -1,3 +1,6 @@
+import random
+import ./worlds
+
 const declarations = """
   party: Norland
   species: cod, haddock
@@ -53,4 +56,24 @@ test "a bad declaration is refused with its line" {
     == "11: expected a declaration, `article` or `proposal`, but found `vessel`"
   expect refusal("action discard excludes keep\naction land implies discard")
     == "11: nobody could `land`, as it involves both `discard` and `keep`"
+}
+
+test "drawn actions are refused just when one can't be done, and else involve what the model says" (
+  seed: u64,
+) {
+  var rng = random.new(seed)
+  world = worlds.random_world(edit rng)
+  vocabulary = Vocabulary(lines.split(world.declarations()))
+  if world.impossible_action() is not none {
+    expect vocabulary.actions() fails Mistake(mistake)
+      and mistake.message.starts_with("nobody could")
+    return
+  }
+
+  actions = vocabulary.actions()
+  for action in 0..world.action_count {
+    for other in 0..world.action_count {
+      expect actions.involves(action, other) == world.involves(action, other)
+    }
+  }
 }
