@@ -7,6 +7,7 @@ pub data Term { axis: Int, names: List<Name>, is_negated: Bool }
 
 pub data Clause {
   number: Int,
+  title: Text,
   mode: Text,  // empty if it has no rule
   action: Int,
   when: List<List<Term>>,
@@ -97,6 +98,54 @@ pub fn clashes_in(world: World, draft: [Clause]) -> Map<(Int, Int), List<Point>>
   found
 }
 
+// Whether some articles each claim precedence over another of them.
+pub fn is_circular(draft: [Clause]) -> Bool {
+  above_another = draft.filter(clause => {
+    draft.any(other => (clause.overrides + clause.exception_to).has(other.number))
+  })
+
+  not above_another.is_empty() and (above_another.size == draft.size or is_circular(above_another))
+}
+
+// A proposal.
+pub data Motion {
+  name: Text,
+  amendments: List<Clause> = [],
+  additions: List<Clause> = [],
+  deletions: List<Int> = [],
+}
+
+fn Motion.numbers(self) -> List<Int> {
+  (@amendments + @additions).map(clause => clause.number) + @deletions
+}
+
+pub fn are_rivals(a: Motion, b: Motion) -> Bool {
+  a.numbers().any(number => b.numbers().has(number))
+}
+
+// Makes all of the changes at once, so the order of the motions can't matter.
+pub fn amended(draft: [Clause], motions: [Motion]) -> List<Clause> {
+  var clauses = motions.flat_map(motion => motion.additions)
+  for clause in draft {
+    if motions.any(motion => motion.deletions.has(clause.number)) { continue }
+    amendments = motions.flat_map(motion => motion.amendments)
+    wording = amendments.first_where(other => other.number == clause.number) else clause
+    clauses.push(Clause {
+      ..wording,
+      title: if wording.title == "" { clause.title } else { wording.title },
+    })
+  }
+
+  clauses
+}
+
+pub fn Motion.text(self) -> Text {
+  "proposal {@name}\n"
+    + @amendments.map(clause => clause.text("amend")).join("")
+    + @deletions.map(number => "delete {number}\n").join("")
+    + @additions.map(clause => clause.text("add")).join("")
+}
+
 fn condition_text(condition: [Term]) -> Text {
   condition
     .map(term => {
@@ -109,7 +158,7 @@ fn condition_text(condition: [Term]) -> Text {
 pub fn listed(numbers: [Int]) -> Text { numbers.map(number => "{number}").join(", ") }
 
 pub fn Clause.text(self, heading: Str) -> Text {
-  var text = "{heading} {@number}\n"
+  var text = "{heading} {@number}{if @title == "" { "" } else { ": {@title}" }}\n"
   if @mode != "" { text += "{@mode} {action_names[@action]}\n" }
   for at, condition in @when {
     text += "{if at > 0 { "or " } else { "" }}when {condition_text(condition)}\n"
@@ -143,6 +192,7 @@ pub fn random_clause(edit rng: random.Rng, world: World, number: Int, below: [In
   loop {
     var clause = Clause {
       number,
+      title: ["", "", "Quotas", "Nets, and lines"][rng.below(4)],
       mode: ["must", "must", "may", "must not", "must not", ""][rng.below(6)],
       action: [0, 0, 1, 1, 2, 2, 3, 3, 4, 5, 6][rng.below(11)] % world.action_count,
       when: random_conditions(edit rng, world),
@@ -170,6 +220,29 @@ pub fn random_draft(edit rng: random.Rng, world: World) -> List<Clause> {
   }
 
   draft
+}
+
+// It makes up to three changes. Now and then one claims precedence upward, which may form a circle.
+pub fn random_motion(edit rng: random.Rng, world: World, name: Str, draft: [Clause]) -> Motion {
+  // Articles 1 to 3 and 20 are new, and are taken to be the highest.
+  numbers = draft.map(clause => clause.number) + [[1, 2, 3, 20][rng.below(4)]]
+  var places = List.filled_by(numbers.size, at => at), motion = Motion { name }
+  rng.shuffle(edit places)
+  changed = places.first_items([1, 1, 2, 3][rng.below(4)])
+  for at in changed {
+    if at < draft.size and rng.below(3) == 0 { motion.deletions.push(numbers[at]) }
+  }
+
+  for at in changed {
+    if motion.deletions.has(numbers[at]) { continue }
+    reach = if rng.below(4) == 0 { draft.size } else { at }
+    others =
+      numbers[..reach].filter(number => number != numbers[at] and not motion.deletions.has(number))
+    clause = random_clause(edit rng, world, numbers[at], others)
+    if at < draft.size { motion.amendments.push(clause) } else { motion.additions.push(clause) }
+  }
+
+  motion
 }
 
 // A treaty file, with the articles in a random order.

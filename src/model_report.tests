@@ -1,0 +1,165 @@
+// What the model expects `check` to print. It calls none of the program's code.
+import ./model { Clause, Motion }
+import ./worlds { Point, World, dimensions }
+
+// A report's lines, less the parts that could be worded in more than one right way: which
+// declarations it gives as the reason, and which circle or rival it names.
+pub fn findings(report: Str) -> List<Text> {
+  report.lines()
+    .map(line => line.trim().cut_text(" precedence: ").0.cut_text(": proposal ").0)
+    .filter(line => not (line.is_empty() or line.starts_with("Because")))
+    .map(line => copy line)
+}
+
+// The numbers of two articles, the lower one first.
+type Pair = (Int, Int)
+
+data Checked { draft: List<Clause>, clashes: Map<Pair, List<Point>> }
+
+fn checked(world: World, draft: [Clause]) -> Checked {
+  Checked { draft, clashes: model.clashes_in(world, draft) }
+}
+
+// `draft` already has the changes that `adopted` make, and `open` has the other proposals.
+pub fn expected_findings(
+  world: World,
+  draft: [Clause],
+  open: [Motion],
+  adopted: [Motion] = [],
+) -> List<Text> {
+  before = checked(world, draft)
+  var trials = List<Text>(), tried = List<(Text, Checked)>()
+  for motion in open {
+    trials.push("Proposal {motion.name}")
+    amended = model.amended(draft, [motion])
+    if adopted.any(other => model.are_rivals(motion, other)) {
+      trials.push("Not tried")
+    } else if model.is_circular(amended) {
+      trials.push("Error: circular")
+    } else {
+      after = checked(world, amended)
+      trials += effects(world, before, after)
+      tried.push((motion.name, after))
+    }
+  }
+
+  var lines = List<Text>()
+  if not adopted.is_empty() {
+    lines.push("As if adopted: {adopted.map(motion => motion.name).join(", ")}")
+  }
+
+  for pair in before.clashes.keys().sorted() {
+    lines += describe_clash(world, before, pair, "Clash")
+    if not open.is_empty() {
+      lines.push("Removed by: {removers(world, before, pair, tried)}")
+    }
+  }
+
+  lines + trials + ["{total(before.clashes.size)} among {draft.size.with_noun("article")}."]
+}
+
+fn removers(world: World, before: Checked, pair: Pair, tried: [(Text, Checked)]) -> Text {
+  var names = List<Text>()
+  for (name, after) in tried {
+    if after.clashes.has(pair) { continue }
+    names.push(
+      if causes_another(world, before, after) { "{name} (but it causes another)" } else { name }
+    )
+  }
+
+  if names.is_empty() { "no proposal" } else { names.join(", ") }
+}
+
+fn causes_another(world: World, before: Checked, after: Checked) -> Bool {
+  after.clashes.any((pair, points) => {
+    old_points = before.clashes.get(pair) else return true
+    is_hardened = can_obey(world, before, pair) and not can_obey(world, after, pair)
+    is_hardened or points.any(point => not old_points.has(point))
+  })
+}
+
+fn effects(world: World, before: Checked, after: Checked) -> List<Text> {
+  var lines = List<Text>()
+  for pair in before.clashes.keys().sorted() { lines += effect(world, before, after, pair) }
+  for pair in after.clashes.keys().sorted() {
+    if not before.clashes.has(pair) {
+      lines += describe_clash(world, after, pair, "Causes a new clash")
+    }
+  }
+
+  if lines.is_empty() { lines.push("Changes no clash") }
+  lines + ["Would leave {total(after.clashes.size)}"]
+}
+
+fn effect(world: World, before: Checked, after: Checked, pair: Pair) -> List<Text> {
+  clash = "the clash between {pair.0} and {pair.1}"
+  points = before.clashes[pair]
+  left = after.clashes.get(pair) else return ["Removes {clash}"]
+
+  var lines = List<Text>()
+  if can_obey(world, before, pair) != can_obey(world, after, pair) {
+    verb = if can_obey(world, after, pair) { "Softens" } else { "Hardens" }
+    lines.push("{verb} {clash}: {heading(world, after, pair)}")
+  }
+
+  added = left.filter(point => not points.has(point))
+  if not added.is_empty() {
+    lines.append(["Spreads {clash}", "Newly in: {extent(world, added)}", example(added)])
+  } else if left.size < points.size {
+    lines.append(["Narrows {clash}", "Still in: {extent(world, left)}", example(left)])
+  }
+
+  lines
+}
+
+fn describe_clash(world: World, state: Checked, pair: Pair, opening: Str) -> List<Text> {
+  var lines: List<Text> = ["{opening} between {pair.0} and {pair.1}: {heading(world, state, pair)}"]
+  for clause in sides(state, pair) {
+    title = if clause.title == "" { "" } else { " ({clause.title})" }
+    lines.push("Article {clause.number}{title}: {clause.mode} {worlds.action_names[clause.action]}")
+  }
+
+  lines + [example(state.clashes[pair]), "Extent: {extent(world, state.clashes[pair])}"]
+}
+
+fn sides(state: Checked, pair: Pair) -> List<Clause> {
+  state.draft
+    .filter(clause => [pair.0, pair.1].has(clause.number))
+    .sorted_by(clause => clause.number)
+}
+
+// Whether a party that uses no permission can obey both of these articles.
+fn can_obey(world: World, state: Checked, pair: Pair) -> Bool {
+  model.can_follow(world, sides(state, pair).filter(clause => clause.mode != "may"))
+}
+
+fn heading(world: World, state: Checked, pair: Pair) -> Str {
+  if can_obey(world, state, pair) {
+    "one rules out what the other permits"
+  } else {
+    "a party can't obey both"
+  }
+}
+
+fn example(points: [Point]) -> Text { "Example: {worlds.describe(points[0])}" }
+
+fn extent(world: World, points: [Point]) -> Text {
+  var limits = List<Text>()
+  for axis, size in world.sizes {
+    values = List.filled_by(size, value => value)
+    inside = values.filter(value => points.any(point => point[axis] == value))
+    outside = values.filter(value => not inside.has(value))
+    if outside.is_empty() { continue }
+    (word, listed) = if outside.size < inside.size { (" not", outside) } else { ("", inside) }
+    limits.push(
+      "{dimensions[axis]}{word} {listed.map(value => worlds.value_word(value)).join(", ")}"
+    )
+  }
+
+  count = points.size.with_noun("situation")
+  if limits.is_empty() { count } else { "{count}, within {limits.join(" and ")}" }
+}
+
+fn total(count: Int) -> Text {
+  "{count} unresolved clash{if count == 1 { "" } else { "es" }}"
+}
