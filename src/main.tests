@@ -1,6 +1,10 @@
 // These tests run the real main on a simulated machine.
+import random
 import server/scenarios { CommandResult, run_command, write_file }
+import ./model { Clause, Motion }
+import ./model_report
 import ./samples { declarations }
+import ./worlds { Kind, World }
 
 // Runs a command on the file `draft`, which has the declarations in `top` and then `articles`.
 fn expect_run(arguments: Str, articles: Str, expected: CommandResult, top: Str = declarations) {
@@ -231,6 +235,93 @@ test "adopting a proposal can break a circle" with scenarios {
     "article 1\nmust keep\noverrides 2\narticle 2\nmust not keep\noverrides 1\nproposal p\ndelete 2",
     CommandResult { stdout: "As if adopted: p\n\n0 unresolved clashes among 1 article.\n" },
   )
+}
+
+// A drawn treaty with four proposals, some of which are to be adopted.
+data Negotiation {
+  world: World,
+  draft: List<Clause>,
+  open: List<Motion>,
+  adopted: List<Motion>,
+  text: Text,
+}
+
+fn random_negotiation(edit rng: random.Rng, kind: Kind) -> Negotiation {
+  world = kind.world(edit rng)
+  draft = model.random_draft(edit rng, world)
+  var text = model.file_text(edit rng, world, draft)
+  var open = List<Motion>()
+  var adopted = List<Motion>()
+  for name in ["p", "q", "r", "s"] {
+    motion = model.random_motion(edit rng, world, name, draft)
+    text += motion.text()
+
+    // Rivals are refused at once, so most of them are left open.
+    has_rival = adopted.any(other => model.are_rivals(motion, other))
+    if rng.below(10) < (if has_rival { 1 } else { 7 }) {
+      adopted.push(motion)
+    } else {
+      open.push(motion)
+    }
+  }
+
+  Negotiation { world, draft: model.amended(draft, adopted), open, adopted, text }
+}
+
+fn Negotiation.options(self) -> Text { @adopted.map(motion => " --adopt {motion.name}").join("") }
+
+// How the message begins, if both commands should stop without a report.
+fn Negotiation.refusal(self) -> Str? {
+  if @adopted.any(a => @adopted.any(b => a.name != b.name and model.are_rivals(a, b))) {
+    return "duties: draft: can't adopt "
+  }
+
+  if model.is_circular(@draft) { "duties: draft: circular precedence: " } else { none }
+}
+
+fn expect_refusal(run: CommandResult, opening: Str) {
+  expect run.exit_code == 2 and run.stdout == "" and run.stderr.starts_with(opening)
+}
+
+fn expect_model_check(talks: Negotiation) {
+  run = run_command("check draft{talks.options()}")
+  if talks.refusal() is some(opening) { return expect_refusal(run, opening) }
+
+  expected = model_report.expected_findings(talks.world, talks.draft, talks.open, talks.adopted)
+  expect model_report.findings(run.stdout) == expected
+  circles = expected.count(line => line == "Error: circular")
+  has_clashes = not model.clashes_in(talks.world, talks.draft).is_empty()
+  expect run.stderr.lines().size == circles
+  expect run.exit_code == if circles > 0 { 2 } else if has_clashes { 1 } else { 0 }
+}
+
+fn expect_model_explain(talks: Negotiation, point: worlds.Point) {
+  situation =
+    List.filled_by(5, axis => " --{worlds.dimensions[axis]} {worlds.value_word(point[axis])}")
+  run = run_command("explain draft{situation.join("")}{talks.options()}")
+  if talks.refusal() is some(opening) { return expect_refusal(run, opening) }
+
+  expect model_report.statuses(run.stdout)
+    == model_report.expected_statuses(talks.world, talks.draft, point)
+  has_clashes = model.clashes_in(talks.world, talks.draft).any((_, points) => points.has(point))
+  expect run.stderr == "" and run.exit_code == if has_clashes { 1 } else { 0 }
+}
+
+test "both commands agree with the model, whatever is adopted and in whatever order" (seed: u64)
+    with scenarios {
+  var rng = random.new(seed)
+  talks = random_negotiation(edit rng, each(Kind.all))
+  points = talks.world.points()
+  point = points[rng.below(points.size)]
+  var reordered = copy talks
+  reordered.adopted.reverse()
+  if reordered.adopted.size > 2 { rng.shuffle(edit reordered.adopted) }
+  scenarios.run(main, autostart: false, files: [("draft", talks.text)], () => {
+    for version in [talks, reordered] {
+      expect_model_check(version)
+      expect_model_explain(version, point)
+    }
+  })
 }
 
 fn explain_in(zone: Str) -> Text {

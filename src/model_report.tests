@@ -1,4 +1,4 @@
-// What the model expects `check` to print. It calls none of the program's code.
+// What the model expects `check` and `explain` to print. It calls none of the program's code.
 import ./model { Clause, Motion }
 import ./worlds { Point, World, dimensions }
 
@@ -162,4 +162,34 @@ fn extent(world: World, points: [Point]) -> Text {
 
 fn total(count: Int) -> Text {
   "{count} unresolved clash{if count == 1 { "" } else { "es" }}"
+}
+
+// The line that `explain` puts under each article.
+pub fn statuses(report: Str) -> List<Text> {
+  report.lines().filter_map(line => line.strip_prefix("  ")).map(line => copy line)
+}
+
+pub fn expected_statuses(world: World, draft: [Clause], point: Point) -> List<Text> {
+  draft
+    .filter(clause => clause.covers(point))
+    .sorted_by(clause => clause.number)
+    .map(clause => expected_status(world, draft, clause, point))
+}
+
+fn listed(clauses: [Clause]) -> Text { model.listed(clauses.map(clause => clause.number).sorted()) }
+
+fn expected_status(world: World, draft: [Clause], clause: Clause, point: Point) -> Text {
+  displacers = model.displacers(world, draft, clause, point)
+  if not displacers.is_empty() { return "Displaced by the exception in {listed(displacers)}" }
+  overriders = model.overriders(world, draft, clause, point)
+  if not model.binds(world, draft, clause, point) { return "Overridden by {listed(overriders)}" }
+  opponents = draft.filter(other => {
+    model.is_unsettled(world, draft, clause, other, point)
+      and model.binds(world, draft, other, point)
+  })
+
+  var status = "In force"
+  if not overriders.is_empty() { status += ", but gives way to {listed(overriders)}" }
+  if not opponents.is_empty() { status += ", and clashes with {listed(opponents)}" }
+  status
 }
