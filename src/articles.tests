@@ -1,3 +1,5 @@
+import ./model { Clause }
+
 fn article(number: Str, overrides: [Str] = [], exception_to: [Str] = []) -> Article {
   Article {
     number,
@@ -51,6 +53,50 @@ test "of all the ways to link three articles, just those with a circle are refus
       expect rank(draft) fails CircularPrecedence { .. }
     }
   }
+}
+
+// From 7 to 12, so that the lowest isn't the first in alphabetical order.
+type Number = Int where 7 <= it <= 12
+data Link { from: Number, to: Number, is_exception: Bool }
+
+fn targets(links: [Link], from: Int, is_exception: Bool) -> List<Int> {
+  links
+    .filter(link => link.from == from and link.is_exception == is_exception)
+    .map(link => Int(link.to))
+}
+
+test "a draft is refused just when it has a circle, and the one that's named is real" (
+  links: List<Link>,
+) {
+  clauses = [9, 12, 7, 10, 8, 11].map(number => Clause {
+    number,
+    title: "",
+    mode: "",
+    action: 0,
+    when: [],
+    unless: [],
+    overrides: targets(links, number, false),
+    exception_to: targets(links, number, true),
+  })
+
+  draft = clauses.map(clause => Article {
+    ..article("{clause.number}"),
+    overrides: clause.overrides.map(number => "{number}"),
+    exception_to: clause.exception_to.map(number => "{number}"),
+  })
+
+  _ = rank(draft) catch circle {
+    numbers = circle.steps.map(each_one => each_one.number.to_int() else panic("it's a number"))
+    expect numbers.min() == numbers[0] and Set.of(numbers).size == numbers.size
+    for at, each_one in circle.steps {
+      expect targets(links, numbers[at], each_one.is_exception)
+        .has(numbers[(at + 1) % numbers.size])
+    }
+
+    return
+  }
+
+  expect not model.is_circular(clauses)
 }
 
 test "numbers are sorted as people count" {

@@ -1,5 +1,8 @@
+import random
 import ./actions { Rule }
+import ./model
 import ./samples { declarations, zones_of }
+import ./worlds
 
 fn refusal(articles: Str) -> Text {
   _ = parse("{declarations}\n{articles}") catch mistake {
@@ -115,4 +118,50 @@ test "a faulty proposal is refused with its line" {
 
   expect refusal("article 1\nmay land\nproposal p\n" + each("", "delete 1\n") + "must land")
     .ends_with("expected `amend`, `add`, `delete`, `article` or `proposal`, but found `must`")
+}
+
+fn random_lines(edit rng: random.Rng) -> List<Text> {
+  world = worlds.Kind.drawn.world(edit rng)
+  draft = model.random_draft(edit rng, world)
+  var text = model.file_text(edit rng, world, draft)
+  for name in ["p", "q"] {
+    text += model.random_motion(edit rng, world, name, draft).text()
+  }
+
+  text.lines().map(line => copy line)
+}
+
+fn faulty_line(file: [Text]) -> Int? {
+  _ = parse(file.join("\n")) catch mistake { return mistake.line }
+  none
+}
+
+test "a line that can't be understood is refused, wherever it stands" (seed: u64) {
+  var rng = random.new(seed)
+  file = random_lines(edit rng)
+  expect faulty_line(file) is none
+
+  faults: List<Text> = [
+    "whenever", ",", ": trawl", "must", "may not keep", "must not fly", "when", "or", "unless gear",
+    "overrides 99", "exception 7", "gear:", "action keep", "gear group nets", "Article 30",
+    "article",
+  ]
+
+  for at in 0..=file.size {
+    var damaged = copy file
+    damaged.insert(at, faults[rng.below(faults.size)])
+    expect faulty_line(damaged) == at + 1
+  }
+}
+
+test "so is anything that's left over at the end of a line" (seed: u64) {
+  var rng = random.new(seed)
+  file = random_lines(edit rng)
+  for at, line in file {
+    is_titled = line.contains(":") and line.cut(' ').0 is "article" | "amend" | "add"
+    if is_titled { continue }
+    var damaged = copy file
+    damaged[at] += [" too", ",", " and", " or v9", " not"][rng.below(5)]
+    expect faulty_line(damaged) == at + 1
+  }
 }

@@ -27,7 +27,7 @@ fn single_values(count: Size) -> List<Name> {
   List.filled_by(count, value => Name { word: value_word(value), values: [value] })
 }
 
-fn world_of(
+pub fn world_of(
   sizes: [Size; 5],
   action_count: Size,
   implies: [(Int, Int)],
