@@ -175,6 +175,19 @@ test "a proposal that makes a circle is an error, and removes nothing" with scen
   })
 }
 
+test "each proposal that makes a circle gets its own error" with scenarios {
+  articles = "article 1\nmust keep\n"
+    + "proposal p\namend 1\nmust keep\noverrides 1\nproposal q\nadd 2\nexception to 2"
+
+  first = "circular precedence: 1 overrides 1"
+  second = "circular precedence: 2 is an exception to 2"
+  expect_run("check draft", articles, CommandResult {
+    exit_code: 2,
+    stdout: "Proposal p\n  Error: {first}\n\nProposal q\n  Error: {second}\n\n0 unresolved clashes among 1 article.\n",
+    stderr: "duties: draft: proposal p: {first}\nduties: draft: proposal q: {second}\n",
+  })
+}
+
 const harmless_alone = """
   article 1
     must keep
