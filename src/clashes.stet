@@ -65,6 +65,10 @@ pub fn clashing_pairs(actions: Actions, ranking: Ranking) -> List<Pair> {
   standings = precedence.find_standings(actions, ranking)
   var pairs = List<Pair>()
   for b in 0..standings.size {
+    invariant every done in 0..b {
+      every other in 0..done { is_listed(actions, ranking.articles, pairs, other, done) }
+    }
+
     invariant every pair in pairs { pair.b < b }
     invariant pairs.all_distinct(pair => (pair.a, pair.b))
 
@@ -74,6 +78,8 @@ pub fn clashing_pairs(actions: Actions, ranking: Ranking) -> List<Pair> {
       invariant every done in 0..b {
         every other in 0..done { is_listed(actions, ranking.articles, pairs, other, done) }
       }
+
+      invariant every other in 0..a { is_listed(actions, ranking.articles, pairs, other, b) }
 
       situations = where_clashing(actions, ranking.articles, standings, a, b)
       if situations.first() is some(example) { pairs.push(Pair { a, b, situations, example }) }
