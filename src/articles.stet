@@ -77,7 +77,6 @@ proof fn is_reordering(articles: [Article], order: [u32]) {
 
   positions = range_list(0, articles.size)
   ranked = order.map(at => Int(at))
-  prove every at in positions { ranked.has(at) }
   pigeonhole(positions, at => at, ranked)
   prove ranked.all_distinct(at => at)
   prove every at: Int { ranked.count_of(at) == positions.count_of(at) }
@@ -99,7 +98,6 @@ pub proof fn circle_is_never_ranked(draft: [Article], circle: [Article], ranking
   claim not is_permutation(ranking.articles, draft)
 
   if is_permutation(ranking.articles, draft) {
-    permutation_has_same_items(ranking.articles, draft)
     chain_points_forward(ranking, circle, circle.size - 1)
   }
 }

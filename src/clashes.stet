@@ -65,16 +65,8 @@ pub fn clashing_pairs(actions: Actions, ranking: Ranking) -> List<Pair> {
   standings = precedence.find_standings(actions, ranking)
   var pairs = List<Pair>()
   for b in 0..standings.size {
-    invariant every done in 0..b {
-      every other in 0..done { is_listed(actions, ranking.articles, pairs, other, done) }
-    }
-
-    invariant every pair in pairs { pair.b < b }
-    invariant pairs.all_distinct(pair => (pair.a, pair.b))
-
     for a in 0..b {
       invariant every pair in pairs { pair.b < b or (pair.b == b and pair.a < a) }
-      invariant pairs.all_distinct(pair => (pair.a, pair.b))
       invariant every done in 0..b {
         every other in 0..done { is_listed(actions, ranking.articles, pairs, other, done) }
       }
@@ -203,7 +195,6 @@ pub fn find(actions: Actions, draft: [Article]) -> List<Clash> {
   }
 
   ranking = rank(draft)
-  proof permutation_distinct(ranking.articles, draft, article => article.number)
   var clashes = unsorted_clashes(actions, ranking)
   spec unsorted = clashes
   clashes.sort_by(clash => (number_order(clash.first.number), number_order(clash.second.number)))

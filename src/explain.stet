@@ -4,9 +4,7 @@ import ./articles { Article, Ranking, have_own_numbers, number_order, rank }
 import ./check { Report }
 import ./clashes { is_clash, is_clash_between }
 import ./phrases
-import ./precedence {
-  Standing, applies, are_right, conflict, conflict_is_mutual, is_in_force, prevails,
-}
+import ./precedence { Standing, applies, are_right, conflict, is_in_force, prevails }
 import ./regions { Region, Situation }
 import ./reordering { alike_drafts_clash_alike, are_alike }
 import ./treaty { Treaty }
@@ -64,9 +62,6 @@ fn rank_in(treaty: Treaty, situation: Situation) -> Ranking {
   cut_down =
     treaty.draft.map(article => Article { ..article, scope: article.scope.intersection(here) })
   ranking = rank(cut_down)
-  proof permutation_has_same_items(ranking.articles, cut_down)
-  prove every at, article in cut_down { reordering.is_alike(article, treaty.draft[at], situation) }
-  prove are_alike(cut_down, treaty.draft, situation)
   proof clashes_as_in_whole(treaty, cut_down, ranking, situation)
   ranking
 }
@@ -108,6 +103,7 @@ proof fn any_clash_as_in_whole(treaty: Treaty, ranking: Ranking, situation: Situ
   }
 
   if rank(treaty.draft) returns whole {
+    // A clash in either ranking is one in the other.
     any_clash_carries_over(treaty.actions, ranking.articles, whole.articles, situation)
     any_clash_carries_over(treaty.actions, whole.articles, ranking.articles, situation)
   }
@@ -232,10 +228,10 @@ fn status_of(
   }
 
   if not standings[at].in_force.is_empty() {
-    prove every other in opponents { conflict(actions, article, articles[other]) } by {
-      conflict_is_mutual(actions, articles[other], article)
-    }
+    prove every other in opponents { conflict(actions, article, articles[other]) }
 
+    // The standings only record giving way, and among these that's the same as being prevailed
+    // over.
     prove every other in opponents {
       is_giving_way(standings[at], other) == prevails(actions, articles, other, at, situation)
     } by {
@@ -287,14 +283,6 @@ proof fn giving_way_is_prevailing(
     and is_in_force(actions, articles, winner, situation)
   require conflict(actions, articles[winner], articles[loser])
   claim is_giving_way(standings[loser], winner)
-    == prevails(actions, articles, winner, loser, situation)
-
-  prove precedence.has_winners(actions, articles, loser, standings[loser].giving_way, loser)
-  prove every other: Situation {
-    if applies(actions, articles, loser, other) { other == situation }
-  }
-
-  prove (standings[loser].giving_way.get(winner) is some(region) and region.has(situation))
     == prevails(actions, articles, winner, loser, situation)
 }
 

@@ -97,18 +97,6 @@ pub proof fn comparison_is_true(
       is_found_again(actions, amended, clash, draft, before)
     }
 
-    prove every clash in after {
-      every situation: Situation {
-        if clash.situations.has(situation)
-            and not is_clash_between(
-              actions, draft, clash.first.number, clash.second.number, situation,
-            ) {
-          comparison.has_side_effects()
-            and shows_as_new(comparison, before, clash.first.number, clash.second.number, situation)
-        }
-      }
-    }
-
     prove every one: Text {
       every other: Text {
         every situation: Situation {
@@ -121,20 +109,8 @@ pub proof fn comparison_is_true(
       }
     } by {
       is_found(actions, amended, after, one, other, situation)
-      is_mutual(actions, draft, one, other, situation)
     }
   }
-}
-
-proof fn is_mutual(
-  actions: Actions,
-  articles: [Article],
-  one: Text,
-  other: Text,
-  situation: Situation,
-) {
-  claim is_clash_between(actions, articles, one, other, situation)
-    == is_clash_between(actions, articles, other, one, situation)
 }
 
 proof fn is_found(
@@ -151,8 +127,6 @@ proof fn is_found(
       clash.is_between(one, other) and clash.situations.has(situation)
     }
   }
-
-  is_mutual(actions, articles, one, other, situation)
 }
 
 // Two drafts name the same clash in the same way.

@@ -219,6 +219,7 @@ pub fn conflict(actions: Actions, a: Article, b: Article) -> Bool {
   a.rule is some(first) and b.rule is some(second) and actions.conflict(first, second)
 }
 
+// So it doesn't matter which of two articles is ranked first.
 pub proof fn conflict_is_mutual(actions: Actions, a: Article, b: Article) {
   claim conflict(actions, a, b) == conflict(actions, b, a)
 }

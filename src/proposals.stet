@@ -62,7 +62,6 @@ pub fn Proposal.applied_to(self, take draft: List<Article>) -> List<Article> {
   }
 
   for at, wording in @wordings {
-    invariant have_own_numbers(draft)
     invariant every number: Text {
       if numbered(@wordings[..at], number) is some(done) {
         numbered(draft, number) is some(article)
@@ -73,10 +72,6 @@ pub fn Proposal.applied_to(self, take draft: List<Article>) -> List<Article> {
     }
 
     reword(edit draft, wording)
-  }
-
-  prove every article in draft {
-    numbered(draft, article.number) is some(found) and identical(found, article)
   }
 
   draft

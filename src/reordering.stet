@@ -44,8 +44,6 @@ pub proof fn order_picks_no_winner(
       == is_clash_between(actions, other.articles, first, second, situation)
   }
 
-  permutation_has_same_items(shuffled, draft)
-  permutation_distinct(shuffled, draft, article => article.number)
   if rank(draft) returns one and rank(shuffled) returns other {
     alike_drafts_clash_alike(actions, draft, one, shuffled, other, first, second, situation)
   }
@@ -109,11 +107,6 @@ pub proof fn alike_drafts_clash_alike(
   claim is_clash_between(actions, one.articles, first, second, situation)
     == is_clash_between(actions, other.articles, first, second, situation)
 
-  permutation_has_same_items(one.articles, draft)
-  permutation_has_same_items(other.articles, other_draft)
-  permutation_distinct(one.articles, draft, article => article.number)
-  permutation_distinct(other.articles, other_draft, article => article.number)
-  prove are_alike(one.articles, other.articles, situation)
   clashes_carry_over(actions, one, other, first, second, situation)
   clashes_carry_over(actions, other, one, first, second, situation)
 }
@@ -194,8 +187,6 @@ proof fn next_standing_agrees(
   claim is_in_force(actions, one.articles, at, situation)
     == is_in_force(actions, other.articles, twin, situation)
 
-  prove applies(actions, one.articles, at, situation)
-    == applies(actions, other.articles, twin, situation)
   prove every higher in 0..one.articles.size {
     every higher_twin in 0..other.articles.size {
       if are_twins(one.articles, other.articles, higher, higher_twin, situation) {

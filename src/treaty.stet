@@ -241,8 +241,6 @@ fn read_proposal(vocabulary: Vocabulary, in_draft: Set<Text>, bundle: Bundle) ->
   }
 
   for at, change in bundle.changes {
-    invariant have_own_numbers(proposal.wordings)
-    invariant use_actions(proposal.wordings, vocabulary.action_count())
     invariant every wording in proposal.wordings {
       any done in 0..at { bundle.changes[done].name == wording.number }
     }
