@@ -18,7 +18,7 @@ type Outcome = compared(Comparison) | circular(CircularPrecedence) | not_tried(r
 pub fn report(treaty: Treaty) -> Report {
   claim if fails { rank(treaty.draft) fails _ }
 
-  // The exit code says that there's a clash just when there is one.
+  // It says that there's a clash just when there is one.
   claim if succeeds {
     rank(treaty.draft) returns ranking
       and result.has_clashes == any a: Int {
