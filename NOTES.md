@@ -14,10 +14,12 @@ None.
 8. An override for one particular action never hides the loser's clash with a third article. The loser only gives way, as README.md sets out.
 9. Two articles are never reported to clash where one prevails over the other.
 10. A proposal that turns a clash with a permission into one that nobody can obey is always shown to do so.
+11. The order in which proposals are adopted changes no article and no clash.
+12. `explain` shows just the clashes that `check` finds in that situation.
 
 ## Other rules
 - If 1 overrides 2 and 2 overrides 3, then 1 prevails over 3, but only in situations where 2 applies too. Elsewhere nobody has ranked 1 and 3, so their clash is reported.
-- Any declared circle is an error, even if its articles never meet in one situation. Exceptions count as links in a circle.
+- Any declared circle is an error, even if its articles never meet in one situation. Exceptions count as links in a circle. If there are several, only one is named, and which can depend on the order of the articles or of adoption.
 - A permission against a ban is a clash, though a party could comply by not using the permission.
 - A chain of precedence is made of overrides only. An exception doesn't inherit the precedence of the article that it displaces.
 - An article that's set aside clashes with nothing there, and overrides nothing. If it's an exception, it displaces nothing, so the general article applies again.
@@ -31,7 +33,7 @@ None.
 - An extent's "within" is a bound: every situation of the clash meets it, but not every one that meets it need clash.
 - An `article` heading ends a proposal. A proposal may only name the draft's articles and its own, and not one that it deletes.
 - An amended article keeps its title unless it's given one, and other articles' overrides of it and exceptions to it stay. Those that name a deleted article lapse.
-- Two proposals that change the same article can't both be adopted. Once one is, the other isn't tried.
+- Two proposals that change the same article can't both be adopted. Once one is, the other isn't tried, and the earliest adopted of its rivals is named.
 - A circle in the draft, after any adoptions, stops the report. A circle that an open proposal would make is shown under that proposal, and the rest of the report is printed. `explain` doesn't try open proposals.
 - A clash's "Hardens" or "Softens" line comes before its "Narrows" or "Spreads" lines. A rewording that keeps a clash's heading and its situations doesn't change that clash.
 - The clashes that an open proposal would cause don't affect the exit code.

@@ -110,30 +110,58 @@ So `must not keep` gives way to `may land`, but is set aside by `may keep`. NOTE
 points.
 
 ## What's proved, and what's tested
-These are proved for every draft and situation, given the articles in order of precedence, what
-each action involves, and the tests of whether two rules conflict and whether a loser only gives way:
-- The search finds two articles just where both are in force, their rules conflict and neither
-  prevails. It misses no such pair, and each example is such a situation.
-- A clash that it finds is within both articles' scopes, and neither overrides the other or is an
-  exception to it.
-- An article is only set aside where another one is in force and within its own scope. One that no
-  article overrides or makes an exception to is in force throughout its scope.
-- An override only sets a ban aside if the banned action involves the winner's. A `may` only sets a
-  duty aside if the duty excludes an action that involves the permitted one. So a ban or a duty
-  that only gives way stays in force, and its clashes with third articles are found.
-- Given the clashes before and after a proposal, one is called removed just when its two articles
-  no longer clash at all, and every newly clashing pair is listed.
-- Given those, and each clash's heading, one is called hardened or softened just when its heading
-  changes, and is only left unmentioned if it keeps its heading and its situations. A proposal only
-  goes without a warning if it hardens no clash and spreads none.
+The proofs start from the treaty as it was read, and stop at the findings, before those are put into
+words. Between those two points, these hold for every treaty and situation.
+
+**Actions and rules**
+- One action involves another just when the declared implications leave no way to do the first
+  without the second. Every rule is about an action that can be done.
+- Two rules conflict just when no way to act follows both, except that two permissions never do.
+- A clash is headed "a party can't obey both" just when no way to act obeys both.
+
+**Precedence**
+- Ranking a draft keeps each of its articles, once and unchanged. No two have the same number.
+- An exception displaces an article just where the exception is in force, which is within its scope.
+- An article that no other overrides or makes an exception to is in force throughout its scope.
+- A ban or a duty that loses a conflict gives way in just the two cases above. Every other loss sets
+  the loser aside.
+
+**Clashes**
+- `check` finds two articles just where both are in force, their rules conflict and neither
+  prevails. It has each such pair once, with their own numbers, titles and rules, all of their
+  situations, and an example that's one of those.
+- A clash is within both articles' scopes, and neither overrides the other or is an exception to it.
+- The order of the articles doesn't change which of them clash, or where.
+- `explain` works out each article's status by the same rules, with just the articles that displace
+  it, win against it or clash with it. Its clashes are those that `check` finds in that situation.
+
+**Proposals**
+- A proposal replaces, adds and deletes the articles that it names, and leaves the others alone.
+- A clash is called removed just when its two articles no longer clash anywhere. One that's called
+  new didn't exist before, and each situation in which two articles newly clash is under "Causes a
+  new clash" or "Spreads".
+- "Narrows" has just the situations that are left, which are fewer, and "Spreads" just the new ones.
+- A clash is called hardened or softened just when its heading changes, and is only left unmentioned
+  if it keeps its heading and its situations. A proposal only goes without a warning if it causes,
+  spreads and hardens no clash.
+- Adopting a proposal is refused only if it's unknown, or changes the same article as an adopted
+  one, and two such rivals are never both adopted. Adopting the same proposals in another order
+  gives the same articles and the same clashes.
 
 That the order of precedence has no circle is checked on every run, before any clash is looked for.
+It's proved that a draft with a circle can't pass that check. The proofs are about runs that finish,
+so they don't rule out a crash.
 
-The rest is only tested: reading the file into scopes and links, ranking the articles, following
-implied actions, deciding whether two rules conflict, that the other losses do set an article aside,
-applying proposals, choosing a clash's heading, sorting and counting what was found, `explain`, and
-the report's text. Both commands are compared, on random treaties, with a plain model that visits
-every situation and tries every way to act.
+The rest is only tested:
+- reading the file into actions, scopes and links, and refusing each line that can't be understood
+- that a draft with no circle is accepted, and that the circle that's named is a real one
+- reading the command line, and choosing the exit code
+- the text, and what's worked out for it: the order of its lines, the counts, "within", "Because",
+  "Removed by" with its warning, and that an example is the earliest
+
+Both commands are compared with a plain model that visits every situation and tries every way to
+act. The treaties for that are random, and so are their actions, groups and proposals, and which of
+those are adopted.
 
 There are no limits on size. These times are for random treaties with 86 million situations. Each
 proposal costs about as much as the draft itself.
