@@ -1,0 +1,83 @@
+#!/usr/bin/env python3
+"""Checks that a treaty whose parts override each other takes seconds, and not minutes.
+
+The findings are compared with a model that works out one situation at a time.
+"""
+import collections
+import os
+import random
+import re
+import subprocess
+
+SIZES = {"party": 30, "species": 200, "zone": 60, "season": 12, "gear": 20}
+TIME_LIMIT = 20  # seconds, which is over ten times what a treaty here needs
+rng = random.Random(1)
+
+# An article only overrides those with lower numbers, and its number is its place in the draft.
+Article = collections.namedtuple("Article", "rule scope overrides")
+
+
+def names(values):
+    return ", ".join(f"v{value}" for value in values)
+
+
+def random_article(overrides):
+    dimensions = rng.sample(list(SIZES), rng.randint(1, 3))
+    scope = {name: rng.sample(range(SIZES[name]), rng.randint(1, 3)) for name in dimensions}
+    return Article(rng.choice(["must keep", "must not keep", "may report"]), scope, set(overrides))
+
+
+def text(draft):
+    lines = [f"{name}: {names(range(size))}" for name, size in SIZES.items()]
+    lines.append("action: keep, report")
+    for number, article in enumerate(draft):
+        terms = [f"{name} {names(values)}" for name, values in article.scope.items()]
+        lines += [f"article {number}", article.rule, "when " + " and ".join(terms)]
+        if article.overrides:
+            lines.append("overrides " + ", ".join(map(str, sorted(article.overrides))))
+    return "\n".join(lines)
+
+
+def clashes_in(draft, situation):
+    def conflict(a, b):
+        return {draft[a].rule, draft[b].rule} == {"must keep", "must not keep"}
+
+    below = {}  # for each article that applies, those that it prevails over
+    for number, article in enumerate(draft):
+        if all(situation[name] in values for name, values in article.scope.items()):
+            links = [other for other in below if other in article.overrides]
+            below[number] = set(links).union(*(below[other] for other in links))
+
+    in_force = []
+    for number in reversed(below):
+        if not any(number in below[other] and conflict(other, number) for other in in_force):
+            in_force.append(number)
+    return {(a, b) for a in in_force for b in in_force if a < b and conflict(a, b)}
+
+
+def check(draft):
+    with open("hierarchy.treaty", "w") as file:
+        file.write(text(draft))
+
+    command = [os.environ["PROGRAM"], "check", "hierarchy.treaty"]
+    run = subprocess.run(command, capture_output=True, text=True, timeout=TIME_LIMIT)
+    found = re.findall(r"Clash between (\d+) and (\d+).*?Example: (.*?)\n", run.stdout, re.DOTALL)
+    assert run.returncode == (1 if found else 0), run.stderr
+
+    pairs = {(int(a), int(b)) for a, b, _ in found}
+    for a, b, example in rng.sample(found, min(len(found), 200)):
+        situation = {name: int(value) for name, value in re.findall(r"(\w+) v(\d+)", example)}
+        assert (int(a), int(b)) in clashes_in(draft, situation), f"{a} and {b} in {example}"
+
+    for _ in range(200):
+        situation = {name: rng.randrange(size) for name, size in SIZES.items()}
+        assert clashes_in(draft, situation) <= pairs, f"a clash is missed in {situation}"
+
+
+def part_before(number, part_size):
+    start = number - number % part_size
+    return range(max(start - part_size, 0), start)
+
+
+# Three parts, each of which overrides the one before it.
+check([random_article(part_before(number, 130)) for number in range(390)])
