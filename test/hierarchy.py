@@ -1,5 +1,5 @@
 #!/usr/bin/env python3
-"""Checks that a treaty whose parts override each other takes seconds, and not minutes.
+"""Checks that treaties with many overrides, in several shapes, take seconds and not minutes.
 
 The findings are compared with a model that works out one situation at a time.
 """
@@ -79,5 +79,27 @@ def part_before(number, part_size):
     return range(max(start - part_size, 0), start)
 
 
-# Three parts, each of which overrides the one before it.
-check([random_article(part_before(number, 130)) for number in range(390)])
+def some_of(numbers, share):
+    return [number for number in numbers if rng.random() < share]
+
+
+# Each has its count of articles, and a function that gives those that an article overrides.
+SHAPES = {
+    "three parts": (390, lambda number: part_before(number, 130)),
+    "ten parts": (250, lambda number: part_before(number, 25)),
+    "parts with gaps": (450, lambda number: some_of(part_before(number, 150), 0.6)),
+    "each over all before it": (600, range),
+    "each over most before it": (500, lambda number: some_of(range(number), 0.95)),
+    "each over a few": (600, lambda number: rng.sample(range(number), min(number, 3))),
+    "one chain": (1000, lambda number: part_before(number, 1)),
+}
+
+too_slow = []
+for shape, (size, overrides) in SHAPES.items():
+    print(shape, flush=True)
+    try:
+        check([random_article(overrides(number)) for number in range(size)])
+    except subprocess.TimeoutExpired:
+        too_slow.append(shape)
+
+assert not too_slow, f"too slow: {too_slow}"
