@@ -9,8 +9,8 @@ pub data Article {
   rule: Rule? = none,  // none if it does nothing but make an exception
   scope: Region,
   // These hold article numbers. One that a proposal has deleted matches nothing.
-  overrides: List<Text> = [],
-  exception_to: List<Text> = [],
+  overrides: Set<Text> = Set(),
+  exception_to: Set<Text> = Set(),
 }
 
 pub fn Article.does_override(self, other: Article) -> Bool { @overrides.has(other.number) }

@@ -4,8 +4,8 @@ fn article(number: Str, overrides: [Str] = [], exception_to: [Str] = []) -> Arti
   Article {
     number,
     scope: Region.empty(),
-    overrides: overrides.map(target => copy target),
-    exception_to: exception_to.map(target => copy target),
+    overrides: Set.of(overrides.map(target => copy target)),
+    exception_to: Set.of(exception_to.map(target => copy target)),
   }
 }
 
@@ -37,7 +37,7 @@ test "of all the ways to link three articles, just those with a circle are refus
     var draft = List<Article>()
     for from in 0..3 {
       targets = [0, 1, 2].filter(to => ((links >> (3 * from + to)) & 1) == 1)
-      draft.push(Article { ..article("{from}"), overrides: targets.map(to => "{to}") })
+      draft.push(Article { ..article("{from}"), overrides: Set.of(targets.map(to => "{to}")) })
     }
 
     orders = [[0, 1, 2], [0, 2, 1], [1, 0, 2], [1, 2, 0], [2, 0, 1], [2, 1, 0]]
@@ -81,8 +81,8 @@ test "a draft is refused just when it has a circle, and the one that's named is 
 
   draft = clauses.map(clause => Article {
     ..article("{clause.number}"),
-    overrides: clause.overrides.map(number => "{number}"),
-    exception_to: clause.exception_to.map(number => "{number}"),
+    overrides: Set.of(clause.overrides.map(number => "{number}")),
+    exception_to: Set.of(clause.exception_to.map(number => "{number}")),
   })
 
   _ = rank(draft) catch circle {

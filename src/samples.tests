@@ -25,8 +25,8 @@ pub fn article(
     number,
     rule: mode.map(given => Rule { mode: given, action: 0 }),
     scope: in_zones(zones),
-    overrides: overrides.map(target => copy target),
-    exception_to: exception_to.map(target => copy target),
+    overrides: Set.of(overrides.map(target => copy target)),
+    exception_to: Set.of(exception_to.map(target => copy target)),
   }
 }
 

@@ -35,7 +35,8 @@ test "an article has a rule, a scope and links to others, which may come later" 
   expect closed.number == "4.1" and closed.title == "Closed areas"
   expect closed.rule == Rule { mode: :must_not, action: 0 }
   expect zones_of(closed.scope) == [1, 3]
-  expect closed.overrides.join(" ") == "5 6" and closed.exception_to.join(" ") == "5 6"
+  expect closed.overrides.keys().join(" ") == "5 6"
+    and closed.exception_to.keys().join(" ") == "5 6"
   expect general.rule == Rule { mode: :may, action: 1 } and zones_of(general.scope) == [0, 1, 2, 3]
   expect exemption.rule is none
 }

@@ -10,8 +10,8 @@ type Wording {
   rule: Rule? = none,
   when: Region? = none,
   unless: Region = Region.empty(),
-  overrides: List<Text> = [],
-  exception_to: List<Text> = [],
+  overrides: Set<Text> = Set(),
+  exception_to: Set<Text> = Set(),
 }
 
 // `known` has the article numbers that may be named.
@@ -64,10 +64,10 @@ fn Wording.read_line(edit self, vocabulary: Vocabulary, known: Set<Text>, take l
   } else if line.eat("unless") {
     @unless = @unless.union(vocabulary.read_condition(edit line))
   } else if line.eat("overrides") {
-    @overrides.append(read_numbers(known, edit line))
+    @overrides.extend(read_numbers(known, edit line))
   } else if line.eat("exception") {
     line.skip("to")
-    @exception_to.append(read_numbers(known, edit line))
+    @exception_to.extend(read_numbers(known, edit line))
   } else {
     fail line.expected("`must`, `may`, `when`, `or when`, `unless`, `overrides` or `exception to`")
   }
