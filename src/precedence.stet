@@ -265,6 +265,7 @@ pub spec fn has_winners(
           and conflict(actions, articles[winner], articles[at])
           and only_gives_way(actions, articles[at], articles[winner])
           and applies(actions, articles, at, situation)
+          and applies(actions, articles, winner, situation)
           and prevails(actions, articles, winner, at, situation))
     }
   }
@@ -342,7 +343,8 @@ fn scope_after_exceptions(actions: Actions, articles: [Article], above: [Standin
   scope
 }
 
-// For each article above the next one, the part of `area` where it prevails over that one.
+// For each article above the next one, the part of `area` where it applies, and prevails over that
+// one.
 pub fn where_prevailing(
   actions: Actions,
   articles: [Article],
@@ -354,56 +356,68 @@ pub fn where_prevailing(
   claim every higher in 0..above.size {
     every situation: Situation {
       result[higher].has(situation)
-        == (area.has(situation) and prevails(actions, articles, higher, above.size, situation))
+        == (area.has(situation)
+          and applies(actions, articles, higher, situation)
+          and prevails(actions, articles, higher, above.size, situation))
     }
   }
 
   lower = above.size
-  var prevailing = List.filled_by(lower, higher => {
-    if articles[higher].does_override(articles[lower]) { copy area } else { Region.empty() }
-  })
+  var prevailing = List.filled(lower, Region.empty())
+  var winners = List<Size>()  // those found so far that prevail somewhere
 
-  // Going upward, each article's region is complete by the time that it's passed on.
-  for middle in reverse 0..lower {
-    invariant every higher in 0..lower {
+  // Going upward, every article that a chain could pass through is already done.
+  for higher in reverse 0..lower {
+    invariant every done in 0..lower {
       every situation: Situation {
-        prevailing[higher].has(situation)
-          == (area.has(situation)
-            and (articles[higher].does_override(articles[lower]) or any link in middle..lower {
-              higher < link
-                and articles[higher].does_override(articles[link])
-                and applies(actions, articles, link, situation)
-                and prevails(actions, articles, link, lower, situation)
-            }))
+        prevailing[done].has(situation)
+          == (done >= higher
+            and area.has(situation)
+            and applies(actions, articles, done, situation)
+            and prevails(actions, articles, done, lower, situation))
       }
     }
 
-    through = prevailing[middle].intersection(above[middle].applies)
+    invariant every winner in winners { higher <= winner < lower }
+    invariant every done in 0..lower {
+      every situation: Situation {
+        if prevailing[done].has(situation) { winners.has(done) }
+      }
+    }
 
-    if not through.is_empty() { pass_up(edit prevailing, articles, middle, through) }
+    if articles[higher].does_override(articles[lower]) {
+      prevailing[higher] = area.intersection(above[higher].applies)
+    } else {
+      links = winners.filter(middle => articles[higher].does_override(articles[middle]))
+      if links.is_empty() { continue }
+      prevailing[higher] = covered_part(area.intersection(above[higher].applies), prevailing, links)
+    }
+
+    if not prevailing[higher].is_empty() { winners.push(higher) }
   }
 
   prevailing
 }
 
-// Adds `through` to the region of each article that overrides the one at `middle`.
-fn pass_up(edit regions: List<Region>, articles: [Article], middle: Size, through: Region) {
-  proved require middle < regions.size <= articles.size
-  claim regions.size == (old regions).size
-  claim every higher in 0..regions.size {
-    every situation: Situation {
-      regions[higher].has(situation)
-        == ((old regions)[higher].has(situation)
-          or (higher < middle
-            and articles[higher].does_override(articles[middle])
-            and through.has(situation)))
-    }
+// The part of `area` that's in any of the chosen regions. It's worked out from what they leave,
+// since their union can be a far larger tree.
+fn covered_part(area: Region, regions: [Region], chosen: [Size]) -> Region {
+  proved require every at in chosen { at < regions.size }
+  claim every situation: Situation {
+    result.has(situation)
+      == (area.has(situation) and any at in chosen { regions[at].has(situation) })
   }
 
-  for higher in 0..middle {
-    if articles[higher].does_override(articles[middle]) {
-      edit region = regions[higher]
-      region = region.union(through)
+  var left = copy area
+  for done, at in chosen {
+    invariant every situation: Situation {
+      left.has(situation)
+        == (area.has(situation)
+          and not any taken in chosen[..done] { regions[taken].has(situation) })
     }
+
+    left = left.without(regions[at])
   }
+
+  area.without(left)
 }
