@@ -121,6 +121,20 @@ test "a faulty proposal is refused with its line" {
     .ends_with("expected `amend`, `add`, `delete`, `article` or `proposal`, but found `must`")
 }
 
+test "a mistyped heading is blamed, and not a line that it makes look wrong" {
+  for (text, line, word) in [
+    ("overrides 2\nArticle 2\nmay keep", 4, "Article"),
+    ("proposal p\namend 1\nmay keep\nProposal q\namend 1\nmust keep", 6, "Proposal"),
+  ] {
+    found = refusal("article 1\nmay land\n{text}")
+    expect found.starts_with("{line}: expected ") and found.ends_with("but found `{word}`")
+  }
+}
+
+test "of two lines that can't be understood, the first is reported" {
+  expect refusal("article 1\nmust fly\narticle 2 Title") == "2: unknown action `fly`"
+}
+
 fn random_lines(edit rng: random.Rng) -> List<Text> {
   world = worlds.Kind.drawn.world(edit rng)
   draft = model.random_draft(edit rng, world)
