@@ -180,3 +180,17 @@ test "so is anything that's left over at the end of a line" (seed: u64) {
     expect faulty_line(damaged) == at + 1
   }
 }
+
+test "the first mistyped line is the one that's reported, whatever relies on it" (seed: u64) {
+  var rng = random.new(seed)
+  file = random_lines(edit rng)
+  for at in 0..file.size {
+    var damaged = copy file
+    damaged[at] = "x{file[at]}"
+    expect faulty_line(damaged) == at + 1
+
+    later = at + rng.below(file.size - at)
+    damaged[later] = damaged[later].replace(" ", " , ")
+    expect faulty_line(damaged) == at + 1
+  }
+}
