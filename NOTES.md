@@ -28,7 +28,8 @@ None.
 - Actions may imply each other in a circle, which makes them synonyms. An action that involves two which exclude each other is an error.
 - A condition that nothing meets is an error, and so is an article that covers no situation, or has neither a rule nor an `exception to`.
 - Names are case-sensitive, can't be `not`, and are declared before they're used. Only article numbers may refer forward. A second `species:` line, say, adds to the first.
-- A line with a control character or a text-direction mark is an error. Only a file's first mistake is reported.
+- A line with a control character or a text-direction mark is an error.
+- Only one mistake is reported. Hidden characters are looked for first, and then the first line that can't be understood. Article numbers and proposals are only matched up after that, so a mistyped heading is blamed, and not a line that relies on it.
 - Clashes are listed by article number. The example is the earliest by declared party, then species, zone, season and gear.
 - An extent's "within" is a bound: every situation of the clash meets it, but not every one that meets it need clash.
 - An `article` heading ends a proposal. A proposal may only name the draft's articles and its own, and not one that it deletes.

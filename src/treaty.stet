@@ -5,7 +5,7 @@ import ./lines { Line, Mistake }
 import ./proposals { Proposal }
 import ./regions { Dimension, Situation, dimension_count }
 import ./vocabulary { Vocabulary }
-import ./wording { read_article }
+import ./wording { Wording }
 
 pub type Treaty {
   pub readonly vocabulary: Vocabulary,
@@ -118,23 +118,27 @@ pub fn Treaty.situation(self, names: [Text; dimension_count]) -> Situation {
 type Kind = article | proposal | amend | add | delete
 
 // A heading, and the lines up to the next one.
-data Section { kind: Kind, name: Text, title: Text, heading: Line, body: List<Line> = [] }
+data Passage { kind: Kind, heading: Line, body: List<Line> = [] }
+
+// What a passage says.
+data Section { kind: Kind, name: Text, title: Text, heading: Line, wording: Wording }
 
 // A proposal's heading, and the `amend`, `add` and `delete` sections that follow it.
 data Bundle { top: Section, changes: List<Section> = [] }
 
-// Fails with the first Mistake that it meets.
+// Fails with the first line that can't be understood. Only if there's none does it match up numbers
+// and proposals, since a mistyped heading would make right lines look wrong.
 pub fn parse(text: Str) -> Treaty {
   claim if succeeds {
     result.adopted.is_empty() and identical(result.as_written, result.draft)
   }
 
-  var declarations = List<Line>(), sections = List<Section>()
+  var declarations = List<Line>(), passages = List<Passage>()
   for line in lines.split(text) {
     if Kind.from_name(line.peek()) is some(kind) {
-      sections.push(read_heading(kind, line))
-    } else if edit sections.last() is some(section) {
-      section.body.push(line)
+      passages.push(Passage { kind, heading: line })
+    } else if edit passages.last() is some(passage) {
+      passage.body.push(line)
     } else {
       declarations.push(line)
     }
@@ -143,12 +147,14 @@ pub fn parse(text: Str) -> Treaty {
   vocabulary = Vocabulary(declarations)
   if vocabulary.missing_dimension() is some(dimension) {
     fail Mistake {
-      line: sections.first()?.heading.number else 1,
+      line: passages.first()?.heading.number else 1,
       message: "a `{dimension.name}:` line has to come before the articles",
     }
   }
 
   actions = vocabulary.actions()
+  sections = passages.map(passage => read_section(vocabulary, passage))
+
   articles = sections.filter(section => section.kind == :article)
   numbers = unique_names(articles, "there is already an article")
   draft = articles.map(section => section.article(vocabulary, numbers))
@@ -161,19 +167,26 @@ pub fn parse(text: Str) -> Treaty {
   Treaty { vocabulary, actions, draft, proposals, as_written: proof_only(draft) }
 }
 
-fn read_heading(kind: Kind, take heading: Line) -> Section {
+fn read_section(vocabulary: Vocabulary, take passage: Passage) -> Section {
+  claim if succeeds { result.wording.fits(vocabulary) }
+
+  kind = passage.kind
+  edit heading = passage.heading
   heading.skip(kind.name)
   name = heading.word(if kind == :proposal { "the proposal's name" } else { "an article number" })
   if kind == :delete { heading.finish() }
   title = heading.title()
-  Section { kind, name, title, heading }
+  if kind is :proposal | :delete and passage.body.first() is some(line) {
+    fail line.expected("`amend`, `add`, `delete`, `article` or `proposal`")
+  }
+
+  Section { kind, name, title, heading, wording: Wording(vocabulary, passage.body) }
 }
 
 fn Section.article(self, vocabulary: Vocabulary, known: Set<Text>) -> Article {
-  claim if succeeds { result.number == @name }
-  claim if succeeds and result.rule is some(rule) { rule.action < vocabulary.action_count() }
+  claim if succeeds { result.number == @name and result.rule == @wording.rule }
 
-  Article { ..read_article(vocabulary, known, @name, @heading, @body), title: @title }
+  Article { ..@wording.article(vocabulary, known, @name, @heading), title: @title }
 }
 
 fn unique_names(sections: [Section], complaint: Str) -> Set<Text> {
@@ -189,12 +202,16 @@ fn unique_names(sections: [Section], complaint: Str) -> Set<Text> {
 
 // An `article` heading ends a proposal, so a proposal can stand beside the article that it amends.
 fn bundle_proposals(sections: [Section]) -> List<Bundle> {
+  claim if succeeds {
+    every bundle in result {
+      every change in bundle.changes {
+        any section in sections { section.wording.rule == change.wording.rule }
+      }
+    }
+  }
+
   var bundles = List<Bundle>(), is_in_proposal = false
   for section in sections {
-    if section.kind is :proposal | :delete and section.body.first() is some(line) {
-      fail line.expected("`amend`, `add`, `delete`, `article` or `proposal`")
-    }
-
     match section.kind {
       :article => is_in_proposal = false
       :proposal => {
@@ -215,6 +232,7 @@ fn bundle_proposals(sections: [Section]) -> List<Bundle> {
 }
 
 fn read_proposal(vocabulary: Vocabulary, in_draft: Set<Text>, bundle: Bundle) -> Proposal {
+  proved require every change in bundle.changes { change.wording.fits(vocabulary) }
   claim if succeeds {
     have_own_numbers(result.wordings) and use_actions(result.wordings, vocabulary.action_count())
   }

@@ -1,49 +1,63 @@
 // Reads the lines below an article's heading.
 import ./actions { Mode, Rule }
 import ./articles { Article }
-import ./lines { Line }
+import ./lines { Line, Mistake }
 import ./regions { Region }
 import ./vocabulary { Vocabulary }
 
-// What the lines have said so far.
-type Wording {
-  rule: Rule? = none,
+// What the lines say. The article numbers in them may not exist.
+pub type Wording {
+  pub readonly rule: Rule? = none,
   when: Region? = none,
   unless: Region = Region.empty(),
   overrides: Set<Text> = Set(),
   exception_to: Set<Text> = Set(),
+  mentions: List<Mention> = [],
+}
+
+data Mention { number: Text, line: Int }
+
+pub fn Wording.new(vocabulary: Vocabulary, body: [Line]) -> Wording {
+  claim if succeeds { result.fits(vocabulary) }
+
+  var wording = Wording {}
+  for line in body { wording.read_line(vocabulary, line) }
+  wording
+}
+
+pub spec fn Wording.fits(self, vocabulary: Vocabulary) -> Bool {
+  if @rule is some(rule) { rule.action < vocabulary.action_count() }
 }
 
 // `known` has the article numbers that may be named.
-pub fn read_article(
+pub fn Wording.article(
+  self,
   vocabulary: Vocabulary,
   known: Set<Text>,
   number: Str,
   heading: Line,
-  body: [Line],
 ) -> Article {
-  claim if succeeds { result.number == number }
-  claim if succeeds and result.rule is some(rule) { rule.action < vocabulary.action_count() }
+  claim if succeeds { result.number == number and result.rule == @rule }
 
-  var wording = Wording {}
-  for line in body { wording.read_line(vocabulary, known, line) }
+  if @mentions.first_where(mention => not known.has(mention.number)) is some(unknown) {
+    fail Mistake { line: unknown.line, message: "there is no article {unknown.number}" }
+  }
 
-  Wording { rule, when, unless, overrides, exception_to } = take wording
-  if rule is none and exception_to.is_empty() {
+  if @rule is none and @exception_to.is_empty() {
     fail heading.mistake(
       "article {number} needs a `must`, `may`, `must not` or `exception to` line"
     )
   }
 
-  scope = (when else vocabulary.everywhere()).without(unless)
+  scope = (@when else vocabulary.everywhere()).without(@unless)
   if scope.is_empty() {
     fail heading.mistake("article {number}'s `unless` leaves it no situation")
   }
 
-  Article { number, rule, scope, overrides, exception_to }
+  Article { number, rule: @rule, scope, overrides: @overrides, exception_to: @exception_to }
 }
 
-fn Wording.read_line(edit self, vocabulary: Vocabulary, known: Set<Text>, take line: Line) {
+fn Wording.read_line(edit self, vocabulary: Vocabulary, take line: Line) {
   if read_mode(edit line) is some(mode) {
     if @rule is not none {
       fail line.mistake("an article has one rule, so give this one its own number, such as 4.2")
@@ -64,10 +78,10 @@ fn Wording.read_line(edit self, vocabulary: Vocabulary, known: Set<Text>, take l
   } else if line.eat("unless") {
     @unless = @unless.union(vocabulary.read_condition(edit line))
   } else if line.eat("overrides") {
-    @overrides.extend(read_numbers(known, edit line))
+    @overrides.extend(read_numbers(edit @mentions, edit line))
   } else if line.eat("exception") {
     line.skip("to")
-    @exception_to.extend(read_numbers(known, edit line))
+    @exception_to.extend(read_numbers(edit @mentions, edit line))
   } else {
     fail line.expected("`must`, `may`, `when`, `or when`, `unless`, `overrides` or `exception to`")
   }
@@ -88,11 +102,8 @@ fn read_mode(edit line: Line) -> Mode? {
   :may
 }
 
-fn read_numbers(known: Set<Text>, edit line: Line) -> List<Text> {
+fn read_numbers(edit mentions: List<Mention>, edit line: Line) -> List<Text> {
   numbers = line.words("an article number")
-  for number in numbers {
-    if not known.has(number) { fail line.mistake("there is no article {number}") }
-  }
-
+  for number in numbers { mentions.push(Mention { number, line: line.number }) }
   numbers
 }
