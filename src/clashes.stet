@@ -71,6 +71,7 @@ pub fn clashing_pairs(actions: Actions, ranking: Ranking) -> List<Pair> {
         every other in 0..done { is_listed(actions, ranking.articles, pairs, other, done) }
       }
 
+      // So far, no clash with the article at `b` is missed either.
       invariant every other in 0..a { is_listed(actions, ranking.articles, pairs, other, b) }
 
       situations = where_clashing(actions, ranking.articles, standings, a, b)

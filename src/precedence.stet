@@ -378,7 +378,6 @@ pub fn where_prevailing(
       }
     }
 
-    invariant every winner in winners { higher <= winner < lower }
     invariant every done in 0..lower {
       every situation: Situation {
         if prevailing[done].has(situation) { winners.has(done) }

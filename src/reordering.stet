@@ -68,6 +68,7 @@ pub proof fn order_of_adoption_is_ignored(
       == is_clash_between(other.actions, other_ranking.articles, first, second, situation)
   }
 
+  // Both adopted the same proposals, and those alone decide each article.
   permutation_has_same_items(one.adopted, other.adopted)
   prove every number: Text {
     identical(numbered(one.draft, number), numbered(other.draft, number))
