@@ -1,7 +1,12 @@
 # Notes
 
 ## Open questions about the spec
-None.
+1. **Should an exception for one action lift a whole ban?** `may sample` with `exception to 8` displaces all of 8's `must not keep`, so it "removes" 8's clash with `must land`. With `overrides 8`, the clash stays. An exception that has a rule could make the article give way instead.
+2. **Should `or when` be refused after an `unless`?** The lines `when A`, `unless B`, `or when C` mean "A or C, but not B". A drafter could mean "A, but not B or C", or "A but not B, or else C", and gets no warning.
+3. **Should a `#` inside a word be refused?** It starts a comment, so `when zone area#1 and species cod` is read as `when zone area`. That passes unnoticed if the zones were declared the same way. Refusing it would also refuse `must land# note`.
+4. **Should an override of an article with no rule be refused, or set it aside?** `overrides 5` leaves a bare `exception to` in force, since there's no conflict to win. A drafter who means "notwithstanding 5" has to write `exception to 5`, and isn't told.
+5. **Should leave for an action settle a duty to do that same action?** If `may land` overrides `must not keep`, a separate `must land` still clashes with the ban, under "a party can't obey both", though the party may land. That follows rule 8.
+6. **Should a link that lapses be mentioned?** If one adopted proposal deletes 4 and another says `overrides 4`, the override is dropped in silence. Any clash that results is shown.
 
 ## Rules that must always hold
 1. A clash is reported only where both articles apply, and no declared override or exception settles it.
@@ -18,7 +23,7 @@ None.
 12. `explain` shows just the clashes that `check` finds in that situation.
 
 ## Other rules
-- If 1 overrides 2 and 2 overrides 3, then 1 prevails over 3, but only in situations where 2 applies too. Elsewhere nobody has ranked 1 and 3, so their clash is reported.
+- If 1 overrides 2 and 2 overrides 3, then 1 prevails over 3, but only in situations where 2 applies too: within its scope, and not displaced, though it may be set aside. Elsewhere nobody has ranked 1 and 3, so their clash is reported.
 - Any declared circle is an error, even if its articles never meet in one situation. Exceptions count as links in a circle. If there are several, only one is named, and which can depend on the order of the articles or of adoption.
 - A permission against a ban is a clash, though a party could comply by not using the permission.
 - A chain of precedence is made of overrides only. An exception doesn't inherit the precedence of the article that it displaces.
@@ -30,7 +35,7 @@ None.
 - Names are case-sensitive, can't be `not`, and are declared before they're used. Only article numbers may refer forward. A second `species:` line, say, adds to the first.
 - A line with a control character or a text-direction mark is an error.
 - Only one mistake is reported. Hidden characters are looked for first, and then the first line that can't be understood. Article numbers and proposals are only matched up after that, so a mistyped heading is blamed, and not a line that relies on it.
-- Clashes are listed by article number. The example is the earliest by declared party, then species, zone, season and gear.
+- Clashes are listed by article number, with fewer digits first, so 3 comes before 02 and 10. The example is the earliest by declared party, then species, zone, season and gear.
 - An extent's "within" is a bound: every situation of the clash meets it, but not every one that meets it need clash.
 - An `article` heading ends a proposal. A proposal may only name the draft's articles and its own, and not one that it deletes.
 - An amended article keeps its title unless it's given one, and other articles' overrides of it and exceptions to it stay. Those that name a deleted article lapse.

@@ -40,12 +40,12 @@ To see which articles are in force, give way, or are displaced or overridden in 
     tmp/main explain examples/northern-banks.treaty --party Norland --species cod \
       --zone north-bank --season spring --gear handline
 
-The exit code is 0 for no clash, 1 for a clash, and 2 for an error. Circular precedence is an error,
-even if only a proposal would bring it about.
+The exit code is 0 for no clash, 1 for a clash, and 2 for an error. Circular precedence is an error.
+For `check`, that's so even if only an open proposal would bring it about.
 
 ## Writing a treaty
-A file begins with its declarations. A name is one word, `#` starts a comment, and indentation is
-only for the reader.
+A file begins with its declarations. A name is one word, and indentation is only for the reader.
+`#` starts a comment, even in the middle of a name or a title.
 
     party: Norland, Estria
     species: cod, haddock, herring
@@ -85,7 +85,7 @@ five can have groups.
 |-|-|
 | `must A`, `may A`, `must not A` | Its one rule. Number an article's paragraphs 4.1, 4.2 if it has more. |
 | `when …`, `or when …` | Its scope. Commas mean "any of". What isn't named is unrestricted. |
-| `unless …` | Takes situations out of its scope. There can be several. |
+| `unless …` | Takes situations out of its whole scope, including any `or when` below it. For more, write another `unless`. |
 | `overrides 4, 5` | Where it's in force and conflicts with one of those, it wins. |
 | `exception to 4, 5` | Where it's in force, those don't apply, conflict or not. It needs no rule of its own. An exception to this one brings them back. |
 
@@ -155,6 +155,8 @@ so they don't rule out a crash.
 The rest is only tested:
 - reading the file into actions, scopes and links, and refusing each line that can't be understood
 - that a draft with no circle is accepted, and that the circle that's named is a real one
+- that three or more articles never trap a party unless two of them clash. That's only tested on
+  drafts with no overrides or exceptions
 - reading the command line, and choosing the exit code
 - the text, and what's worked out for it: the order of its lines, the counts, "within", "Because",
   "Removed by" with its warning, and that an example is the earliest
@@ -164,11 +166,16 @@ act. The treaties for that are random, and so are their actions, groups and prop
 those are adopted.
 
 There are no limits on size. These times are for random treaties with 86 million situations. Each
-proposal costs about as much as the draft itself.
+proposal costs about as much as the draft itself. A condition names a quarter of a dimension's
+values, except in the row that says otherwise.
 
 | Treaty | Time | Memory |
 |-|-|-|
-| 300 articles with a few overrides, and 30 proposals | 0.5 s | 13 MB |
-| 150 overlapping exceptions to one article, and 2 proposals | 3 s | 260 MB |
-| 300 articles, each of which overrides all before it | 7 s | 70 MB |
-| 5,000 articles, with 870,000 clashes | 5 s | 1.2 GB |
+| 300 articles with a few overrides, and 30 proposals | 1 s | 20 MB |
+| 150 overlapping exceptions to one article, and 2 proposals | 2.5 s | 45 MB |
+| 300 articles, each of which overrides all before it | 5 s | 140 MB |
+| 300 articles in three parts, each of which overrides the one before | 6 s | 90 MB |
+| The same, with conditions that name up to three values | 0.5 s | 20 MB |
+| 300 articles in six parts, each of which overrides the one before | 28 s | 220 MB |
+| 1,200 articles that each override three others | 7 s | 1.5 GB |
+| 5,000 articles, with 1.5 million clashes | 14 s | 1.9 GB |
