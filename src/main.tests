@@ -756,3 +756,191 @@ test "turning a duty into a permission softens its clash, which may spread too" 
 
   expect_run("check draft", articles, CommandResult { exit_code: 1, stdout }, sharks)
 }
+
+test "an exception for samples doesn't lift a whole ban, but one for keeping does" with scenarios {
+  articles = """
+    article 4
+      must land
+    article 8
+      must not keep
+      when species shark
+    proposal science
+    add 12
+      may sample
+      exception to 8
+    proposal lift
+    add 13
+      may keep
+      exception to 8
+    """
+
+  stdout = """
+    Clash between 4 and 8: a party can't obey both
+      Article 4: must land
+      Article 8: must not keep
+      Because: land implies keep
+      Example: party Norland, species shark, zone bank, season spring, gear trawl
+      Extent: 2 situations, within species shark
+      Removed by: lift
+
+    Proposal science
+      Changes no clash
+      Would leave 1 unresolved clash
+
+    Proposal lift
+      Removes the clash between 4 and 8
+      Would leave 0 unresolved clashes
+
+    1 unresolved clash among 2 articles.
+
+    """
+
+  expect_run("check draft", articles, CommandResult { exit_code: 1, stdout }, sharks)
+}
+
+test "an article gives way to an exception for samples, and keeps its other clashes"
+    with scenarios {
+  articles = """
+    article 4
+      must land
+    article 6
+      must not sample
+    article 8
+      must release
+      when species shark
+      overrides 4
+    article 9
+      may sell
+    article 12
+      may sample
+      exception to 8
+    """
+
+  stdout = """
+    Situation: party Norland, species shark, zone bank, season spring, gear trawl
+
+    Article 4: must land
+      Overridden by 8
+    Article 6: must not sample
+      In force, and clashes with 12
+    Article 8: must release
+      In force, but gives way to 12, and clashes with 9
+    Article 9: may sell
+      In force, and clashes with 8
+    Article 12: may sample
+      In force, and clashes with 6
+
+    """
+
+  expect_run(explain_shark, articles, CommandResult { exit_code: 1, stdout }, sharks)
+}
+
+test "every other exception displaces, and only those are listed as doing so" with scenarios {
+  articles = """
+    action: log
+    article 1
+      must land
+    article 2
+      must log
+      exception to 1
+    article 3
+      must sell
+    article 4
+      may release
+      exception to 3
+    article 5
+      must not keep
+    article 6
+      exception to 5
+    article 7
+      may sample
+      exception to 5
+    """
+
+  stdout = """
+    Situation: party Norland, species cod, zone bank, season spring, gear line
+
+    Article 1: must land
+      Displaced by the exception in 2
+    Article 2: must log
+      In force
+    Article 3: must sell
+      Displaced by the exception in 4
+    Article 4: may release
+      In force
+    Article 5: must not keep
+      Displaced by the exception in 6
+    Article 6
+      In force
+    Article 7: may sample
+      In force
+
+    """
+
+  expect_run(
+    explain_shark.replace("shark", "cod").replace("trawl", "line"),
+    articles,
+    CommandResult { stdout },
+    sharks,
+  )
+}
+
+test "an exception is among the winners against an article that's set aside" with scenarios {
+  articles = """
+    article 8
+      must not keep
+    article 9
+      may keep
+      overrides 8
+    article 12
+      may sample
+      exception to 8
+    """
+
+  stdout = """
+    Situation: party Norland, species shark, zone bank, season spring, gear trawl
+
+    Article 8: must not keep
+      Overridden by 9, 12
+    Article 9: may keep
+      In force
+    Article 12: may sample
+      In force
+
+    """
+
+  expect_run(explain_shark, articles, CommandResult { stdout }, sharks)
+}
+
+// Precedence passes neither from 13 through 12 to 8, nor from 12 through 8 to 7.
+test "an exception that wins is no link in a chain of precedence" with scenarios {
+  articles = """
+    article 7
+      must release
+    article 8
+      must not keep
+      overrides 7
+    article 12
+      may sample
+      exception to 8
+    article 13
+      may sell
+      overrides 12
+    """
+
+  stdout = """
+    Situation: party Norland, species shark, zone bank, season spring, gear trawl
+
+    Article 7: must release
+      In force, and clashes with 12, 13
+    Article 8: must not keep
+      In force, but gives way to 12, and clashes with 13
+    Article 12: may sample
+      In force, and clashes with 7
+    Article 13: may sell
+      In force, and clashes with 7, 8
+
+    """
+
+  expect_run(explain_shark, articles, CommandResult { exit_code: 1, stdout }, sharks)
+}
