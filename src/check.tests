@@ -45,16 +45,23 @@ test "the report agrees with the model when duties and permissions change places
 }
 
 // Tagging is one more way to do some action, and no other article or `excludes` names it.
-test "leave for one particular action changes no clash, whatever it overrides" (seed: u64) {
+test "leave for one particular action changes no clash, by override or by exception" (seed: u64) {
   var rng = random.new(seed)
   world = each(Kind.all).world(edit rng)
   draft = model.random_draft(edit rng, world)
-  implied = worlds.action_names[rng.below(world.action_count)]
-  text = world.declarations()
-    + "action: tag\naction tag implies {implied}\n"
+  implied = rng.below(world.action_count)
+  var text = world.declarations()
+    + "action: tag\naction tag implies {worlds.action_names[implied]}\n"
     + draft.map(clause => clause.text("article")).join("")
     + "proposal p\nadd 1\nmay tag\n"
-    + draft.map(clause => "overrides {clause.number}\n").join("")
+
+  // An exception to an article that doesn't stand in the way of tagging would displace it.
+  link = each("overrides", "exception to")
+  for clause in draft {
+    is_in_the_way =
+      model.contradict(world, clause, Clause { ..clause, mode: "may", action: implied })
+    text += "{if is_in_the_way { link } else { "overrides" }} {clause.number}\n"
+  }
 
   expect findings(text).has("Changes no clash")
 }

@@ -1,5 +1,5 @@
 import random
-import ./model
+import ./model { Clause }
 import ./model_report { expected_statuses, statuses }
 import ./regions
 import ./worlds { Kind }
@@ -15,4 +15,27 @@ test "each article's status agrees with the model" (seed: u64) {
   expected = expected_statuses(world, draft, point)
   expect statuses(explained.text) == expected
   expect explained.has_clashes == expected.any(status => status.contains("clashes"))
+}
+
+test "outside its own scope, an exception changes no article's status" (seed: u64) {
+  var rng = random.new(seed)
+  world = each(Kind.all).world(edit rng)
+  draft = model.random_draft(edit rng, world)
+  point = world.points()[rng.below(48)]
+  without_them = draft.map(clause => {
+    if clause.covers(point) { return clause }
+    Clause { ..clause, mode: "may", exception_to: [] }
+  })
+
+  with_more = draft.map(clause => {
+    if clause.covers(point) { return clause }
+    Clause { ..clause, exception_to: clause.exception_to + clause.overrides }
+  })
+
+  reports = [draft, without_them, with_more].map(version => {
+    parsed = treaty.parse(model.file_text(edit rng, world, version))
+    report(parsed, regions.Situation { values: point }).text
+  })
+
+  expect reports[1] == reports[0] and reports[2] == reports[0]
 }

@@ -41,7 +41,11 @@ pub fn contradict(world: World, a: Clause, b: Clause) -> Bool {
 }
 
 pub fn displacers(world: World, draft: [Clause], clause: Clause, point: Point) -> List<Clause> {
-  draft.filter(other => other.exception_to.has(clause.number) and binds(world, draft, other, point))
+  draft.filter(other => {
+    other.exception_to.has(clause.number)
+      and not (contradict(world, other, clause) and only_gives_way(world, clause, other))
+      and binds(world, draft, other, point)
+  })
 }
 
 fn outranks(world: World, draft: [Clause], high: Clause, low: Clause, point: Point) -> Bool {
@@ -53,10 +57,15 @@ fn outranks(world: World, draft: [Clause], high: Clause, low: Clause, point: Poi
   })
 }
 
-pub fn overriders(world: World, draft: [Clause], clause: Clause, point: Point) -> List<Clause> {
+// An exception counts here, though it's no link in a chain.
+fn has_last_word(world: World, draft: [Clause], high: Clause, low: Clause, point: Point) -> Bool {
+  high.exception_to.has(low.number) or outranks(world, draft, high, low, point)
+}
+
+pub fn winners(world: World, draft: [Clause], clause: Clause, point: Point) -> List<Clause> {
   draft.filter(other => {
     contradict(world, other, clause)
-      and outranks(world, draft, other, clause, point)
+      and has_last_word(world, draft, other, clause, point)
       and binds(world, draft, other, point)
   })
 }
@@ -72,13 +81,13 @@ fn only_gives_way(world: World, loser: Clause, winner: Clause) -> Bool {
 pub fn binds(world: World, draft: [Clause], clause: Clause, point: Point) -> Bool {
   clause.covers(point)
     and displacers(world, draft, clause, point).is_empty()
-    and overriders(world, draft, clause, point).all(winner => only_gives_way(world, clause, winner))
+    and winners(world, draft, clause, point).all(winner => only_gives_way(world, clause, winner))
 }
 
 pub fn is_unsettled(world: World, draft: [Clause], a: Clause, b: Clause, point: Point) -> Bool {
   contradict(world, a, b)
-    and not outranks(world, draft, a, b, point)
-    and not outranks(world, draft, b, a, point)
+    and not has_last_word(world, draft, a, b, point)
+    and not has_last_word(world, draft, b, a, point)
 }
 
 // The situations in which each pair of articles clashes.

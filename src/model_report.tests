@@ -181,15 +181,15 @@ fn listed(clauses: [Clause]) -> Text { model.listed(clauses.map(clause => clause
 fn expected_status(world: World, draft: [Clause], clause: Clause, point: Point) -> Text {
   displacers = model.displacers(world, draft, clause, point)
   if not displacers.is_empty() { return "Displaced by the exception in {listed(displacers)}" }
-  overriders = model.overriders(world, draft, clause, point)
-  if not model.binds(world, draft, clause, point) { return "Overridden by {listed(overriders)}" }
+  winners = model.winners(world, draft, clause, point)
+  if not model.binds(world, draft, clause, point) { return "Overridden by {listed(winners)}" }
   opponents = draft.filter(other => {
     model.is_unsettled(world, draft, clause, other, point)
       and model.binds(world, draft, other, point)
   })
 
   var status = "In force"
-  if not overriders.is_empty() { status += ", but gives way to {listed(overriders)}" }
+  if not winners.is_empty() { status += ", but gives way to {listed(winners)}" }
   if not opponents.is_empty() { status += ", and clashes with {listed(opponents)}" }
   status
 }

@@ -97,8 +97,32 @@ pub proof fn only_set_aside_as_declared(
   prove every higher in 0..at { not prevails(actions, articles, higher, at, situation) }
 }
 
-// An override for one particular way of doing a banned action never lifts the whole ban, which
-// would hide its other clashes. Only one that covers every way of doing it can.
+// Whether the article at `higher` is in force, and prevails over the one at `lower` or is an
+// exception to it.
+pub spec fn is_above(
+  actions: Actions,
+  articles: [Article],
+  higher: Int,
+  lower: Int,
+  situation: Situation,
+) -> Bool {
+  0 <= higher < lower < articles.size
+    and is_in_force(actions, articles, higher, situation)
+    and (prevails(actions, articles, higher, lower, situation)
+      or articles[higher].is_exception_to(articles[lower]))
+}
+
+// Whether an exception in force takes out the article at `at` without going against it.
+spec fn is_exempted(actions: Actions, articles: [Article], at: Int, situation: Situation) -> Bool {
+  0 <= at < articles.size and any higher in 0..at {
+    articles[higher].is_exception_to(articles[at])
+      and is_in_force(actions, articles, higher, situation)
+      and not conflict(actions, articles[higher], articles[at])
+  }
+}
+
+// Leave for one particular way of doing a banned action never lifts the whole ban, by override or
+// by exception. That would hide its other clashes. Only leave for every way of doing it can.
 pub proof fn ban_only_lifted_as_a_whole(
   actions: Actions,
   articles: [Article],
@@ -106,11 +130,11 @@ pub proof fn ban_only_lifted_as_a_whole(
   ban: Rule,
   situation: Situation,
 ) {
-  require applies(actions, articles, at, situation)
+  require 0 <= at < articles.size and articles[at].scope.has(situation)
+  require not is_exempted(actions, articles, at, situation)
   require articles[at].rule == ban and ban.mode == :must_not
   claim is_in_force(actions, articles, at, situation) or any winner in 0..at {
-    is_in_force(actions, articles, winner, situation)
-      and prevails(actions, articles, winner, at, situation)
+    is_above(actions, articles, winner, at, situation)
       and articles[winner].rule is some(rule)
       and rule.mode != :must_not
       and actions.involves(ban.action, rule.action)
@@ -126,11 +150,11 @@ pub proof fn duty_only_lifted_as_a_whole(
   duty: Rule,
   situation: Situation,
 ) {
-  require applies(actions, articles, at, situation)
+  require 0 <= at < articles.size and articles[at].scope.has(situation)
+  require not is_exempted(actions, articles, at, situation)
   require articles[at].rule == duty and duty.mode == :must
   claim is_in_force(actions, articles, at, situation) or any winner in 0..at {
-    is_in_force(actions, articles, winner, situation)
-      and prevails(actions, articles, winner, at, situation)
+    is_above(actions, articles, winner, at, situation)
       and articles[winner].rule is some(rule)
       and actions.conflict(rule, duty)
       and (rule.mode != :may or any pair in actions.exclusions {
@@ -141,7 +165,7 @@ pub proof fn duty_only_lifted_as_a_whole(
   }
 }
 
-// Whether the article at `winner` is in force, prevails over the one at `loser`, and has this rule.
+// Whether the article at `winner` is above the one at `loser`, and has this rule.
 spec fn wins_with(
   actions: Actions,
   articles: [Article],
@@ -150,12 +174,10 @@ spec fn wins_with(
   loser: Int,
   situation: Situation,
 ) -> Bool {
-  is_in_force(actions, articles, winner, situation)
-    and prevails(actions, articles, winner, loser, situation)
-    and articles[winner].rule == rule
+  is_above(actions, articles, winner, loser, situation) and articles[winner].rule == rule
 }
 
-// The other way round, an override that requires or permits the banned action itself, or a synonym
+// The other way round, a winner that requires or permits the banned action itself, or a synonym
 // of it, always lifts the ban. If it didn't, negotiators would be sent after clashes that are gone.
 pub proof fn ban_is_lifted(
   actions: Actions,
