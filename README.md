@@ -87,7 +87,7 @@ five can have groups.
 | `when …`, `or when …` | Its scope. Commas mean "any of". What isn't named is unrestricted. |
 | `unless …` | Takes situations out of its whole scope, including any `or when` below it. For more, write another `unless`. |
 | `overrides 4, 5` | Where it's in force and conflicts with one of those, it wins. |
-| `exception to 4, 5` | Where it's in force, those don't apply, conflict or not. It needs no rule of its own. An exception to this one brings them back. |
+| `exception to 4, 5` | Where it's in force, it *displaces* those, so that they don't apply, conflict or not. But see giving way, below. It needs no rule of its own. An exception to this one brings them back. |
 
 | In a proposal | Meaning |
 |-|-|
@@ -97,7 +97,7 @@ five can have groups.
 
 Two rules conflict if one requires or permits an action that involves what the other bans, or if
 their actions exclude each other and at least one is required. They *clash* where both articles are
-in force and neither prevails over the other.
+in force and neither wins against the other.
 
 An article that loses a conflict only *gives way* to the winner if:
 - it's a ban, and the winner's action is neither the banned action nor a synonym of it; or
@@ -106,8 +106,11 @@ An article that loses a conflict only *gives way* to the winner if:
 
 It then has no clash with that winner, but stays in force, so it still clashes with other articles,
 overrides them and displaces them. Any other loss *sets it aside*, whatever else it gives way to.
-So `must not keep` gives way to `may land`, but is set aside by `may keep`. NOTES.md has the finer
-points.
+So `must not keep` gives way to `may land`, but is set aside by `may keep`.
+
+An article also gives way to an exception, and isn't displaced, if their rules conflict and it would
+only give way to that rule in an override. That exception then counts as a winner. So `may sample`
+with `exception to 8` leaves 8's `must not keep` in force. NOTES.md has the finer points.
 
 ## What's proved, and what's tested
 The proofs start from the treaty as it was read, and stop at the findings, before those are put into
@@ -121,14 +124,15 @@ words. Between those two points, these hold for every treaty and situation.
 
 **Precedence**
 - Ranking a draft keeps each of its articles, once and unchanged. No two have the same number.
-- An exception displaces an article just where the exception is in force, which is within its scope.
+- An exception displaces an article just where the exception is in force, which is within its scope,
+  unless the article only gives way to it. Then it displaces it nowhere.
 - An article that no other overrides or makes an exception to is in force throughout its scope.
-- A ban or a duty that loses a conflict gives way in just the two cases above. Every other loss sets
-  the loser aside.
+- A ban or a duty that loses a conflict, to an override or an exception, gives way in just the two
+  cases above. Every other loss takes the loser out of force.
 
 **Clashes**
 - `check` finds two articles just where both are in force, their rules conflict and neither
-  prevails. It has each such pair once, with their own numbers, titles and rules, all of their
+  wins. It has each such pair once, with their own numbers, titles and rules, all of their
   situations, and an example that's one of those.
 - A clash is within both articles' scopes, and neither overrides the other or is an exception to it.
 - The order of the articles doesn't change which of them clash, or where.

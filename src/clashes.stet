@@ -1,11 +1,11 @@
 // Finds the clashes that a draft leaves unresolved.
 import ./actions { Actions, Conduct, Rule, no_conflict_is_missed }
 import ./articles { Article, Ranking, have_own_numbers, number_order, rank }
-import ./precedence { Standing, are_right, conflict, is_in_force, prevails }
+import ./precedence { Standing, are_right, conflict, is_above, is_in_force, prevails }
 import ./regions { Region, Situation }
 
-// Two articles clash where both are in force and neither prevails, if their rules conflict. Only
-// the earlier one could prevail.
+// Two articles clash where both are in force and neither is above the other, if their rules
+// conflict. Only the earlier one could be above.
 pub spec fn is_clash(
   actions: Actions,
   articles: [Article],
@@ -17,7 +17,7 @@ pub spec fn is_clash(
     and conflict(actions, articles[a], articles[b])
     and is_in_force(actions, articles, a, situation)
     and is_in_force(actions, articles, b, situation)
-    and not prevails(actions, articles, a, b, situation)
+    and not is_above(actions, articles, a, b, situation)
 }
 
 // Negotiators are never sent after a clash that's outside an article's scope, or that they settled.

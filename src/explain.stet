@@ -4,7 +4,7 @@ import ./articles { Article, Ranking, have_own_numbers, number_order, rank }
 import ./check { Report }
 import ./clashes { is_clash, is_clash_between }
 import ./phrases
-import ./precedence { Standing, applies, are_right, conflict, is_in_force, prevails }
+import ./precedence { Standing, applies, are_right, conflict, displaces, is_above, is_in_force }
 import ./regions { Region, Situation }
 import ./reordering { alike_drafts_clash_alike, are_alike }
 import ./treaty { Treaty }
@@ -108,8 +108,7 @@ spec fn wins(
   loser: Int,
   situation: Situation,
 ) -> Bool {
-  prevails(actions, articles, winner, loser, situation)
-    and is_in_force(actions, articles, winner, situation)
+  is_above(actions, articles, winner, loser, situation)
     and conflict(actions, articles[winner], articles[loser])
 }
 
@@ -125,7 +124,7 @@ spec fn is_status(
     :displaced(by) => not applies(actions, articles, at, situation) and every other: Int {
       by.has(other)
         == (is_in_force(actions, articles, other, situation)
-          and articles[other].is_exception_to(articles[at]))
+          and displaces(actions, articles[other], articles[at]))
     }
     :overridden(by) => applies(actions, articles, at, situation)
       and not is_in_force(actions, articles, at, situation)
@@ -157,7 +156,7 @@ fn status_of(
     .filled_by(articles.size, other => other)
     .filter(other => not standings[other].in_force.is_empty())
   if standings[at].applies.is_empty() {
-    return :displaced(in_force.filter(other => articles[other].is_exception_to(article)))
+    return :displaced(in_force.filter(other => displaces(actions, articles[other], article)))
   }
 
   opponents = in_force.filter(other => other != at and conflict(actions, articles[other], article))
@@ -171,18 +170,17 @@ fn status_of(
   if not standings[at].in_force.is_empty() {
     prove every other in opponents { conflict(actions, article, articles[other]) }
 
-    // The standings only record giving way, and among these that's the same as being prevailed
-    // over.
+    // The standings only record giving way, and among these that's the same as being below.
     prove every other in opponents {
-      is_giving_way(standings[at], other) == prevails(actions, articles, other, at, situation)
+      is_giving_way(standings[at], other) == is_above(actions, articles, other, at, situation)
     } by {
-      giving_way_is_prevailing(actions, articles, standings, at, other, situation)
+      giving_way_is_being_below(actions, articles, standings, at, other, situation)
     }
 
     prove every other in opponents {
-      is_giving_way(standings[other], at) == prevails(actions, articles, at, other, situation)
+      is_giving_way(standings[other], at) == is_above(actions, articles, at, other, situation)
     } by {
-      giving_way_is_prevailing(actions, articles, standings, other, at, situation)
+      giving_way_is_being_below(actions, articles, standings, other, at, situation)
     }
 
     winners = opponents.filter(other => gives_way(standings, at, other))
@@ -194,7 +192,9 @@ fn status_of(
   }
 
   prevailing = precedence.where_prevailing(actions, articles, standings[..at], article.scope)
-  :overridden(opponents.filter(other => other < at and not prevailing[other].is_empty()))
+  :overridden(opponents.filter(other => {
+    other < at and (articles[other].is_exception_to(article) or not prevailing[other].is_empty())
+  }))
 }
 
 fn gives_way(standings: [Standing], loser: Size, winner: Size) -> Bool {

@@ -6,12 +6,12 @@ import ./actions { Actions, Rule }
 import ./articles { Article, Ranking }
 import ./regions { Region, Situation }
 
-// An article applies within its scope, except where an exception to it is in force.
+// An article applies within its scope, except where an exception that displaces it is in force.
 pub spec fn applies(actions: Actions, articles: [Article], at: Int, situation: Situation) -> Bool {
   decreases (at, 0, 0)
 
   0 <= at < articles.size and articles[at].scope.has(situation) and not any higher in 0..at {
-    articles[higher].is_exception_to(articles[at])
+    displaces(actions, articles[higher], articles[at])
       and is_in_force(actions, articles, higher, situation)
   }
 }
@@ -68,6 +68,7 @@ pub proof fn only_set_aside_within_scope(
 }
 
 // An exception displaces an article wherever it's in force itself, and nowhere outside its scope.
+// One that the article only gives way to displaces it nowhere.
 pub proof fn only_displaced_within_scope(
   actions: Actions,
   ranking: Ranking,
@@ -78,6 +79,8 @@ pub proof fn only_displaced_within_scope(
   claim applies(actions, ranking.articles, at, situation)
     == not any other in 0..ranking.articles.size {
       ranking.articles[other].is_exception_to(ranking.articles[at])
+        and not (conflict(actions, ranking.articles[other], ranking.articles[at])
+          and only_gives_way(actions, ranking.articles[at], ranking.articles[other]))
         and ranking.articles[other].scope.has(situation)
         and is_in_force(actions, ranking.articles, other, situation)
     }
@@ -250,6 +253,12 @@ pub fn only_gives_way(actions: Actions, loser: Article, winner: Article) -> Bool
   loser.rule is some(lost) and winner.rule is some(won) and actions.only_gives_way(lost, won)
 }
 
+// Whether `higher` is an exception to `lower` that `lower` does more than give way to.
+pub fn displaces(actions: Actions, higher: Article, lower: Article) -> Bool {
+  higher.is_exception_to(lower)
+    and not (conflict(actions, higher, lower) and only_gives_way(actions, lower, higher))
+}
+
 pub data Standing {
   applies: Region,
   in_force: Region,
@@ -288,7 +297,8 @@ pub spec fn has_winners(
           and only_gives_way(actions, articles[at], articles[winner])
           and applies(actions, articles, at, situation)
           and applies(actions, articles, winner, situation)
-          and prevails(actions, articles, winner, at, situation))
+          and (prevails(actions, articles, winner, at, situation)
+            or articles[winner].is_exception_to(articles[at])))
     }
   }
 }
@@ -331,9 +341,15 @@ fn next_standing(actions: Actions, articles: [Article], above: [Standing]) -> St
 
     invariant has_winners(actions, articles, above.size, giving_way, higher)
 
-    if prevailing.is_empty() or not conflict(actions, articles[higher], article) { continue }
+    is_exception = articles[higher].is_exception_to(article)
+    if prevailing.is_empty() and not is_exception { continue }
+    if not conflict(actions, articles[higher], article) { continue }
     if only_gives_way(actions, article, articles[higher]) {
-      giving_way[higher] = prevailing
+      giving_way[higher] = if is_exception {
+        applying.intersection(above[higher].applies)
+      } else {
+        prevailing
+      }
     } else {
       in_force = in_force.without(prevailing.intersection(above[higher].in_force))
     }
@@ -354,12 +370,12 @@ fn scope_after_exceptions(actions: Actions, articles: [Article], above: [Standin
     invariant every situation: Situation {
       scope.has(situation)
         == (article.scope.has(situation) and not any done in 0..higher {
-          articles[done].is_exception_to(article)
+          displaces(actions, articles[done], article)
             and is_in_force(actions, articles, done, situation)
         })
     }
 
-    if articles[higher].is_exception_to(article) { scope = scope.without(standing.in_force) }
+    if displaces(actions, articles[higher], article) { scope = scope.without(standing.in_force) }
   }
 
   scope

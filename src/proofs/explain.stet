@@ -62,8 +62,8 @@ proof fn any_clash_carries_over(
   }
 }
 
-// Of two conflicting articles that are both in force, one gives way just if the other prevails.
-proof fn giving_way_is_prevailing(
+// Of two conflicting articles that are both in force, one gives way just if the other is above it.
+proof fn giving_way_is_being_below(
   actions: Actions,
   articles: [Article],
   standings: [Standing],
@@ -78,5 +78,5 @@ proof fn giving_way_is_prevailing(
     and is_in_force(actions, articles, winner, situation)
   require conflict(actions, articles[winner], articles[loser])
   claim is_giving_way(standings[loser], winner)
-    == prevails(actions, articles, winner, loser, situation)
+    == is_above(actions, articles, winner, loser, situation)
 }
