@@ -944,3 +944,131 @@ test "an exception that wins is no link in a chain of precedence" with scenarios
 
   expect_run(explain_shark, articles, CommandResult { exit_code: 1, stdout }, sharks)
 }
+
+test "leave to land, or for a synonym, settles the duty to land but not leave to sell"
+    with scenarios {
+  articles = """
+    action: unload
+    action land implies unload
+    action unload implies land
+    article 4
+      must land
+    article 8
+      must not keep
+      when species shark
+    article 9
+      may sell
+    proposal ports
+    add 12
+      may land
+      overrides 8
+    proposal trawlers
+    add 13
+      may unload
+      when gear trawl
+      exception to 8
+    """
+
+  stdout = """
+    Clash between 4 and 8: a party can't obey both
+      Article 4: must land
+      Article 8: must not keep
+      Because: land implies keep
+      Example: party Norland, species shark, zone bank, season spring, gear trawl
+      Extent: 2 situations, within species shark
+      Removed by: ports
+
+    Clash between 8 and 9: one rules out what the other permits
+      Article 8: must not keep
+      Article 9: may sell
+      Because: sell implies land, land implies keep
+      Example: party Norland, species shark, zone bank, season spring, gear trawl
+      Extent: 2 situations, within species shark
+      Removed by: no proposal
+
+    Proposal ports
+      Removes the clash between 4 and 8
+      Would leave 1 unresolved clash
+
+    Proposal trawlers
+      Narrows the clash between 4 and 8
+        Still in: 1 situation, within species shark and gear line
+        Example: party Norland, species shark, zone bank, season spring, gear line
+      Would leave 2 unresolved clashes
+
+    2 unresolved clashes among 3 articles.
+
+    """
+
+  expect_run("check draft", articles, CommandResult { exit_code: 1, stdout }, sharks)
+}
+
+test "a duty that gives way over sampling has no clash with a duty to sample" with scenarios {
+  articles = """
+    article 3
+      must sample
+    article 4
+      must land
+    article 8
+      must release
+      when species shark
+    article 12
+      may sample
+      overrides 8
+    """
+
+  stdout = """
+    Situation: party Norland, species shark, zone bank, season spring, gear trawl
+
+    Article 3: must sample
+      In force
+    Article 4: must land
+      In force, and clashes with 8
+    Article 8: must release
+      In force, but gives way to 12, and clashes with 4
+    Article 12: may sample
+      In force
+
+    """
+
+  expect_run(explain_shark, articles, CommandResult { exit_code: 1, stdout }, sharks)
+}
+
+test "leave that has itself been withdrawn settles no duty" with scenarios {
+  articles = """
+    article 4
+      must land
+    article 8
+      must not keep
+    article 12
+      may land
+      overrides 8
+    article 13
+      must not land
+      when gear trawl
+      overrides 12
+    article 14
+      exception to 13
+      when species cod
+    """
+
+  stdout = """
+    Clash between 4 and 8: a party can't obey both
+      Article 4: must land
+      Article 8: must not keep
+      Because: land implies keep
+      Example: party Norland, species shark, zone bank, season spring, gear trawl
+      Extent: 1 situation, within species shark and gear trawl
+
+    Clash between 4 and 13: a party can't obey both
+      Article 4: must land
+      Article 13: must not land
+      Example: party Norland, species shark, zone bank, season spring, gear trawl
+      Extent: 1 situation, within species shark and gear trawl
+
+    2 unresolved clashes among 5 articles.
+
+    """
+
+  expect_run("check draft", articles, CommandResult { exit_code: 1, stdout }, sharks)
+}
