@@ -44,6 +44,22 @@ test "the report agrees with the model when duties and permissions change places
   expect findings(text) == expected_findings(world, draft, [motion])
 }
 
+// Few drawn treaties have an article about a winner's own action, so this one has one for every
+// action. They're unranked, and the file is shuffled, so they come on either side of the loser.
+test "the report agrees with the model when every action is also required or permitted" (
+  seed: u64,
+) {
+  var rng = random.new(seed)
+  world = each(Kind.all).world(edit rng)
+  var draft = model.random_draft(edit rng, world)
+  for action in 0..world.action_count {
+    clause = model.random_clause(edit rng, world, 20 + action, [])
+    draft.push(Clause { ..clause, mode: ["must", "may"][rng.below(2)], action })
+  }
+
+  expect findings(model.file_text(edit rng, world, draft)) == expected_findings(world, draft, [])
+}
+
 // Tagging is one more way to do some action, and no other article or `excludes` names it.
 test "leave for one particular action changes no clash, by override or by exception" (seed: u64) {
   var rng = random.new(seed)

@@ -1,7 +1,7 @@
 // Finds the clashes that a draft leaves unresolved.
 import ./actions { Actions, Conduct, Rule, no_conflict_is_missed }
 import ./articles { Article, Ranking, have_own_numbers, number_order, rank }
-import ./precedence { Standing, are_right, conflict, is_above, is_in_force, prevails }
+import ./precedence { Standing, are_right, conflict, is_above, is_in_force, prevails, wins }
 import ./regions { Region, Situation }
 
 // Two articles clash where both are in force and neither is above the other, if their rules
@@ -33,6 +33,51 @@ pub proof fn no_false_alarm(
   claim not ranking.articles[a].has_precedence_over(ranking.articles[b])
   claim not ranking.articles[b].has_precedence_over(ranking.articles[a])
   claim not prevails(actions, ranking.articles, a, b, situation)
+}
+
+// Nor after one over an action that the article has already given way on.
+pub proof fn no_clash_over_what_is_conceded(
+  actions: Actions,
+  articles: [Article],
+  loser: Int,
+  winner: Int,
+  leave: Rule,
+  other: Int,
+  rule: Rule,
+  situation: Situation,
+) {
+  require wins(actions, articles, winner, loser, situation) and articles[winner].rule == leave
+  require 0 <= other < articles.size and articles[other].rule == rule and rule.mode != :must_not
+  require actions.involves(rule.action, leave.action)
+    and actions.involves(leave.action, rule.action)
+  claim not is_clash(actions, articles, loser, other, situation)
+  claim not is_clash(actions, articles, other, loser, situation)
+}
+
+// Giving way over one action hides no clash about another, even one that involves it.
+pub proof fn other_clashes_stay(
+  actions: Actions,
+  articles: [Article],
+  a: Int,
+  first: Rule,
+  b: Int,
+  second: Rule,
+  situation: Situation,
+) {
+  require 0 <= a < b < articles.size and articles[a].rule == first and articles[b].rule == second
+  require is_in_force(actions, articles, a, situation)
+    and is_in_force(actions, articles, b, situation)
+  require actions.conflict(first, second) and not is_above(actions, articles, a, b, situation)
+  claim is_clash(actions, articles, a, b, situation) or any winner in 0..b {
+    articles[winner].rule is some(leave)
+      and leave.mode != :must_not
+      and ((wins(actions, articles, winner, a, situation)
+          and actions.involves(leave.action, second.action)
+          and actions.involves(second.action, leave.action))
+        or (wins(actions, articles, winner, b, situation)
+          and actions.involves(leave.action, first.action)
+          and actions.involves(first.action, leave.action)))
+  }
 }
 
 // `a` and `b` are positions in a Ranking.

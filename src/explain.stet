@@ -4,7 +4,9 @@ import ./articles { Article, Ranking, have_own_numbers, number_order, rank }
 import ./check { Report }
 import ./clashes { is_clash, is_clash_between }
 import ./phrases
-import ./precedence { Standing, applies, are_right, conflict, displaces, is_above, is_in_force }
+import ./precedence {
+  Standing, applies, are_right, conflict, displaces, is_above, is_in_force, wins,
+}
 import ./regions { Region, Situation }
 import ./reordering { alike_drafts_clash_alike, are_alike }
 import ./treaty { Treaty }
@@ -99,17 +101,6 @@ spec fn are_within(articles: [Article], situation: Situation) -> Bool {
 
 spec fn clash(actions: Actions, articles: [Article], a: Int, b: Int, situation: Situation) -> Bool {
   is_clash(actions, articles, a, b, situation) or is_clash(actions, articles, b, a, situation)
-}
-
-spec fn wins(
-  actions: Actions,
-  articles: [Article],
-  winner: Int,
-  loser: Int,
-  situation: Situation,
-) -> Bool {
-  is_above(actions, articles, winner, loser, situation)
-    and conflict(actions, articles[winner], articles[loser])
 }
 
 // Whether the article at `at` has this status, with just those other articles.

@@ -84,10 +84,19 @@ pub fn binds(world: World, draft: [Clause], clause: Clause, point: Point) -> Boo
     and winners(world, draft, clause, point).all(winner => only_gives_way(world, clause, winner))
 }
 
+// Whether `other` requires or permits the very action over which `clause` has lost.
+fn concedes(world: World, draft: [Clause], clause: Clause, other: Clause, point: Point) -> Bool {
+  other.mode is "must" | "may"
+    and winners(world, draft, clause, point)
+      .any(winner => world.are_synonyms(winner.action, other.action))
+}
+
 pub fn is_unsettled(world: World, draft: [Clause], a: Clause, b: Clause, point: Point) -> Bool {
   contradict(world, a, b)
     and not has_last_word(world, draft, a, b, point)
     and not has_last_word(world, draft, b, a, point)
+    and not concedes(world, draft, a, b, point)
+    and not concedes(world, draft, b, a, point)
 }
 
 // The situations in which each pair of articles clashes.

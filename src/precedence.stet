@@ -115,6 +115,18 @@ pub spec fn is_above(
       or articles[higher].is_exception_to(articles[lower]))
 }
 
+// A loser that's still in force gives way to the winner.
+pub spec fn wins(
+  actions: Actions,
+  articles: [Article],
+  winner: Int,
+  loser: Int,
+  situation: Situation,
+) -> Bool {
+  is_above(actions, articles, winner, loser, situation)
+    and conflict(actions, articles[winner], articles[loser])
+}
+
 // Whether an exception in force takes out the article at `at` without going against it.
 spec fn is_exempted(actions: Actions, articles: [Article], at: Int, situation: Situation) -> Bool {
   0 <= at < articles.size and any higher in 0..at {
