@@ -4,8 +4,7 @@
 1. **Should `or when` be refused after an `unless`?** The lines `when A`, `unless B`, `or when C` mean "A or C, but not B". A drafter could mean "A, but not B or C", or "A but not B, or else C", and gets no warning.
 2. **Should a `#` inside a word be refused?** It starts a comment, so `when zone area#1 and species cod` is read as `when zone area`. That passes unnoticed if the zones were declared the same way. Refusing it would also refuse `must land# note`.
 3. **Should an override of an article with no rule be refused, or set it aside?** `overrides 5` leaves a bare `exception to` in force, since there's no conflict to win. A drafter who means "notwithstanding 5" has to write `exception to 5`, and isn't told.
-4. **Should leave for an action settle a duty to do that same action?** If `may land` overrides `must not keep`, a separate `must land` still clashes with the ban, under "a party can't obey both", though the party may land. That follows rule 8.
-5. **Should a link that lapses be mentioned?** If one adopted proposal deletes 4 and another says `overrides 4`, the override is dropped in silence. Any clash that results is shown.
+4. **Should a link that lapses be mentioned?** If one adopted proposal deletes 4 and another says `overrides 4`, the override is dropped in silence. Any clash that results is shown.
 
 ## Rules that must always hold
 1. A clash is reported only where both articles apply, and no declared override or exception settles it.
@@ -15,11 +14,12 @@
 5. Circular precedence is an error, and the order of the articles in the file never picks a winner.
 6. A proposal is said to remove a clash only if that clash is gone in every situation, and any clash that it brings in is shown.
 7. A line that can't be understood is an error, and is never skipped.
-8. Leave for one particular action, by override or by exception, never hides the loser's clash with a third article. The loser only gives way, as README.md sets out.
+8. Leave for one particular action, by override or by exception, never hides the loser's clash with an article about another action. The loser only gives way, as README.md sets out.
 9. Two articles are never reported to clash where one prevails over the other.
 10. A proposal that turns a clash with a permission into one that nobody can obey is always shown to do so.
 11. The order in which proposals are adopted changes no article and no clash.
 12. `explain` shows just the clashes that `check` finds in that situation.
+13. An article that gives way over an action is never reported to clash there with a duty or a permission to do that same action.
 
 ## Other rules
 - If 1 overrides 2 and 2 overrides 3, then 1 prevails over 3, but only in situations where 2 applies too: within its scope, and not displaced, though it may be set aside. Elsewhere nobody has ranked 1 and 3, so their clash is reported.
@@ -28,6 +28,7 @@
 - A chain of precedence is made of overrides only. An exception is no link in one, whether it displaces an article or wins against it.
 - An article that's set aside clashes with nothing there, and overrides nothing. If it's an exception, it displaces nothing, so the general article applies again.
 - `explain` lists the winners that an article gives way to on its own line, and their lines don't mention it. One that's set aside is "Overridden by" all that win against it, even those that it would only give way to. One that's displaced lists only the exceptions that displace it.
+- Giving way over an action changes nobody's standing. If the loser overrides a duty to do that same action, the duty is still set aside. "Gives way to" lists only the winners.
 - Two articles that clash with each other are both still in force, and can set others aside.
 - Actions may imply each other in a circle, which makes them synonyms. An action that involves two which exclude each other is an error.
 - A condition that nothing meets is an error, and so is an article that covers no situation, or has neither a rule nor an `exception to`.

@@ -97,16 +97,18 @@ five can have groups.
 
 Two rules conflict if one requires or permits an action that involves what the other bans, or if
 their actions exclude each other and at least one is required. They *clash* where both articles are
-in force and neither wins against the other.
+in force, neither wins against the other, and neither gives way over the other's action.
 
 An article that loses a conflict only *gives way* to the winner if:
 - it's a ban, and the winner's action is neither the banned action nor a synonym of it; or
 - it's a `must`, the winner is a `may`, and no `excludes` sets the permitted action itself, or a
   synonym of it, against an action that the duty involves.
 
-It then has no clash with that winner, but stays in force, so it still clashes with other articles,
-overrides them and displaces them. Any other loss *sets it aside*, whatever else it gives way to.
-So `must not keep` gives way to `may land`, but is set aside by `may keep`.
+It then has no clash there with that winner, or with any article that requires or permits the
+winner's own action or a synonym of it. But it stays in force, so it still overrides and displaces
+articles, and clashes about any other action. Any other loss *sets it aside*, whatever else it gives
+way to. So `must not keep` is set aside by `may keep`. It gives way to `may land`, which settles its
+clash with `must land`, but not with `may sell`, though selling involves landing.
 
 An article also gives way to an exception, and isn't displaced, if their rules conflict and it would
 only give way to that rule in an override. That exception then counts as a winner. So `may sample`
@@ -131,9 +133,11 @@ words. Between those two points, these hold for every treaty and situation.
   cases above. Every other loss takes the loser out of force.
 
 **Clashes**
-- `check` finds two articles just where both are in force, their rules conflict and neither
-  wins. It has each such pair once, with their own numbers, titles and rules, all of their
-  situations, and an example that's one of those.
+- `check` finds two articles just where both are in force, their rules conflict, neither wins, and
+  neither gives way over the other's action. It has each such pair once, with their own numbers,
+  titles and rules, all of their situations, and an example that's one of those.
+- An article that gives way to a winner never clashes there with a duty or a permission to do the
+  winner's action or a synonym of it. Its clashes about any other action stay.
 - A clash is within both articles' scopes, and neither overrides the other or is an exception to it.
 - The order of the articles doesn't change which of them clash, or where.
 - `explain` works out each article's status by the same rules, with just the articles that displace

@@ -131,7 +131,9 @@ pub fn Actions.involves(self, action: Action, other: Action) -> Bool {
   @involvements.has((action, other))
 }
 
-fn Actions.are_synonyms(self, a: Action, b: Action) -> Bool { @involves(a, b) and @involves(b, a) }
+pub fn Actions.are_synonyms(self, a: Action, b: Action) -> Bool {
+  @involves(a, b) and @involves(b, a)
+}
 
 // Two actions that exclude each other, of which `a` involves the first and `b` the second.
 pub fn Actions.exclusion(self, a: Action, b: Action) -> (Action, Action)? {

@@ -1,11 +1,12 @@
 // Finds the clashes that a draft leaves unresolved.
 import ./actions { Actions, Conduct, Rule, no_conflict_is_missed }
 import ./articles { Article, Ranking, have_own_numbers, number_order, rank }
+import ./concessions { Concessions, concedes }
 import ./precedence { Standing, are_right, conflict, is_above, is_in_force, prevails, wins }
 import ./regions { Region, Situation }
 
-// Two articles clash where both are in force and neither is above the other, if their rules
-// conflict. Only the earlier one could be above.
+// Two articles whose rules conflict clash where both are in force, neither is above the other, and
+// neither concedes the other's action. Only the earlier one could be above.
 pub spec fn is_clash(
   actions: Actions,
   articles: [Article],
@@ -18,6 +19,8 @@ pub spec fn is_clash(
     and is_in_force(actions, articles, a, situation)
     and is_in_force(actions, articles, b, situation)
     and not is_above(actions, articles, a, b, situation)
+    and not concedes(actions, articles, a, articles[b].rule, situation)
+    and not concedes(actions, articles, b, articles[a].rule, situation)
 }
 
 // Negotiators are never sent after a clash that's outside an article's scope, or that they settled.
@@ -108,7 +111,7 @@ pub fn clashing_pairs(actions: Actions, ranking: Ranking) -> List<Pair> {
   claim result.all_distinct(pair => (pair.a, pair.b))
 
   standings = precedence.find_standings(actions, ranking)
-  var pairs = List<Pair>()
+  var pairs = List<Pair>(), concessions = Concessions()
   for b in 0..standings.size {
     for a in 0..b {
       invariant every pair in pairs { pair.b < b or (pair.b == b and pair.a < a) }
@@ -119,7 +122,7 @@ pub fn clashing_pairs(actions: Actions, ranking: Ranking) -> List<Pair> {
       // So far, no clash with the article at `b` is missed either.
       invariant every other in 0..a { is_listed(actions, ranking.articles, pairs, other, b) }
 
-      situations = where_clashing(actions, ranking.articles, standings, a, b)
+      situations = where_clashing(actions, ranking.articles, standings, edit concessions, a, b)
       if situations.first() is some(example) { pairs.push(Pair { a, b, situations, example }) }
     }
   }
@@ -131,17 +134,24 @@ fn where_clashing(
   actions: Actions,
   articles: [Article],
   standings: [Standing],
+  edit concessions: Concessions,
   a: Size,
   b: Size,
 ) -> Region {
   proved require a < b < standings.size == articles.size and are_right(actions, articles, standings)
+  proved require concessions.are_right(actions, articles)
+  claim concessions.are_right(actions, articles)
   claim every situation: Situation {
     result.has(situation) == is_clash(actions, articles, a, b, situation)
   }
 
   if not conflict(actions, articles[a], articles[b]) { return Region.empty() }
   both_in_force = standings[a].in_force.intersection(standings[b].in_force)
-  both_in_force.without(standings[b].where_giving_way(a))
+  unranked = both_in_force.without(standings[b].where_giving_way(a))
+  if unranked.is_empty() { return unranked }
+  conceded_by_a = concessions.where_conceding(actions, articles, standings, a, articles[b].rule)
+  conceded_by_b = concessions.where_conceding(actions, articles, standings, b, articles[a].rule)
+  unranked.without(conceded_by_a).without(conceded_by_b)
 }
 
 // What a report quotes of an article.

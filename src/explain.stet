@@ -3,6 +3,7 @@ import ./actions { Actions }
 import ./articles { Article, Ranking, have_own_numbers, number_order, rank }
 import ./check { Report }
 import ./clashes { is_clash, is_clash_between }
+import ./concessions { Concessions, concedes }
 import ./phrases
 import ./precedence {
   Standing, applies, are_right, conflict, displaces, is_above, is_in_force, wins,
@@ -29,7 +30,7 @@ pub fn report(treaty: Treaty, situation: Situation) -> Report {
   ranking = rank_in(treaty, situation)
   standings = precedence.find_standings(treaty.actions, ranking)
 
-  var entries = List<(Text, Text)>(), has_clashes = false
+  var entries = List<(Text, Text)>(), has_clashes = false, concessions = Concessions()
   for at, article in ranking.articles {
     invariant has_clashes == any done in 0..at {
       any other: Int {
@@ -38,7 +39,14 @@ pub fn report(treaty: Treaty, situation: Situation) -> Report {
     }
 
     if article.scope.is_empty() { continue }
-    status = status_of(treaty.actions, ranking.articles, standings, at, proof_only(situation))
+    status = status_of(
+      treaty.actions,
+      ranking.articles,
+      standings,
+      edit concessions,
+      at,
+      proof_only(situation),
+    )
     if status is :in_force(_, others) and not others.is_empty() { has_clashes = true }
     entries.push((article.number, "{heading(treaty, article)}\n  {describe(ranking, status)}\n"))
   }
@@ -135,11 +143,13 @@ fn status_of(
   actions: Actions,
   articles: [Article],
   standings: [Standing],
+  edit concessions: Concessions,
   at: Size,
   situation: ProofOnly<Situation>,
 ) -> Status {
   proved require at < standings.size == articles.size and are_right(actions, articles, standings)
-  proved require are_within(articles, situation)
+  proved require are_within(articles, situation) and concessions.are_right(actions, articles)
+  claim concessions.are_right(actions, articles)
   claim is_status(actions, articles, at, result, situation)
 
   article = articles[at]
@@ -179,13 +189,52 @@ fn status_of(
       not gives_way(standings, at, other) and not gives_way(standings, other, at)
     })
 
-    return :in_force(winners, unranked)
+    others = unconceded(actions, articles, standings, edit concessions, at, unranked, situation)
+    return :in_force(winners, others)
   }
 
   prevailing = precedence.where_prevailing(actions, articles, standings[..at], article.scope)
   :overridden(opponents.filter(other => {
     other < at and (articles[other].is_exception_to(article) or not prevailing[other].is_empty())
   }))
+}
+
+// Leaves out the opponents whose action the article at `at` concedes, and those that concede its.
+fn unconceded(
+  actions: Actions,
+  articles: [Article],
+  standings: [Standing],
+  edit concessions: Concessions,
+  at: Size,
+  opponents: [Int],
+  situation: ProofOnly<Situation>,
+) -> List<Int> {
+  proved require at < standings.size == articles.size and are_right(actions, articles, standings)
+  proved require are_within(articles, situation) and concessions.are_right(actions, articles)
+  proved require every other in opponents { 0 <= other < articles.size }
+  claim concessions.are_right(actions, articles)
+  claim every other: Int {
+    result.has(other)
+      == (opponents.has(other)
+        and not concedes(actions, articles, at, articles[other].rule, situation)
+        and not concedes(actions, articles, other, articles[at].rule, situation))
+  }
+
+  var left = List<Int>()
+  for count, other in opponents {
+    invariant every done: Int {
+      left.has(done)
+        == (opponents[..count].has(done)
+          and not concedes(actions, articles, at, articles[done].rule, situation)
+          and not concedes(actions, articles, done, articles[at].rule, situation))
+    }
+
+    mine = concessions.where_conceding(actions, articles, standings, at, articles[other].rule)
+    theirs = concessions.where_conceding(actions, articles, standings, other, articles[at].rule)
+    if mine.is_empty() and theirs.is_empty() { left.push(other) }
+  }
+
+  left
 }
 
 fn gives_way(standings: [Standing], loser: Size, winner: Size) -> Bool {

@@ -3,10 +3,11 @@
 // Most drafts can be ranked in many ways, and the order of the file chooses among them. The rules
 // in precedence.stet are stated for one ranking, so this shows that any other gives the same
 // answers.
-import ./actions { Actions }
+import ./actions { Actions, Rule }
 import ./articles { Article, Ranking, have_own_numbers, numbered, rank }
 import ./clashes { is_clash, is_clash_between }
-import ./precedence { applies, is_in_force, prevails }
+import ./concessions { concedes }
+import ./precedence { applies, is_in_force, prevails, wins }
 import ./regions { Situation }
 import ./treaty { Treaty }
 
@@ -230,6 +231,33 @@ proof fn prevailing_agrees(
   }
 }
 
+proof fn conceding_agrees(
+  actions: Actions,
+  one: Ranking,
+  other: Ranking,
+  loser: Int,
+  loser_twin: Int,
+  rule: Rule?,
+  situation: Situation,
+) {
+  require are_alike(one.articles, other.articles, situation)
+  require are_twins(one.articles, other.articles, loser, loser_twin, situation)
+  require agree(actions, one.articles, other.articles, one.articles.size, situation)
+  claim concedes(actions, one.articles, loser, rule, situation)
+    == concedes(actions, other.articles, loser_twin, rule, situation)
+
+  prove every winner in 0..one.articles.size {
+    every winner_twin in 0..other.articles.size {
+      if are_twins(one.articles, other.articles, winner, winner_twin, situation) {
+        wins(actions, one.articles, winner, loser, situation)
+          == wins(actions, other.articles, winner_twin, loser_twin, situation)
+      }
+    }
+  } by {
+    prevailing_agrees(actions, one, other, winner, winner_twin, loser, loser_twin, situation)
+  }
+}
+
 proof fn clashes_carry_over(
   actions: Actions,
   one: Ranking,
@@ -285,6 +313,8 @@ proof fn clash_carries_over(
   standings_agree(actions, one, other, one.articles.size, situation)
   prevailing_agrees(actions, one, other, a, twin_a, b, twin_b, situation)
   prevailing_agrees(actions, one, other, b, twin_b, a, twin_a, situation)
+  conceding_agrees(actions, one, other, a, twin_a, one.articles[b].rule, situation)
+  conceding_agrees(actions, one, other, b, twin_b, one.articles[a].rule, situation)
   prove is_clash(actions, other.articles, twin_a, twin_b, situation)
     or is_clash(actions, other.articles, twin_b, twin_a, situation)
 }

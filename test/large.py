@@ -1,5 +1,5 @@
 #!/usr/bin/env python3
-"""Checks a treaty with 86 million situations, where 150 exceptions riddle one general duty.
+"""Checks a treaty with 86 million situations, where 150 exceptions riddle one general rule.
 
 The expected counts come from integers that have a bit for each situation.
 """
@@ -35,27 +35,34 @@ def bits(condition):
     return int.from_bytes(part, "little")
 
 
-lines = [f"{name}: {names(range(size))}" for name, size in SIZES.items()]
-lines += ["action: keep, land", "action land implies keep", "article 1", "must land"]
-in_force = bits({})
-for number in range(2, 152):
-    condition = random_condition(rng.randint(3, 4))
-    lines += [f"article {number}", "exception to 1", when(condition)]
-    in_force &= ~bits(condition)
+exceptions = [random_condition(rng.randint(3, 4)) for _ in range(150)]
+opponents = [random_condition(2) for _ in range(20)]
+left = bits({})
+for condition in exceptions:
+    left &= ~bits(condition)
 
-counts = []
-for number in range(152, 172):
-    condition = random_condition(2)
-    lines += [f"article {number}", "must not keep", when(condition)]
-    counts.append(bin(in_force & bits(condition)).count("1"))
+counts = [bin(left & bits(condition)).count("1") for condition in opponents]
 
-lines += ["proposal repeal", "delete 1", "proposal trim", "delete 152"]
-with open("large.treaty", "w") as file:
-    file.write("\n".join(lines))
 
-run = subprocess.run(
-    [os.environ["PROGRAM"], "check", "large.treaty"], capture_output=True, text=True, timeout=60
-)
-assert run.returncode == 1, run.stderr
-assert [int(count) for count in re.findall(r"Extent: (\d+)", run.stdout)] == counts
-assert re.findall(r"Removed by: (.*)", run.stdout) == ["repeal, trim"] + ["repeal"] * 19
+def check(general_rule, exception_rule, opposing_rule):
+    lines = [f"{name}: {names(range(size))}" for name, size in SIZES.items()]
+    lines += ["action: keep, land", "action land implies keep", "article 1", general_rule]
+    for number, condition in enumerate(exceptions, 2):
+        lines += [f"article {number}", exception_rule, "exception to 1", when(condition)]
+    for number, condition in enumerate(opponents, 152):
+        lines += [f"article {number}", opposing_rule, when(condition)]
+
+    lines += ["proposal repeal", "delete 1", "proposal trim", "delete 152"]
+    with open("large.treaty", "w") as file:
+        file.write("\n".join(lines))
+
+    run = subprocess.run(
+        [os.environ["PROGRAM"], "check", "large.treaty"], capture_output=True, text=True, timeout=60
+    )
+    assert run.returncode == 1, run.stderr
+    assert [int(count) for count in re.findall(r"Extent: (\d+)", run.stdout)] == counts
+    assert re.findall(r"Removed by: (.*)", run.stdout) == ["repeal, trim"] + ["repeal"] * 19
+
+
+check("must land", "", "must not keep")  # The duty is displaced.
+check("must not keep", "may land", "must land")  # The ban gives way over landing.
