@@ -1072,3 +1072,20 @@ test "leave that has itself been withdrawn settles no duty" with scenarios {
 
   expect_run("check draft", articles, CommandResult { exit_code: 1, stdout }, sharks)
 }
+
+test "a `#` in a name is refused, and doesn't make up a zone" with scenarios {
+  top = """
+    # Zones as in annex#2
+    party: Norland
+    species: cod, shark   # see annex#1
+    zone: area#1, area#2
+    season: spring
+    gear: trawl
+    action: keep
+    """
+
+  articles =
+    "article 1\n  must keep\n  when zone area#1\narticle 2\n  must not keep\n  when zone area#2"
+  message = "draft:4: a comment needs a space before it, and `#` can't be part of a word"
+  expect_run("check draft", articles, refused(message), top)
+}
