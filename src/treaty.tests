@@ -1,5 +1,6 @@
 import random
 import ./actions { Rule }
+import ./check
 import ./model
 import ./samples { declarations, zones_of }
 import ./worlds
@@ -192,5 +193,43 @@ test "the first mistyped line is the one that's reported, whatever relies on it"
     later = at + rng.below(file.size - at)
     damaged[later] = damaged[later].replace(" ", " , ")
     expect faulty_line(damaged) == at + 1
+  }
+}
+
+// What comes of a file: its report, or else its mistake.
+fn outcome(file: [Text]) -> Text {
+  treaty = parse(file.join("\n")) catch mistake { return "{mistake.line}: {mistake.message}" }
+  check.report(treaty).text
+}
+
+const stray_hash = "a comment needs a space before it, and `#` can't be part of a word"
+
+test "a `#` starts a comment after a blank, and anywhere else its line is refused" (seed: u64) {
+  var rng = random.new(seed)
+  file = random_lines(edit rng)
+  for at, line in file {
+    place = rng.below(line.size + 1)
+    before = line[..place] + ["", "", "", " ", "\t", "\u{a0}"][rng.below(6)]
+    var marked = copy file
+    marked[at] = "{before}#{line[place..]} # and#more"
+    if before.is_empty() or before.ends_with(" ") or before.ends_with("\t") {
+      var cut = copy file
+      cut[at] = before
+      expect outcome(marked) == outcome(cut)
+    } else {
+      expect outcome(marked) == "{at + 1}: {stray_hash}"
+    }
+  }
+}
+
+test "a stray `#` is reported in its turn among the mistyped lines" (seed: u64) {
+  var rng = random.new(seed)
+  file = random_lines(edit rng)
+  for at in 0..file.size {
+    other = rng.below(file.size)
+    var damaged = copy file
+    damaged[at] += "#1"
+    damaged[other] = "x{damaged[other]}"
+    expect faulty_line(damaged) == min(at, other) + 1
   }
 }
