@@ -45,7 +45,8 @@ For `check`, that's so even if only an open proposal would bring it about.
 
 ## Writing a treaty
 A file begins with its declarations. A name is one word, and indentation is only for the reader.
-`#` starts a comment, even in the middle of a name or a title.
+`#` starts a comment at the start of a line, or after a space or a tab. If a line's first `#` comes
+directly after anything else, as in the name `area#1` or in a title, that's an error.
 
     party: Norland, Estria
     species: cod, haddock, herring

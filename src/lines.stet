@@ -3,7 +3,8 @@ import scan
 
 pub data Mistake { line: Int, message: Text }
 
-pub type Line { pub readonly number: Int, scanner: scan.Scanner }
+// A line with a stray `#` is only refused as it's read, so that an earlier mistake comes first.
+pub type Line { pub readonly number: Int, scanner: scan.Scanner, has_stray_hash: Bool }
 
 // Leaves out comments and blank lines.
 pub fn split(text: Str) -> List<Line> {
@@ -14,9 +15,11 @@ pub fn split(text: Str) -> List<Line> {
       fail Mistake { line: index + 1, message: "this line has a hidden control character" }
     }
 
-    var line = Line { number: index + 1, scanner: scan.new(whole.cut('#').0) }
+    (before, comment) = whole.cut('#')
+    has_stray_hash = comment is not none and before.bytes.last() is not none | some(' ' | '\t')
+    var line = Line { number: index + 1, scanner: scan.new(before), has_stray_hash }
     line.skip_spaces()
-    if not line.scanner.is_at_end() { lines.push(line) }
+    if has_stray_hash or not line.scanner.is_at_end() { lines.push(line) }
   }
 
   lines
@@ -67,16 +70,21 @@ pub fn Line.words(edit self, what: Str) -> List<Text> {
 
 // Takes a colon and the rest of the line, if the line has them.
 pub fn Line.title(edit self) -> Text {
-  if @scanner.is_at_end() { return "" }
-  @skip(":")
-  @scanner.eat_chars_while(_ => true).trim()
+  if not @scanner.is_at_end() { @skip(":") }
+  title: Text = @scanner.eat_chars_while(_ => true).trim()
+  @finish()
+  title
 }
 
 pub fn Line.finish(self) {
-  if not @scanner.is_at_end() { fail @expected("the end of the line") }
+  if @has_stray_hash or not @scanner.is_at_end() { fail @expected("the end of the line") }
 }
 
-pub fn Line.mistake(self, message: Str) -> Mistake { Mistake { line: @number, message } }
+// A stray `#` takes the blame for whatever else looks wrong, since it has cut the line short.
+pub fn Line.mistake(self, message: Str) -> Mistake {
+  about_hash = "a comment needs a space before it, and `#` can't be part of a word"
+  Mistake { line: @number, message: if @has_stray_hash { about_hash } else { message } }
+}
 
 pub fn Line.expected(self, what: Str) -> Mistake {
   found = if @scanner.is_at_end() { "the line ends" } else { "found `{@peek()}`" }
