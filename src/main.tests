@@ -1089,3 +1089,13 @@ test "a `#` in a name is refused, and doesn't make up a zone" with scenarios {
   message = "draft:4: a comment needs a space before it, and `#` can't be part of a word"
   expect_run("check draft", articles, refused(message), top)
 }
+
+test "a `when` after an `unless` is refused, in the draft or in a proposal" with scenarios {
+  articles = "article 4\n  must land\n" + each(
+    "article 8\n  must not keep\n  when species shark\n  unless gear line\n  or when species cod",
+    "proposal boats\namend 4\n  unless gear line\n  must land\n  when species cod",
+  )
+
+  message = "draft:17: put every `when` before the first `unless`"
+  expect_run("check draft", articles, refused(message), sharks)
+}
