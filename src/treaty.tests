@@ -233,3 +233,33 @@ test "a stray `#` is reported in its turn among the mistyped lines" (seed: u64) 
     expect faulty_line(damaged) == min(at, other) + 1
   }
 }
+
+test "an article's lines may come in any order, but for a `when` after an `unless`" (seed: u64) {
+  var rng = random.new(seed)
+  heading = each("article 2", "proposal p\nadd 2", "proposal p\namend 3")
+  top = "{declarations}\narticle 1\nmust land\nunless zone west\narticle 3\nmay discard\nunless zone east\n{heading}"
+  in_order: List<Text> = [
+    "must not keep",
+    "when zone north",
+    "or when zone east",
+    "or when zone south, west",
+    "unless zone east",
+    "unless zone south",
+    "overrides 1",
+  ]
+
+  // `when` always comes before `or when`, which is a rule of its own.
+  var body = copy in_order
+  rng.shuffle(edit body)
+  first = body.find_where(line => line.contains("when")) else panic("it has a `when`")
+  body.swap(first, body.find("when zone north") else panic("it has that line"))
+
+  unless = body.find_where(line => line.starts_with("unless")) else panic("it has an `unless`")
+  expected = if body[unless..].find_where(line => line.contains("when")) is some(late) {
+    "{top.lines().size + unless + late + 1}: put every `when` before the first `unless`"
+  } else {
+    outcome([top] + in_order)
+  }
+
+  expect outcome([top] + body) == expected
+}
