@@ -1,9 +1,8 @@
 # Notes
 
 ## Open questions about the spec
-1. **Should `or when` be refused after an `unless`?** The lines `when A`, `unless B`, `or when C` mean "A or C, but not B". A drafter could mean "A, but not B or C", or "A but not B, or else C", and gets no warning.
-2. **Should an override of an article with no rule be refused, or set it aside?** `overrides 5` leaves a bare `exception to` in force, since there's no conflict to win. A drafter who means "notwithstanding 5" has to write `exception to 5`, and isn't told.
-3. **Should a link that lapses be mentioned?** If one adopted proposal deletes 4 and another says `overrides 4`, the override is dropped in silence. Any clash that results is shown.
+1. **Should an override of an article with no rule be refused, or set it aside?** `overrides 5` leaves a bare `exception to` in force, since there's no conflict to win. A drafter who means "notwithstanding 5" has to write `exception to 5`, and isn't told.
+2. **Should a link that lapses be mentioned?** If one adopted proposal deletes 4 and another says `overrides 4`, the override is dropped in silence. Any clash that results is shown.
 
 ## Rules that must always hold
 1. A clash is reported only where both articles apply, and no declared override or exception settles it.

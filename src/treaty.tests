@@ -75,6 +75,11 @@ test "wording that could be misread is refused" {
   expect refusal("article 1\nmay land\nzone: east").starts_with("3: expected `must`")
   expect refusal("article 1\nmay land\nwhen zone east\nunless zone not west")
     == "1: article 1's `unless` leaves it no situation"
+
+  // This comes ahead of the advice to write `or when`, or `when`, which would be refused too.
+  opening = each("may land", "when zone east")
+  expect refusal("article 1\n{opening}\nunless zone west\n{each("when", "or when")} zone north")
+    == "4: put every `when` before the first `unless`"
 }
 
 test "a proposal amends, adds and deletes, and can stand between articles" {

@@ -65,6 +65,8 @@ fn Wording.read_line(edit self, vocabulary: Vocabulary, take line: Line) {
 
     @rule = Rule { mode, action: vocabulary.read_action(edit line) }
   } else if line.eat("when") {
+    @refuse_after_unless(line)
+
     // A second one could be meant as "and" or as "or", so the drafter has to say which.
     if @when is not none {
       fail line.mistake("join this to the first `when` with `and`, or begin it with `or when`")
@@ -73,6 +75,7 @@ fn Wording.read_line(edit self, vocabulary: Vocabulary, take line: Line) {
     @when = vocabulary.read_condition(edit line)
   } else if line.eat("or") {
     line.skip("when")
+    @refuse_after_unless(line)
     earlier = @when.take() else fail line.mistake("`or when` has to follow a `when`")
     @when = earlier.union(vocabulary.read_condition(edit line))
   } else if line.eat("unless") {
@@ -87,6 +90,13 @@ fn Wording.read_line(edit self, vocabulary: Vocabulary, take line: Line) {
   }
 
   line.finish()
+}
+
+// A `when` there reads like more of the `unless`, or like a part that it doesn't reach.
+fn Wording.refuse_after_unless(self, line: Line) {
+  if not @unless.is_empty() {
+    fail line.mistake("put every `when` before the first `unless`")
+  }
 }
 
 fn read_mode(edit line: Line) -> Mode? {
