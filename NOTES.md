@@ -1,8 +1,7 @@
 # Notes
 
 ## Open questions about the spec
-1. **Should an override of an article with no rule be refused, or set it aside?** `overrides 5` leaves a bare `exception to` in force, since there's no conflict to win. A drafter who means "notwithstanding 5" has to write `exception to 5`, and isn't told.
-2. **Should a link that lapses be mentioned?** If one adopted proposal deletes 4 and another says `overrides 4`, the override is dropped in silence. Any clash that results is shown.
+1. **Should a `#` after a space be refused in a list of names?** `zone: area #1, area #2` declares one zone, `area`, since the rest is a comment. Articles for `zone area #1` and `zone area #2` then clash in it.
 
 ## Rules that must always hold
 1. A clash is reported only where both articles apply, and no declared override or exception settles it.
@@ -24,6 +23,7 @@
 - Any declared circle is an error, even if its articles never meet in one situation. Exceptions count as links in a circle. If there are several, only one is named, and which can depend on the order of the articles or of adoption.
 - A permission against a ban is a clash, though a party could comply by not using the permission.
 - A chain of precedence is made of overrides only. An exception is no link in one, whether it displaces an article or wins against it.
+- A `must` that loses to a `must` is set aside whole.
 - An article that's set aside clashes with nothing there, and overrides nothing. If it's an exception, it displaces nothing, so the general article applies again.
 - `explain` lists the winners that an article gives way to on its own line, and their lines don't mention it. One that's set aside is "Overridden by" all that win against it, even those that it would only give way to. One that's displaced lists only the exceptions that displace it.
 - Giving way over an action changes nobody's standing. If the loser overrides a duty to do that same action, the duty is still set aside. "Gives way to" lists only the winners.
@@ -36,7 +36,7 @@
 - Clashes are listed by article number, with fewer digits first, so 3 comes before 02 and 10. The example is the earliest by declared party, then species, zone, season and gear.
 - An extent's "within" is a bound: every situation of the clash meets it, but not every one that meets it need clash.
 - An `article` heading ends a proposal. A proposal may only name the draft's articles and its own, and not one that it deletes.
-- An amended article keeps its title unless it's given one, and other articles' overrides of it and exceptions to it stay. Those that name a deleted article lapse.
+- An amended article keeps its title unless it's given one, and other articles' overrides of it and exceptions to it stay. A link to a deleted article lapses without mention.
 - Two proposals that change the same article can't both be adopted. Once one is, the other isn't tried, and the earliest adopted of its rivals is named.
 - A circle in the draft, after any adoptions, stops the report. A circle that an open proposal would make is shown under that proposal, and the rest of the report is printed. `explain` doesn't try open proposals.
 - A clash's "Hardens" or "Softens" line comes before its "Narrows" or "Spreads" lines. A rewording that keeps a clash's heading and its situations doesn't change that clash.

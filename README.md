@@ -87,8 +87,8 @@ five can have groups.
 | `must A`, `may A`, `must not A` | Its one rule. Number an article's paragraphs 4.1, 4.2 if it has more. |
 | `when …`, `or when …` | Its scope. Commas mean "any of". What isn't named is unrestricted. |
 | `unless …` | Takes situations out of its whole scope. For more, write another `unless`. Every `when` and `or when` has to come before the first one. |
-| `overrides 4, 5` | Where it's in force and conflicts with one of those, it wins. |
-| `exception to 4, 5` | Where it's in force, it *displaces* those, so that they don't apply, conflict or not. But see giving way, below. It needs no rule of its own. An exception to this one brings them back. |
+| `overrides 4, 5` | Where it's in force and conflicts with one of those, it wins. That doesn't set aside an article that has no rule, so write `exception to` for that. |
+| `exception to 4, 5` | Where it's in force, it *displaces* those, so that they don't apply, conflict or not. But see giving way, below. It needs no rule of its own. An exception that displaces this one brings them back. |
 
 | In a proposal | Meaning |
 |-|-|

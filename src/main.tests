@@ -1099,3 +1099,48 @@ test "a `when` after an `unless` is refused, in the draft or in a proposal" with
   message = "draft:17: put every `when` before the first `unless`"
   expect_run("check draft", articles, refused(message), sharks)
 }
+
+test "an override doesn't set aside an article that has no rule, but an exception does"
+    with scenarios {
+  articles = "article 4\nmust land\narticle 5\nexception to 4\narticle 8\nmust not keep\n"
+  situation = "Situation: party Norland, species shark, zone bank, season spring, gear trawl\n\n"
+  expect_run(
+    explain_shark,
+    articles + "overrides 5",
+    CommandResult {
+      stdout: situation
+        + "Article 4: must land\n  Displaced by the exception in 5\n"
+        + "Article 5\n  In force\nArticle 8: must not keep\n  In force\n",
+    },
+    sharks,
+  )
+
+  expect_run(
+    explain_shark,
+    articles + "exception to 5",
+    CommandResult {
+      exit_code: 1,
+      stdout: situation
+        + "Article 4: must land\n  In force, and clashes with 8\n"
+        + "Article 5\n  Displaced by the exception in 8\n"
+        + "Article 8: must not keep\n  In force, and clashes with 4\n",
+    },
+    sharks,
+  )
+}
+
+test "a link to a deleted article lapses without mention" with scenarios {
+  articles = "article 4\nmust land\nproposal p\ndelete 4\nproposal q\nadd 8\nmust not keep\n"
+    + each("overrides 4", "exception to 4")
+
+  stdout = "As if adopted: p, q\n\n0 unresolved clashes among 1 article.\n"
+  expect_run("check draft --adopt p --adopt q", articles, CommandResult { stdout }, sharks)
+}
+
+test "a duty that loses to a duty is set aside whole" with scenarios {
+  articles = "article 4\nmust land\narticle 8\nmust release\narticle 12\nmust sample\n"
+    + each("overrides 8", "exception to 8")
+
+  stdout = "0 unresolved clashes among 3 articles.\n"
+  expect_run("check draft", articles, CommandResult { stdout }, sharks)
+}
