@@ -1,7 +1,7 @@
 # Notes
 
 ## Open questions about the spec
-1. **Should a `#` after a space be refused in a list of names?** `zone: area #1, area #2` declares one zone, `area`, since the rest is a comment. Articles for `zone area #1` and `zone area #2` then clash in it.
+1. **May a proposal name an article that's added by one that it needs?** For now it can't. If `markets` needs `quota`, which adds 13, then `overrides 13` in `markets` is still refused with "there is no article 13".
 
 ## Rules that must always hold
 1. A clash is reported only where both articles apply, and no declared override or exception settles it.
@@ -17,6 +17,9 @@
 11. The order in which proposals are adopted changes no article and no clash.
 12. `explain` shows just the clashes that `check` finds in that situation.
 13. An article that gives way over an action is never reported to clash there with a duty or a permission to do that same action.
+14. `settle` shows only best packages, and counts every one.
+15. Adopting a shown package gives, in `check`, just the clashes that `settle` said it would leave.
+16. No proposal is ever adopted, tried or recommended without all that it needs.
 
 ## Other rules
 - If 1 overrides 2 and 2 overrides 3, then 1 prevails over 3, but only in situations where 2 applies too: within its scope, and not displaced, though it may be set aside. Elsewhere nobody has ranked 1 and 3, so their clash is reported.
@@ -31,6 +34,7 @@
 - Actions may imply each other in a circle, which makes them synonyms. An action that involves two which exclude each other is an error.
 - A condition that nothing meets is an error, and so is an article that covers no situation, or has neither a rule nor an `exception to`.
 - Names are case-sensitive, can't be `not`, and are declared before they're used. Only article numbers may refer forward. A second `species:` line, say, adds to the first.
+- After a space, `#` always starts a comment, even in a list of names. So `zone: area #1, area #2` declares one zone, `area`.
 - A line with a control character or a text-direction mark is an error.
 - Only one mistake is reported. Hidden characters are looked for first, and then the first line that can't be understood. Article numbers and proposals are only matched up after that, so a mistyped heading is blamed, and not a line that relies on it.
 - Clashes are listed by article number, with fewer digits first, so 3 comes before 02 and 10. The example is the earliest by declared party, then species, zone, season and gear.
@@ -38,6 +42,10 @@
 - An `article` heading ends a proposal. A proposal may only name the draft's articles and its own, and not one that it deletes.
 - An amended article keeps its title unless it's given one, and other articles' overrides of it and exceptions to it stay. A link to a deleted article lapses without mention.
 - Two proposals that change the same article can't both be adopted. Once one is, the other isn't tried, and the earliest adopted of its rivals is named.
-- A circle in the draft, after any adoptions, stops the report. A circle that an open proposal would make is shown under that proposal, and the rest of the report is printed. `explain` doesn't try open proposals.
+- A proposal that needs one with an adopted rival isn't tried either, though it still gets its "Together with" line. Neither of them is in any package, and nor is one that needs a rejected proposal.
+- Naming a proposal twice, in `needs`, `--adopt` or `--reject`, is the same as naming it once. A proposal with `needs` still has to change something itself.
+- If a proposal and those that it needs include two rivals, the error is put at its heading.
+- `explain` refuses an adoption that lacks something it needs, as the other commands do. The error names the earliest missing proposal in the file. "As if adopted" keeps the order of the command line.
+- A circle in the draft, after any adoptions, stops the report. A circle that an open proposal would make is shown under that proposal, and the rest of the report is printed. `explain` doesn't try open proposals, and `settle` passes over a set of them that makes a circle, with no error.
 - A clash's "Hardens" or "Softens" line comes before its "Narrows" or "Spreads" lines. A rewording that keeps a clash's heading and its situations doesn't change that clash.
 - The clashes that an open proposal would cause don't affect the exit code.
