@@ -6,6 +6,7 @@ import ./regions { Region, Situation }
 pub data Proposal {
   name: Text,
   title: Text = "",
+  needs: Set<Text> = Set(),      // the names of other proposals, as its own lines give them
   wordings: List<Article> = [],  // each replaces the article with its number, or else is added
   deletions: List<Text> = [],
 }
@@ -94,7 +95,9 @@ fn reword(edit draft: List<Article>, wording: Article) {
   }
 }
 
-fn Proposal.numbers(self) -> List<Text> { @wordings.map(wording => wording.number) + @deletions }
+pub fn Proposal.numbers(self) -> List<Text> {
+  @wordings.map(wording => wording.number) + @deletions
+}
 
 // An article that both proposals change, which makes them rivals.
 pub fn Proposal.shared_article(self, other: Proposal) -> Text? {

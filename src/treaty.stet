@@ -2,6 +2,7 @@
 import ./actions { Actions }
 import ./articles { Article, have_own_numbers, numbered, use_actions }
 import ./lines { Line, Mistake }
+import ./packages
 import ./proposals { Proposal }
 import ./regions { Dimension, Situation, dimension_count }
 import ./vocabulary { Vocabulary }
@@ -121,7 +122,17 @@ type Kind = article | proposal | amend | add | delete
 data Passage { kind: Kind, heading: Line, body: List<Line> = [] }
 
 // What a passage says.
-data Section { kind: Kind, name: Text, title: Text, heading: Line, wording: Wording }
+data Section {
+  kind: Kind,
+  name: Text,
+  title: Text,
+  heading: Line,
+  wording: Wording,
+  needs: List<Need> = [],
+}
+
+// A name on a proposal's `needs` line.
+data Need { name: Text, line: Int }
 
 // A proposal's heading, and the `amend`, `add` and `delete` sections that follow it.
 data Bundle { top: Section, changes: List<Section> = [] }
@@ -159,11 +170,11 @@ pub fn parse(text: Str) -> Treaty {
   numbers = unique_names(articles, "there is already an article")
   draft = articles.map(section => section.article(vocabulary, numbers))
 
-  _ = unique_names(
-    sections.filter(section => section.kind == :proposal),
-    "there is already a proposal",
-  )
-  proposals = bundle_proposals(sections).map(bundle => read_proposal(vocabulary, numbers, bundle))
+  tops = sections.filter(section => section.kind == :proposal)
+  names = unique_names(tops, "there is already a proposal")
+  proposals =
+    bundle_proposals(sections).map(bundle => read_proposal(vocabulary, numbers, names, bundle))
+  refuse_needed_rivals(proposals, tops)
   Treaty { vocabulary, actions, draft, proposals, as_written: proof_only(draft) }
 }
 
@@ -176,11 +187,21 @@ fn read_section(vocabulary: Vocabulary, take passage: Passage) -> Section {
   name = heading.word(if kind == :proposal { "the proposal's name" } else { "an article number" })
   if kind == :delete { heading.finish() }
   title = heading.title()
-  if kind is :proposal | :delete and passage.body.first() is some(line) {
-    fail line.expected("`amend`, `add`, `delete`, `article` or `proposal`")
+  if kind is not :proposal | :delete {
+    return Section { kind, name, title, heading, wording: Wording(vocabulary, passage.body) }
   }
 
-  Section { kind, name, title, heading, wording: Wording(vocabulary, passage.body) }
+  var needs = List<Need>()
+  for edit line in passage.body {
+    if not (kind == :proposal and line.eat("needs")) {
+      fail line.expected("`amend`, `add`, `delete`, `article` or `proposal`")
+    }
+
+    needs += line.words("a proposal's name").map(needed => Need { name: needed, line: line.number })
+    line.finish()
+  }
+
+  Section { kind, name, title, heading, wording: Wording(vocabulary, []), needs }
 }
 
 fn Section.article(self, vocabulary: Vocabulary, known: Set<Text>) -> Article {
@@ -231,7 +252,12 @@ fn bundle_proposals(sections: [Section]) -> List<Bundle> {
   bundles
 }
 
-fn read_proposal(vocabulary: Vocabulary, in_draft: Set<Text>, bundle: Bundle) -> Proposal {
+fn read_proposal(
+  vocabulary: Vocabulary,
+  in_draft: Set<Text>,
+  names: Set<Text>,
+  bundle: Bundle,
+) -> Proposal {
   proved require every change in bundle.changes { change.wording.fits(vocabulary) }
   claim if succeeds {
     have_own_numbers(result.wordings) and use_actions(result.wordings, vocabulary.action_count())
@@ -241,8 +267,9 @@ fn read_proposal(vocabulary: Vocabulary, in_draft: Set<Text>, bundle: Bundle) ->
     fail bundle.top.heading.mistake("proposal {bundle.top.name} changes nothing")
   }
 
+  needs = bundle.top.needed_names(names)
   var known = in_draft.union(unique_names(bundle.changes, "this proposal already changes article"))
-  var proposal = Proposal { name: bundle.top.name, title: bundle.top.title }
+  var proposal = Proposal { name: bundle.top.name, title: bundle.top.title, needs }
   for change in bundle.changes {
     if change.kind == :add and in_draft.has(change.name) {
       fail change.heading.mistake("there is already an article {change.name}")
@@ -267,4 +294,31 @@ fn read_proposal(vocabulary: Vocabulary, in_draft: Set<Text>, bundle: Bundle) ->
   }
 
   proposal
+}
+
+// `known` has the name of every proposal.
+fn Section.needed_names(self, known: Set<Text>) -> Set<Text> {
+  for need in @needs {
+    if need.name == @name {
+      fail Mistake { line: need.line, message: "proposal {@name} can't need itself" }
+    }
+
+    if not known.has(need.name) {
+      fail Mistake { line: need.line, message: "there is no proposal {need.name}" }
+    }
+  }
+
+  Set.of(@needs.map(need => need.name))
+}
+
+// `tops` has the section at the top of each proposal.
+fn refuse_needed_rivals(proposals: [Proposal], tops: [Section]) {
+  for at, together in packages.with_needs(proposals) {
+    if packages.rivalry(proposals, together) is some(rivals) {
+      both = "{proposals[rivals.first].name} and {proposals[rivals.second].name}"
+      fail tops[at].heading.mistake(
+        "{tops[at].name} can't have all that it needs, as {both} both change article {rivals.number}"
+      )
+    }
+  }
 }

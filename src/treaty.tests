@@ -127,6 +127,75 @@ test "a faulty proposal is refused with its line" {
     .ends_with("expected `amend`, `add`, `delete`, `article` or `proposal`, but found `must`")
 }
 
+// Proposals, each given by its name, its `needs` lines and the article that it adds.
+fn linked(links: [(Str, Str, Int)]) -> Text {
+  links
+    .map(((name, needs, number)) => "proposal {name}\n{needs}\nadd {number}\nmay land\n")
+    .join("")
+}
+
+test "a proposal may need earlier and later ones, on several lines, and two may need each other" {
+  treaty = parse(
+    "{declarations}\n" + linked([
+      ("p", "", 1),
+      ("q", "needs r, p\nneeds s, r", 2),
+      ("r", "needs q", 3),
+      ("s", "", 4),
+    ])
+  )
+
+  expect treaty.proposals.map(proposal => proposal.needs.keys().join(" ")).join(",") == ",r p s,q,"
+}
+
+test "a faulty `needs` is refused with its line" {
+  for (needs, expected) in [
+    ("needs x", "2: there is no proposal x"),
+    ("needs q\nneeds q, p", "3: proposal p can't need itself"),
+    ("needs", "2: expected a proposal's name, but the line ends"),
+    ("needs q,", "2: expected a proposal's name, but the line ends"),
+    ("needs q r", "2: expected the end of the line, but found `r`"),
+    ("needs q#1", "2: {stray_hash}"),
+    (
+      "needs x\nProposal x",
+      "3: expected `amend`, `add`, `delete`, `article` or `proposal`, but found `Proposal`",
+    ),
+  ] {
+    expect refusal(linked([("p", needs, 1), ("q", "", 2)])) == expected
+  }
+
+  expect refusal(linked([("q", "", 2)]) + "proposal p\nneeds q") == "5: proposal p changes nothing"
+}
+
+test "`needs` is refused anywhere but between a proposal's heading and its first change" {
+  above = each(
+    "",
+    "article 2\nmay land\n",
+    "proposal p\nadd 2\n",
+    "proposal p\namend 1\nmay land\n",
+    "proposal p\ndelete 1\n",
+  )
+
+  found = refusal("{above}needs q\narticle 1\nmay land\n" + linked([("q", "", 3)]))
+  expect found.starts_with("{above.lines().size + 1}: expected ")
+  expect found.ends_with("but found `needs`")
+}
+
+test "no two among a proposal and all that it needs may change the same article" {
+  expect refusal(linked([("p", "needs q", 1), ("q", "", 1)]))
+    == "1: p can't have all that it needs, as p and q both change article 1"
+  expect refusal(linked([("p", "", 1), ("q", "", 1), ("r", "needs q, p", 2)]))
+    == "9: r can't have all that it needs, as p and q both change article 1"
+  expect refusal(linked([("p", "needs q", 1), ("q", "needs r", 2), ("r", "", 1)]))
+    == "1: p can't have all that it needs, as p and r both change article 1"
+  expect refusal(
+    "article 1\nmay land\nproposal p\nneeds q\ndelete 1\nproposal q\namend 1\nmay keep"
+  ) == "3: p can't have all that it needs, as p and q both change article 1"
+
+  // Rivals may need the same proposal, and one that's needed by two routes isn't its own rival.
+  expect refusal(linked([("p", "needs r", 1), ("q", "needs r", 1), ("r", "", 2)])) == "accepted"
+  expect refusal(linked([("p", "needs q, r", 1), ("q", "needs r", 2), ("r", "", 3)])) == "accepted"
+}
+
 test "a mistyped heading is blamed, and not a line that it makes look wrong" {
   for (text, line, word) in [
     ("overrides 2\nArticle 2\nmay keep", 4, "Article"),
@@ -165,7 +234,7 @@ test "a line that can't be understood is refused, wherever it stands" (seed: u64
   faults: List<Text> = [
     "whenever", ",", ": trawl", "must", "may not keep", "must not fly", "when", "or", "unless gear",
     "overrides 99", "exception 7", "gear:", "action keep", "gear group nets", "Article 30",
-    "article",
+    "article", "needs", "needs nothing",
   ]
 
   for at in 0..=file.size {
