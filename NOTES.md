@@ -45,7 +45,7 @@
 - A proposal that needs one with an adopted rival isn't tried either, though it still gets its "Together with" line. Neither of them is in any package, and nor is one that needs a rejected proposal.
 - Naming a proposal twice, in `needs`, `--adopt` or `--reject`, is the same as naming it once. A proposal with `needs` still has to change something itself.
 - If a proposal and those that it needs include two rivals, the error is put at its heading.
-- `explain` refuses an adoption that lacks something it needs, as the other commands do. The error names the earliest missing proposal in the file. "As if adopted" keeps the order of the command line.
+- `explain` refuses an adoption that lacks something it needs, as the other commands do. Of the missing proposals that adopted ones name, the error gives the earliest in the file. "As if adopted" keeps the order of the command line.
 - A circle in the draft, after any adoptions, stops the report. A circle that an open proposal would make is shown under that proposal, and the rest of the report is printed. `explain` doesn't try open proposals, and `settle` passes over a set of them that makes a circle, with no error.
 - A clash's "Hardens" or "Softens" line comes before its "Narrows" or "Spreads" lines. A rewording that keeps a clash's heading and its situations doesn't change that clash.
 - The clashes that an open proposal would cause don't affect the exit code.

@@ -35,9 +35,7 @@ Check is cli.Cli { adopt as "--adopt PROPOSAL" }
 Explain is cli.Cli { adopt as "--adopt PROPOSAL" }
 
 fn load(file: cli.File, adopted: [Text]) -> Treaty {
-  var loaded = treaty.parse(io.read_text(file.path()))
-  for name in adopted { loaded.adopt(name) }
-  loaded
+  treaty.parse(io.read_text(file.path())).adopting(adopted)
 }
 
 fn make_report(command: Command) -> Report {

@@ -1144,3 +1144,48 @@ test "a duty that loses to a duty is set aside whole" with scenarios {
   stdout = "0 unresolved clashes among 3 articles.\n"
   expect_run("check draft", articles, CommandResult { stdout }, sharks)
 }
+
+const linked = """
+  article 4
+    must land
+  article 8
+    must not keep
+    when species shark
+  article 9
+    may sell
+    when species cod
+  proposal quota
+  add 13
+    may sample
+    when species cod
+  proposal ban-first
+    needs markets
+  amend 8
+    must not keep
+    when species shark
+    overrides 4
+  proposal markets
+    needs quota
+  amend 9
+    may sell
+  """
+
+test "a proposal can't be adopted without all that it needs" with scenarios {
+  command = each("check draft", explain_shark)
+  adoptions = each("--adopt markets --adopt ban-first", "--adopt ban-first --adopt markets")
+  expected = refused("draft: can't adopt markets: it needs quota too")
+  expect_run("{command} {adoptions}", linked, expected, sharks)
+}
+
+test "proposals that need each other are adopted together, in either order" with scenarios {
+  articles =
+    "article 4\nmust land\nproposal p\nneeds q\ndelete 4\nproposal q\nneeds p\nadd 8\nmay keep"
+  (first, second) = each(("p", "q"), ("q", "p"))
+  stdout = "As if adopted: {first}, {second}\n\n0 unresolved clashes among 1 article.\n"
+  expect_run("check draft --adopt {first} --adopt {second}", articles, CommandResult { stdout })
+  expect_run(
+    "check draft --adopt {first}",
+    articles,
+    refused("draft: can't adopt {first}: it needs {second} too"),
+  )
+}

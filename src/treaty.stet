@@ -48,8 +48,23 @@ pub type Treaty {
 // The command line asks for something that this treaty doesn't allow.
 pub data BadRequest { message: Text }
 
+// The treaty with these proposals in its draft. They come together, since two may need each other.
+pub fn Treaty.adopting(take self, names: [Text]) -> Treaty {
+  var treaty = self
+  for name in names { treaty.adopt(name) }
+  for missing in treaty.proposals {
+    // By name, so that the order of adoption doesn't change the message.
+    needers = treaty.adopted.filter(proposal => proposal.needs.has(missing.name))
+    if needers.min_by(proposal => proposal.name[..]) is some(needer) {
+      fail BadRequest { message: "can't adopt {needer.name}: it needs {missing.name} too" }
+    }
+  }
+
+  treaty
+}
+
 // Makes a proposal part of the draft.
-pub fn Treaty.adopt(edit self, name: Str) {
+fn Treaty.adopt(edit self, name: Str) {
   claim identical(self, Treaty {
     ..old self,
     draft: @draft,
