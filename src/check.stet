@@ -2,6 +2,7 @@
 import ./articles { CircularPrecedence, have_own_numbers, rank }
 import ./clashes { Clash, Severity, are_the_clashes, is_clash }
 import ./outcomes { comparison_is_true, is_true }
+import ./packages
 import ./phrases
 import ./proposals { Comparison, Effect, Proposal, Reach }
 import ./regions { Region, Situation }
@@ -10,8 +11,8 @@ import ./treaty { Treaty }
 // `errors` has a message for each proposal that couldn't be tried.
 pub data Report { text: Text, has_clashes: Bool, errors: List<Text> }
 
-// What came of trying one proposal, alone, on the draft.
-data Trial { proposal: read Proposal, outcome: Outcome }
+// What came of trying one proposal on the draft. `partners` names the open ones that it needs.
+data Trial { proposal: read Proposal, partners: List<Text>, outcome: Outcome }
 type Outcome = compared(Comparison) | circular(CircularPrecedence) | not_tried(reason: Text)
 
 // Fails if the draft's own precedence is circular.
@@ -30,13 +31,15 @@ pub fn report(treaty: Treaty) -> Report {
 
   found = clashes.find(treaty.actions, treaty.draft)
   var trials = List<Trial>(), errors = List<Text>()
-  for proposal in treaty.proposals {
-    outcome = try_proposal(treaty, found, proposal)
+  for at, together in packages.with_needs(treaty.proposals) {
+    proposal = treaty.proposals[at]
+    outcome = try_proposal(treaty, found, packages.combined(treaty.proposals, together))
     if outcome is :circular(circle) {
       errors.push("proposal {proposal.name}: {phrases.circle(circle)}")
     }
 
-    trials.push(Trial { proposal, outcome })
+    partners = packages.names(treaty.proposals, together).filter(name => name != proposal.name)
+    trials.push(Trial { proposal, partners, outcome })
   }
 
   var text = phrases.adoptions(treaty)
@@ -118,7 +121,9 @@ fn describe_trial(treaty: Treaty, before: [Clash], trial: Trial) -> Text {
     :not_tried(reason) => "  Not tried: {reason}\n"
   }
 
-  "{phrases.titled("Proposal", trial.proposal.name, trial.proposal.title)}\n{details}"
+  var text = "{phrases.titled("Proposal", trial.proposal.name, trial.proposal.title)}\n"
+  if not trial.partners.is_empty() { text += "  Together with: {trial.partners.join(", ")}\n" }
+  text + details
 }
 
 fn describe_comparison(treaty: Treaty, before: [Clash], comparison: Comparison) -> Text {

@@ -12,11 +12,11 @@ test "the report agrees with the model" (seed: u64) {
   draft = model.random_draft(edit rng, world)
   var text = model.file_text(edit rng, world, draft), motions = List<Motion>()
   for name in ["p", "q", "r"][..=rng.below(3)] {
-    motion = model.random_motion(edit rng, world, name, draft)
-    text += motion.text()
-    motions.push(motion)
+    motions.push(model.random_motion(edit rng, world, name, draft))
   }
 
+  model.add_random_needs(edit rng, edit motions)
+  text += motions.map(motion => motion.text()).join("")
   expect findings(text) == expected_findings(world, draft, motions)
 }
 

@@ -263,21 +263,22 @@ fn random_negotiation(edit rng: random.Rng, kind: Kind) -> Negotiation {
   world = kind.world(edit rng)
   draft = model.random_draft(edit rng, world)
   var text = model.file_text(edit rng, world, draft)
-  var open = List<Motion>()
-  var adopted = List<Motion>()
+  var motions = List<Motion>(), adopted = List<Motion>()
   for name in ["p", "q", "r", "s"] {
-    motion = model.random_motion(edit rng, world, name, draft)
-    text += motion.text()
-
-    // Rivals are refused at once, so most of them are left open.
-    has_rival = adopted.any(other => model.are_rivals(motion, other))
-    if rng.below(10) < (if has_rival { 1 } else { 7 }) {
-      adopted.push(motion)
-    } else {
-      open.push(motion)
-    }
+    motions.push(model.random_motion(edit rng, world, name, draft))
   }
 
+  model.add_random_needs(edit rng, edit motions)
+  for motion in motions {
+    text += motion.text()
+
+    // Rivals and missing needs are refused at once, so most adoptions have neither.
+    together = if rng.below(5) == 0 { [motion] } else { model.with_needs(motions, motion) }
+    added = together.filter(other => not adopted.has(other))
+    if rng.below(10) < (if model.has_rivals(adopted + added) { 1 } else { 7 }) { adopted += added }
+  }
+
+  open = motions.filter(motion => not adopted.has(motion))
   Negotiation { world, draft: model.amended(draft, adopted), open, adopted, text }
 }
 
@@ -285,7 +286,7 @@ fn Negotiation.options(self) -> Text { @adopted.map(motion => " --adopt {motion.
 
 // How the message begins, if both commands should stop without a report.
 fn Negotiation.refusal(self) -> Str? {
-  if @adopted.any(a => @adopted.any(b => a.name != b.name and model.are_rivals(a, b))) {
+  if model.has_rivals(@adopted) or model.lacks_a_need(@adopted) {
     return "duties: draft: can't adopt "
   }
 
@@ -1188,4 +1189,102 @@ test "proposals that need each other are adopted together, in either order" with
     articles,
     refused("draft: can't adopt {first}: it needs {second} too"),
   )
+}
+
+test "a proposal is tried together with all that it needs" with scenarios {
+  stdout = """
+    Clash between 4 and 8: a party can't obey both
+      Article 4: must land
+      Article 8: must not keep
+      Because: land implies keep
+      Example: party Norland, species shark, zone bank, season spring, gear trawl
+      Extent: 2 situations, within species shark
+      Removed by: ban-first (but it causes another)
+
+    Proposal quota
+      Changes no clash
+      Would leave 1 unresolved clash
+
+    Proposal ban-first
+      Together with: quota, markets
+      Removes the clash between 4 and 8
+      Causes a new clash between 8 and 9: one rules out what the other permits
+        Article 8: must not keep
+        Article 9: may sell
+        Because: sell implies land, land implies keep
+        Example: party Norland, species shark, zone bank, season spring, gear trawl
+        Extent: 2 situations, within species shark
+      Would leave 1 unresolved clash
+
+    Proposal markets
+      Together with: quota
+      Causes a new clash between 8 and 9: one rules out what the other permits
+        Article 8: must not keep
+        Article 9: may sell
+        Because: sell implies land, land implies keep
+        Example: party Norland, species shark, zone bank, season spring, gear trawl
+        Extent: 2 situations, within species shark
+      Would leave 2 unresolved clashes
+
+    1 unresolved clash among 3 articles.
+
+    """
+
+  expect_run("check draft", linked, CommandResult { exit_code: 1, stdout }, sharks)
+}
+
+test "a trial leaves out adopted needs, and stops at a needed one's rival or circle"
+    with scenarios {
+  articles = """
+    article 4
+      must land
+    article 8
+      may keep
+      overrides 4
+    proposal first
+      amend 8
+        may keep
+        overrides 4
+    proposal second
+      delete 8
+    proposal upside-down
+      amend 4
+        must land
+        overrides 8
+    proposal blocked
+      needs second
+      add 1
+        may sell
+    proposal circular
+      needs first, upside-down
+      add 2
+        may sell
+    """
+
+  circle = "circular precedence: 4 overrides 8, 8 overrides 4"
+  stdout = """
+    As if adopted: first
+
+    Proposal second
+      Not tried: proposal first already changes article 8
+
+    Proposal upside-down
+      Error: {circle}
+
+    Proposal blocked
+      Together with: second
+      Not tried: proposal first already changes article 8
+
+    Proposal circular
+      Together with: upside-down
+      Error: {circle}
+
+    0 unresolved clashes among 2 articles.
+
+    """
+
+  stderr =
+    ["upside-down", "circular"].map(name => "duties: draft: proposal {name}: {circle}\n").join("")
+  expected = CommandResult { exit_code: 2, stdout, stderr }
+  expect_run("check draft --adopt first", articles, expected, sharks)
 }

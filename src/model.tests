@@ -128,6 +128,7 @@ pub fn is_circular(draft: [Clause]) -> Bool {
 // A proposal.
 pub data Motion {
   name: Text,
+  needs: List<Text> = [],
   amendments: List<Clause> = [],
   additions: List<Clause> = [],
   deletions: List<Int> = [],
@@ -139,6 +140,24 @@ fn Motion.numbers(self) -> List<Int> {
 
 pub fn are_rivals(a: Motion, b: Motion) -> Bool {
   a.numbers().any(number => b.numbers().has(number))
+}
+
+pub fn has_rivals(motions: [Motion]) -> Bool {
+  motions.any(a => motions.any(b => a.name != b.name and are_rivals(a, b)))
+}
+
+pub fn lacks_a_need(motions: [Motion]) -> Bool {
+  motions.any(motion => motion.needs.any(name => not motions.any(other => other.name == name)))
+}
+
+// The motion and those of `motions` that it needs, in the order of `motions`.
+pub fn with_needs(motions: [Motion], motion: Motion) -> List<Motion> {
+  var names: List<Text> = [motion.name]
+  for _ in motions {
+    names += motions.filter(other => names.has(other.name)).flat_map(other => other.needs)
+  }
+
+  motions.filter(other => names.has(other.name))
 }
 
 // Makes all of the changes at once, so the order of the motions can't matter.
@@ -159,6 +178,7 @@ pub fn amended(draft: [Clause], motions: [Motion]) -> List<Clause> {
 
 pub fn Motion.text(self) -> Text {
   "proposal {@name}\n"
+    + @needs.chunks(2).map(line => "needs {line.join(", ")}\n").join("")
     + @amendments.map(clause => clause.text("amend")).join("")
     + @deletions.map(number => "delete {number}\n").join("")
     + @additions.map(clause => clause.text("add")).join("")
@@ -261,6 +281,18 @@ pub fn random_motion(edit rng: random.Rng, world: World, name: Str, draft: [Clau
   }
 
   motion
+}
+
+// Has some of the motions need others, but never so that one needs two rivals.
+pub fn add_random_needs(edit rng: random.Rng, edit motions: List<Motion>) {
+  for _ in 0..rng.below(2) * rng.below(2 * motions.size) {
+    (needer, needed) = (rng.below(motions.size), rng.below(motions.size))
+    var linked = copy motions
+    linked[needer].needs.push(motions[needed].name)
+    if needer != needed and not linked.any(motion => has_rivals(with_needs(linked, motion))) {
+      motions = linked
+    }
+  }
 }
 
 // A treaty file, with the articles in a random order.

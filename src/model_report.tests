@@ -31,8 +31,11 @@ pub fn expected_findings(
   var trials = List<Text>(), tried = List<(Text, Checked)>()
   for motion in open {
     trials.push("Proposal {motion.name}")
-    amended = model.amended(draft, [motion])
-    if adopted.any(other => model.are_rivals(motion, other)) {
+    together = model.with_needs(open, motion)
+    partners = together.map(other => other.name).filter(name => name != motion.name)
+    if not partners.is_empty() { trials.push("Together with: {partners.join(", ")}") }
+    amended = model.amended(draft, together)
+    if model.has_rivals(together + adopted) {
       trials.push("Not tried")
     } else if model.is_circular(amended) {
       trials.push("Error: circular")

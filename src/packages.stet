@@ -38,3 +38,21 @@ pub fn rivalry(proposals: [Proposal], chosen: BitSet) -> Rivalry? {
 
   none
 }
+
+// In file order.
+pub fn names(proposals: [Proposal], chosen: BitSet) -> List<Text> {
+  chosen.list().map(at => proposals[at].name)
+}
+
+// One proposal that makes all of the chosen ones' changes.
+pub fn combined(proposals: [Proposal], chosen: BitSet) -> Proposal {
+  require rivalry(proposals, chosen) is none
+
+  var whole = Proposal { name: "" }
+  for at in chosen.list() {
+    whole.wordings += proposals[at].wordings
+    whole.deletions += proposals[at].deletions
+  }
+
+  whole
+}
