@@ -1,0 +1,66 @@
+import random
+import ./model { Motion }
+import ./model_packages
+import ./samples { declarations }
+import ./treaty
+import ./worlds { Kind }
+
+fn best_names(text: Str) -> List<Text> {
+  parsed = treaty.parse(text)
+  best_packages(parsed.actions, Talks { draft: parsed.draft, proposals: parsed.proposals })
+    .map(package => packages.names(parsed.proposals, package).join(" "))
+    .sorted()
+}
+
+test "the best packages are those that the model finds" (seed: u64) {
+  var rng = random.new(seed)
+  world = each(Kind.all).world(edit rng)
+  draft = model.random_draft(edit rng, world)
+  var motions = List<Motion>()
+  for name in ["p", "q", "r", "s"] {
+    motions.push(model.random_motion(edit rng, world, name, draft))
+  }
+
+  model.add_random_needs(edit rng, edit motions)
+  text = model.file_text(edit rng, world, draft) + motions.map(motion => motion.text()).join("")
+  expect best_names(text)
+    == model_packages.best(world, draft, motions)
+      .map(package => package.map(motion => motion.name).join(" "))
+      .sorted()
+}
+
+const clashing = "{declarations}\narticle 1\nmust keep\narticle 2\nmust not keep\n"
+
+// Article 3 keeps a clash with the ban, so that the search doesn't stop early.
+test "a package isn't best if one within it is as good, even if none is just one smaller" {
+  text = clashing + """
+    article 3
+      may keep
+    proposal p
+      needs q
+      add 4
+        must not discard
+    proposal q
+      needs p
+      add 5
+        must not discard
+    proposal repeal
+      delete 1
+    """
+
+  expect best_names(text) == ["repeal"]
+}
+
+test "proposals that all need each other are tried as one, and not in every combination" {
+  proposals = List.filled_by(
+    80,
+    at => "proposal p{at}\nneeds p{(at + 1) % 80}\nadd {at + 3}\nmust not discard\n",
+  )
+
+  expect best_names(clashing + proposals.join("")) == [""]
+}
+
+test "nothing is added to a package that leaves no clash" {
+  proposals = List.filled_by(80, at => "proposal p{at}\nadd {at + 3}\nexception to 1\n")
+  expect best_names(clashing + proposals.join("")) == List.filled_by(80, at => "p{at}").sorted()
+}
