@@ -116,7 +116,7 @@ fn removers(trials: [Trial], at: Size) -> Text {
 
 fn describe_trial(treaty: Treaty, before: [Clash], trial: Trial) -> Text {
   details = match trial.outcome {
-    :compared(comparison) => describe_comparison(treaty, before, comparison)
+    :compared(comparison) => describe_comparison(treaty, before, comparison, :omitted)
     :circular(circle) => "  Error: {phrases.circle(circle)}\n"
     :not_tried(reason) => "  Not tried: {reason}\n"
   }
@@ -126,14 +126,29 @@ fn describe_trial(treaty: Treaty, before: [Clash], trial: Trial) -> Text {
   text + details
 }
 
-fn describe_comparison(treaty: Treaty, before: [Clash], comparison: Comparison) -> Text {
+// Whether a clash that doesn't change gets a line.
+pub type Unchanged = omitted | listed
+
+pub fn describe_comparison(
+  treaty: Treaty,
+  before: [Clash],
+  comparison: Comparison,
+  unchanged: Unchanged,
+) -> Text {
   var text = ""
-  for at, effect in comparison.effects { text += describe_effect(treaty, before[at], effect) }
+  for at, effect in comparison.effects {
+    text += if unchanged == :listed and effect is :remains(none, :same) {
+      "  Leaves the clash {between(before[at])}\n"
+    } else {
+      describe_effect(treaty, before[at], effect)
+    }
+  }
+
   for clash in comparison.new_clashes {
     text += "  Causes a new clash {describe_clash(treaty, clash, "    ")}"
   }
 
-  if text.is_empty() { text = "  Changes no clash\n" }
+  if text.is_empty() and unchanged == :omitted { text = "  Changes no clash\n" }
   left = comparison.effects.count(effect => effect is not :removed) + comparison.new_clashes.size
   text + "  Would leave {count_clashes(left)}\n"
 }

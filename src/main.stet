@@ -7,6 +7,7 @@ import ./check { Report }
 import ./explain
 import ./lines { Mistake }
 import ./phrases
+import ./settle
 import ./treaty { BadRequest, Treaty }
 
 const clash_code: u8 = 1
@@ -14,8 +15,9 @@ const error_code: u8 = 2
 
 // Finds conflicting duties in a draft treaty.
 type Command =
-  | check(file: cli.File, Check)      // list the unresolved clashes, and try each proposal
+  | check(file: cli.File, Check)  // list the unresolved clashes, and try each proposal
   | explain(file: cli.File, Explain)  // show how each article stands in one situation
+  | settle(file: cli.File, Settle)  // find the packages of proposals that leave the fewest clashes
 
 data Check {
   adopt: List<Text>,  // take this proposal as adopted
@@ -30,9 +32,15 @@ data Explain {
   adopt: List<Text>,  // take this proposal as adopted
 }
 
+data Settle {
+  adopt: List<Text>,   // take this proposal as adopted
+  reject: List<Text>,  // keep this proposal out of every package
+}
+
 Command is cli.Cli
 Check is cli.Cli { adopt as "--adopt PROPOSAL" }
 Explain is cli.Cli { adopt as "--adopt PROPOSAL" }
+Settle is cli.Cli { adopt as "--adopt PROPOSAL", reject as "--reject PROPOSAL" }
 
 fn load(file: cli.File, adopted: [Text]) -> Treaty {
   treaty.parse(io.read_text(file.path())).adopting(adopted)
@@ -46,6 +54,7 @@ fn make_report(command: Command) -> Report {
       names = [options.party, options.species, options.zone, options.season, options.gear]
       explain.report(loaded, loaded.situation(names))
     }
+    :settle(file, options) => settle.report(load(file, options.adopt), options.reject)
   }
 }
 
@@ -64,7 +73,7 @@ fn report_error(message: Str) -> u8 {
 fn main() -> u8 {
   command = cli.read<Command>("duties", reject_repeats: true) catch e { return cli.report(e) }
   file_name = match command {
-    :check(file, _) | :explain(file, _) => file.text()
+    :check(file, _) | :explain(file, _) | :settle(file, _) => file.text()
   }
 
   run(command, file_name) catch e {

@@ -1,0 +1,68 @@
+// The report that `duties settle` prints.
+import bitset { BitSet }
+import ./check { Report }
+import ./clashes { Clash }
+import ./packages
+import ./phrases
+import ./proposals { Proposal }
+import ./search { Talks }
+import ./shortlist { Shortlist }
+import ./treaty { BadRequest, Treaty }
+
+// Fails if a proposal can't be rejected, or the draft's own precedence is circular.
+pub fn report(treaty: Treaty, rejected: [Text]) -> Report {
+  talks = Talks { draft: treaty.draft, proposals: candidates(treaty, rejected) }
+  before = clashes.find(treaty.actions, treaty.draft)
+  best = Shortlist.of(search.best_packages(treaty.actions, talks))
+
+  var text = phrases.adoptions(treaty), has_clashes = false
+  for at, package in best.shown {
+    names = packages.names(talks.proposals, package)
+    after = clashes_after(treaty, names)
+    if not after.is_empty() { has_clashes = true }
+    text += "Package {at + 1}: {if names.is_empty() { "no proposals" } else { names.join(", ") }}\n"
+    text += check.describe_comparison(treaty, before, proposals.compare(before, after), :listed)
+    text += "\n"
+  }
+
+  Report { text: text + describe_total(talks.proposals, best), has_clashes, errors: [] }
+}
+
+// The open proposals, less each that's rejected, has an adopted rival or needs one of those.
+fn candidates(treaty: Treaty, rejected: [Text]) -> List<Proposal> {
+  var barred = BitSet.new()
+  for name in rejected {
+    if treaty.adopted.any(proposal => proposal.name == name) {
+      fail BadRequest { message: "can't reject {name}: it's adopted" }
+    }
+
+    at = treaty.proposals.find_where(proposal => proposal.name == name)
+      else fail BadRequest { message: "there is no proposal {name}" }
+    barred.add(at)
+  }
+
+  for at, proposal in treaty.proposals {
+    if treaty.obstacle(proposal) is not none { barred.add(at) }
+  }
+
+  var left = List<Proposal>()
+  for at, together in packages.with_needs(treaty.proposals) {
+    if not together.has_any(barred) { left.push(treaty.proposals[at]) }
+  }
+
+  left
+}
+
+// It adopts the package just as `--adopt` would, so that `check` can't disagree.
+fn clashes_after(treaty: Treaty, package: [Text]) -> List<Clash> {
+  settled = treaty.adopting(package) catch _ { panic("a package can be adopted") }
+  clashes.find(settled.actions, settled.draft) catch _ { panic("a package makes no circle") }
+}
+
+fn describe_total(proposals: [Proposal], best: Shortlist) -> Text {
+  if best.shown.size == 1 { return "1 best package.\n" }
+  shared = packages.names(proposals, best.in_every)
+  var text = if shared.is_empty() { "" } else { "In every best package: {shared.join(", ")}\n" }
+  text += "{best.count.decimal().with_commas()} best packages"
+  text + if best.shows_all() { ".\n" } else { ", {best.shown.size} shown.\n" }
+}
