@@ -259,7 +259,7 @@ data Negotiation {
   text: Text,
 }
 
-fn random_negotiation(edit rng: random.Rng, kind: Kind) -> Negotiation {
+fn random_negotiation(edit rng: random.Rng, kind: Kind, adoptions_in_ten: Int = 7) -> Negotiation {
   world = kind.world(edit rng)
   draft = model.random_draft(edit rng, world)
   var text = model.file_text(edit rng, world, draft)
@@ -275,7 +275,9 @@ fn random_negotiation(edit rng: random.Rng, kind: Kind) -> Negotiation {
     // Rivals and missing needs are refused at once, so most adoptions have neither.
     together = if rng.below(5) == 0 { [motion] } else { model.with_needs(motions, motion) }
     added = together.filter(other => not adopted.has(other))
-    if rng.below(10) < (if model.has_rivals(adopted + added) { 1 } else { 7 }) { adopted += added }
+    if rng.below(10) < (if model.has_rivals(adopted + added) { 1 } else { adoptions_in_ten }) {
+      adopted += added
+    }
   }
 
   open = motions.filter(motion => not adopted.has(motion))
@@ -284,7 +286,7 @@ fn random_negotiation(edit rng: random.Rng, kind: Kind) -> Negotiation {
 
 fn Negotiation.options(self) -> Text { @adopted.map(motion => " --adopt {motion.name}").join("") }
 
-// How the message begins, if both commands should stop without a report.
+// How the message begins, if every command should stop without a report.
 fn Negotiation.refusal(self) -> Str? {
   if model.has_rivals(@adopted) or model.lacks_a_need(@adopted) {
     return "duties: draft: can't adopt "
@@ -334,6 +336,49 @@ test "both commands agree with the model, whatever is adopted and in whatever or
     for version in [talks, reordered] {
       expect_model_check(version)
       expect_model_explain(version, point)
+    }
+  })
+}
+
+// The two articles of each clash that these lines say is there, as in "4 and 8".
+fn clashes_named(lines: [Text]) -> Set<Text> {
+  Set.of(
+    lines
+      .filter(line => not line.starts_with("Removes"))
+      .filter_map(line => line.cut_text("lash between ").1.map(rest => copy rest.cut(':').0))
+  )
+}
+
+// `shown` has a package's lines. Both its list of clashes and its count have to come true.
+fn expect_as_promised(talks: Negotiation, shown: [Text]) {
+  names = shown[0].cut_text(": ").1 else panic("a package has a heading")
+  options = if names == "no proposals" { "" } else { " --adopt " + names.replace(",", " --adopt") }
+  report = model_report.findings(run_command("check draft{talks.options()}{options}").stdout)
+  found = clashes_named(report.filter(line => line.starts_with("Clash")))
+  expect found == clashes_named(shown)
+  expect shown[shown.size - 1].starts_with("Would leave {found.size} ")
+}
+
+test "settle agrees with the model, and each package leaves what it says" (seed: u64)
+    with scenarios {
+  var rng = random.new(seed)
+  talks = random_negotiation(edit rng, each(Kind.all), adoptions_in_ten: 1)
+  var left = List<Motion>(), command = "settle draft{talks.options()}"
+  for motion in talks.open {
+    if rng.below(8) == 0 { command += " --reject {motion.name}" } else { left.push(motion) }
+  }
+
+  scenarios.run(main, autostart: false, files: [("draft", talks.text)], () => {
+    run = run_command(command)
+    if talks.refusal() is some(opening) { return expect_refusal(run, opening) }
+
+    expected = model_report.expected_settlement(talks.world, talks.draft, left, talks.adopted)
+    expect model_report.findings(run.stdout) == expected and run.stderr == ""
+    expect run.exit_code == if expected.has("Would leave 0 unresolved clashes") { 0 } else { 1 }
+    for paragraph in run.stdout.split_text("\n\n") {
+      if paragraph.starts_with("Package") {
+        expect_as_promised(talks, model_report.findings(paragraph))
+      }
     }
   })
 }

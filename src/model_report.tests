@@ -1,5 +1,6 @@
-// What the model expects `check` and `explain` to print. It calls none of the program's code.
+// What the model expects each command to print. It calls none of the program's code.
 import ./model { Clause, Motion }
+import ./model_packages
 import ./worlds { Point, World, dimensions }
 
 // A report's lines, less the parts that could be worded in more than one right way: which
@@ -46,11 +47,7 @@ pub fn expected_findings(
     }
   }
 
-  var lines = List<Text>()
-  if not adopted.is_empty() {
-    lines.push("As if adopted: {adopted.map(motion => motion.name).join(", ")}")
-  }
-
+  var lines = adoptions(adopted)
   for pair in before.clashes.keys().sorted() {
     lines += describe_clash(world, before, pair, "Clash")
     if not open.is_empty() {
@@ -59,6 +56,44 @@ pub fn expected_findings(
   }
 
   lines + trials + ["{total(before.clashes.size)} among {draft.size.with_noun("article")}."]
+}
+
+fn named(motions: [Motion]) -> Text { motions.map(motion => motion.name).join(", ") }
+
+fn adoptions(adopted: [Motion]) -> List<Text> {
+  if adopted.is_empty() { [] } else { ["As if adopted: {named(adopted)}"] }
+}
+
+// What `settle` prints. `open` leaves out the proposals that are rejected.
+pub fn expected_settlement(
+  world: World,
+  draft: [Clause],
+  open: [Motion],
+  adopted: [Motion] = [],
+) -> List<Text> {
+  before = checked(world, draft)
+  best = model_packages.best(world, draft, open, adopted)
+  var lines = adoptions(adopted)
+  for at, package in best.first_items(5) {
+    lines.push(
+      "Package {at + 1}: {if package.is_empty() { "no proposals" } else { named(package) }}"
+    )
+    after = checked(world, model.amended(draft, package))
+    for pair in before.clashes.keys().sorted() {
+      changes = effect(world, before, after, pair)
+      if changes.is_empty() { lines.push("Leaves the clash between {pair.0} and {pair.1}") }
+      lines += changes
+    }
+
+    lines += new_clashes(world, before, after) + ["Would leave {total(after.clashes.size)}"]
+  }
+
+  in_all = open.filter(motion => best.all(package => package.has(motion)))
+  if best.size > 1 and not in_all.is_empty() {
+    lines.push("In every best package: {named(in_all)}")
+  }
+
+  lines + ["{best.size.with_noun("best package")}{if best.size > 5 { ", 5 shown" } else { "" }}."]
 }
 
 fn removers(world: World, before: Checked, pair: Pair, tried: [(Text, Checked)]) -> Text {
@@ -84,14 +119,16 @@ fn causes_another(world: World, before: Checked, after: Checked) -> Bool {
 fn effects(world: World, before: Checked, after: Checked) -> List<Text> {
   var lines = List<Text>()
   for pair in before.clashes.keys().sorted() { lines += effect(world, before, after, pair) }
-  for pair in after.clashes.keys().sorted() {
-    if not before.clashes.has(pair) {
-      lines += describe_clash(world, after, pair, "Causes a new clash")
-    }
-  }
-
+  lines += new_clashes(world, before, after)
   if lines.is_empty() { lines.push("Changes no clash") }
   lines + ["Would leave {total(after.clashes.size)}"]
+}
+
+fn new_clashes(world: World, before: Checked, after: Checked) -> List<Text> {
+  after.clashes.keys()
+    .sorted()
+    .filter(pair => not before.clashes.has(pair))
+    .flat_map(pair => describe_clash(world, after, pair, "Causes a new clash"))
 }
 
 fn effect(world: World, before: Checked, after: Checked, pair: Pair) -> List<Text> {
