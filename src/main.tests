@@ -1531,3 +1531,40 @@ test "settle refuses a circle in the draft, even if a proposal would undo it" wi
     refused("draft: circular precedence: 1 overrides 2, 2 overrides 1"),
   )
 }
+
+// Ten clashes over ten species, with two rival wordings for each, and forty articles besides.
+fn ten_clashes() -> Text {
+  var draft = "", proposals = ""
+  for species in 1..=10 {
+    (duty, ban, when) = (2 * species - 1, 2 * species, "when species s{species}")
+    draft += "article {duty}\nmust land\n{when}\narticle {ban}\nmust not keep\n{when}\n"
+    for (name, limit) in [("a", ""), ("b", " and gear trawl")] {
+      proposals += "proposal {name}{species}\namend {ban}\nmust not keep\n{when}{limit}\n"
+      proposals += "overrides {duty}\n"
+    }
+  }
+
+  for at in 0..40 {
+    gear = ["trawl", "line"][at / 10 % 2]
+    draft += "article {21 + at}\nmust log\nwhen species s{at % 10 + 1} and gear {gear}\n"
+  }
+
+  draft + proposals
+}
+
+test "unrelated clashes multiply the best packages, of which the first five are shown"
+    with scenarios {
+  var stdout = "", removals = ""
+  for species in 1..=10 {
+    removals += "  Removes the clash between {2 * species - 1} and {2 * species}\n"
+  }
+
+  for at, last in ["a8, a9, a10", "a8, a9, b10", "a8, b9, a10", "a8, b9, b10", "b8, a9, a10"] {
+    stdout += "Package {at + 1}: a1, a2, a3, a4, a5, a6, a7, {last}\n{removals}"
+    stdout += "  Would leave 0 unresolved clashes\n\n"
+  }
+
+  stdout += "1,024 best packages, 5 shown.\n"
+  top = sharks.replace("cod, shark", "s1, s2, s3, s4, s5, s6, s7, s8, s9, s10") + "\naction: log"
+  expect_run("settle draft", ten_clashes(), CommandResult { stdout }, top)
+}

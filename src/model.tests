@@ -142,6 +142,12 @@ pub fn are_rivals(a: Motion, b: Motion) -> Bool {
   a.numbers().any(number => b.numbers().has(number))
 }
 
+pub fn subsets(motions: [Motion]) -> List<List<Motion>> {
+  var found: List<List<Motion>> = [[]]
+  for motion in motions { found += found.map(subset => subset + [motion]) }
+  found
+}
+
 pub fn has_rivals(motions: [Motion]) -> Bool {
   motions.any(a => motions.any(b => a.name != b.name and are_rivals(a, b)))
 }
@@ -293,6 +299,40 @@ pub fn add_random_needs(edit rng: random.Rng, edit motions: List<Motion>) {
       motions = linked
     }
   }
+}
+
+// It keeps few of the clause's links, and mostly confines it to one value of one dimension.
+fn loosened(edit rng: random.Rng, world: World, take clause: Clause) -> Clause {
+  clause.overrides.retain(_ => rng.below(2) == 0)
+  if clause.mode != "" { clause.exception_to.retain(_ => rng.below(2) == 0) }
+  if rng.below(5) == 0 { return clause }
+  axis = world.sizes.find_max_by(size => size) else panic("there are five dimensions")
+  value = world.names[axis][rng.below(world.sizes[axis])]
+  Clause { ..clause, when: [[Term { axis, names: [value], is_negated: false }]], unless: [] }
+}
+
+// A draft and proposals that are loosely knit, so that some of them have no bearing on others.
+pub fn loose_talks(
+  edit rng: random.Rng,
+  world: World,
+  count: Size,
+) -> (List<Clause>, List<Motion>) {
+  var draft = List<Clause>(), motions = List<Motion>()
+  for number in 7..13 + rng.below(5) {
+    clause = random_clause(edit rng, world, number, draft.map(lower => lower.number))
+    draft.push(loosened(edit rng, world, clause))
+  }
+
+  while motions.size < count {
+    var motion = random_motion(edit rng, world, "p{9 - motions.size}", draft)
+    if motion.numbers().size > 1 and rng.below(4) > 0 { continue }
+    for edit clause in motion.amendments { clause = loosened(edit rng, world, clause) }
+    for edit clause in motion.additions { clause = loosened(edit rng, world, clause) }
+    motions.push(motion)
+  }
+
+  if rng.below(2) == 0 { add_random_needs(edit rng, edit motions) }
+  (draft, motions)
 }
 
 // A treaty file, with the articles in a random order.

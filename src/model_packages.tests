@@ -5,12 +5,6 @@ import ./worlds { World }
 
 data Package { motions: List<Motion>, unobeyable: Int, others: Int }
 
-fn subsets(motions: [Motion]) -> List<List<Motion>> {
-  var found: List<List<Motion>> = [[]]
-  for motion in motions { found += found.map(subset => subset + [motion]) }
-  found
-}
-
 fn scored(world: World, draft: [Clause], motions: [Motion]) -> Package {
   amended = model.amended(draft, motions)
   pairs = model.clashes_in(world, amended).keys()
@@ -43,7 +37,7 @@ pub fn best(
   open: [Motion],
   adopted: [Motion] = [],
 ) -> List<List<Motion>> {
-  all = subsets(open)
+  all = model.subsets(open)
     .filter(motions => {
       not model.has_rivals(adopted + motions)
         and not model.lacks_a_need(adopted + motions)

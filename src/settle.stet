@@ -1,5 +1,6 @@
 // The report that `duties settle` prints.
 import bitset { BitSet }
+import ./actions { Actions }
 import ./check { Report }
 import ./clashes { Clash }
 import ./packages
@@ -7,13 +8,14 @@ import ./phrases
 import ./proposals { Proposal }
 import ./search { Talks }
 import ./shortlist { Shortlist }
+import ./topics
 import ./treaty { BadRequest, Treaty }
 
 // Fails if a proposal can't be rejected, or the draft's own precedence is circular.
 pub fn report(treaty: Treaty, rejected: [Text]) -> Report {
   talks = Talks { draft: treaty.draft, proposals: candidates(treaty, rejected) }
   before = clashes.find(treaty.actions, treaty.draft)
-  best = Shortlist.of(search.best_packages(treaty.actions, talks))
+  best = find_best(treaty.actions, talks)
 
   var text = phrases.adoptions(treaty), has_clashes = false
   for at, package in best.shown {
@@ -51,6 +53,17 @@ fn candidates(treaty: Treaty, rejected: [Text]) -> List<Proposal> {
   }
 
   left
+}
+
+fn find_best(actions: Actions, talks: Talks) -> Shortlist {
+  var best = Shortlist.of([BitSet.new()])
+  for topic in topics.split(actions, talks) {
+    found = search.best_packages(actions, topic.talks)
+      .map(package => BitSet.of(package.list().map(at => topic.positions[at])))
+    best = best.joined(Shortlist.of(found))
+  }
+
+  best
 }
 
 // It adopts the package just as `--adopt` would, so that `check` can't disagree.

@@ -1,4 +1,8 @@
+import random
+import ./model
+import ./model_report
 import ./samples { declarations }
+import ./worlds { Kind }
 
 // The last lines of the report, when `count` rivals each settle one clash, and one proposal
 // another.
@@ -14,4 +18,13 @@ test ending {
   2 => "In every best package: q\n2 best packages.\n"
   5 => "In every best package: q\n5 best packages.\n"
   6 => "In every best package: q\n6 best packages, 5 shown.\n"
+}
+
+test "the report agrees with the model when the proposals fall into several topics" (seed: u64) {
+  var rng = random.new(seed)
+  world = each(Kind.all).world(edit rng)
+  (draft, motions) = model.loose_talks(edit rng, world, 5)
+  text = model.file_text(edit rng, world, draft) + motions.map(motion => motion.text()).join("")
+  expect model_report.findings(report(treaty.parse(text), []).text)
+    == model_report.expected_settlement(world, draft, motions)
 }

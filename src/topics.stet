@@ -1,0 +1,107 @@
+// Splits proposals into topics that can be settled apart.
+//
+// Whether two articles clash in a situation depends only on those two, and on the articles above
+// them that cover it. No two topics have a say in the same clash or the same circle, so what they
+// do to the counts of clashes adds up. A package is then best just when each topic's part of it is.
+import bitset { BitSet }
+import graph
+import ./actions { Actions }
+import ./articles { Article }
+import ./packages
+import ./precedence { conflict }
+import ./search { Talks }
+
+// `positions` says where each of its proposals stands in the talks that were split.
+pub data Topic { talks: Talks, positions: List<Size> }
+
+// One wording of an article, from the draft or a proposal. `node` stands for the article's number.
+data Version { article: Article, node: Size }
+
+// All that the draft could become.
+data Prospects {
+  nodes: Map<Text, Size>,
+  versions: List<Version>,
+  changers: List<List<Size>>,  // for each node, the proposals that change it
+}
+
+pub fn split(actions: Actions, talks: Talks) -> List<Topic> {
+  prospects = Prospects(talks)
+  precedence = prospects.precedence()
+  var ties = graph.UnionFind.new()
+  for (needer, needed) in packages.needs_among(talks.proposals) { tie(edit ties, [needer, needed]) }
+
+  // Any circle lies within one component. An article that's in none is a component by itself, so
+  // this ties rivals too.
+  for component in precedence.strongly_connected_components().to_lists() {
+    tie(edit ties, component.flat_map(node => prospects.changers[node]))
+  }
+
+  prospects.each_contest(actions, precedence, changers => tie(edit ties, changers))
+
+  var topics = Map<Size, List<Size>>()
+  for at, label in ties.labels(talks.proposals.size) { topics.get_or_insert(label, []).push(at) }
+  topics.map((_, positions) => {
+    proposals = positions.map(at => talks.proposals[at])
+    Topic { talks: Talks { draft: talks.draft, proposals }, positions }
+  })
+}
+
+fn tie(edit ties: graph.UnionFind, proposals: [Size]) {
+  for at in proposals { _ = ties.union(proposals[0], at) }
+}
+
+fn Prospects.new(talks: Talks) -> Prospects {
+  var nodes = Map<Text, Size>(), versions = List<Version>()
+  for article in talks.draft + talks.proposals.flat_map(proposal => proposal.wordings) {
+    versions.push(Version { article, node: nodes.get_or_insert(article.number, nodes.size) })
+  }
+
+  var changers = List.filled(nodes.size, List<Size>())
+  for at, proposal in talks.proposals {
+    for number in proposal.numbers() { changers[nodes[number]].push(at) }
+  }
+
+  Prospects { nodes, versions, changers }
+}
+
+// The nodes that the article overrides or is an exception to. A link to a deleted one has lapsed.
+fn Prospects.below(self, article: Article) -> List<Int> {
+  article.overrides.union(article.exception_to).filter_map(number => @nodes.get(number))
+}
+
+// It has every link that any version has.
+fn Prospects.precedence(self) -> graph.Graph {
+  var links = List.filled(@nodes.size, List<Int>())
+  for version in @versions { links[version.node] += @below(version.article) }
+  graph.Graph.of_lists(links)
+}
+
+// For each node, the versions of it and above it that a proposal could bring in or take out.
+fn Prospects.swaying(self, precedence: graph.Graph) -> List<BitSet> {
+  var swaying = List.filled(@nodes.size, BitSet.new())
+  for at, version in @versions {
+    if @changers[version.node].is_empty() { continue }
+    swaying[version.node].add(at)
+    for node in precedence.reachable(@below(version.article)) { swaying[node].add(at) }
+  }
+
+  swaying
+}
+
+// For each two versions that could clash, gives `visit` a changer of each article that has a say.
+fn Prospects.each_contest(self, actions: Actions, precedence: graph.Graph, visit: fn([Size])) {
+  swaying = @swaying(precedence)
+  for at, one in @versions {
+    for other in @versions[..at] {
+      if one.node == other.node or not conflict(actions, one.article, other.article) { continue }
+      var above = copy swaying[one.node]
+      above.add_all(swaying[other.node])
+      if above.is_empty() { continue }
+      shared = one.article.scope.intersection(other.article.scope)
+      changers = above.list()
+        .filter(version => not @versions[version].article.scope.intersection(shared).is_empty())
+        .map(version => @changers[@versions[version].node][0])
+      visit(changers)
+    }
+  }
+}
