@@ -11,7 +11,8 @@ import ./packages
 import ./precedence { conflict }
 import ./search { Talks }
 
-// `positions` says where each of its proposals stands in the talks that were split.
+// Its draft has just the articles that bear on it. `positions` says where each of its proposals
+// stands in the talks that were split.
 pub data Topic { talks: Talks, positions: List<Size> }
 
 // One wording of an article, from the draft or a proposal. `node` stands for the article's number.
@@ -36,13 +37,23 @@ pub fn split(actions: Actions, talks: Talks) -> List<Topic> {
     tie(edit ties, component.flat_map(node => prospects.changers[node]))
   }
 
-  prospects.each_contest(actions, precedence, changers => tie(edit ties, changers))
+  // For each proposal, the nodes that it changes, and those of some clashes that it has a say in.
+  // Between them, a topic's proposals have the nodes of all its clashes.
+  var stakes = talks.proposals.map(
+    proposal => BitSet.of(proposal.numbers().map(number => prospects.nodes[number]))
+  )
+  prospects.each_contest(actions, precedence, contest => {
+    tie(edit ties, contest.changers)
+    for node in contest.nodes { stakes[contest.changers[0]].add(node) }
+  })
 
   var topics = Map<Size, List<Size>>()
   for at, label in ties.labels(talks.proposals.size) { topics.get_or_insert(label, []).push(at) }
+  superiors = precedence.reversed()
   topics.map((_, positions) => {
-    proposals = positions.map(at => talks.proposals[at])
-    Topic { talks: Talks { draft: talks.draft, proposals }, positions }
+    is_kept = superiors.reached(positions.flat_map(at => stakes[at].list()))
+    draft = talks.draft.filter(article => is_kept[prospects.nodes[article.number]])
+    Topic { talks: Talks { draft, proposals: positions.map(at => talks.proposals[at]) }, positions }
   })
 }
 
@@ -88,8 +99,11 @@ fn Prospects.swaying(self, precedence: graph.Graph) -> List<BitSet> {
   swaying
 }
 
-// For each two versions that could clash, gives `visit` a changer of each article that has a say.
-fn Prospects.each_contest(self, actions: Actions, precedence: graph.Graph, visit: fn([Size])) {
+// Two articles that could clash, and a changer of each article that has a say in whether they do.
+data Contest { nodes: [Size; 2], changers: List<Size> }
+
+// It leaves out those that no proposal has a say in.
+fn Prospects.each_contest(self, actions: Actions, precedence: graph.Graph, visit: fn(Contest)) {
   swaying = @swaying(precedence)
   for at, one in @versions {
     for other in @versions[..at] {
@@ -101,7 +115,7 @@ fn Prospects.each_contest(self, actions: Actions, precedence: graph.Graph, visit
       changers = above.list()
         .filter(version => not @versions[version].article.scope.intersection(shared).is_empty())
         .map(version => @changers[@versions[version].node][0])
-      visit(changers)
+      if not changers.is_empty() { visit(Contest { nodes: [one.node, other.node], changers }) }
     }
   }
 }

@@ -68,6 +68,16 @@ test "proposals that could make a circle are tied, even if its articles never me
   expect topics_in(articles + "\nexception to 1") == "p q"
 }
 
+test "a topic keeps the articles that its proposals could make clash, and all above them" {
+  parsed = treaty.parse(
+    "{declarations}\n{two_bans}delete 3\narticle 4\nmust not discard\narticle 5\nexception to 2"
+  )
+
+  drafts = split(parsed.actions, Talks { draft: parsed.draft, proposals: parsed.proposals[..1] })
+    .map(topic => topic.talks.draft.map(article => article.number).join(" "))
+  expect drafts == ["1 2 5"]
+}
+
 // What these proposals add to the counts of hard and soft clashes. It's none if they make a circle.
 fn difference(actions: Actions, talks: Talks, names: [Text]) -> (Int, Int)? {
   var draft = copy talks.draft
