@@ -96,6 +96,8 @@ fn reword(edit draft: List<Article>, wording: Article) {
 }
 
 pub fn Proposal.numbers(self) -> List<Text> {
+  claim every number: Text { result.has(number) == @changes(number) }
+
   @wordings.map(wording => wording.number) + @deletions
 }
 

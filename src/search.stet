@@ -1,13 +1,17 @@
 // Finds a draft's best packages, by trying every one that could be among them.
 import bitset { BitSet }
 import ./actions { Actions }
-import ./articles { Article }
+import ./articles { Article, have_own_numbers }
 import ./clashes
-import ./packages
+import ./packages { is_complete, is_with_needs }
 import ./proposals { Proposal }
 
 // A draft, and the proposals that may be added to it. All that they need is in one or the other.
 pub data Talks { draft: List<Article>, proposals: List<Proposal> }
+
+pub spec fn Talks.is_well_numbered(self) -> Bool {
+  have_own_numbers(@draft) and every proposal in @proposals { have_own_numbers(proposal.wordings) }
+}
 
 // How many clashes are left, by their heading. The lower score is the better one.
 data Score { hard: Size, soft: Size }
@@ -23,6 +27,8 @@ fn Package.beats(self, other: Package) -> Bool {
 
 // Each package holds positions in `talks.proposals`.
 pub fn best_packages(actions: Actions, talks: Talks) -> List<BitSet> {
+  proved require talks.is_well_numbered()
+
   var best = List<Package>()
   try_from(actions, talks, packages.with_needs(talks.proposals), edit best, BitSet.new(), 0)
   best.map(package => package.chosen)
@@ -38,6 +44,10 @@ fn try_from(
   chosen: BitSet,
   from: Size,
 ) {
+  proved require talks.is_well_numbered() and is_complete(talks.proposals, chosen)
+  proved require with_needs.size == talks.proposals.size
+  proved require every at, together in with_needs { is_with_needs(talks.proposals, at, together) }
+
   if packages.rivalry(talks.proposals, chosen) is not none { return }
 
   // A circle doesn't end the search, since another proposal may undo it.
@@ -59,6 +69,8 @@ fn try_from(
 
 // It's none if the amended draft is circular.
 fn score_of(actions: Actions, talks: Talks, chosen: BitSet) -> Score? {
+  proved require talks.is_well_numbered() and is_complete(talks.proposals, chosen)
+
   draft = packages.combined(talks.proposals, chosen).applied_to(talks.draft)
   left = clashes.find(actions, draft) catch _ { return none }
   hard = left.count(clash => clash.severity() == :hard)

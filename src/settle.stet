@@ -1,6 +1,7 @@
 // The report that `duties settle` prints.
 import bitset { BitSet }
 import ./actions { Actions }
+import ./articles { have_own_numbers }
 import ./check { Report }
 import ./clashes { Clash }
 import ./packages
@@ -32,6 +33,10 @@ pub fn report(treaty: Treaty, rejected: [Text]) -> Report {
 
 // The open proposals, less each that's rejected, has an adopted rival or needs one of those.
 fn candidates(treaty: Treaty, rejected: [Text]) -> List<Proposal> {
+  claim if succeeds {
+    every proposal in result { have_own_numbers(proposal.wordings) }
+  }
+
   var barred = BitSet.new()
   for name in rejected {
     if treaty.adopted.any(proposal => proposal.name == name) {
@@ -56,6 +61,8 @@ fn candidates(treaty: Treaty, rejected: [Text]) -> List<Proposal> {
 }
 
 fn find_best(actions: Actions, talks: Talks) -> Shortlist {
+  proved require talks.is_well_numbered()
+
   var best = Shortlist.of([BitSet.new()])
   for topic in topics.split(actions, talks) {
     found = search.best_packages(actions, topic.talks)

@@ -26,6 +26,10 @@ data Prospects {
 }
 
 pub fn split(actions: Actions, talks: Talks) -> List<Topic> {
+  claim if talks.is_well_numbered() {
+    every topic in result { topic.talks.is_well_numbered() }
+  }
+
   prospects = Prospects(talks)
   precedence = prospects.precedence()
   var ties = graph.UnionFind.new()
@@ -50,11 +54,15 @@ pub fn split(actions: Actions, talks: Talks) -> List<Topic> {
   var topics = Map<Size, List<Size>>()
   for at, label in ties.labels(talks.proposals.size) { topics.get_or_insert(label, []).push(at) }
   superiors = precedence.reversed()
-  topics.map((_, positions) => {
+  var found = List<Topic>()
+  for _, positions in topics {
     is_kept = superiors.reached(positions.flat_map(at => stakes[at].list()))
     draft = talks.draft.filter(article => is_kept[prospects.nodes[article.number]])
-    Topic { talks: Talks { draft, proposals: positions.map(at => talks.proposals[at]) }, positions }
-  })
+    proposals = positions.map(at => talks.proposals[at])
+    found.push(Topic { talks: Talks { draft, proposals }, positions })
+  }
+
+  found
 }
 
 fn tie(edit ties: graph.UnionFind, proposals: [Size]) {

@@ -50,6 +50,25 @@ pub data BadRequest { message: Text }
 
 // The treaty with these proposals in its draft. They come together, since two may need each other.
 pub fn Treaty.adopting(take self, names: [Text]) -> Treaty {
+  // No adopted proposal needs one that's still open.
+  claim if succeeds {
+    every proposal in result.adopted {
+      every open in result.proposals { not proposal.needs.has(open.name) }
+    }
+  }
+
+  // It adopts the named proposals, and no others.
+  claim if succeeds {
+    every name: Text {
+      result.adopted.any(proposal => proposal.name == name)
+        == (names.has(name) or (old @adopted).any(proposal => proposal.name == name))
+    }
+  }
+
+  claim if succeeds {
+    identical(result.actions, old @actions) and identical(result.as_written, old @as_written)
+  }
+
   var treaty = self
   for name in names { treaty.adopt(name) }
   for missing in treaty.proposals {
