@@ -168,6 +168,12 @@ pub fn combined(proposals: [Proposal], chosen: BitSet) -> Proposal {
     }
   }
 
+  // It depends only on which are chosen.
+  claim chosen.list() returns _
+  claim result.name == "" and result.title == "" and identical(result.needs, Set<Text>())
+  claim identical(result.wordings, chosen.list().flat_map(at => proposals[at].wordings))
+  claim result.deletions == chosen.list().flat_map(at => proposals[at].deletions)
+
   var whole = Proposal { name: "" }
   members = chosen.list()
   for done, at in members {
