@@ -149,8 +149,7 @@ pub fn describe_comparison(
   }
 
   if text.is_empty() and unchanged == :omitted { text = "  Changes no clash\n" }
-  left = comparison.effects.count(effect => effect is not :removed) + comparison.new_clashes.size
-  text + "  Would leave {count_clashes(left)}\n"
+  text + "  Would leave {count_clashes(comparison.count_left())}\n"
 }
 
 fn describe_effect(treaty: Treaty, clash: Clash, effect: Effect) -> Text {

@@ -250,3 +250,7 @@ pub fn Comparison.has_side_effects(self) -> Bool {
   not @new_clashes.is_empty()
     or @effects.any(effect => effect is :remains(some(:hard), _) | :remains(_, :spread(_)))
 }
+
+pub fn Comparison.count_left(self) -> Int {
+  @effects.count(effect => effect is not :removed) + @new_clashes.size
+}

@@ -1,12 +1,13 @@
 // The report that `duties settle` prints.
 import bitset { BitSet }
 import ./actions { Actions }
-import ./articles { have_own_numbers }
+import ./articles { have_own_numbers, rank }
 import ./check { Report }
-import ./clashes { Clash }
+import ./clashes { Clash, are_the_clashes }
+import ./outcomes { comparison_is_true, is_true }
 import ./packages
 import ./phrases
-import ./proposals { Proposal }
+import ./proposals { Comparison, Proposal }
 import ./search { Talks }
 import ./shortlist { Shortlist }
 import ./topics
@@ -21,10 +22,10 @@ pub fn report(treaty: Treaty, rejected: [Text]) -> Report {
   var text = phrases.adoptions(treaty), has_clashes = false
   for at, package in best.shown {
     names = packages.names(talks.proposals, package)
-    after = clashes_after(treaty, names)
-    if not after.is_empty() { has_clashes = true }
+    comparison = try_package(treaty, before, names)
+    if comparison.count_left() > 0 { has_clashes = true }
     text += "Package {at + 1}: {if names.is_empty() { "no proposals" } else { names.join(", ") }}\n"
-    text += check.describe_comparison(treaty, before, proposals.compare(before, after), :listed)
+    text += check.describe_comparison(treaty, before, comparison, :listed)
     text += "\n"
   }
 
@@ -74,9 +75,24 @@ fn find_best(actions: Actions, talks: Talks) -> Shortlist {
 }
 
 // It adopts the package just as `--adopt` would, so that `check` can't disagree.
-fn clashes_after(treaty: Treaty, package: [Text]) -> List<Clash> {
+fn try_package(treaty: Treaty, before: [Clash], package: [Text]) -> Comparison {
+  proved require rank(treaty.draft) returns ranking
+    and are_the_clashes(treaty.actions, ranking.articles, before)
+  claim rank(treaty.draft) returns ranking
+    and treaty.adopting(package) returns settled
+    and rank(settled.draft) returns reranked
+    and is_true(result, treaty.actions, ranking.articles, before, reranked.articles)
+
   settled = treaty.adopting(package) catch _ { panic("a package can be adopted") }
-  clashes.find(settled.actions, settled.draft) catch _ { panic("a package makes no circle") }
+  after = clashes.find(treaty.actions, settled.draft) catch _ { panic("a package makes no circle") }
+  proof comparison_is_true(
+    treaty.actions,
+    rank(treaty.draft).articles,
+    before,
+    rank(settled.draft).articles,
+    after,
+  )
+  proposals.compare(before, after)
 }
 
 fn describe_total(proposals: [Proposal], best: Shortlist) -> Text {
