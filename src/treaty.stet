@@ -71,15 +71,22 @@ pub fn Treaty.adopting(take self, names: [Text]) -> Treaty {
 
   var treaty = self
   for name in names { treaty.adopt(name) }
-  for missing in treaty.proposals {
+  treaty.refuse_missing_needs()
+  treaty
+}
+
+fn Treaty.refuse_missing_needs(self) {
+  claim fails == any proposal in @adopted {
+    any open in @proposals { proposal.needs.has(open.name) }
+  }
+
+  for missing in @proposals {
     // By name, so that the order of adoption doesn't change the message.
-    needers = treaty.adopted.filter(proposal => proposal.needs.has(missing.name))
+    needers = @adopted.filter(proposal => proposal.needs.has(missing.name))
     if needers.min_by(proposal => proposal.name[..]) is some(needer) {
       fail BadRequest { message: "can't adopt {needer.name}: it needs {missing.name} too" }
     }
   }
-
-  treaty
 }
 
 // Makes a proposal part of the draft.
