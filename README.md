@@ -1,8 +1,8 @@
 # duties
 
 Finds conflicting duties in a draft fisheries treaty. You write down who must, may or must not act,
-and which articles override others. It lists each unresolved clash with a concrete situation, and
-shows which proposed wordings remove it.
+and which articles override others. It lists each unresolved clash with a concrete situation, shows
+which proposed wordings remove it, and finds the packages of proposals that best settle the draft.
 
     stet build      # writes the program to tmp/main
 
@@ -26,12 +26,14 @@ prints, among other things:
         Example: party Norland, species cod, zone north-bank, season spring, gear longline
       Would leave 2 unresolved clashes
 
-Each proposal is tried alone, and any clash that it causes is shown too. It *hardens* a clash if it
-turns "one rules out what the other permits" into "a party can't obey both", and *softens* it if it
-does the reverse. Under "Removed by", a proposal that causes, spreads or hardens any clash is marked
-"(but it causes another)".
+Each proposal is tried alone, or else with the open ones that it needs, which are listed after
+"Together with". Any clash that it causes is shown too. It *hardens* a clash if it turns "one rules
+out what the other permits" into "a party can't obey both", and *softens* it if it does the reverse.
+Under "Removed by", a proposal that causes, spreads or hardens any clash is marked "(but it causes
+another)".
 
-To see how proposals combine, take some as adopted. The others are then tried on top of those.
+To see how proposals combine, take some as adopted, along with all that they need, in any order. The
+others are then tried on top of those.
 
     tmp/main check examples/northern-banks.treaty --adopt norland-1 --adopt estria-1
 
@@ -42,6 +44,47 @@ To see which articles are in force, give way, or are displaced or overridden in 
 
 The exit code is 0 for no clash, 1 for a clash, and 2 for an error. Circular precedence is an error.
 For `check`, that's so even if only an open proposal would bring it about.
+
+## Settling a draft
+
+    tmp/main settle examples/northern-banks.treaty
+
+prints:
+
+    Package 1: norland-1
+      Removes the clash between 4 and 7
+      Leaves the clash between 8 and 9
+      Would leave 1 unresolved clash
+
+    1 best package.
+
+A *package* is a set of open proposals, possibly empty, that could be adopted: no two change the
+same article, nothing needed is missing, and the result has no circular precedence. `--adopt` takes
+a proposal as adopted first, and `--reject` keeps one out of every package. Both can be repeated.
+
+One package is *better* than another if it leaves fewer clashes headed "a party can't obey both", or
+as many of those and fewer others. New clashes count, and extents don't. A package is *best* if none
+is better, and no smaller one within it is as good.
+
+Every best package is counted, and the first five are shown. Those with the fewest proposals come
+first, and in a tie, the one with the earliest proposal that only one of them has. If there are
+several, "In every best package" names any proposals that they all have, shown or not. The exit code
+is 0 if they leave no clash, 1 if they leave any, and 2 for an error.
+
+The answer is always exact. Proposals *interlock* if one needs the other, if they change the same
+article, or if both could have a say in the same clash or circle. They're split into *topics* that
+don't interlock, and every combination within a topic may have to be tried. So each proposal in a
+topic can double the time, and thirty may never finish. `--adopt` and `--reject` make it smaller.
+
+| Treaty | Time | Memory |
+|-|-|-|
+| 60 articles, with two rival wordings for each of ten unrelated clashes | 0.01 s | 15 MB |
+| 600 articles, with two rival wordings for each of 100 unrelated clashes | 0.1 s | 15 MB |
+| The first, with one more proposal that interlocks with all twenty | 6 s | 15 MB |
+| 60 random articles, with 16 proposals that overlap widely | 6 s | 15 MB |
+| 300 random articles, with 10 such proposals | 4 s | 20 MB |
+| The same, with 14 | 150 s | 20 MB |
+| 2,000 random articles with 97,000 clashes, and 10 narrow proposals | 13 s | 190 MB |
 
 ## Writing a treaty
 A file begins with its declarations. A name is one word, and indentation is only for the reader.
@@ -92,6 +135,7 @@ five can have groups.
 
 | In a proposal | Meaning |
 |-|-|
+| `needs a, b` | It's only offered along with those other proposals, earlier or later, and all that they need. Such lines go between its heading and its first change. Two may need each other, but no two among a proposal and those it needs may change the same article. |
 | `amend 7` | Replaces all of the article's lines, so repeat those that should stay. |
 | `add 8` | Adds an article. |
 | `delete 7` | Removes one. |
@@ -154,29 +198,42 @@ words. Between those two points, these hold for every treaty and situation.
   if it keeps its heading and its situations. A proposal only goes without a warning if it causes,
   spreads and hardens no clash.
 - Adopting a proposal is refused only if it's unknown, or changes the same article as an adopted
-  one, and two such rivals are never both adopted. Adopting the same proposals in another order
-  gives the same articles and the same clashes.
+  one, or needs one that's left open. Two such rivals are never both adopted. Adopting the same
+  proposals in another order gives the same articles and the same clashes.
+- No adoption succeeds if it leaves open a proposal that an adopted one needs. What a proposal is
+  found to need is all that it needs, directly or through others, and no more. `check` tries no
+  set of proposals without all the open ones that they need, and a set makes just their changes.
+
+**Packages**
+- Given one topic's articles and proposals, the search lists only best packages, and each of those
+  once. Splitting the talks into topics, and putting their answers together, are only tested.
+- What's said of a shown package's clashes is true, as for a proposal, of the draft that `--adopt`
+  makes of it. That it can be adopted, with all that it needs, is checked on every run.
 
 That the order of precedence has no circle is checked on every run, before any clash is looked for.
 It's proved that a draft with a circle can't pass that check. The proofs are about runs that finish,
 so they don't rule out a crash.
 
 The rest is only tested:
-- reading the file into actions, scopes and links, and refusing each line that can't be understood
+- reading the file into actions, scopes, links and needs, and refusing each line that can't be
+  understood
 - that a draft with no circle is accepted, and that the circle that's named is a real one
 - that three or more articles never trap a party unless two of them clash. That's only tested on
   drafts with no overrides or exceptions
+- that `settle` shows only the best packages of the whole draft, and counts every one. That takes in
+  leaving out rejected proposals and the rivals of adopted ones, the split into topics, the order of
+  the packages, and "In every best package"
 - reading the command line, and choosing the exit code
 - the text, and what's worked out for it: the order of its lines, the counts, "within", "Because",
   "Removed by" with its warning, and that an example is the earliest
 
-Both commands are compared with a plain model that visits every situation and tries every way to
-act. The treaties for that are random, and so are their actions, groups and proposals, and which of
-those are adopted.
+All three commands are compared with a plain model that visits every situation, and tries every way
+to act and every set of proposals. The treaties for that are random, and so are their actions,
+groups, proposals and needs, and which proposals are adopted or rejected.
 
-There are no limits on size. These times are for random treaties with 86 million situations. Each
-proposal costs about as much as the draft itself. A condition names a quarter of a dimension's
-values, except in the row that says otherwise.
+There are no limits on size. These times are for `check`, on random treaties with 86 million
+situations. Each proposal costs about as much as the draft itself. A condition names a quarter of a
+dimension's values, except in the row that says otherwise.
 
 | Treaty | Time | Memory |
 |-|-|-|
