@@ -63,6 +63,7 @@ fn reached_from(start: Size, needs: graph.Graph, proposals: [Proposal]) -> BitSe
 
   claim is_with_needs(proposals, start, result)
 
+  // allow(slow-guard): it only looks at the starting nodes, as the search does anyway.
   reached = needs.reachable([start])
   prove every other: BitSet {
     if other.has(start) and is_complete(proposals, other) {

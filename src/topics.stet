@@ -56,6 +56,7 @@ pub fn split(actions: Actions, talks: Talks) -> List<Topic> {
   superiors = precedence.reversed()
   var found = List<Topic>()
   for _, positions in topics {
+    // allow(slow-guard): it only looks at the starting nodes, as the search does anyway.
     is_kept = superiors.reached(positions.flat_map(at => stakes[at].list()))
     draft = talks.draft.filter(article => is_kept[prospects.nodes[article.number]])
     proposals = positions.map(at => talks.proposals[at])
@@ -101,6 +102,8 @@ fn Prospects.swaying(self, precedence: graph.Graph) -> List<BitSet> {
   for at, version in @versions {
     if @changers[version.node].is_empty() { continue }
     swaying[version.node].add(at)
+
+    // allow(slow-guard): it only looks at the starting nodes, as the search does anyway.
     for node in precedence.reachable(@below(version.article)) { swaying[node].add(at) }
   }
 
