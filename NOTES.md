@@ -1,7 +1,7 @@
 # Notes
 
 ## Open questions about the spec
-1. **May a proposal name an article that's added by one that it needs?** For now it can't. If `markets` needs `quota`, which adds 13, then `overrides 13` in `markets` is still refused with "there is no article 13".
+1. **Should rules 6 and 10 be about the party alone under `--party`?** The ticket doesn't name them, so for now they're about the whole treaty. A proposal that ends Estria's part of a clash, while Norland keeps its own, only "Narrows" it in Estria's report. And Estria is shown a clash that a proposal causes, spreads or hardens for Norland alone. The lines on `--party` below have the details.
 
 ## Rules that must always hold
 1. A clash is reported only where both articles apply, and no declared override or exception settles it.
@@ -20,6 +20,8 @@
 14. `settle` shows only best packages, and counts every one.
 15. Adopting a shown package gives, in `check`, just the clashes that `settle` said it would leave.
 16. No proposal is ever adopted, tried or recommended without all that it needs.
+17. With `--party`, every clash that the party has is listed, and no other.
+18. With `--party`, the example for a listed clash is one of that party's situations, and really has that clash.
 
 ## Other rules
 - If 1 overrides 2 and 2 overrides 3, then 1 prevails over 3, but only in situations where 2 applies too: within its scope, and not displaced, though it may be set aside. Elsewhere nobody has ranked 1 and 3, so their clash is reported.
@@ -39,7 +41,7 @@
 - Only one mistake is reported. Hidden characters are looked for first, and then the first line that can't be understood. Article numbers and proposals are only matched up after that, so a mistyped heading is blamed, and not a line that relies on it.
 - Clashes are listed by article number, with fewer digits first, so 3 comes before 02 and 10. The example is the earliest by declared party, then species, zone, season and gear.
 - An extent's "within" is a bound: every situation of the clash meets it, but not every one that meets it need clash.
-- An `article` heading ends a proposal. A proposal may only name the draft's articles and its own, and not one that it deletes.
+- An `article` heading ends a proposal. A proposal's `overrides` and `exception to` may name the draft's articles, its own, and those added by a proposal that it needs, directly or through others. They can't name one that it deletes. It can only amend or delete the draft's articles.
 - An amended article keeps its title unless it's given one, and other articles' overrides of it and exceptions to it stay. A link to a deleted article lapses without mention.
 - Two proposals that change the same article can't both be adopted. Once one is, the other isn't tried, and the earliest adopted of its rivals is named.
 - A proposal that needs one with an adopted rival isn't tried either, though it still gets its "Together with" line. Neither of them is in any package, and nor is one that needs a rejected proposal.
@@ -49,3 +51,7 @@
 - A circle in the draft, after any adoptions, stops the report. A circle that an open proposal would make is shown under that proposal, and the rest of the report is printed. `explain` doesn't try open proposals, and `settle` passes over a set of them that makes a circle, with no error.
 - A clash's "Hardens" or "Softens" line comes before its "Narrows" or "Spreads" lines. A rewording that keeps a clash's heading and its situations doesn't change that clash.
 - The clashes that an open proposal would cause don't affect the exit code.
+- With `--party`, a proposal that ends the party's part of a clash, but not everyone's, isn't under "Removed by". It "Narrows" the clash, with `Still in: 0 situations for this party, but some for others` and no example, and "Would leave" doesn't count that clash.
+- With `--party`, every clash that a proposal causes, spreads or hardens is shown, whoever has it, and earns "(but it causes another)". The new situations are the party's if it has any of them, and otherwise the other parties'. So one clash can get "Narrows" for the party, and then "Spreads" for others.
+- With `--party`, a clash that only other parties had, and that a proposal brings to this one, "Spreads" and isn't called new. "Softens" is only shown if the party would have the clash.
+- With `--party`, a circle is an error just as it is without, whichever parties its articles cover.
