@@ -135,7 +135,7 @@ five can have groups.
 
 | In a proposal | Meaning |
 |-|-|
-| `needs a, b` | It's only offered along with those other proposals, earlier or later, and all that they need. Such lines go between its heading and its first change. Two may need each other, but no two among a proposal and those it needs may change the same article. |
+| `needs a, b` | It's only offered along with those other proposals, earlier or later, and all that they need. Such lines go between its heading and its first change. Two may need each other, but no two among a proposal and those it needs may change the same article. Its `overrides` and `exception to` may name the articles that they add. |
 | `amend 7` | Replaces all of the article's lines, so repeat those that should stay. |
 | `add 8` | Adds an article. |
 | `delete 7` | Removes one. |

@@ -1334,6 +1334,45 @@ test "a trial leaves out adopted needs, and stops at a needed one's rival or cir
   expect_run("check draft --adopt first", articles, expected, sharks)
 }
 
+test "a proposal overrides an article that's added by one it needs" with scenarios {
+  articles = """
+    article 4
+      must land
+      when species cod
+    proposal markets
+      needs sharks
+    add 14
+      may keep
+      when species shark and gear line
+      overrides 13
+    proposal sharks
+    add 13
+      must not keep
+      when species shark
+    """
+
+  stdout = """
+    Proposal markets
+      Together with: sharks
+      Changes no clash
+      Would leave 0 unresolved clashes
+
+    Proposal sharks
+      Changes no clash
+      Would leave 0 unresolved clashes
+
+    0 unresolved clashes among 1 article.
+
+    """
+
+  expect_run("check draft", articles, CommandResult { stdout }, sharks)
+
+  // The override holds even if it's adopted before the article that it names.
+  adopted = "As if adopted: markets, sharks\n\n0 unresolved clashes among 3 articles.\n"
+  command = "check draft --adopt markets --adopt sharks"
+  expect_run(command, articles, CommandResult { stdout: adopted }, sharks)
+}
+
 const five_proposals = """
   article 4
     must land

@@ -289,7 +289,8 @@ pub fn random_motion(edit rng: random.Rng, world: World, name: Str, draft: [Clau
   motion
 }
 
-// Has some of the motions need others, but never so that one needs two rivals.
+// Has some of the motions need others, but never so that one needs two rivals. Their clauses may
+// then claim precedence over what those add.
 pub fn add_random_needs(edit rng: random.Rng, edit motions: List<Motion>) {
   for _ in 0..rng.below(2) * rng.below(2 * motions.size) {
     (needer, needed) = (rng.below(motions.size), rng.below(motions.size))
@@ -299,6 +300,23 @@ pub fn add_random_needs(edit rng: random.Rng, edit motions: List<Motion>) {
       motions = linked
     }
   }
+
+  link_to_needed(edit rng, edit motions)
+}
+
+pub fn link_to_needed(edit rng: random.Rng, edit motions: List<Motion>) {
+  for at in 0..motions.size {
+    needed = with_needs(motions, motions[at]).filter(other => other.name != motions[at].name)
+    for added in needed.flat_map(other => other.additions) {
+      for edit clause in motions[at].amendments { clause.maybe_link(edit rng, added.number) }
+      for edit clause in motions[at].additions { clause.maybe_link(edit rng, added.number) }
+    }
+  }
+}
+
+fn Clause.maybe_link(edit self, edit rng: random.Rng, number: Int) {
+  if rng.below(2) == 0 { @overrides.push(number) }
+  if rng.below(4) == 0 { @exception_to.push(number) }
 }
 
 // It keeps few of the clause's links, and mostly confines it to one value of one dimension.

@@ -1,4 +1,5 @@
 // Reads a treaty file: its declarations, and then its articles and proposals.
+import bitset { BitSet }
 import ./actions { Actions }
 import ./articles { Article, have_own_numbers, numbered, use_actions }
 import ./lines { Line, Mistake }
@@ -213,9 +214,14 @@ pub fn parse(text: Str) -> Treaty {
 
   tops = sections.filter(section => section.kind == :proposal)
   names = unique_names(tops, "there is already a proposal")
-  proposals =
-    bundle_proposals(sections).map(bundle => read_proposal(vocabulary, numbers, names, bundle))
-  refuse_needed_rivals(proposals, tops)
+  bundles = bundle_proposals(sections)
+  with_needs = packages.with_needs(bundles.map(bundle => bundle.outline()))
+  proposals = List.filled_by(bundles.size, at => {
+    added = with_needs[at].list().flat_map(other => bundles[other].additions())
+    read_proposal(vocabulary, numbers, added, names, bundles[at])
+  })
+
+  refuse_needed_rivals(proposals, with_needs, tops)
   Treaty { vocabulary, actions, draft, proposals, as_written: proof_only(draft) }
 }
 
@@ -293,9 +299,20 @@ fn bundle_proposals(sections: [Section]) -> List<Bundle> {
   bundles
 }
 
+// Just its name and its needs, which have to be followed before its changes can be read.
+fn Bundle.outline(self) -> Proposal {
+  Proposal { name: @top.name, needs: Set.of(@top.needs.map(need => need.name)) }
+}
+
+fn Bundle.additions(self) -> List<Text> {
+  @changes.filter_map(change => if change.kind == :add { copy change.name } else { none })
+}
+
+// `added` has the articles that are added by this proposal and all that it needs.
 fn read_proposal(
   vocabulary: Vocabulary,
   in_draft: Set<Text>,
+  added: [Text],
   names: Set<Text>,
   bundle: Bundle,
 ) -> Proposal {
@@ -308,9 +325,10 @@ fn read_proposal(
     fail bundle.top.heading.mistake("proposal {bundle.top.name} changes nothing")
   }
 
-  needs = bundle.top.needed_names(names)
+  bundle.top.refuse_faulty_needs(names)
   var known = in_draft.union(unique_names(bundle.changes, "this proposal already changes article"))
-  var proposal = Proposal { name: bundle.top.name, title: bundle.top.title, needs }
+  known.extend(added)
+  var proposal = Proposal { ..bundle.outline(), title: bundle.top.title }
   for change in bundle.changes {
     if change.kind == :add and in_draft.has(change.name) {
       fail change.heading.mistake("there is already an article {change.name}")
@@ -338,7 +356,7 @@ fn read_proposal(
 }
 
 // `known` has the name of every proposal.
-fn Section.needed_names(self, known: Set<Text>) -> Set<Text> {
+fn Section.refuse_faulty_needs(self, known: Set<Text>) {
   for need in @needs {
     if need.name == @name {
       fail Mistake { line: need.line, message: "proposal {@name} can't need itself" }
@@ -348,13 +366,11 @@ fn Section.needed_names(self, known: Set<Text>) -> Set<Text> {
       fail Mistake { line: need.line, message: "there is no proposal {need.name}" }
     }
   }
-
-  Set.of(@needs.map(need => need.name))
 }
 
 // `tops` has the section at the top of each proposal.
-fn refuse_needed_rivals(proposals: [Proposal], tops: [Section]) {
-  for at, together in packages.with_needs(proposals) {
+fn refuse_needed_rivals(proposals: [Proposal], with_needs: [BitSet], tops: [Section]) {
+  for at, together in with_needs {
     if packages.rivalry(proposals, together) is some(rivals) {
       both = "{proposals[rivals.first].name} and {proposals[rivals.second].name}"
       fail tops[at].heading.mistake(

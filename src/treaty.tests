@@ -147,6 +147,26 @@ test "a proposal may need earlier and later ones, on several lines, and two may 
   expect treaty.proposals.map(proposal => proposal.needs.keys().join(" ")).join(",") == ",r p s,q,"
 }
 
+test "a proposal may name an article that's added by one it needs, but by no other" {
+  link = each("overrides", "exception to")
+  others = linked([("q", "needs r", 2), ("r", "", 3), ("s", "needs p", 4), ("t", "", 5)])
+  for (number, expected) in [
+    (2, "accepted"),
+    (3, "accepted"),
+    (4, "5: there is no article 4"),
+    (5, "5: there is no article 5"),
+  ] {
+    expect refusal("proposal p\nneeds q\nadd 1\nmay land\n{link} {number}\n{others}") == expected
+  }
+}
+
+test "an article that a needed proposal adds can't be changed, or named by the draft" {
+  needed = linked([("q", "", 2)])
+  change = each("amend 2\nmay land", "delete 2")
+  expect refusal("proposal p\nneeds q\n{change}\n{needed}") == "3: there is no article 2"
+  expect refusal("article 1\nmay land\noverrides 2\n{needed}") == "3: there is no article 2"
+}
+
 test "a faulty `needs` is refused with its line" {
   for (needs, expected) in [
     ("needs x", "2: there is no proposal x"),
