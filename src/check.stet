@@ -1,5 +1,6 @@
 // The report that `duties check` prints.
 import ./articles { CircularPrecedence, have_own_numbers, rank }
+import ./audience { Audience }
 import ./clashes { Clash, Severity, are_the_clashes, is_clash }
 import ./outcomes { comparison_is_true, is_true }
 import ./packages
@@ -16,15 +17,17 @@ data Trial { proposal: read Proposal, partners: List<Text>, outcome: Outcome }
 type Outcome = compared(Comparison) | circular(CircularPrecedence) | not_tried(reason: Text)
 
 // Fails if the draft's own precedence is circular.
-pub fn report(treaty: Treaty) -> Report {
+pub fn report(treaty: Treaty, audience: Audience = :everyone) -> Report {
   claim if fails { rank(treaty.draft) fails _ }
 
-  // It says that there's a clash just when there is one.
+  // It says that there's a clash just when the audience has one.
   claim if succeeds {
     rank(treaty.draft) returns ranking
       and result.has_clashes == any a: Int {
         any b: Int {
-          any situation: Situation { is_clash(treaty.actions, ranking.articles, a, b, situation) }
+          any situation: Situation {
+            audience.has(situation) and is_clash(treaty.actions, ranking.articles, a, b, situation)
+          }
         }
       }
   }
@@ -42,17 +45,18 @@ pub fn report(treaty: Treaty) -> Report {
     trials.push(Trial { proposal, partners, outcome })
   }
 
-  var text = phrases.adoptions(treaty)
-  for at, clash in found {
-    text += "Clash {describe_clash(treaty, clash, "  ")}"
+  listed = audience.listed(found)
+  var text = phrases.addressee(treaty, audience) + phrases.adoptions(treaty)
+  for at in listed {
+    text += "Clash {describe_clash(treaty, audience.shown(found[at]), "  ")}"
     if not trials.is_empty() { text += "  Removed by: {removers(trials, at)}\n" }
     text += "\n"
   }
 
   for trial in trials { text += describe_trial(treaty, found, trial) + "\n" }
 
-  text += "{count_clashes(found.size)} among {treaty.draft.size.with_noun("article")}.\n"
-  Report { text, has_clashes: not found.is_empty(), errors }
+  text += "{count_clashes(listed.size)} among {treaty.draft.size.with_noun("article")}.\n"
+  Report { text, has_clashes: not listed.is_empty(), errors }
 }
 
 fn try_proposal(treaty: Treaty, before: [Clash], proposal: Proposal) -> Outcome {

@@ -20,6 +20,7 @@ type Command =
   | settle(file: cli.File, Settle)  // find the packages of proposals that leave the fewest clashes
 
 data Check {
+  party: Text?,       // report on this party's clashes alone
   adopt: List<Text>,  // take this proposal as adopted
 }
 
@@ -38,7 +39,7 @@ data Settle {
 }
 
 Command is cli.Cli
-Check is cli.Cli { adopt as "--adopt PROPOSAL" }
+Check is cli.Cli { party as "--party NAME", adopt as "--adopt PROPOSAL" }
 Explain is cli.Cli { adopt as "--adopt PROPOSAL" }
 Settle is cli.Cli { adopt as "--adopt PROPOSAL", reject as "--reject PROPOSAL" }
 
@@ -48,7 +49,11 @@ fn load(file: cli.File, adopted: [Text]) -> Treaty {
 
 fn make_report(command: Command) -> Report {
   match command {
-    :check(file, options) => check.report(load(file, options.adopt))
+    :check(file, options) => {
+      loaded = load(file, options.adopt)
+      name = options.party else return check.report(loaded)
+      check.report(loaded, :party(loaded.value(:party, name)))
+    }
     :explain(file, options) => {
       loaded = load(file, options.adopt)
       names = [options.party, options.species, options.zone, options.season, options.gear]

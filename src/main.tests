@@ -1607,3 +1607,94 @@ test "unrelated clashes multiply the best packages, of which the first five are 
   top = sharks.replace("cod, shark", "s1, s2, s3, s4, s5, s6, s7, s8, s9, s10") + "\naction: log"
   expect_run("settle draft", ten_clashes(), CommandResult { stdout }, top)
 }
+
+fn three_parties() -> Text {
+  sharks.replace("Norland", "Norland, Estria, Sudmark\nparty group coastal: Norland, Estria")
+}
+
+// Everyone has the clash between 4 and 8, Estria the one between 8 and 9, and Sudmark 4 and 11.
+const fleets = """
+  article 4: Landing obligation
+    must land
+  article 8: Sharks
+    must not keep
+    when species shark
+  article 9: Markets
+    may sell
+    when party Estria and gear trawl
+  article 11
+    must release
+    when party Sudmark and species cod and gear line
+
+  """
+
+const estria_4_and_8 = """
+  Clash between 4 and 8: a party can't obey both
+    Article 4 (Landing obligation): must land
+    Article 8 (Sharks): must not keep
+    Because: land implies keep
+    Example: party Estria, species shark, zone bank, season spring, gear trawl
+    Extent: 2 situations, within party Estria and species shark
+  """
+
+const estria_8_and_9 = """
+  Clash between 8 and 9: one rules out what the other permits
+    Article 8 (Sharks): must not keep
+    Article 9 (Markets): may sell
+    Because: sell implies land, land implies keep
+    Example: party Estria, species shark, zone bank, season spring, gear trawl
+    Extent: 1 situation, within party Estria and species shark and gear trawl
+  """
+
+test "a party is shown just its own clashes, in its own situations" with scenarios {
+  stdout = """
+    For party Estria
+
+    {estria_4_and_8}
+
+    {estria_8_and_9}
+
+    2 unresolved clashes among 4 articles.
+
+    """
+
+  expected = CommandResult { exit_code: 1, stdout }
+  expect_run("check draft --party Estria", fleets, expected, three_parties())
+}
+
+test "a party with no clash passes, though another has one" with scenarios {
+  articles = """
+    article 4: Landing obligation
+      must land
+    article 11
+      must release
+      when party Sudmark and species cod and gear line
+    """
+
+  stdout = "For party Norland\n\n0 unresolved clashes among 2 articles.\n"
+  expect_run("check draft --party Norland", articles, CommandResult { stdout }, three_parties())
+}
+
+test "a group or an unknown name isn't a party" with scenarios {
+  name = each("coastal", "Westria", "estria", "cod")
+  expected = refused("draft: `{name}` isn't a single declared party")
+  expect_run("check draft --party {name}", fleets, expected, three_parties())
+}
+
+test "check takes only one party, and settle takes none" with scenarios {
+  command = each("check draft --party Estria", "check draft --party Norland", "settle draft")
+  scenarios.run(main, autostart: false, files: [("draft", "{three_parties()}\n{fleets}")], () => {
+    run = run_command("{command} --party Estria")
+    expect run.exit_code == 2 and run.stdout == "" and run.stderr.contains("--party")
+  })
+}
+
+test "a circle is an error for a party that its articles don't cover" with scenarios {
+  when = "when party Sudmark"
+  expect_run(
+    "check draft --party Estria",
+    "article 1\nmust land\n{when}\noverrides 2\narticle 2\nmust not keep\n{when}\noverrides 1",
+    refused("draft: circular precedence: 1 overrides 2, 2 overrides 1"),
+    three_parties(),
+  )
+}

@@ -2,12 +2,19 @@
 import big
 import ./actions { Action, Rule }
 import ./articles { CircularPrecedence }
+import ./audience { Audience }
 import ./regions { Dimension, Region, Situation }
 import ./treaty { Treaty }
 
 // As in "Article 4 (Landing obligation)".
 pub fn titled(label: Str, name: Str, title: Str) -> Text {
   if title.is_empty() { "{label} {name}" } else { "{label} {name} ({title})" }
+}
+
+// A paragraph to open a report with, if it isn't for everyone.
+pub fn addressee(treaty: Treaty, audience: Audience) -> Text {
+  :party(party) = audience else return ""
+  "For party {treaty.vocabulary.values(:party)[party]}\n\n"
 }
 
 // A paragraph to open a report with, if it isn't about the draft as written.

@@ -128,6 +128,11 @@ pub fn Region.union(self, other: Region) -> Region {
   Region { tree: union(@tree, other.tree, 0) }
 }
 
+// The part of the region that has this value of the dimension.
+pub fn Region.confined(self, dimension: Dimension, value: Size) -> Region {
+  Region { tree: confined(@tree, 0, Int(dimension), value) }
+}
+
 pub fn Region.count(self) -> big.Nat { count(@tree) }
 
 // The values of this dimension that some situation in the region has.
@@ -361,6 +366,25 @@ fn graft(take branches: List<Branch>, extra: Branch, level: Int) -> List<Branch>
 
   pieces.push(unmatched)
   pieces
+}
+
+fn confined(tree: Tree, level: Int, axis: Int, value: Size) -> Tree {
+  if tree is :nothing { return :nothing }
+  :split(branches) = tree else panic("every path tests every dimension")
+
+  var kept = List<Branch>()
+  for branch in branches {
+    if axis_at(level) != axis {
+      kept.push(Branch {
+        values: branch.values,
+        rest: confined(branch.rest, level + 1, axis, value),
+      })
+    } else if branch.values.has(value) {
+      kept.push(Branch { values: BitSet.of([value]), rest: branch.rest })
+    }
+  }
+
+  tree_of(kept)
 }
 
 fn count(tree: Tree) -> big.Nat {

@@ -50,6 +50,11 @@ test "a region agrees with a list of its situations" (steps: List<Step>) {
     for dimension in Dimension.all {
       expect region.values_of(dimension).list()
         == BitSet.of(model.map(situation => situation.values[Int(dimension)])).list()
+      for value in 0..3 {
+        confined = region.confined(dimension, value)
+        kept = model.filter(situation => situation.values[Int(dimension)] == value)
+        expect confined.count().to_u64() == u64(kept.size) and confined.first() == kept.first()
+      }
     }
   }
 }

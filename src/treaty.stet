@@ -149,12 +149,14 @@ pub fn Treaty.obstacle(self, proposal: Proposal) -> Text? {
 // `names` has a value's name for each dimension, in order.
 pub fn Treaty.situation(self, names: [Text; dimension_count]) -> Situation {
   var values: [Size; dimension_count] = [0; dimension_count]
-  for axis, dimension in Dimension.all {
-    values[axis] = @vocabulary.values(dimension).find(names[axis])
-      else fail BadRequest { message: "`{names[axis]}` isn't a single declared {dimension.name}" }
-  }
-
+  for axis, dimension in Dimension.all { values[axis] = @value(dimension, names[axis]) }
   Situation { values }
+}
+
+// Fails if the name is a group's, or unknown.
+pub fn Treaty.value(self, dimension: Dimension, name: Str) -> Size {
+  @vocabulary.values(dimension).find(name)
+    else fail BadRequest { message: "`{name}` isn't a single declared {dimension.name}" }
 }
 
 // The words that begin a heading.
