@@ -1,5 +1,6 @@
 // Whom a report is for, and what it tells them.
-import ./clashes { Clash }
+import ./clashes { Clash, Severity }
+import ./proposals { Comparison, Effect }
 import ./regions { Dimension, Region, Situation }
 
 // A party is given by its position among the declared ones.
@@ -36,4 +37,48 @@ pub fn Audience.shown(self, clash: Clash) -> Clash {
   situations = @part_of(clash.situations)
   example = situations.first() else return clash
   Clash { ..clash, situations, example }
+}
+
+// What a report says that a proposal does to one clash.
+pub data Remarks {
+  is_removed: Bool = false,
+  new_severity: Severity? = none,
+  still_in: Region? = none,  // it's empty if the clash is only left to others
+  newly_in: Region? = none,
+}
+
+pub fn Remarks.is_empty(self) -> Bool {
+  not @is_removed and @new_severity is none and @still_in is none and @newly_in is none
+}
+
+// A party hears of what gets better for itself, and of what gets worse for anyone. A clash is only
+// called removed if it's gone for everyone.
+pub fn Audience.remarks(self, before: Region, effect: Effect) -> Remarks {
+  :remains(new_severity, reach) = effect else return Remarks { is_removed: @is_affected(before) }
+  after = reach.situations(before)
+  var remarks = Remarks {}
+  if new_severity is some(severity) and (severity == :hard or @is_affected(after)) {
+    remarks.new_severity = severity
+  }
+
+  if reach is :same { return remarks }
+  if reach is :spread(added, _) {
+    if @is_affected(added) { return Remarks { ..remarks, newly_in: @part_of(added) } }
+    remarks.newly_in = added
+  }
+
+  if self == :everyone or @is_affected(before.without(after)) { remarks.still_in = @part_of(after) }
+  remarks
+}
+
+// How many clashes the audience would have. `before` has everyone's, as they were compared.
+pub fn Audience.count_left(self, before: [Clash], comparison: Comparison) -> Int {
+  var count = @listed(comparison.new_clashes).size
+  for at, effect in comparison.effects {
+    if effect is :remains(_, reach) and @is_affected(reach.situations(before[at].situations)) {
+      count += 1
+    }
+  }
+
+  count
 }

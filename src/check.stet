@@ -1,11 +1,11 @@
 // The report that `duties check` prints.
 import ./articles { CircularPrecedence, have_own_numbers, rank }
-import ./audience { Audience }
-import ./clashes { Clash, Severity, are_the_clashes, is_clash }
+import ./audience { Audience, Remarks }
+import ./clashes { Clash, are_the_clashes, is_clash }
 import ./outcomes { comparison_is_true, is_true }
 import ./packages
 import ./phrases
-import ./proposals { Comparison, Effect, Proposal, Reach }
+import ./proposals { Comparison, Proposal }
 import ./regions { Region, Situation }
 import ./treaty { Treaty }
 
@@ -53,7 +53,9 @@ pub fn report(treaty: Treaty, audience: Audience = :everyone) -> Report {
     text += "\n"
   }
 
-  for trial in trials { text += describe_trial(treaty, found, trial) + "\n" }
+  for trial in trials {
+    text += describe_trial(treaty, audience, found, trial) + "\n"
+  }
 
   text += "{count_clashes(listed.size)} among {treaty.draft.size.with_noun("article")}.\n"
   Report { text, has_clashes: not listed.is_empty(), errors }
@@ -118,9 +120,9 @@ fn removers(trials: [Trial], at: Size) -> Text {
   if names.is_empty() { "no proposal" } else { names.join(", ") }
 }
 
-fn describe_trial(treaty: Treaty, before: [Clash], trial: Trial) -> Text {
+fn describe_trial(treaty: Treaty, audience: Audience, before: [Clash], trial: Trial) -> Text {
   details = match trial.outcome {
-    :compared(comparison) => describe_comparison(treaty, before, comparison, :omitted)
+    :compared(comparison) => describe_comparison(treaty, audience, before, comparison, :omitted)
     :circular(circle) => "  Error: {phrases.circle(circle)}\n"
     :not_tried(reason) => "  Not tried: {reason}\n"
   }
@@ -135,49 +137,51 @@ pub type Unchanged = omitted | listed
 
 pub fn describe_comparison(
   treaty: Treaty,
+  audience: Audience,
   before: [Clash],
   comparison: Comparison,
   unchanged: Unchanged,
 ) -> Text {
   var text = ""
   for at, effect in comparison.effects {
-    text += if unchanged == :listed and effect is :remains(none, :same) {
+    remarks = audience.remarks(before[at].situations, effect)
+    text += if unchanged == :listed and remarks.is_empty() {
       "  Leaves the clash {between(before[at])}\n"
     } else {
-      describe_effect(treaty, before[at], effect)
+      describe_remarks(treaty, before[at], remarks)
     }
   }
 
   for clash in comparison.new_clashes {
-    text += "  Causes a new clash {describe_clash(treaty, clash, "    ")}"
+    text += "  Causes a new clash {describe_clash(treaty, audience.shown(clash), "    ")}"
   }
 
   if text.is_empty() and unchanged == :omitted { text = "  Changes no clash\n" }
-  text + "  Would leave {count_clashes(comparison.count_left())}\n"
+  text + "  Would leave {count_clashes(audience.count_left(before, comparison))}\n"
 }
 
-fn describe_effect(treaty: Treaty, clash: Clash, effect: Effect) -> Text {
-  match effect {
-    :removed => "  Removes the clash {between(clash)}\n"
-    :remains(none, reach) => describe_reach(treaty, clash, reach)
-    :remains(some(severity), reach) =>
-      describe_new_severity(clash, severity) + describe_reach(treaty, clash, reach)
+fn describe_remarks(treaty: Treaty, clash: Clash, remarks: Remarks) -> Text {
+  if remarks.is_removed { return "  Removes the clash {between(clash)}\n" }
+  var text = ""
+  if remarks.new_severity is some(severity) {
+    verb = if severity == :hard { "Hardens" } else { "Softens" }
+    text += "  {verb} the clash {between(clash)}: {severity.heading}\n"
   }
-}
 
-fn describe_new_severity(clash: Clash, severity: Severity) -> Text {
-  verb = if severity == :hard { "Hardens" } else { "Softens" }
-  "  {verb} the clash {between(clash)}: {severity.heading}\n"
-}
-
-fn describe_reach(treaty: Treaty, clash: Clash, reach: Reach) -> Text {
-  match reach {
-    :same => ""
-    :narrowed(remaining) =>
-      "  Narrows the clash {between(clash)}\n" + describe_part(treaty, "Still in", remaining)
-    :spread(added) =>
-      "  Spreads the clash {between(clash)}\n" + describe_part(treaty, "Newly in", added)
+  if remarks.still_in is some(remaining) {
+    text += "  Narrows the clash {between(clash)}\n"
+    text += if remaining.is_empty() {
+      "    Still in: 0 situations for this party, but some for others\n"
+    } else {
+      describe_part(treaty, "Still in", remaining)
+    }
   }
+
+  if remarks.newly_in is some(added) {
+    text += "  Spreads the clash {between(clash)}\n" + describe_part(treaty, "Newly in", added)
+  }
+
+  text
 }
 
 fn describe_part(treaty: Treaty, label: Str, part: Region) -> Text {

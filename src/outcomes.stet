@@ -64,7 +64,7 @@ spec fn shows_as_new(
   })
     or any at, clash in before {
       clash.is_between(one, other)
-        and comparison.effects.get(at) is some(:remains(_, :spread(added)))
+        and comparison.effects.get(at) is some(:remains(_, :spread(added, _)))
         and added.has(situation)
     }
 }

@@ -119,7 +119,15 @@ pub type Effect = removed | remains(new_severity: Severity?, reach: Reach)
 pub type Reach =
   | same
   | narrowed(remaining: Region)
-  | spread(added: Region)  // it may have left some of its old situations too
+  | spread(added: Region, now: Region)  // it may have left some of its old situations too
+
+// Where the clash is afterward.
+pub fn Reach.situations(self, before: Region) -> Region {
+  match self {
+    :same => before
+    :narrowed(now) | :spread(_, now) => now
+  }
+}
 
 // `effects` has an item for each clash that there was before.
 pub data Comparison { effects: List<Effect>, new_clashes: List<Clash> }
@@ -144,8 +152,9 @@ pub spec fn is_reach(reach: Reach, before: Region, after: Region) -> Bool {
         if after.has(situation) { before.has(situation) }
       })
       and any situation: Situation { before.has(situation) and not after.has(situation) }
-    :spread(added) => (every situation: Situation {
+    :spread(added, now) => (every situation: Situation {
       added.has(situation) == (after.has(situation) and not before.has(situation))
+        and now.has(situation) == after.has(situation)
     }) and any situation: Situation { added.has(situation) }
   }
 }
@@ -237,20 +246,16 @@ fn effect_on_situations(before: Region, after: Region) -> Reach {
   // No new situation goes unreported.
   claim every situation: Situation {
     (after.has(situation) and not before.has(situation))
-      == (result is :spread(added) and added.has(situation))
+      == (result is :spread(added, _) and added.has(situation))
   }
 
   added = after.without(before)
-  if not added.is_empty() { return :spread(added) }
+  if not added.is_empty() { return :spread(added, after) }
   if before.without(after).is_empty() { :same } else { :narrowed(after) }
 }
 
 // Whether a clash has hardened, or there's one in some situation where those two articles had none.
 pub fn Comparison.has_side_effects(self) -> Bool {
   not @new_clashes.is_empty()
-    or @effects.any(effect => effect is :remains(some(:hard), _) | :remains(_, :spread(_)))
-}
-
-pub fn Comparison.count_left(self) -> Int {
-  @effects.count(effect => effect is not :removed) + @new_clashes.size
+    or @effects.any(effect => effect is :remains(some(:hard), _) | :remains(_, :spread(_, _)))
 }

@@ -8,7 +8,7 @@ fn describe(reach: Reach) -> Text {
   match reach {
     :same => "same situations"
     :narrowed(remaining) => "narrowed to {zones_of(remaining)}"
-    :spread(added) => "spread to {zones_of(added)}"
+    :spread(added, _) => "spread to {zones_of(added)}"
   }
 }
 

@@ -2,6 +2,7 @@
 import bitset { BitSet }
 import ./actions { Actions }
 import ./articles { have_own_numbers, rank }
+import ./audience { Audience }
 import ./check { Report }
 import ./clashes { Clash, are_the_clashes }
 import ./outcomes { comparison_is_true, is_true }
@@ -23,9 +24,9 @@ pub fn report(treaty: Treaty, rejected: [Text]) -> Report {
   for at, package in best.shown {
     names = packages.names(talks.proposals, package)
     comparison = try_package(treaty, before, names)
-    if comparison.count_left() > 0 { has_clashes = true }
+    if Audience.everyone.count_left(before, comparison) > 0 { has_clashes = true }
     text += "Package {at + 1}: {if names.is_empty() { "no proposals" } else { names.join(", ") }}\n"
-    text += check.describe_comparison(treaty, before, comparison, :listed)
+    text += check.describe_comparison(treaty, :everyone, before, comparison, :listed)
     text += "\n"
   }
 
