@@ -1,8 +1,8 @@
 // Compares the report with the model's findings, on random treaties.
 import random
-import ./model { Clause, Motion }
+import ./model { Clause, Motion, Term }
 import ./model_report { expected_findings }
-import ./worlds { Kind }
+import ./worlds { Kind, World }
 
 fn findings(text: Str) -> List<Text> { model_report.findings(report(treaty.parse(text)).text) }
 
@@ -58,6 +58,40 @@ test "the report agrees with the model when every action is also required or per
   }
 
   expect findings(model.file_text(edit rng, world, draft)) == expected_findings(world, draft, [])
+}
+
+// It covers one party or all but one, and may be confined to one species too.
+fn for_some_parties(edit rng: random.Rng, world: World, clause: Clause) -> Clause {
+  var condition = List<Term>()
+  for axis in 0..=rng.below(2) {
+    name = world.names[axis][rng.below(world.sizes[axis])]
+    condition.push(Term { axis, names: [name], is_negated: rng.below(3) > 0 })
+  }
+
+  Clause { ..clause, when: [condition], unless: [] }
+}
+
+// Few drawn proposals move a clash from one party to another, so these are made to.
+test "each party's report agrees with the model when articles change parties" (seed: u64) {
+  var rng = random.new(seed)
+  world = worlds.world_of([3, 2, 1, 1, 1], 3, [(1, 0), (2, 1)], [])
+  var draft = List<Clause>(), motions = List<Motion>()
+  for number in 1..=5 {
+    clause = model.random_clause(edit rng, world, number, draft.map(lower => lower.number))
+    draft.push(for_some_parties(edit rng, world, Clause { ..clause, overrides: [] }))
+  }
+
+  for clause in draft {
+    var moved = for_some_parties(edit rng, world, clause)
+    if moved.mode is "must" | "may" { moved.mode = ["must", "may"][rng.below(2)] }
+    motions.push(Motion { name: "p{clause.number}", amendments: [moved] })
+  }
+
+  text = model.file_text(edit rng, world, draft) + motions.map(motion => motion.text()).join("")
+  for party in 0..3 {
+    expect model_report.findings(report(treaty.parse(text), :party(party)).text)
+      == expected_findings(world, draft, motions, party: party)
+  }
 }
 
 // Tagging is one more way to do some action, and no other article or `excludes` names it.

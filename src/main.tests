@@ -299,14 +299,16 @@ fn expect_refusal(run: CommandResult, opening: Str) {
   expect run.exit_code == 2 and run.stdout == "" and run.stderr.starts_with(opening)
 }
 
-fn expect_model_check(talks: Negotiation) {
-  run = run_command("check draft{talks.options()}")
+fn expect_model_check(talks: Negotiation, party: Size? = none) {
+  option = if party is some(value) { " --party {worlds.value_word(value)}" } else { "" }
+  run = run_command("check draft{talks.options()}{option}")
   if talks.refusal() is some(opening) { return expect_refusal(run, opening) }
 
-  expected = model_report.expected_findings(talks.world, talks.draft, talks.open, talks.adopted)
+  expected =
+    model_report.expected_findings(talks.world, talks.draft, talks.open, talks.adopted, party)
   expect model_report.findings(run.stdout) == expected
   circles = expected.count(line => line == "Error: circular")
-  has_clashes = not model.clashes_in(talks.world, talks.draft).is_empty()
+  has_clashes = expected.any(line => line.starts_with("Clash between"))
   expect run.stderr.lines().size == circles
   expect run.exit_code == if circles > 0 { 2 } else if has_clashes { 1 } else { 0 }
 }
@@ -337,6 +339,14 @@ test "both commands agree with the model, whatever is adopted and in whatever or
       expect_model_check(version)
       expect_model_explain(version, point)
     }
+  })
+}
+
+test "each party's report agrees with the model, whatever is adopted" (seed: u64) with scenarios {
+  var rng = random.new(seed)
+  talks = random_negotiation(edit rng, each(Kind.all), adoptions_in_ten: 2)
+  scenarios.run(main, autostart: false, files: [("draft", talks.text)], () => {
+    for party in 0..talks.world.sizes[0] { expect_model_check(talks, party) }
   })
 }
 

@@ -21,12 +21,26 @@ fn checked(world: World, draft: [Clause]) -> Checked {
   Checked { draft, clashes: model.clashes_in(world, draft) }
 }
 
+// Those that are the party's. If there's no party, that's all of them.
+fn own(points: [Point], party: Size?) -> List<Point> {
+  points.filter(point => party is none or party == point[0])
+}
+
+fn own_or_all(points: [Point], party: Size?) -> List<Point> {
+  if own(points, party).is_empty() { copy points } else { own(points, party) }
+}
+
+fn Checked.own_pairs(self, party: Size?) -> List<Pair> {
+  @clashes.keys().sorted().filter(pair => not own(@clashes[pair], party).is_empty())
+}
+
 // `draft` already has the changes that `adopted` make, and `open` has the other proposals.
 pub fn expected_findings(
   world: World,
   draft: [Clause],
   open: [Motion],
   adopted: [Motion] = [],
+  party: Size? = none,
 ) -> List<Text> {
   before = checked(world, draft)
   var trials = List<Text>(), tried = List<(Text, Checked)>()
@@ -42,20 +56,22 @@ pub fn expected_findings(
       trials.push("Error: circular")
     } else {
       after = checked(world, amended)
-      trials += effects(world, before, after)
+      trials += effects(world, before, after, party)
       tried.push((motion.name, after))
     }
   }
 
   var lines = adoptions(adopted)
-  for pair in before.clashes.keys().sorted() {
-    lines += describe_clash(world, before, pair, "Clash")
+  if party is some(value) { lines.insert(0, "For party {worlds.value_word(value)}") }
+  pairs = before.own_pairs(party)
+  for pair in pairs {
+    lines += describe_clash(world, before, pair, "Clash", party)
     if not open.is_empty() {
       lines.push("Removed by: {removers(world, before, pair, tried)}")
     }
   }
 
-  lines + trials + ["{total(before.clashes.size)} among {draft.size.with_noun("article")}."]
+  lines + trials + ["{total(pairs.size)} among {draft.size.with_noun("article")}."]
 }
 
 fn named(motions: [Motion]) -> Text { motions.map(motion => motion.name).join(", ") }
@@ -80,12 +96,12 @@ pub fn expected_settlement(
     )
     after = checked(world, model.amended(draft, package))
     for pair in before.clashes.keys().sorted() {
-      changes = effect(world, before, after, pair)
+      changes = effect(world, before, after, pair, none)
       if changes.is_empty() { lines.push("Leaves the clash between {pair.0} and {pair.1}") }
       lines += changes
     }
 
-    lines += new_clashes(world, before, after) + ["Would leave {total(after.clashes.size)}"]
+    lines += new_clashes(world, before, after, none) + ["Would leave {total(after.clashes.size)}"]
   }
 
   in_all = open.filter(motion => best.all(package => package.has(motion)))
@@ -116,50 +132,68 @@ fn causes_another(world: World, before: Checked, after: Checked) -> Bool {
   })
 }
 
-fn effects(world: World, before: Checked, after: Checked) -> List<Text> {
+fn effects(world: World, before: Checked, after: Checked, party: Size?) -> List<Text> {
   var lines = List<Text>()
-  for pair in before.clashes.keys().sorted() { lines += effect(world, before, after, pair) }
-  lines += new_clashes(world, before, after)
+  for pair in before.clashes.keys().sorted() { lines += effect(world, before, after, pair, party) }
+  lines += new_clashes(world, before, after, party)
   if lines.is_empty() { lines.push("Changes no clash") }
-  lines + ["Would leave {total(after.clashes.size)}"]
+  lines + ["Would leave {total(after.own_pairs(party).size)}"]
 }
 
-fn new_clashes(world: World, before: Checked, after: Checked) -> List<Text> {
+fn new_clashes(world: World, before: Checked, after: Checked, party: Size?) -> List<Text> {
   after.clashes.keys()
     .sorted()
     .filter(pair => not before.clashes.has(pair))
-    .flat_map(pair => describe_clash(world, after, pair, "Causes a new clash"))
+    .flat_map(pair => describe_clash(world, after, pair, "Causes a new clash", party))
 }
 
-fn effect(world: World, before: Checked, after: Checked, pair: Pair) -> List<Text> {
+fn effect(world: World, before: Checked, after: Checked, pair: Pair, party: Size?) -> List<Text> {
   clash = "the clash between {pair.0} and {pair.1}"
   points = before.clashes[pair]
-  left = after.clashes.get(pair) else return ["Removes {clash}"]
+  had = own(points, party)
+  left = after.clashes.get(pair) else return if had.is_empty() { [] } else { ["Removes {clash}"] }
+  has = own(left, party)
 
   var lines = List<Text>()
-  if can_obey(world, before, pair) != can_obey(world, after, pair) {
-    verb = if can_obey(world, after, pair) { "Softens" } else { "Hardens" }
-    lines.push("{verb} {clash}: {heading(world, after, pair)}")
+  match (can_obey(world, before, pair), can_obey(world, after, pair)) {
+    (true, false) => lines.push("Hardens {clash}: {heading(world, after, pair)}")
+    (false, true) if not has.is_empty() =>
+      lines.push("Softens {clash}: {heading(world, after, pair)}")
+    else => {}
   }
 
-  added = left.filter(point => not points.has(point))
+  if has.size < had.size and has.all(point => had.has(point)) {
+    lines.push("Narrows {clash}")
+    if has.is_empty() {
+      lines.push("Still in: 0 situations for this party, but some for others")
+    } else {
+      lines.append(["Still in: {extent(world, has)}", example(has)])
+    }
+  }
+
+  added = own_or_all(left.filter(point => not points.has(point)), party)
   if not added.is_empty() {
     lines.append(["Spreads {clash}", "Newly in: {extent(world, added)}", example(added)])
-  } else if left.size < points.size {
-    lines.append(["Narrows {clash}", "Still in: {extent(world, left)}", example(left)])
   }
 
   lines
 }
 
-fn describe_clash(world: World, state: Checked, pair: Pair, opening: Str) -> List<Text> {
+fn describe_clash(
+  world: World,
+  state: Checked,
+  pair: Pair,
+  opening: Str,
+  party: Size?,
+) -> List<Text> {
   var lines: List<Text> = ["{opening} between {pair.0} and {pair.1}: {heading(world, state, pair)}"]
   for clause in sides(state, pair) {
     title = if clause.title == "" { "" } else { " ({clause.title})" }
     lines.push("Article {clause.number}{title}: {clause.mode} {worlds.action_names[clause.action]}")
   }
 
-  lines + [example(state.clashes[pair]), "Extent: {extent(world, state.clashes[pair])}"]
+  points = own_or_all(state.clashes[pair], party)
+  lines + [example(points), "Extent: {extent(world, points)}"]
 }
 
 fn sides(state: Checked, pair: Pair) -> List<Clause> {
