@@ -1,6 +1,8 @@
 // Whom a report is for, and what it tells them.
-import ./clashes { Clash, Severity }
-import ./proposals { Comparison, Effect }
+import ./actions { Actions }
+import ./articles { Article }
+import ./clashes { Clash, Severity, are_the_clashes, is_clash, is_clash_between }
+import ./proposals { Comparison, Effect, is_reach }
 import ./regions { Dimension, Region, Situation }
 
 // A party is given by its position among the declared ones.
@@ -10,19 +12,40 @@ pub spec fn Audience.has(self, situation: Situation) -> Bool {
   if self is :party(party) { situation.values[Int(Dimension.party)] == party } else { true }
 }
 
+spec fn Audience.has_any(self, region: Region) -> Bool {
+  any situation: Situation { @has(situation) and region.has(situation) }
+}
+
 fn Audience.part_of(self, region: Region) -> Region {
+  claim every situation: Situation {
+    result.has(situation) == (@has(situation) and region.has(situation))
+  }
+
   match self {
     :everyone => region
     :party(party) => region.confined(Dimension.party, party)
   }
 }
 
+// It's only asked about regions that aren't empty, so there's no need to look for everyone.
 fn Audience.is_affected(self, situations: Region) -> Bool {
+  claim result == (self == :everyone or @has_any(situations))
+
   self == :everyone or not @part_of(situations).is_empty()
 }
 
 // The positions of the clashes that the audience has.
 pub fn Audience.listed(self, found: [Clash]) -> List<Size> {
+  claim every at in result { at < found.size }
+  claim every at, clash in found {
+    result.has(at) == (self == :everyone or @has_any(clash.situations))
+  }
+
+  // They keep their order, and none is listed twice.
+  claim every later in 0..result.size {
+    every earlier in 0..later { result[earlier] < result[later] }
+  }
+
   var positions = List<Size>()
   for at, clash in found {
     if @is_affected(clash.situations) { positions.push(at) }
@@ -33,10 +56,85 @@ pub fn Audience.listed(self, found: [Clash]) -> List<Size> {
 
 // The audience's part of a clash, or all of it if only others have it.
 pub fn Audience.shown(self, clash: Clash) -> Clash {
+  claim result.first == clash.first and result.second == clash.second
+  claim if clash.situations.has(clash.example) { result.situations.has(result.example) }
+  claim every situation: Situation {
+    result.situations.has(situation)
+      == (clash.situations.has(situation) and (@has(situation) or not @has_any(clash.situations)))
+  }
+
   if self == :everyone { return clash }
   situations = @part_of(clash.situations)
   example = situations.first() else return clash
   Clash { ..clash, situations, example }
+}
+
+// Two articles are listed just if they clash in one of the audience's situations.
+pub proof fn lists_just_its_own(
+  audience: Audience,
+  actions: Actions,
+  articles: [Article],
+  found: List<Clash>,
+  one: Text,
+  other: Text,
+) {
+  require are_the_clashes(actions, articles, found) and found.size <= Size.max_items()
+  claim if audience.listed(found) returns listed {
+    (any at in listed { found[at].is_between(one, other) }) == any situation: Situation {
+      audience.has(situation) and is_clash_between(actions, articles, one, other, situation)
+    }
+  }
+}
+
+// So the list is empty just if the audience has no clash.
+pub proof fn lists_any_of_its_own(
+  audience: Audience,
+  actions: Actions,
+  articles: [Article],
+  found: List<Clash>,
+) {
+  require are_the_clashes(actions, articles, found) and found.size <= Size.max_items()
+  claim if audience.listed(found) returns listed {
+    (listed.size > 0) == any a: Int {
+      any b: Int {
+        any situation: Situation {
+          audience.has(situation) and is_clash(actions, articles, a, b, situation)
+        }
+      }
+    }
+  }
+
+  if audience.listed(found) returns listed and listed.size > 0 {
+    clash = found[listed[0]]
+    prove listed.has(listed[0]) and audience.has_any(clash.situations)
+    prove any situation: Situation {
+      audience.has(situation)
+        and is_clash_between(actions, articles, clash.first.number, clash.second.number, situation)
+    }
+  }
+}
+
+// A listed clash is shown with just the audience's situations in which its articles clash, and its
+// example is one of those.
+pub proof fn shows_just_its_own(
+  audience: Audience,
+  actions: Actions,
+  articles: [Article],
+  found: List<Clash>,
+  at: Size,
+) {
+  require are_the_clashes(actions, articles, found) and found.size <= Size.max_items()
+  claim if audience.listed(found) returns listed
+      and listed.has(at)
+      and audience.shown(found[at]) returns clash {
+    clash.situations.has(clash.example) and every situation: Situation {
+      clash.situations.has(situation)
+        == (audience.has(situation)
+          and is_clash_between(
+            actions, articles, clash.first.number, clash.second.number, situation,
+          ))
+    }
+  }
 }
 
 // What a report says that a proposal does to one clash.

@@ -1,6 +1,6 @@
 // The report that `duties check` prints.
 import ./articles { CircularPrecedence, have_own_numbers, rank }
-import ./audience { Audience, Remarks }
+import ./audience { Audience, Remarks, lists_any_of_its_own }
 import ./clashes { Clash, are_the_clashes, is_clash }
 import ./outcomes { comparison_is_true, is_true }
 import ./packages
@@ -46,6 +46,7 @@ pub fn report(treaty: Treaty, audience: Audience = :everyone) -> Report {
   }
 
   listed = audience.listed(found)
+  proof lists_any_of_its_own(audience, treaty.actions, rank(treaty.draft).articles, found)
   var text = phrases.addressee(treaty, audience) + phrases.adoptions(treaty)
   for at in listed {
     text += "Clash {describe_clash(treaty, audience.shown(found[at]), "  ")}"

@@ -130,6 +130,10 @@ pub fn Region.union(self, other: Region) -> Region {
 
 // The part of the region that has this value of the dimension.
 pub fn Region.confined(self, dimension: Dimension, value: Size) -> Region {
+  claim every situation: Situation {
+    result.has(situation) == (@has(situation) and situation.values[Int(dimension)] == value)
+  }
+
   Region { tree: confined(@tree, 0, Int(dimension), value) }
 }
 
@@ -369,11 +373,22 @@ fn graft(take branches: List<Branch>, extra: Branch, level: Int) -> List<Branch>
 }
 
 fn confined(tree: Tree, level: Int, axis: Int, value: Size) -> Tree {
+  proved require 0 <= axis < dimension_count
+  claim every situation: Situation {
+    holds(result, level, situation)
+      == (holds(tree, level, situation) and situation.values[axis] == value)
+  }
+
   if tree is :nothing { return :nothing }
   :split(branches) = tree else panic("every path tests every dimension")
 
   var kept = List<Branch>()
-  for branch in branches {
+  for at, branch in branches {
+    invariant every situation: Situation {
+      any_holds(kept, level, situation)
+        == (any_holds(branches[..at], level, situation) and situation.values[axis] == value)
+    }
+
     if axis_at(level) != axis {
       kept.push(Branch {
         values: branch.values,
