@@ -27,7 +27,7 @@ fn Audience.part_of(self, region: Region) -> Region {
   }
 }
 
-// It's only asked about regions that aren't empty, so there's no need to look for everyone.
+// For everyone it doesn't look, since a clash always has a situation.
 fn Audience.is_affected(self, situations: Region) -> Bool {
   claim result == (self == :everyone or @has_any(situations))
 
@@ -149,9 +149,82 @@ pub fn Remarks.is_empty(self) -> Bool {
   not @is_removed and @new_severity is none and @still_in is none and @newly_in is none
 }
 
+// A new heading is only left unmentioned if it's softer, and the audience wouldn't have the clash.
+spec fn is_true_severity(
+  told: Severity?,
+  audience: Audience,
+  actual: Severity?,
+  after: Region,
+) -> Bool {
+  told
+    == if actual == :soft and audience != :everyone and not audience.has_any(after) {
+      none
+    } else {
+      actual
+    }
+}
+
+// Whether the audience has a situation in one region that isn't in the other.
+spec fn Audience.has_more_in(self, one: Region, than: Region) -> Bool {
+  any situation: Situation {
+    @has(situation) and one.has(situation) and not than.has(situation)
+  }
+}
+
+// A clash narrows just if the audience loses a situation and gains none. It's told all that's left.
+spec fn is_true_narrowing(
+  still_in: Region?,
+  audience: Audience,
+  before: Region,
+  after: Region,
+) -> Bool {
+  (still_in is not none)
+      == (audience.has_more_in(before, than: after)
+        and not audience.has_more_in(after, than: before))
+    and every situation: Situation {
+      if still_in is some(left) {
+        left.has(situation) == (audience.has(situation) and after.has(situation))
+      }
+    }
+}
+
+// No spread is hidden. The audience is told its own new situations, or else those of the others.
+spec fn is_true_spread(
+  newly_in: Region?,
+  audience: Audience,
+  before: Region,
+  after: Region,
+) -> Bool {
+  (newly_in is not none) == Audience.everyone.has_more_in(after, than: before)
+    and every situation: Situation {
+      if newly_in is some(added) {
+        added.has(situation)
+          == (after.has(situation)
+            and not before.has(situation)
+            and (audience.has(situation) or not audience.has_more_in(after, than: before)))
+      }
+    }
+}
+
 // A party hears of what gets better for itself, and of what gets worse for anyone. A clash is only
 // called removed if it's gone for everyone.
 pub fn Audience.remarks(self, before: Region, effect: Effect) -> Remarks {
+  claim result.is_removed == (effect is :removed and (self == :everyone or @has_any(before)))
+  claim if effect is :removed {
+    result.new_severity is none and result.still_in is none and result.newly_in is none
+  }
+
+  // Whoever reads it, no hardening is hidden.
+  claim if effect is :remains(some(:hard), _) { result.new_severity == :hard }
+
+  claim every after: Region {
+    if effect is :remains(new_severity, reach) and is_reach(reach, before, after) {
+      is_true_severity(result.new_severity, self, new_severity, after)
+        and is_true_narrowing(result.still_in, self, before, after)
+        and is_true_spread(result.newly_in, self, before, after)
+    }
+  }
+
   :remains(new_severity, reach) = effect else return Remarks { is_removed: @is_affected(before) }
   after = reach.situations(before)
   var remarks = Remarks {}
