@@ -107,10 +107,6 @@ pub proof fn lists_any_of_its_own(
   if audience.listed(found) returns listed and listed.size > 0 {
     clash = found[listed[0]]
     prove listed.has(listed[0]) and audience.has_any(clash.situations)
-    prove any situation: Situation {
-      audience.has(situation)
-        and is_clash_between(actions, articles, clash.first.number, clash.second.number, situation)
-    }
   }
 }
 
