@@ -41,7 +41,22 @@ left = bits({})
 for condition in exceptions:
     left &= ~bits(condition)
 
-counts = [bin(left & bits(condition)).count("1") for condition in opponents]
+
+def counts_within(limit):
+    area = left & bits(limit)
+    return [bin(area & bits(condition)).count("1") for condition in opponents]
+
+
+counts = counts_within({})
+party_counts = [count for count in counts_within({"party": [7]}) if count > 0]
+assert 0 < len(party_counts) < len(counts)
+
+
+def report(*options):
+    command = [os.environ["PROGRAM"], "check", "large.treaty", *options]
+    run = subprocess.run(command, capture_output=True, text=True, timeout=60)
+    assert run.returncode == 1, run.stderr
+    return run.stdout
 
 
 def check(general_rule, exception_rule, opposing_rule):
@@ -56,13 +71,18 @@ def check(general_rule, exception_rule, opposing_rule):
     with open("large.treaty", "w") as file:
         file.write("\n".join(lines))
 
-    run = subprocess.run(
-        [os.environ["PROGRAM"], "check", "large.treaty"], capture_output=True, text=True, timeout=60
-    )
-    assert run.returncode == 1, run.stderr
-    assert [int(count) for count in re.findall(r"Extent: (\d+)", run.stdout)] == counts
-    assert re.findall(r"Removed by: (.*)", run.stdout) == ["repeal, trim"] + ["repeal"] * 19
+    whole = report()
+    assert [int(count) for count in re.findall(r"Extent: (\d+)", whole)] == counts
+    assert re.findall(r"Removed by: (.*)", whole) == ["repeal, trim"] + ["repeal"] * 19
+
+
+def check_party():
+    """It reads the treaty that the last check wrote."""
+    own = report("--party", "v7")
+    assert [int(count) for count in re.findall(r"Extent: (\d+)", own)] == party_counts
+    assert re.findall(r"Example: party (\w+)", own) == ["v7"] * len(party_counts)
 
 
 check("must land", "", "must not keep")  # The duty is displaced.
+check_party()
 check("must not keep", "may land", "must land")  # The ban gives way over landing.
