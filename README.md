@@ -45,6 +45,21 @@ To see which articles are in force, give way, or are displaced or overridden in 
 The exit code is 0 for no clash, 1 for a clash, and 2 for an error. Circular precedence is an error.
 For `check`, that's so even if only an open proposal would bring it about.
 
+## One party's clashes
+
+    tmp/main check examples/northern-banks.treaty --party Sudmark
+
+lists just the clashes that Sudmark has, with its own earliest example and its own extent. "Still
+in", "Would leave", the last line's count of clashes and the exit code are about Sudmark too. The
+name has to be one declared party, and not a group. It works with `--adopt`.
+
+Every open proposal is still tried. One that only removes, narrows or softens other parties' clashes
+gets "Changes no clash". Two things stay about the whole treaty:
+- A clash is only *removed* if it's gone for every party. If it's left to others, it *narrows* to
+  "0 situations for this party".
+- A clash that a proposal causes, spreads or hardens is shown even if only other parties would have
+  it. "Would leave" doesn't count it then.
+
 ## Settling a draft
 
     tmp/main settle examples/northern-banks.treaty
@@ -188,7 +203,7 @@ words. Between those two points, these hold for every treaty and situation.
 - `explain` works out each article's status by the same rules, with just the articles that displace
   it, win against it or clash with it. Its clashes are those that `check` finds in that situation.
 
-**Proposals**
+**Proposals** (for what `--party` changes, see the next list)
 - A proposal replaces, adds and deletes the articles that it names, and leaves the others alone.
 - A clash is called removed just when its two articles no longer clash anywhere. One that's called
   new didn't exist before, and each situation in which two articles newly clash is under "Causes a
@@ -203,6 +218,16 @@ words. Between those two points, these hold for every treaty and situation.
 - No adoption succeeds if it leaves open a proposal that an adopted one needs. What a proposal is
   found to need is all that it needs, directly or through others, and no more. `check` tries no
   set of proposals without all the open ones that they need, and a set makes just their changes.
+
+**With `--party`**
+- Two articles are listed just if they clash in one of the party's situations, and only once. The
+  clash is shown with just those situations, and its example is one of them.
+- A clash is called removed just when the party had it, and it's gone for every party.
+- A clash "Narrows" just when the party loses some of its situations and gains none, and "Still in"
+  has just those that the party keeps. It's said to soften just when it does, and the party would
+  have it.
+- No clash that spreads or hardens goes unmentioned, whoever has it. "Spreads" and a new clash have
+  the party's new situations, or if it has none, those of the others.
 
 **Packages**
 - Given one topic's articles and proposals, the search lists only best packages, and each of those
@@ -223,17 +248,18 @@ The rest is only tested:
 - that `settle` shows only the best packages of the whole draft, and counts every one. That takes in
   leaving out rejected proposals and the rivals of adopted ones, the split into topics, the order of
   the packages, and "In every best package"
-- reading the command line, and choosing the exit code
+- reading the command line, finding the party that it names, and choosing the exit code
 - the text, and what's worked out for it: the order of its lines, the counts, "within", "Because",
   "Removed by" with its warning, and that an example is the earliest
 
 All three commands are compared with a plain model that visits every situation, and tries every way
 to act and every set of proposals. The treaties for that are random, and so are their actions,
-groups, proposals and needs, and which proposals are adopted or rejected.
+groups, proposals and needs, and which proposals are adopted or rejected. `check` is also compared
+for each party in turn.
 
 There are no limits on size. These times are for `check`, on random treaties with 86 million
 situations. Each proposal costs about as much as the draft itself. A condition names a quarter of a
-dimension's values, except in the row that says otherwise.
+dimension's values, except in the row that says otherwise. `--party` takes about as long.
 
 | Treaty | Time | Memory |
 |-|-|-|
