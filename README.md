@@ -223,9 +223,9 @@ words. Between those two points, these hold for every treaty and situation.
 - Two articles are listed just if they clash in one of the party's situations, and only once. The
   clash is shown with just those situations, and its example is one of them.
 - A clash is called removed just when the party had it, and it's gone for every party.
-- A clash "Narrows" just when the party loses some of its situations and gains none, and "Still in"
-  has just those that the party keeps. It's said to soften just when it does, and the party would
-  have it.
+- A clash that isn't gone "Narrows" just when the party loses some of its situations and gains none,
+  and "Still in" has just those that the party keeps. It's said to soften just when it does, and the
+  party would have it.
 - No clash that spreads or hardens goes unmentioned, whoever has it. "Spreads" and a new clash have
   the party's new situations, or if it has none, those of the others.
 
