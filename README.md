@@ -175,8 +175,9 @@ only give way to that rule in an override. That exception then counts as a winne
 with `exception to 8` leaves 8's `must not keep` in force. NOTES.md has the finer points.
 
 ## What's proved, and what's tested
-The proofs start from the treaty as it was read, and stop at the findings, before those are put into
-words. Between those two points, these hold for every treaty and situation.
+The rules below are proved for every treaty and situation. They're about the steps that work out an
+answer. Reading the file, joining those steps into a report, and printing it are only tested. The
+proofs are about runs that finish, so they don't rule out a crash or a very long wait.
 
 **Actions and rules**
 - One action involves another just when the declared implications leave no way to do the first
@@ -185,17 +186,18 @@ words. Between those two points, these hold for every treaty and situation.
 - A clash is headed "a party can't obey both" just when no way to act obeys both.
 
 **Precedence**
-- Ranking a draft keeps each of its articles, once and unchanged. No two have the same number.
+- Sorting the articles by precedence loses, repeats and changes none. No two have the same number.
 - An exception displaces an article just where the exception is in force, which is within its scope,
   unless the article only gives way to it. Then it displaces it nowhere.
 - An article that no other overrides or makes an exception to is in force throughout its scope.
 - A ban or a duty that loses a conflict, to an override or an exception, gives way in just the two
-  cases above. Every other loss takes the loser out of force.
+  cases under "Writing a treaty". Every other loss takes the loser out of force.
 
 **Clashes**
-- `check` finds two articles just where both are in force, their rules conflict, neither wins, and
-  neither gives way over the other's action. It has each such pair once, with their own numbers,
-  titles and rules, all of their situations, and an example that's one of those.
+- `check` finds a clash just where two articles are in force, their rules conflict, neither wins,
+  and neither gives way over the other's action.
+- Each clash is found once, with its articles' own numbers, titles and rules, all of its situations,
+  and an example that's one of those.
 - An article that gives way to a winner never clashes there with a duty or a permission to do the
   winner's action or a synonym of it. Its clashes about any other action stay.
 - A clash is within both articles' scopes, and neither overrides the other or is an exception to it.
@@ -210,14 +212,15 @@ words. Between those two points, these hold for every treaty and situation.
   new clash" or "Spreads".
 - "Narrows" has just the situations that are left, which are fewer, and "Spreads" just the new ones.
 - A clash is called hardened or softened just when its heading changes, and is only left unmentioned
-  if it keeps its heading and its situations. A proposal only goes without a warning if it causes,
-  spreads and hardens no clash.
-- Adopting a proposal is refused only if it's unknown, or changes the same article as an adopted
-  one, or needs one that's left open. Two such rivals are never both adopted. Adopting the same
-  proposals in another order gives the same articles and the same clashes.
-- No adoption succeeds if it leaves open a proposal that an adopted one needs. What a proposal is
-  found to need is all that it needs, directly or through others, and no more. `check` tries no
-  set of proposals without all the open ones that they need, and a set makes just their changes.
+  if it keeps its heading and its situations.
+- A proposal is only found to need no warning if it causes, spreads and hardens no clash.
+- Two proposals that change the same article are never both adopted, and none is adopted without all
+  that it needs. Only those two things, or an unknown name, stop an adoption. A circle that it makes
+  is still an error afterward.
+- Adopting the same proposals in another order gives the same articles and the same clashes.
+- `check` tries a proposal with all the open ones that it needs. It's proved that just those are
+  found, directly or through others, and that combining them makes just their changes. That `check`
+  then tries the combination, and not the proposal alone, is only tested.
 
 **With `--party`**
 - Two articles are listed just if they clash in one of the party's situations, and only once. The
@@ -230,14 +233,13 @@ words. Between those two points, these hold for every treaty and situation.
   the party's new situations, or if it has none, those of the others.
 
 **Packages**
-- Given one topic's articles and proposals, the search lists only best packages, and each of those
-  once. Splitting the talks into topics, and putting their answers together, are only tested.
+- `settle` shows only best packages, and counts every one. That's proved within one topic, where the
+  search finds each best package once, and no others. For the whole draft, it's only tested.
 - What's said of a shown package's clashes is true, as for a proposal, of the draft that `--adopt`
   makes of it. That it can be adopted, with all that it needs, is checked on every run.
 
 That the order of precedence has no circle is checked on every run, before any clash is looked for.
-It's proved that a draft with a circle can't pass that check. The proofs are about runs that finish,
-so they don't rule out a crash.
+It's proved that a draft with a circle can't pass that check.
 
 The rest is only tested:
 - reading the file into actions, scopes, links and needs, and refusing each line that can't be
@@ -245,12 +247,13 @@ The rest is only tested:
 - that a draft with no circle is accepted, and that the circle that's named is a real one
 - that three or more articles never trap a party unless two of them clash. That's only tested on
   drafts with no overrides or exceptions
-- that `settle` shows only the best packages of the whole draft, and counts every one. That takes in
-  leaving out rejected proposals and the rivals of adopted ones, the split into topics, the order of
-  the packages, and "In every best package"
+- the rest of `settle`: leaving out rejected proposals and the rivals of adopted ones, splitting the
+  others into topics, joining their answers, the order of the packages, and "In every best package"
 - reading the command line, finding the party that it names, and choosing the exit code
-- the text, and what's worked out for it: the order of its lines, the counts, "within", "Because",
-  "Removed by" with its warning, and that an example is the earliest
+- that a report prints every finding, under the right clash or proposal, and for the party that was
+  asked for
+- the details of the text: the order of its lines, the counts, "within", "Because", "Removed by",
+  and that an example is the earliest
 
 All three commands are compared with a plain model that visits every situation, and tries every way
 to act and every set of proposals. The treaties for that are random, and so are their actions,
