@@ -63,3 +63,66 @@ Earlier tickets chose these two. I list them because each can still hide a clash
 - Three or four articles with overrides, looking for a trap that no clash shows. I found none.
 - Size: 13,000 species, 5,000 zones, 2,000 exceptions to one article, 150 rivals, and chains of 1,000
   actions and 200 needs each took 3 s or less. A chain of 2,000 overrides took 11 s.
+
+## 2027-01-07, second review, of d10aa82
+One more bug, also about speed. I found no wrong answer and no crash. The code hasn't changed since
+the review above, so its bug is still open too.
+
+### Bug: many closed areas, each with its own species, take minutes in every command
+**Input.** A general duty to land, and 2,000 closed areas that each protect three of 40 species. All
+but 20 of the closures override the duty, and each of those 20 has a proposal that has it do so. It's
+a large treaty, but it has only 80,000 situations and 20 clashes, and no two closures overlap.
+
+    python3 - > closures.treaty <<'END'
+    import random
+    random.seed(1)
+    fish = [f"s{i}" for i in range(40)]
+    print("party: Norland\nseason: spring\ngear: trawl\nspecies:", ", ".join(fish))
+    print("zone:", ", ".join(f"z{i}" for i in range(2000)))
+    print("action: keep, land\naction land implies keep\narticle 1\n must land")
+    for i in range(2000):
+        ban = f" must not keep\n when zone z{i} and species {', '.join(random.sample(fish, 3))}\n"
+        proposal = f"proposal p{i}\n amend 2.{i}\n{ban}" if i < 20 else ""
+        print(f"article 2.{i}\n{ban}{proposal} overrides 1")
+    END
+    sed 's/zone/@/; s/species/zone/; s/@/species/' closures.treaty > swapped.treaty
+    tmp/main check closures.treaty
+    tmp/main settle closures.treaty
+
+**Right answer.** The 20 clashes, and one best package, in seconds. `swapped.treaty` is the same
+treaty with the words `zone` and `species` exchanged, and there `check` takes 4 s and `settle` 8 s.
+README.md says that there are no limits on size, and gives 14 s for 5,000 articles with 86 million
+situations. It doesn't warn that zones cost more than species. The proposals don't interlock.
+
+**What it did.** `check` took 186 s and `settle` 433 s, and printed nothing until then. The answers
+were right. With 500 areas `check` takes 4 s, and with 1,000 it takes 18 s.
+
+It doesn't need proposals, or many articles. With no proposals and 2,000 areas, `check` takes 8 to
+10 s, whether they're overrides, exceptions, or one article's `or when` or `unless` lines. With 5,000
+exceptions it took 127 s. With 5,000 `or when` lines, in a treaty of two articles, even `explain`
+took 129 s for its one situation.
+
+### For the owner to decide
+**An amendment that only says `exception to` silently drops two rules.** Take 4 `must land`, and 8
+`must not keep` for sharks. A drafter who wants to add one line to 8 writes:
+
+    proposal p
+      amend 8
+        exception to 4
+
+As README.md says, `amend` replaces all the lines. So 8 loses its ban and its scope, and now lifts the
+duty to land for every species. `check` only says "Removes the clash between 4 and 8", and `settle`
+recommends it, with exit code 0. The same slip with `overrides 4` is refused, as 8 then has no rule.
+Should an `amend` that takes away an article's rule be refused, or pointed out?
+
+### What I tried
+- "Because", which the first review left out: 24,000 printed clashes, from 10,000 random treaties with
+  synonyms and exclusions. Every step was declared, and every chain was a shortest one.
+- Circles in the same drafts. Each of 1,531 was refused and named by real links, and no other draft was.
+- 10,000 damaged copies, with lines cut short, joined, repeated or dropped, and words put in, through
+  all three commands. None crashed. A stray comma was always blamed on its own line, with CRLF too.
+- `settle` against `check --adopt` of every package, on 545 sparser and larger drafts than before, of
+  14 to 24 articles and 8 to 10 proposals. The packages, their order, their count, "In every best
+  package" and the exit code all agreed.
+- By hand: slips in proposals and conditions, a link to an article that a needed proposal deletes, a
+  draft with no articles, titles in other scripts, and misplaced, partial or missing options.
