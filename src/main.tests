@@ -1950,3 +1950,33 @@ test "a clash that moves from one party to another is shown to both" with scenar
     expect report.split_text("\n\n").has("Proposal swap-fleets\n{expected}")
   })
 }
+
+const shark_fishery = """
+  party: Norland
+  species: cod, shark
+  zone: bank
+  season: spring
+  gear: trawl, line
+  action: keep, land
+  action land implies keep
+  article 4
+    must land
+  article 8
+    must not keep
+    when species shark
+  """
+
+// The proposal is refused by every command, whether or not it's adopted.
+fn expect_proposal_refused(proposal: Str, message: Str) {
+  command = each("check draft", "settle draft", explain_shark) + each("", " --adopt p")
+  expect_run(command, proposal, refused(message), shark_fishery)
+}
+
+test "an `article` that's indented inside a proposal is refused" with scenarios {
+  (changes, line) = each(("  amend 4\n    must land\n    unless gear line\n", 17), ("", 14))
+  expect_proposal_refused(
+    "proposal p\n{changes}  article 9\n    exception to 8",
+    "draft:{line}: this `article` is indented inside a proposal, but would change the draft itself: "
+      + "write `add` to propose it, or else indent it no further than `proposal`",
+  )
+}
