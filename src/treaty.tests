@@ -357,3 +357,55 @@ test "an article's lines may come in any order, but for a `when` after an `unles
 
   expect outcome([top] + body) == expected
 }
+
+// Each line of the file with up to three spaces and tabs before it, and how many that is.
+fn indented(edit rng: random.Rng, file: [Text]) -> List<(Size, Text)> {
+  file.map(line => {
+    margin = ["", "", " ", "\t", "  ", " \t", "\t\t "][rng.below(7)]
+    (margin.size, margin + line)
+  })
+}
+
+test "indentation only matters where an `article` ends a proposal, and is deeper than it" (
+  seed: u64,
+) {
+  var rng = random.new(seed)
+  world = worlds.Kind.drawn.world(edit rng)
+  draft = model.random_draft(edit rng, world)
+  var passages = draft.map(clause => clause.text("article"))
+  for name in ["p", "q"] {
+    passages.push(model.random_motion(edit rng, world, name, draft).text())
+  }
+
+  rng.shuffle(edit passages)
+  plain = (world.declarations() + passages.join("")).lines().map(line => copy line)
+  file = indented(edit rng, plain)
+
+  headings = List
+    .filled_by(plain.size, at => at)
+    .filter(at => plain[at].cut(' ').0 is "article" | "proposal")
+  slips = headings.filter(at => {
+    plain[at].starts_with("article")
+      and headings.last_where(earlier => earlier < at) is some(above)
+      and plain[above].starts_with("proposal")
+      and file[at].0 > file[above].0
+  })
+
+  found = outcome(file.map(line => line.1))
+  if slips.first() is some(slip) {
+    expect found.starts_with("{slip + 1}: this `article` is indented")
+  } else {
+    expect found == outcome(plain)
+  }
+}
+
+test "an indented `article` is reported in its turn, and not what it makes look wrong" {
+  for (text, expected) in [
+    ("proposal p\n article 1\nmay keep", "4: this `article` is indented"),
+    ("proposal p\n article 2\nmay keep\ndelete 1", "4: this `article` is indented"),
+    ("proposal p\n article 2\nmay fly", "4: this `article` is indented"),
+    ("proposal p\nadd 3\nmay fly\n article 2\nmay keep", "5: unknown action"),
+  ] {
+    expect refusal("article 1\nmay land\n{text}").starts_with(expected)
+  }
+}
