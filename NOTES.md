@@ -41,7 +41,8 @@
 - Only one mistake is reported. Hidden characters are looked for first, and then the first line that can't be understood. Article numbers and proposals are only matched up after that, so a mistyped heading is blamed, and not a line that relies on it.
 - Clashes are listed by article number, with fewer digits first, so 3 comes before 02 and 10. The example is the earliest by declared party, then species, zone, season and gear.
 - An extent's "within" is a bound: every situation of the clash meets it, but not every one that meets it need clash.
-- An `article` heading ends a proposal. A proposal's `overrides` and `exception to` may name the draft's articles, its own, and those added by a proposal that it needs, directly or through others. They can't name one that it deletes. It can only amend or delete the draft's articles.
+- An `article` that's indented inside a proposal counts as a line that can't be understood. Only ordinary spaces and tabs count as indentation, up to the first other character, so a no-break space doesn't.
+- A proposal's `overrides` and `exception to` may name the draft's articles, its own, and those added by a proposal that it needs, directly or through others. They can't name one that it deletes. It can only amend or delete the draft's articles.
 - An amended article keeps its title unless it's given one, and other articles' overrides of it and exceptions to it stay. A link to a deleted article lapses without mention.
 - Two proposals that change the same article can't both be adopted. Once one is, the other isn't tried, and the earliest adopted of its rivals is named.
 - A proposal that needs one with an adopted rival isn't tried either, though it still gets its "Together with" line. Neither of them is in any package, and nor is one that needs a rejected proposal.

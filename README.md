@@ -102,9 +102,9 @@ topic can double the time, and thirty may never finish. `--adopt` and `--reject`
 | 2,000 random articles with 97,000 clashes, and 10 narrow proposals | 13 s | 190 MB |
 
 ## Writing a treaty
-A file begins with its declarations. A name is one word, and indentation is only for the reader.
-`#` starts a comment at the start of a line, or after a space or a tab. If a line's first `#` comes
-directly after anything else, as in the name `area#1` or in a title, that's an error.
+A file begins with its declarations. A name is one word. `#` starts a comment at the start of a line,
+or after a space or a tab. If a line's first `#` comes directly after anything else, as in the name
+`area#1` or in a title, that's an error.
 
     party: Norland, Estria
     species: cod, haddock, herring
@@ -154,6 +154,11 @@ five can have groups.
 | `amend 7` | Replaces all of the article's lines, so repeat those that should stay. |
 | `add 8` | Adds an article. |
 | `delete 7` | Removes one. |
+
+An `article` heading ends a proposal, and is part of the draft itself. It's refused if it's indented
+further than that proposal's heading, since `add` was probably meant. Each leading space or tab
+counts as one. So indent a proposal's changes: without that, this slip isn't caught. Indentation
+means nothing anywhere else.
 
 Two rules conflict if one requires or permits an action that involves what the other bans, or if
 their actions exclude each other and at least one is required. They *clash* where both articles are

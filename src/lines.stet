@@ -4,7 +4,14 @@ import scan
 pub data Mistake { line: Int, message: Text }
 
 // A line with a stray `#` is only refused as it's read, so that an earlier mistake comes first.
-pub type Line { pub readonly number: Int, scanner: scan.Scanner, has_stray_hash: Bool }
+pub type Line {
+  pub readonly number: Int,
+  pub readonly indent: Size,  // how many spaces and tabs it begins with
+  scanner: scan.Scanner,
+  has_stray_hash: Bool,
+}
+
+const blanks = ascii_set(" \t")
 
 // Leaves out comments and blank lines.
 pub fn split(text: Str) -> List<Line> {
@@ -17,7 +24,8 @@ pub fn split(text: Str) -> List<Line> {
 
     (before, comment) = whole.cut('#')
     has_stray_hash = comment is not none and before.bytes.last() is not none | some(' ' | '\t')
-    var line = Line { number: index + 1, scanner: scan.new(before), has_stray_hash }
+    indent = before.skip(0, blanks)
+    var line = Line { number: index + 1, indent, scanner: scan.new(before), has_stray_hash }
     line.skip_spaces()
     if has_stray_hash or not line.scanner.is_at_end() { lines.push(line) }
   }

@@ -162,8 +162,9 @@ pub fn Treaty.value(self, dimension: Dimension, name: Str) -> Size {
 // The words that begin a heading.
 type Kind = article | proposal | amend | add | delete
 
-// A heading, and the lines up to the next one.
-data Passage { kind: Kind, heading: Line, body: List<Line> = [] }
+// A heading, and the lines up to the next one. `proposal_indent` is that of the proposal that it
+// comes in or ends, if there is one.
+data Passage { kind: Kind, heading: Line, proposal_indent: Size?, body: List<Line> = [] }
 
 // What a passage says.
 data Section {
@@ -188,10 +189,12 @@ pub fn parse(text: Str) -> Treaty {
     result.adopted.is_empty() and identical(result.as_written, result.draft)
   }
 
-  var declarations = List<Line>(), passages = List<Passage>()
+  var declarations = List<Line>(), passages = List<Passage>(), proposal_indent: Size? = none
   for line in lines.split(text) {
     if Kind.from_name(line.peek()) is some(kind) {
-      passages.push(Passage { kind, heading: line })
+      passages.push(Passage { kind, heading: line, proposal_indent })
+      if kind == :proposal { proposal_indent = line.indent }
+      if kind == :article { proposal_indent = none }
     } else if edit passages.last() is some(passage) {
       passage.body.push(line)
     } else {
@@ -232,6 +235,13 @@ fn read_section(vocabulary: Vocabulary, take passage: Passage) -> Section {
 
   kind = passage.kind
   edit heading = passage.heading
+  if kind == :article and passage.proposal_indent is some(indent) and heading.indent > indent {
+    fail heading.mistake(
+      "this `article` is indented inside a proposal, but would change the draft itself: "
+        + "write `add` to propose it, or else indent it no further than `proposal`"
+    )
+  }
+
   heading.skip(kind.name)
   name = heading.word(if kind == :proposal { "the proposal's name" } else { "an article number" })
   if kind == :delete { heading.finish() }
