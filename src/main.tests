@@ -1980,3 +1980,52 @@ test "an `article` that's indented inside a proposal is refused" with scenarios 
       + "write `add` to propose it, or else indent it no further than `proposal`",
   )
 }
+
+test "an amendment that drops its article's rule is refused" with scenarios {
+  expect_proposal_refused(
+    "proposal p\n  amend 8\n    {each("exception to 4", "overrides 4")}",
+    "draft:14: an amendment replaces all of article 8's lines, "
+      + "so repeat its `must`, `may` or `must not` line",
+  )
+}
+
+// Article 5 is indented, but no further than the proposal that it ends.
+test "a bare exception may be amended, or added in place of a deleted rule" with scenarios {
+  proposals = """
+      proposal p
+        amend 5
+          exception to 4
+          when species shark
+      article 5
+        exception to 4
+        when gear line
+    proposal q
+      delete 8
+      add 9
+        exception to 4
+        when species shark
+    """
+
+  stdout = """
+    Clash between 4 and 8: a party can't obey both
+      Article 4: must land
+      Article 8: must not keep
+      Because: land implies keep
+      Example: party Norland, species shark, zone bank, season spring, gear trawl
+      Extent: 1 situation, within species shark and gear trawl
+      Removed by: p, q
+
+    Proposal p
+      Removes the clash between 4 and 8
+      Would leave 0 unresolved clashes
+
+    Proposal q
+      Removes the clash between 4 and 8
+      Would leave 0 unresolved clashes
+
+    1 unresolved clash among 3 articles.
+
+    """
+
+  expect_run("check draft", proposals, CommandResult { exit_code: 1, stdout }, shark_fishery)
+}
