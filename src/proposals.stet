@@ -19,6 +19,15 @@ pub spec fn Proposal.is_rival_of(self, other: Proposal) -> Bool {
   any number: Text { @changes(number) and other.changes(number) }
 }
 
+// Whether each article that has a rule in the draft has one in this proposal's wording of it too.
+pub spec fn Proposal.keeps_rules_of(self, draft: [Article]) -> Bool {
+  every wording in @wordings {
+    every article in draft {
+      if article.number == wording.number and article.rule is not none { wording.rule is not none }
+    }
+  }
+}
+
 // What the proposal leaves under a number, given what the draft had there.
 pub spec fn Proposal.outcome(self, number: Text, before: Article?) -> Article? {
   kept: Article? = if @deletions.has(number) { none } else { before }

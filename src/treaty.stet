@@ -26,6 +26,10 @@ pub type Treaty {
   claim use_actions(@draft, @actions.count)
   claim every proposal in @proposals { use_actions(proposal.wordings, @actions.count) }
 
+  // No amendment leaves an article without a rule if it had one, whether it's open or adopted.
+  claim every proposal in @proposals { proposal.keeps_rules_of(@as_written) }
+  claim every proposal in @adopted { proposal.keeps_rules_of(@as_written) }
+
   // Rivals are never both adopted.
   claim every at, proposal in @adopted {
     every earlier in 0..at { not proposal.is_rival_of(@adopted[earlier]) }
@@ -45,6 +49,15 @@ pub type Treaty {
     (any proposal in @adopted { proposal.changes(number) })
       or identical(numbered(@draft, number), numbered(@as_written, number))
   }
+
+// Whatever is adopted, a rule can only leave the draft with its article, by a `delete`.
+pub proof fn no_rule_is_lost(treaty: Treaty, number: Text) {
+  claim if numbered(treaty.as_written, number) is some(written)
+      and written.rule is not none
+      and numbered(treaty.draft, number) is some(amended) {
+    amended.rule is not none
+  }
+}
 
 // The command line asks for something that this treaty doesn't allow.
 pub data BadRequest { message: Text }

@@ -409,3 +409,16 @@ test "an indented `article` is reported in its turn, and not what it makes look 
     expect refusal("article 1\nmay land\n{text}").starts_with(expected)
   }
 }
+
+test "an amendment is refused just if it has no rule, and its article has one" (seed: u64) {
+  var rng = random.new(seed)
+  world = worlds.Kind.drawn.world(edit rng)
+  draft = model.random_draft(edit rng, world)
+  top = model.file_text(edit rng, world, draft) + "proposal p\n"
+  for clause in draft {
+    amendment = model.random_clause(edit rng, world, clause.number, [draft[0].number])
+    file = (top + amendment.text("amend")).lines().map(line => copy line)
+    drops_rule = clause.mode != "" and amendment.mode == ""
+    expect faulty_line(file) == if drops_rule { top.lines().size + 1 } else { none }
+  }
+}
