@@ -22,6 +22,7 @@
 16. No proposal is ever adopted, tried or recommended without all that it needs.
 17. With `--party`, every clash that the party has is listed, and no other.
 18. With `--party`, the example for a listed clash is one of that party's situations, and really has that clash.
+19. No `amend` leaves an article without a rule if it had one.
 
 ## Other rules
 - If 1 overrides 2 and 2 overrides 3, then 1 prevails over 3, but only in situations where 2 applies too: within its scope, and not displaced, though it may be set aside. Elsewhere nobody has ranked 1 and 3, so their clash is reported.

@@ -151,7 +151,7 @@ five can have groups.
 | In a proposal | Meaning |
 |-|-|
 | `needs a, b` | It's only offered along with those other proposals, earlier or later, and all that they need. Such lines go between its heading and its first change. Two may need each other, but no two among a proposal and those it needs may change the same article. Its `overrides` and `exception to` may name the articles that they add. |
-| `amend 7` | Replaces all of the article's lines, so repeat those that should stay. |
+| `amend 7` | Replaces all of the article's lines, so repeat those that should stay. If the article has a rule, an amendment without one is refused. To put a bare exception in its place, `delete` it and `add` another. |
 | `add 8` | Adds an article. |
 | `delete 7` | Removes one. |
 
@@ -212,6 +212,8 @@ proofs are about runs that finish, so they don't rule out a crash or a very long
 
 **Proposals** (for what `--party` changes, see the next list)
 - A proposal replaces, adds and deletes the articles that it names, and leaves the others alone.
+- No amendment leaves an article without a rule if it had one, whatever is adopted. That the other
+  amendments are accepted is only tested.
 - A clash is called removed just when its two articles no longer clash anywhere. One that's called
   new didn't exist before, and each situation in which two articles newly clash is under "Causes a
   new clash" or "Spreads".

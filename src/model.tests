@@ -282,7 +282,10 @@ pub fn random_motion(edit rng: random.Rng, world: World, name: Str, draft: [Clau
     reach = if rng.below(4) == 0 { draft.size } else { at }
     others =
       numbers[..reach].filter(number => number != numbers[at] and not motion.deletions.has(number))
-    clause = random_clause(edit rng, world, numbers[at], others)
+    var clause = random_clause(edit rng, world, numbers[at], others)
+
+    // An amendment has to have a rule if its article does, as the program insists.
+    if clause.mode == "" and at < draft.size { clause.mode = draft[at].mode }
     if at < draft.size { motion.amendments.push(clause) } else { motion.additions.push(clause) }
   }
 

@@ -229,17 +229,7 @@ pub fn parse(text: Str) -> Treaty {
   articles = sections.filter(section => section.kind == :article)
   numbers = unique_names(articles, "there is already an article")
   draft = articles.map(section => section.article(vocabulary, numbers))
-
-  tops = sections.filter(section => section.kind == :proposal)
-  names = unique_names(tops, "there is already a proposal")
-  bundles = bundle_proposals(sections)
-  with_needs = packages.with_needs(bundles.map(bundle => bundle.outline()))
-  proposals = List.filled_by(bundles.size, at => {
-    added = with_needs[at].list().flat_map(other => bundles[other].additions())
-    read_proposal(vocabulary, numbers, added, names, bundles[at])
-  })
-
-  refuse_needed_rivals(proposals, with_needs, tops)
+  proposals = read_proposals(vocabulary, draft, numbers, sections)
   Treaty { vocabulary, actions, draft, proposals, as_written: proof_only(draft) }
 }
 
@@ -293,6 +283,35 @@ fn unique_names(sections: [Section], complaint: Str) -> Set<Text> {
   names
 }
 
+// `numbers` has those of the draft's articles.
+fn read_proposals(
+  vocabulary: Vocabulary,
+  draft: [Article],
+  numbers: Set<Text>,
+  sections: [Section],
+) -> List<Proposal> {
+  proved require every section in sections { section.wording.fits(vocabulary) }
+  claim if succeeds {
+    every proposal in result {
+      have_own_numbers(proposal.wordings)
+        and use_actions(proposal.wordings, vocabulary.action_count())
+        and proposal.keeps_rules_of(draft)
+    }
+  }
+
+  tops = sections.filter(section => section.kind == :proposal)
+  names = unique_names(tops, "there is already a proposal")
+  bundles = bundle_proposals(sections)
+  with_needs = packages.with_needs(bundles.map(bundle => bundle.outline()))
+  proposals = List.filled_by(bundles.size, at => {
+    added = with_needs[at].list().flat_map(other => bundles[other].additions())
+    read_proposal(vocabulary, draft, numbers, added, names, bundles[at])
+  })
+
+  refuse_needed_rivals(proposals, with_needs, tops)
+  proposals
+}
+
 // An `article` heading ends a proposal, so a proposal can stand beside the article that it amends.
 fn bundle_proposals(sections: [Section]) -> List<Bundle> {
   claim if succeeds {
@@ -336,6 +355,7 @@ fn Bundle.additions(self) -> List<Text> {
 // `added` has the articles that are added by this proposal and all that it needs.
 fn read_proposal(
   vocabulary: Vocabulary,
+  draft: [Article],
   in_draft: Set<Text>,
   added: [Text],
   names: Set<Text>,
@@ -345,6 +365,8 @@ fn read_proposal(
   claim if succeeds {
     have_own_numbers(result.wordings) and use_actions(result.wordings, vocabulary.action_count())
   }
+
+  claim if succeeds { result.keeps_rules_of(draft) }
 
   if bundle.changes.is_empty() {
     fail bundle.top.heading.mistake("proposal {bundle.top.name} changes nothing")
@@ -374,10 +396,23 @@ fn read_proposal(
       any done in 0..at { bundle.changes[done].name == wording.number }
     }
 
-    if change.kind != :delete { proposal.wordings.push(change.article(vocabulary, known)) }
+    if change.kind == :delete { continue }
+    change.refuse_lost_rule(draft)
+    proposal.wordings.push(change.article(vocabulary, known))
   }
 
   proposal
+}
+
+// Such an amendment was most likely meant to add a line, and would throw away the rest unnoticed.
+fn Section.refuse_lost_rule(self, draft: [Article]) {
+  if @wording.rule is none
+      and draft.any(article => article.number == @name and article.rule is not none) {
+    fail @heading.mistake(
+      "an amendment replaces all of article {@name}'s lines, "
+        + "so repeat its `must`, `may` or `must not` line"
+    )
+  }
 }
 
 // `known` has the name of every proposal.
