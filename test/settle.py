@@ -29,15 +29,18 @@ def treaty(count, has_one_duty):
     return lines
 
 
-def expect_every_choice(count, lines):
+def settle(lines, exit_code):
     with open("settle.treaty", "w") as file:
         file.write("\n".join(lines))
 
     command = [os.environ["PROGRAM"], "settle", "settle.treaty"]
     run = subprocess.run(command, capture_output=True, text=True, timeout=TIME_LIMIT)
-    assert run.returncode == 0, run.stderr
+    assert run.returncode == exit_code, run.stderr
+    return run.stdout.splitlines()
 
-    report = run.stdout.splitlines()
+
+def expect_every_choice(count, lines):
+    report = settle(lines, 0)
     assert report[-1] == f"{2 ** count:,} best packages, 5 shown.", report[-1]
     for place, heading in enumerate(line for line in report if line.startswith("Package")):
         names = [f"{'ab'[place >> (count - n) & 1]}{n}" for n in range(1, count + 1)]
@@ -50,3 +53,37 @@ for count in [10, 100]:
 
 # The last proposal would clash with every ban, so all seventeen are searched together.
 expect_every_choice(8, treaty(8, False) + ["proposal market", "add 99", "may keep"])
+
+
+def expect_thirty_mended(general, duty, also_overridden="", left=()):
+    """Each species has a ban, and a proposal that has it override its duty, which is `duty(n)`."""
+    species = range(1, 31)
+    lines = ["party: Norland", "zone: bank", "season: spring", "gear: trawl, handline"]
+    lines += ["species: " + ", ".join(f"s{n}" for n in species)]
+    lines += ["action: keep, land, release, report"]
+    lines += ["action land implies keep", "action release excludes keep", *general]
+    for n in species:
+        when = f"when species s{n}"
+        if f"article {duty(n)}" not in general:
+            lines += [f"article {duty(n)}", "must land", when]
+        lines += [f"article 3.{n}", "must not keep", when, f"proposal p{n}", f"amend 3.{n}"]
+        lines += ["must not keep", when, f"overrides {duty(n)}{also_overridden}"]
+
+    assert settle(lines, 1 if left else 0) == [
+        "Package 1: " + ", ".join(f"p{n}" for n in species),
+        *(f"  Removes the clash between {duty(n)} and 3.{n}" for n in species),
+        *(f"  Leaves the clash between {pair}" for pair in left),
+        "  Would leave " + ("1 unresolved clash" if left else "0 unresolved clashes"),
+        "",
+        "1 best package.",
+    ]
+
+
+# An exemption from the duty can clash with nothing, so it ties no proposals together.
+for link in ["overrides 1", "exception to 1"]:
+    exempted = ["article 1", "must land", "article 2", "may release", "when gear handline", link]
+    expect_thirty_mended(exempted, lambda n: "1")
+
+# Nor does an article that they all override, if none of them conflicts with it.
+reporting = ["article 90", "must report", "article 91", "must not report"]
+expect_thirty_mended(reporting, lambda n: f"1.{n}", ", 90", left=["90 and 91"])
