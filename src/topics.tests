@@ -1,12 +1,14 @@
 import random
 import ./clashes
-import ./model
+import ./model { Clause, Motion, Term }
 import ./samples { declarations }
 import ./treaty
 import ./worlds { Kind }
 
-fn topics_in(articles: Str) -> Text {
-  parsed = treaty.parse("{declarations}\n{articles}")
+fn topics_in(articles: Str) -> Text { topics_of("{declarations}\n{articles}") }
+
+fn topics_of(text: Str) -> Text {
+  parsed = treaty.parse(text)
   split(parsed.actions, Talks { draft: parsed.draft, proposals: parsed.proposals })
     .map(topic => topic.talks.proposals.map(proposal => proposal.name).join(" "))
     .join(", ")
@@ -112,4 +114,69 @@ test "what any set of proposals does is the sum of what it does in each topic" (
       expect parts.size < topics.size
     }
   }
+}
+
+// The general articles are any at all. Each proposal is for one species, and has its article
+// override some that have none below them, but not one that it conflicts with and that has a clash.
+// So it can only change its own article's clashes.
+test "proposals that only have a say in their own articles' clashes are never tied" (seed: u64) {
+  var rng = random.new(seed)
+  world = each(Kind.all).world(edit rng)
+  general = model.random_draft(edit rng, world)
+  clashing = model.clashes_in(world, general).keys()
+  var draft = copy general, motions = List<Motion>()
+  for at, name in world.names[1][..world.sizes[1]] {
+    when: List<List<Term>> = [[Term { axis: 1, names: [name], is_negated: false }]]
+    own = Clause { ..model.random_clause(edit rng, world, 20 + at, []), when, unless: [] }
+    overridden = general.filter(clause => {
+      has_clash = clashing.any(((a, b)) => [a, b].has(clause.number))
+      is_lowest = (clause.overrides + clause.exception_to).is_empty()
+      is_lowest and not (has_clash and model.contradict(world, own, clause))
+    })
+
+    draft.push(own)
+    amendment = Clause { ..own, overrides: overridden.map(clause => clause.number) }
+    motions.push(Motion { name: "p{at}", amendments: [amendment] })
+  }
+
+  text = model.file_text(edit rng, world, draft) + motions.map(motion => motion.text()).join("")
+  expect topics_of(text) == motions.map(motion => motion.name).join(", ")
+}
+
+// Articles 3 and 4 have this rule, for the north and the east. Each has a proposal that has it
+// override article 1.
+fn overriding_in_two_zones(rule: Str) -> Text {
+  [(3, "north"), (4, "east")]
+    .map(((number, zone)) => {
+      wording = "{rule}\nwhen zone {zone}\n"
+      "article {number}\n{wording}proposal {zone}\namend {number}\n{wording}overrides 1\n"
+    })
+    .join("")
+}
+
+test "two articles whose conflict is settled in any way tie nothing, unless it could be undone" {
+  settling = each(
+    "overrides 5\narticle 5\nmay keep\noverrides 1\n",
+    "article 5\nexception to 1\n",
+    "article 5\nmust not keep\noverrides 1\n",
+  )
+
+  articles = "article 1\nmust land\narticle 2\nmay discard\n{settling}"
+    + overriding_in_two_zones("must not keep")
+  expect topics_in(articles) == "north, east"
+  expect topics_in(articles + "proposal undo\ndelete 5") == "north east undo"
+}
+
+test "proposals that an article only gives way to are tied by its clashes over their action alone" {
+  articles = overriding_in_two_zones("may land") + "article 1\nmust not keep\narticle 2\n"
+  expect topics_in(articles + "may keep") == "north, east"
+  expect topics_in(articles + "must land") == "north east"
+}
+
+test "proposals are tied by an article that they override, if precedence carries through it" {
+  articles = overriding_in_two_zones("must not keep")
+    + "article 5\nmust land\narticle 6\nmust not land\narticle 1\nmust not discard\n"
+  expect topics_in(articles) == "north, east"
+  expect topics_in(articles + "overrides 5") == "north east"
+  expect topics_in(articles + "overrides 5\nwhen zone west") == "north, east"
 }
