@@ -91,6 +91,10 @@ article, or if both could have a say in the same clash or circle. They're split 
 don't interlock, and every combination within a topic may have to be tried. So each proposal in a
 topic can double the time, and thirty may never finish. `--adopt` and `--reject` make it smaller.
 
+A proposal has a say in a clash if it changes one of the two articles, or could change where one is
+in force or gives way over the other's action. A conflict that's already settled only counts as a
+clash if some proposal could disturb an article or a link that stands above one of the two.
+
 | Treaty | Time | Memory |
 |-|-|-|
 | 60 articles, with two rival wordings for each of ten unrelated clashes | 0.01 s | 15 MB |

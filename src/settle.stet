@@ -18,7 +18,7 @@ import ./treaty { BadRequest, Treaty }
 pub fn report(treaty: Treaty, rejected: [Text]) -> Report {
   talks = Talks { draft: treaty.draft, proposals: candidates(treaty, rejected) }
   before = clashes.find(treaty.actions, treaty.draft)
-  best = find_best(treaty.actions, talks)
+  best = find_best(treaty.actions, talks, before)
 
   var text = phrases.adoptions(treaty), has_clashes = false
   for at, package in best.shown {
@@ -62,11 +62,11 @@ fn candidates(treaty: Treaty, rejected: [Text]) -> List<Proposal> {
   left
 }
 
-fn find_best(actions: Actions, talks: Talks) -> Shortlist {
+fn find_best(actions: Actions, talks: Talks, before: [Clash]) -> Shortlist {
   proved require talks.is_well_numbered()
 
   var best = Shortlist.of([BitSet.new()])
-  for topic in topics.split(actions, talks) {
+  for topic in topics.split(actions, talks, before) {
     found = search.best_packages(actions, topic.talks)
       .map(package => BitSet.of(package.list().map(at => topic.positions[at])))
     best = best.joined(Shortlist.of(found))

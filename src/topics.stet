@@ -7,25 +7,18 @@ import bitset { BitSet }
 import graph
 import ./actions { Actions }
 import ./articles { Article }
+import ./clashes { Clash }
 import ./packages
 import ./precedence { conflict }
+import ./prospects { Prospects }
 import ./search { Talks }
 
 // Its draft has just the articles that bear on it. `positions` says where each of its proposals
 // stands in the talks that were split.
 pub data Topic { talks: Talks, positions: List<Size> }
 
-// One wording of an article, from the draft or a proposal. `node` stands for the article's number.
-data Version { article: Article, node: Size }
-
-// All that the draft could become.
-data Prospects {
-  nodes: Map<Text, Size>,
-  versions: List<Version>,
-  changers: List<List<Size>>,  // for each node, the proposals that change it
-}
-
-pub fn split(actions: Actions, talks: Talks) -> List<Topic> {
+// `before` has the clashes of the draft as it is.
+pub fn split(actions: Actions, talks: Talks, before: [Clash]) -> List<Topic> {
   claim if talks.is_well_numbered() {
     every topic in result { topic.talks.is_well_numbered() }
   }
@@ -46,7 +39,7 @@ pub fn split(actions: Actions, talks: Talks) -> List<Topic> {
   var stakes = talks.proposals.map(
     proposal => BitSet.of(proposal.numbers().map(number => prospects.nodes[number]))
   )
-  prospects.each_contest(actions, precedence, contest => {
+  each_contest(actions, prospects, before, contest => {
     tie(edit ties, contest.changers)
     for node in contest.nodes { stakes[contest.changers[0]].add(node) }
   })
@@ -70,63 +63,45 @@ fn tie(edit ties: graph.UnionFind, proposals: [Size]) {
   for at in proposals { _ = ties.union(proposals[0], at) }
 }
 
-fn Prospects.new(talks: Talks) -> Prospects {
-  var nodes = Map<Text, Size>(), versions = List<Version>()
-  for article in talks.draft + talks.proposals.flat_map(proposal => proposal.wordings) {
-    versions.push(Version { article, node: nodes.get_or_insert(article.number, nodes.size) })
-  }
-
-  var changers = List.filled(nodes.size, List<Size>())
-  for at, proposal in talks.proposals {
-    for number in proposal.numbers() { changers[nodes[number]].push(at) }
-  }
-
-  Prospects { nodes, versions, changers }
-}
-
-// The nodes that the article overrides or is an exception to. A link to a deleted one has lapsed.
-fn Prospects.below(self, article: Article) -> List<Int> {
-  article.overrides.union(article.exception_to).filter_map(number => @nodes.get(number))
-}
-
-// It has every link that any version has.
-fn Prospects.precedence(self) -> graph.Graph {
-  var links = List.filled(@nodes.size, List<Int>())
-  for version in @versions { links[version.node] += @below(version.article) }
-  graph.Graph.of_lists(links)
-}
-
-// For each node, the versions of it and above it that a proposal could bring in or take out.
-fn Prospects.swaying(self, precedence: graph.Graph) -> List<BitSet> {
-  var swaying = List.filled(@nodes.size, BitSet.new())
-  for at, version in @versions {
-    if @changers[version.node].is_empty() { continue }
-    swaying[version.node].add(at)
-
-    // allow(slow-guard): it only looks at the starting nodes, as the search does anyway.
-    for node in precedence.reachable(@below(version.article)) { swaying[node].add(at) }
-  }
-
-  swaying
-}
-
 // Two articles that could clash, and a changer of each article that has a say in whether they do.
 data Contest { nodes: [Size; 2], changers: List<Size> }
 
 // It leaves out those that no proposal has a say in.
-fn Prospects.each_contest(self, actions: Actions, precedence: graph.Graph, visit: fn(Contest)) {
-  swaying = @swaying(precedence)
-  for at, one in @versions {
-    for other in @versions[..at] {
-      if one.node == other.node or not conflict(actions, one.article, other.article) { continue }
-      var above = copy swaying[one.node]
-      above.add_all(swaying[other.node])
-      if above.is_empty() { continue }
-      shared = one.article.scope.intersection(other.article.scope)
-      changers = above.list()
-        .filter(version => not @versions[version].article.scope.intersection(shared).is_empty())
-        .map(version => @changers[@versions[version].node][0])
-      if not changers.is_empty() { visit(Contest { nodes: [one.node, other.node], changers }) }
+fn each_contest(actions: Actions, prospects: Prospects, before: [Clash], visit: fn(Contest)) {
+  says = prospects.says(actions)
+  in_draft = Map.of(before, clash => {
+    (
+      in_order(prospects.nodes[clash.first.number], prospects.nodes[clash.second.number]),
+      clash.situations,
+    )
+  })
+
+  for at, one in prospects.versions {
+    for earlier, other in prospects.versions[..at] {
+      if says[at].is_empty() and says[earlier].is_empty() { continue }
+      if one.node == other.node or not could_clash(actions, one.article, other.article) { continue }
+      var area = one.article.scope.intersection(other.article.scope)
+      if area.is_empty() { continue }
+      nodes = in_order(one.node, other.node)
+      bearing = says[at].filter(say => say.bears_on(actions, other.article))
+        + says[earlier].filter(say => say.bears_on(actions, one.article))
+
+      // If nothing can cause their clash, it can only be where the draft already has it.
+      if not bearing.any(say => say.can_cause_clash and prospects.meets(say.source, area)) {
+        area = in_draft.get(nodes) else continue
+      }
+
+      changers = BitSet.of(bearing.map(say => say.source))
+        .list()
+        .filter(source => prospects.meets(source, area))
+        .map(source => prospects.changers[prospects.versions[source].node][0])
+      if not changers.is_empty() { visit(Contest { nodes, changers }) }
     }
   }
+}
+
+fn in_order(a: Size, b: Size) -> [Size; 2] { [min(a, b), max(a, b)] }
+
+fn could_clash(actions: Actions, a: Article, b: Article) -> Bool {
+  conflict(actions, a, b) and not a.has_precedence_over(b) and not b.has_precedence_over(a)
 }

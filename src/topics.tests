@@ -1,15 +1,18 @@
 import random
-import ./clashes
 import ./model { Clause, Motion, Term }
 import ./samples { declarations }
 import ./treaty
 import ./worlds { Kind }
 
+fn topics_for(actions: Actions, talks: Talks) -> List<Topic> {
+  split(actions, talks, clashes.find(actions, talks.draft))
+}
+
 fn topics_in(articles: Str) -> Text { topics_of("{declarations}\n{articles}") }
 
 fn topics_of(text: Str) -> Text {
   parsed = treaty.parse(text)
-  split(parsed.actions, Talks { draft: parsed.draft, proposals: parsed.proposals })
+  topics_for(parsed.actions, Talks { draft: parsed.draft, proposals: parsed.proposals })
     .map(topic => topic.talks.proposals.map(proposal => proposal.name).join(" "))
     .join(", ")
 }
@@ -71,13 +74,18 @@ test "proposals that could make a circle are tied, even if its articles never me
 }
 
 test "a topic keeps the articles that its proposals could make clash, and all above them" {
+  // An exception that covers the north leaves article 2 no clash, whatever is adopted.
+  (scope, expected) = each(("when zone east", "1 2 5"), ("", "2 5"))
   parsed = treaty.parse(
-    "{declarations}\n{two_bans}delete 3\narticle 4\nmust not discard\narticle 5\nexception to 2"
+    "{declarations}\n{two_bans}delete 3\narticle 4\nmust not discard\narticle 5\nexception to 2\n{scope}"
   )
 
-  drafts = split(parsed.actions, Talks { draft: parsed.draft, proposals: parsed.proposals[..1] })
-    .map(topic => topic.talks.draft.map(article => article.number).join(" "))
-  expect drafts == ["1 2 5"]
+  drafts = topics_for(parsed.actions, Talks {
+    draft: parsed.draft,
+    proposals: parsed.proposals[..1],
+  }).map(topic => topic.talks.draft.map(article => article.number).join(" "))
+
+  expect drafts == [expected]
 }
 
 // What these proposals add to the counts of hard and soft clashes. It's none if they make a circle.
@@ -103,7 +111,7 @@ test "what any set of proposals does is the sum of what it does in each topic" (
   )
 
   talks = Talks { draft: parsed.draft, proposals: parsed.proposals }
-  topics = split(parsed.actions, talks)
+  topics = topics_for(parsed.actions, talks)
   for chosen in model.subsets(motions).filter(chosen => not model.has_rivals(chosen)) {
     names = chosen.map(motion => motion.name)
     parts = topics.filter_map(topic => difference(parsed.actions, topic.talks, names))
