@@ -92,8 +92,9 @@ don't interlock, and every combination within a topic may have to be tried. So e
 topic can double the time, and thirty may never finish. `--adopt` and `--reject` make it smaller.
 
 A proposal has a say in a clash if it changes one of the two articles, or could change where one is
-in force or gives way over the other's action. A conflict that's already settled only counts as a
-clash if some proposal could disturb an article or a link that stands above one of the two.
+in force or gives way over the other's action. A conflict that's already settled only counts if some
+proposal could disturb what stands above one of the two. A link that an amendment repeats, with the
+same rule and scope, gives it no say.
 
 | Treaty | Time | Memory |
 |-|-|-|

@@ -16,6 +16,7 @@ pub data Version { article: Article, node: Size, is_proposed: Bool }
 pub data Prospects {
   nodes: Map<Text, Size>,
   versions: List<Version>,
+  wordings: List<List<Int>>,   // for each node, its versions
   changers: List<List<Size>>,  // for each node, the proposals that change it
 }
 
@@ -26,12 +27,14 @@ pub fn Prospects.new(talks: Talks) -> Prospects {
     versions.push(Version { article, node, is_proposed: at >= talks.draft.size })
   }
 
+  var wordings = List.filled(nodes.size, List<Int>())
+  for at, version in versions { wordings[version.node].push(at) }
   var changers = List.filled(nodes.size, List<Size>())
   for at, proposal in talks.proposals {
     for number in proposal.numbers() { changers[nodes[number]].push(at) }
   }
 
-  Prospects { nodes, versions, changers }
+  Prospects { nodes, versions, wordings, changers }
 }
 
 // A link to a deleted article has lapsed.
@@ -57,14 +60,12 @@ pub fn Prospects.meets(self, version: Size, area: Region) -> Bool {
 data Links { overrides: graph.Graph, exceptions: graph.Graph, rules_above: List<List<Rule>> }
 
 fn Prospects.links(self) -> Links {
-  var wordings = List.filled(@nodes.size, List<Int>())
-  for at, version in @versions { wordings[version.node].push(at) }
   overrides = graph.Graph.of(@versions, (edges, version) => {
-    for node in @nodes_of(version.article.overrides) { edges.add_all(wordings[node]) }
+    for node in @nodes_of(version.article.overrides) { edges.add_all(@wordings[node]) }
   })
 
   exceptions = graph.Graph.of(@versions, (edges, version) => {
-    for node in @nodes_of(version.article.exception_to) { edges.add_all(wordings[node]) }
+    for node in @nodes_of(version.article.exception_to) { edges.add_all(@wordings[node]) }
   })
 
   var overridden = Map<Rule, List<Int>>()
@@ -133,6 +134,27 @@ fn Prospects.consequences(self, actions: Actions, links: Links, shift: Shift) ->
   next
 }
 
+// The articles that the version links to just as every other version of its node does. There are
+// none unless one of those is always in the draft, and they only differ in their links.
+fn Prospects.repeated_links(self, version: Version) -> Set<Text> {
+  own = version.article
+  others = @wordings[version.node].map(at => @versions[at].article)
+  is_always_there = others.size > @changers[version.node].size
+  is_alike = others.all(other => {
+    other.rule == own.rule
+      and other.scope.without(own.scope).is_empty()
+      and own.scope.without(other.scope).is_empty()
+  })
+
+  if not (is_always_there and is_alike) { return Set() }
+  own.overrides.union(own.exception_to).filter(number => {
+    others.all(other => {
+      other.overrides.has(number) == own.overrides.has(number)
+        and other.exception_to.has(number) == own.exception_to.has(number)
+    })
+  })
+}
+
 // The version at `source`, by coming or going, could alter another's clashes.
 pub type Say {
   pub readonly source: Size,
@@ -153,9 +175,14 @@ pub fn Prospects.says(self, actions: Actions) -> List<List<Say>> {
   for source, version in @versions {
     if @changers[version.node].is_empty() { continue }
     start = Shift { version: source, fact: :applies, is_gained: version.is_proposed }
+    repeated = @repeated_links(version)
     var is_near = Map<Size, Bool>()
     shifts = graph.reachable([start], shift => {
       @consequences(actions, links, shift).filter(next => {
+        if shift.version == source and repeated.has(@versions[next.version].article.number) {
+          return false
+        }
+
         is_near.get_or_insert_by(next.version, () => @meets(next.version, version.article.scope))
       })
     })

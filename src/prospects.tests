@@ -6,7 +6,7 @@ import ./worlds
 
 // It has few situations and actions, so that most articles meet, and long chains of effects form.
 fn small_world() -> worlds.World {
-  worlds.world_of([1, 1, 2, 1, 1], 4, [(1, 0), (2, 1)], [(3, 0)])
+  worlds.world_of([1, 1, 2, 1, 1], 4, [(1, 0), (2, 1), (1, 2)], [(3, 0)])
 }
 
 // Either any change at all, or one that only adds and drops links.

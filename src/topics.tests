@@ -188,3 +188,10 @@ test "proposals are tied by an article that they override, if precedence carries
   expect topics_in(articles + "overrides 5") == "north east"
   expect topics_in(articles + "overrides 5\nwhen zone west") == "north, east"
 }
+
+test "a link that an amendment only repeats ties nothing" {
+  articles = "article 1\nmust not discard\narticle 5\nmust land\narticle 6\nmay discard\n"
+    + overriding_in_two_zones("must not keep\n{each("overrides", "exception to")} 5")
+  expect topics_in(articles) == "north, east"
+  expect topics_in(articles + "proposal a\ndelete 3\nproposal b\ndelete 4") == "north east a b"
+}
