@@ -8,7 +8,7 @@ import ./phrases
 import ./precedence {
   Standing, applies, are_right, conflict, displaces, is_above, is_in_force, wins,
 }
-import ./regions { Region, Situation }
+import ./regions { Situation }
 import ./reordering { alike_drafts_clash_alike, are_alike }
 import ./treaty { Treaty }
 
@@ -70,9 +70,7 @@ fn rank_in(treaty: Treaty, situation: Situation) -> Ranking {
     have_same_clashes(treaty.actions, result.articles, whole.articles, situation)
   }
 
-  here = Region.only(situation)
-  cut_down =
-    treaty.draft.map(article => Article { ..article, scope: article.scope.intersection(here) })
+  cut_down = treaty.draft.map(article => Article { ..article, scope: article.scope.at(situation) })
   ranking = rank(cut_down)
   proof clashes_as_in_whole(treaty, cut_down, ranking, situation)
   ranking

@@ -45,8 +45,10 @@ test "a proposal has a say in each clash that it changes, and can cause each tha
       bearing = says[one].filter(say => say.bears_on(parsed.actions, parsed.draft[other]))
         + says[other].filter(say => say.bears_on(parsed.actions, parsed.draft[one]))
       for point in world.points() {
-        here = Region.only(regions.Situation { values: point })
-        near = bearing.filter(say => prospects.meets(say.source, here))
+        here = regions.Situation { values: point }
+        near = bearing.filter(
+          say => not prospects.versions[say.source].article.scope.at(here).is_empty()
+        )
         had = before.get((a, b)) is some(points) and points.has(point)
         has = after.get((a, b)) is some(points) and points.has(point)
         if had and not has { expect near.any(say => not say.can_cause_clash) }

@@ -12,8 +12,10 @@ pub const dimension_count = 5
 // One value for each dimension. Values are numbered in the order that the treaty declares them.
 pub data Situation { values: [Size; dimension_count] }
 
-// The dimension that each level tests. The last level never needs more than one branch, so a tree
-// is smallest if that has the most values, as species usually does.
+// Some values for each dimension. It stands for every combination of them.
+pub type Condition = [BitSet; dimension_count]
+
+// The dimension that each level tests, unless a region has another change places with species.
 table dimension_at(level: Int) -> Dimension {
   0    => :season
   1    => :gear
@@ -28,10 +30,29 @@ fn axis_at(level: Int) -> Int { Int(dimension_at(level)) }
 type Tree = nothing | everything | split(Frozen<List<Branch>>)
 type Branch { values: BitSet, rest: Tree }
 
-// A set of situations.
-pub type Region { tree: Tree }
+// A set of situations. `last` is the dimension that its tree tests last, in place of species. That
+// level never needs more than one branch, so it's the place for the one with the most values in
+// use. Regions that are combined have to agree on it, as those of one treaty do.
+pub type Region { tree: Tree, last: Dimension }
 
-pub spec fn Region.has(self, situation: Situation) -> Bool { holds(@tree, 0, situation) }
+pub spec fn Region.has(self, situation: Situation) -> Bool {
+  holds(@tree, 0, situation.exchanged(@last))
+}
+
+// Where a tree has this dimension, if it tests `last` in place of species.
+fn place(axis: Int, last: Dimension) -> Int {
+  species = Int(Dimension.species)
+  if axis == Int(last) { species } else if axis == species { Int(last) } else { axis }
+}
+
+// The situation as such a tree sees it, or the other way round.
+fn Situation.exchanged(self, last: Dimension) -> Situation {
+  claim every axis in 0..dimension_count { result.values[axis] == @values[place(axis, last)] }
+
+  var values = @values
+  values.swap(Int(last), Int(Dimension.species))
+  Situation { values }
+}
 
 spec fn holds(tree: Tree, level: Int, situation: Situation) -> Bool {
   decreases (dimension_count - level, 2)
@@ -57,10 +78,9 @@ spec fn Branch.holds(self, level: Int, situation: Situation) -> Bool {
     and holds(@rest, level + 1, situation)
 }
 
-pub fn Region.empty() -> Region { Region { tree: :nothing } }
+pub fn Region.empty() -> Region { Region { tree: :nothing, last: :species } }
 
-// Every combination of these values.
-pub fn Region.of(values: [BitSet; dimension_count]) -> Region {
+pub fn Region.of(values: Condition, last: Dimension = :species) -> Region {
   claim every situation: Situation {
     result.has(situation)
       == every axis in 0..dimension_count { values[axis].has(situation.values[axis]) }
@@ -70,22 +90,23 @@ pub fn Region.of(values: [BitSet; dimension_count]) -> Region {
   for level in reverse 0..dimension_count {
     invariant every situation: Situation {
       holds(tree, level, situation) == every below in level..dimension_count {
-        values[axis_at(below)].has(situation.values[axis_at(below)])
+        values[place(axis_at(below), last)].has(situation.values[axis_at(below)])
       }
     }
 
-    tree = tree_of([Branch { values: values[axis_at(level)], rest: tree }])
+    tree = tree_of([Branch { values: values[place(axis_at(level), last)], rest: tree }])
   }
 
-  Region { tree }
+  Region { tree, last }
 }
 
-pub fn Region.only(situation: Situation) -> Region {
-  claim every other: Situation { result.has(other) == (other == situation) }
+// The region cut down to this one situation.
+pub fn Region.at(self, situation: Situation) -> Region {
+  claim every other: Situation { result.has(other) == (@has(other) and other == situation) }
 
   var values = [BitSet.new(); dimension_count]
   for axis, value in situation.values { values[axis].add(value) }
-  Region.of(values)
+  @intersection(Region.of(values, @last))
 }
 
 // The earliest situation, by the order in which the treaty declares its values.
@@ -95,7 +116,7 @@ pub fn Region.first(self) -> Situation? {
     if @has(situation) { result is not none }
   }
 
-  first(@tree, 0)
+  (try first(@tree, 0, @last)).exchanged(@last)
 }
 
 pub fn Region.is_empty(self) -> Bool {
@@ -109,7 +130,7 @@ pub fn Region.intersection(self, other: Region) -> Region {
     result.has(situation) == (@has(situation) and other.has(situation))
   }
 
-  Region { tree: intersection(@tree, other.tree, 0) }
+  Region { tree: intersection(@tree, other.tree, 0), last: @last_shared_with(other) }
 }
 
 pub fn Region.without(self, other: Region) -> Region {
@@ -117,7 +138,7 @@ pub fn Region.without(self, other: Region) -> Region {
     result.has(situation) == (@has(situation) and not other.has(situation))
   }
 
-  Region { tree: difference(@tree, other.tree, 0) }
+  Region { tree: difference(@tree, other.tree, 0), last: @last_shared_with(other) }
 }
 
 pub fn Region.union(self, other: Region) -> Region {
@@ -125,7 +146,13 @@ pub fn Region.union(self, other: Region) -> Region {
     result.has(situation) == (@has(situation) or other.has(situation))
   }
 
-  Region { tree: union(@tree, other.tree, 0) }
+  Region { tree: union(@tree, other.tree, 0), last: @last_shared_with(other) }
+}
+
+fn Region.last_shared_with(self, other: Region) -> Dimension {
+  if @tree is :nothing { return other.last }
+  if other.tree is not :nothing and other.last != @last { panic("the regions are of one treaty") }
+  @last
 }
 
 // The part of the region that has this value of the dimension.
@@ -134,7 +161,7 @@ pub fn Region.confined(self, dimension: Dimension, value: Size) -> Region {
     result.has(situation) == (@has(situation) and situation.values[Int(dimension)] == value)
   }
 
-  Region { tree: confined(@tree, 0, Int(dimension), value) }
+  Region { tree: confined(@tree, 0, place(Int(dimension), @last), value), last: @last }
 }
 
 pub fn Region.count(self) -> big.Nat { count(@tree) }
@@ -142,7 +169,7 @@ pub fn Region.count(self) -> big.Nat { count(@tree) }
 // The values of this dimension that some situation in the region has.
 pub fn Region.values_of(self, dimension: Dimension) -> BitSet {
   var values = BitSet.new()
-  gather(edit values, @tree, 0, Int(dimension))
+  gather(edit values, @tree, 0, place(Int(dimension), @last))
   values
 }
 
@@ -212,7 +239,7 @@ spec fn agree_from(level: Int, a: Situation, b: Situation) -> Bool {
   every below in level..dimension_count { a.values[axis_at(below)] == b.values[axis_at(below)] }
 }
 
-fn first(tree: Tree, level: Int) -> Situation? {
+fn first(tree: Tree, level: Int, last: Dimension) -> Situation? {
   proved require 0 <= level <= dimension_count
   claim every situation: Situation {
     if result is some(found) and agree_from(level, found, situation) {
@@ -233,9 +260,11 @@ fn first(tree: Tree, level: Int) -> Situation? {
   if level == dimension_count { panic("a tree has a level for each dimension") }
   var earliest: Situation? = none
   for branch in branches {
-    var found = first(branch.rest, level + 1) else continue
+    var found = first(branch.rest, level + 1, last) else continue
     found.values[axis_at(level)] = branch.values.first_from(0) else continue
-    if not (earliest is some(best) and best.values < found.values) { earliest = found }
+    if not (earliest is some(best) and best.exchanged(last).values < found.exchanged(last).values) {
+      earliest = found
+    }
   }
 
   earliest

@@ -5,10 +5,10 @@ type Mask = u8 where it < 8
 type Operation = add | keep | remove
 data Step { operation: Operation, blocks: List<[Mask; dimension_count]> }
 
-fn block_of(masks: [Mask; dimension_count]) -> Region {
+fn block_of(masks: [Mask; dimension_count], last: Dimension) -> Region {
   var values = [BitSet.new(); dimension_count]
   for axis, mask in masks { values[axis] = BitSet.of_words([u64(mask)]) }
-  Region.of(values)
+  Region.of(values, last)
 }
 
 fn is_in(masks: [Mask; dimension_count], situation: Situation) -> Bool {
@@ -20,12 +20,12 @@ fn all_situations() -> List<Situation> {
   List.filled_by(243, n => Situation { values: [n / 81, n / 27 % 3, n / 9 % 3, n / 3 % 3, n % 3] })
 }
 
-test "a region agrees with a list of its situations" (steps: List<Step>) {
+test "a region agrees with a list of its situations" (steps: List<Step>, last: Dimension) {
   everything = all_situations()
-  var region = block_of([7; 5]), model = copy everything
+  var region = block_of([7; 5], last), model = copy everything
   for step in steps {
     var operand = Region.empty()
-    for masks in step.blocks { operand = operand.union(block_of(masks)) }
+    for masks in step.blocks { operand = operand.union(block_of(masks, last)) }
     region = match step.operation {
       :add => region.union(operand)
       :keep => region.intersection(operand)
@@ -41,9 +41,7 @@ test "a region agrees with a list of its situations" (steps: List<Step>) {
       }
     })
 
-    expect everything.filter(
-      situation => not region.intersection(Region.only(situation)).is_empty()
-    ) == model
+    expect everything.filter(situation => not region.at(situation).is_empty()) == model
     expect region.count().to_u64() == u64(model.size)
     expect region.first() == model.first()
     expect region.is_empty() == model.is_empty()

@@ -225,11 +225,12 @@ pub fn parse(text: Str) -> Treaty {
 
   actions = vocabulary.actions()
   sections = passages.map(passage => read_section(vocabulary, passage))
+  busiest = vocabulary.busiest(sections.flat_map(section => section.wording.conditions()))
 
   articles = sections.filter(section => section.kind == :article)
   numbers = unique_names(articles, "there is already an article")
-  draft = articles.map(section => section.article(vocabulary, numbers))
-  proposals = read_proposals(vocabulary, draft, numbers, sections)
+  draft = articles.map(section => section.article(vocabulary, busiest, numbers))
+  proposals = read_proposals(vocabulary, busiest, draft, numbers, sections)
   Treaty { vocabulary, actions, draft, proposals, as_written: proof_only(draft) }
 }
 
@@ -266,10 +267,10 @@ fn read_section(vocabulary: Vocabulary, take passage: Passage) -> Section {
   Section { kind, name, title, heading, wording: Wording(vocabulary, []), needs }
 }
 
-fn Section.article(self, vocabulary: Vocabulary, known: Set<Text>) -> Article {
+fn Section.article(self, vocabulary: Vocabulary, busiest: Dimension, known: Set<Text>) -> Article {
   claim if succeeds { result.number == @name and result.rule == @wording.rule }
 
-  Article { ..@wording.article(vocabulary, known, @name, @heading), title: @title }
+  Article { ..@wording.article(vocabulary, busiest, known, @name, @heading), title: @title }
 }
 
 fn unique_names(sections: [Section], complaint: Str) -> Set<Text> {
@@ -286,6 +287,7 @@ fn unique_names(sections: [Section], complaint: Str) -> Set<Text> {
 // `numbers` has those of the draft's articles.
 fn read_proposals(
   vocabulary: Vocabulary,
+  busiest: Dimension,
   draft: [Article],
   numbers: Set<Text>,
   sections: [Section],
@@ -305,7 +307,7 @@ fn read_proposals(
   with_needs = packages.with_needs(bundles.map(bundle => bundle.outline()))
   proposals = List.filled_by(bundles.size, at => {
     added = with_needs[at].list().flat_map(other => bundles[other].additions())
-    read_proposal(vocabulary, draft, numbers, added, names, bundles[at])
+    read_proposal(vocabulary, busiest, draft, numbers, added, names, bundles[at])
   })
 
   refuse_needed_rivals(proposals, with_needs, tops)
@@ -355,6 +357,7 @@ fn Bundle.additions(self) -> List<Text> {
 // `added` has the articles that are added by this proposal and all that it needs.
 fn read_proposal(
   vocabulary: Vocabulary,
+  busiest: Dimension,
   draft: [Article],
   in_draft: Set<Text>,
   added: [Text],
@@ -398,7 +401,7 @@ fn read_proposal(
 
     if change.kind == :delete { continue }
     change.refuse_lost_rule(draft)
-    proposal.wordings.push(change.article(vocabulary, known))
+    proposal.wordings.push(change.article(vocabulary, busiest, known))
   }
 
   proposal

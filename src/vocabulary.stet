@@ -2,7 +2,7 @@
 import bitset { BitSet }
 import ./actions { Action, Actions }
 import ./lines { Line, Mistake }
-import ./regions { Dimension, Region, dimension_count }
+import ./regions { Condition, Dimension, dimension_count }
 
 // One dimension's names. Each stands for a single value, or for a group of them.
 type Names { values: List<Text> = [], meanings: Map<Text, BitSet> = Map() }
@@ -149,17 +149,15 @@ pub fn Vocabulary.actions(self) -> Actions {
   actions
 }
 
-fn Vocabulary.all_values(self) -> [BitSet; dimension_count] {
+pub fn Vocabulary.everywhere(self) -> Condition {
   var values = [BitSet.new(); dimension_count]
   for axis, names in @names { values[axis] = BitSet.new().complement(names.values.size) }
   values
 }
 
-pub fn Vocabulary.everywhere(self) -> Region { Region.of(@all_values()) }
-
 // Reads a condition, such as `species cod, hake and gear not trawl`.
-pub fn Vocabulary.read_condition(self, edit line: Line) -> Region {
-  var values = @all_values()
+pub fn Vocabulary.read_condition(self, edit line: Line) -> Condition {
+  var values = @everywhere()
   loop {
     dimension = read_dimension(edit line)
       else fail line.expected("`party`, `species`, `zone`, `season` or `gear`")
@@ -172,6 +170,31 @@ pub fn Vocabulary.read_condition(self, edit line: Line) -> Region {
       fail line.mistake("no {dimension.name} meets this condition")
     }
 
-    if not line.eat("and") { return Region.of(values) }
+    if not line.eat("and") { return values }
   }
+}
+
+// The dimension that the conditions divide most finely. In a tie it's species.
+pub fn Vocabulary.busiest(self, conditions: [Condition]) -> Dimension {
+  Dimension.all.max_by(dimension => (@class_count(dimension, conditions), dimension == :species))
+    else panic("there are five dimensions")
+}
+
+// How many of the dimension's values the conditions tell apart. It's only used for speed, so it
+// does no harm if two classes happen to get the same hash.
+fn Vocabulary.class_count(self, dimension: Dimension, conditions: [Condition]) -> Size {
+  var hashes = List.filled(@values(dimension).size, u64(0))
+  for at, condition in conditions {
+    // Either side tells the same values apart, and most conditions leave none out.
+    inside = condition[Int(dimension)]
+    fewer = if 2 * inside.count() > hashes.size {
+      inside.complement(hashes.size)
+    } else {
+      copy inside
+    }
+
+    for value in fewer.iter() { hashes[value] = hashes[value] *% 1_000_003 +% u64(at + 1) }
+  }
+
+  Set.of(hashes).size
 }

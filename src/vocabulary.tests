@@ -19,8 +19,8 @@ fn read(more: Str = "") -> Vocabulary { Vocabulary(lines.split("{declarations}\n
 fn chosen(dimension: Dimension, condition: Str) -> Text {
   vocabulary = read()
   var line = copy lines.split(condition)[0]
-  region = vocabulary.read_condition(edit line)
-  region.values_of(dimension).list().map(value => vocabulary.values(dimension)[value]).join(" ")
+  values = vocabulary.read_condition(edit line)
+  values[Int(dimension)].list().map(value => vocabulary.values(dimension)[value]).join(" ")
 }
 
 fn refusal(more: Str) -> Text {
@@ -76,4 +76,19 @@ test "drawn actions are refused just when one can't be done, and else involve wh
       expect actions.involves(action, other) == world.involves(action, other)
     }
   }
+}
+
+fn busiest(conditions: Str) -> Dimension {
+  vocabulary = read("zone: east, west")
+  var written = lines.split(conditions), parsed = List<Condition>()
+  for edit line in written { parsed.push(vocabulary.read_condition(edit line)) }
+  vocabulary.busiest(parsed)
+}
+
+test busiest {
+  ""                            => :species
+  "season may"                  => :season
+  "zone north and species food" => :species
+  "zone north and species food\nzone not east and species food" => :zone
+  "zone north, east and species cod\nzone north, south and species sprat" => :zone
 }

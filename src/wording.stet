@@ -2,14 +2,14 @@
 import ./actions { Mode, Rule }
 import ./articles { Article }
 import ./lines { Line, Mistake }
-import ./regions { Region }
+import ./regions { Condition, Dimension, Region }
 import ./vocabulary { Vocabulary }
 
 // What the lines say. The article numbers in them may not exist.
 pub type Wording {
   pub readonly rule: Rule? = none,
-  when: Region? = none,
-  unless: Region = Region.empty(),
+  when: List<Condition> = [],
+  unless: List<Condition> = [],
   overrides: Set<Text> = Set(),
   exception_to: Set<Text> = Set(),
   mentions: List<Mention> = [],
@@ -29,10 +29,13 @@ pub spec fn Wording.fits(self, vocabulary: Vocabulary) -> Bool {
   if @rule is some(rule) { rule.action < vocabulary.action_count() }
 }
 
-// `known` has the article numbers that may be named.
+pub fn Wording.conditions(self) -> List<Condition> { @when + @unless }
+
+// `known` has the article numbers that may be named, and `busiest` is the whole treaty's.
 pub fn Wording.article(
   self,
   vocabulary: Vocabulary,
+  busiest: Dimension,
   known: Set<Text>,
   number: Str,
   heading: Line,
@@ -49,12 +52,24 @@ pub fn Wording.article(
     )
   }
 
-  scope = (@when else vocabulary.everywhere()).without(@unless)
+  covered = if @when.is_empty() {
+    Region.of(vocabulary.everywhere(), busiest)
+  } else {
+    any_of(@when, busiest)
+  }
+
+  scope = covered.without(any_of(@unless, busiest))
   if scope.is_empty() {
     fail heading.mistake("article {number}'s `unless` leaves it no situation")
   }
 
   Article { number, rule: @rule, scope, overrides: @overrides, exception_to: @exception_to }
+}
+
+fn any_of(conditions: [Condition], busiest: Dimension) -> Region {
+  var region = Region.empty()
+  for condition in conditions { region = region.union(Region.of(condition, busiest)) }
+  region
 }
 
 fn Wording.read_line(edit self, vocabulary: Vocabulary, take line: Line) {
@@ -68,18 +83,18 @@ fn Wording.read_line(edit self, vocabulary: Vocabulary, take line: Line) {
     @refuse_after_unless(line)
 
     // A second one could be meant as "and" or as "or", so the drafter has to say which.
-    if @when is not none {
+    if not @when.is_empty() {
       fail line.mistake("join this to the first `when` with `and`, or begin it with `or when`")
     }
 
-    @when = vocabulary.read_condition(edit line)
+    @when.push(vocabulary.read_condition(edit line))
   } else if line.eat("or") {
     line.skip("when")
     @refuse_after_unless(line)
-    earlier = @when.take() else fail line.mistake("`or when` has to follow a `when`")
-    @when = earlier.union(vocabulary.read_condition(edit line))
+    if @when.is_empty() { fail line.mistake("`or when` has to follow a `when`") }
+    @when.push(vocabulary.read_condition(edit line))
   } else if line.eat("unless") {
-    @unless = @unless.union(vocabulary.read_condition(edit line))
+    @unless.push(vocabulary.read_condition(edit line))
   } else if line.eat("overrides") {
     @overrides.extend(read_numbers(edit @mentions, edit line))
   } else if line.eat("exception") {
