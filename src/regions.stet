@@ -174,8 +174,10 @@ pub fn Region.values_of(self, dimension: Dimension) -> BitSet {
 }
 
 // Drops the empty branches, which `gather` relies on. Joins those that lead to the same tree, or
-// else each operation would leave its result in smaller pieces than the last.
-fn tree_of(take branches: List<Branch>) -> Tree {
+// else each operation would leave its result in smaller pieces than the last. The first `distinct`
+// are known to lead to different trees, so a small change to a wide tree doesn't compare every
+// pair.
+fn tree_of(take branches: List<Branch>, distinct: Size = 0) -> Tree {
   claim every level: Int {
     every situation: Situation {
       holds(result, level, situation) == any_holds(old branches, level, situation)
@@ -183,10 +185,9 @@ fn tree_of(take branches: List<Branch>) -> Tree {
   }
 
   var joined = List<Branch>()
-  for branch in take branches {
-    if branch.rest is not :nothing and branch.values.first_from(0) is not none {
-      join(edit joined, branch)
-    }
+  for at, branch in take branches {
+    if branch.rest is :nothing or branch.values.first_from(0) is none { continue }
+    if at < distinct { joined.push(branch) } else { join(edit joined, branch) }
   }
 
   // In one fixed order, so that `is_same` can compare two trees branch by branch.
@@ -316,9 +317,10 @@ fn difference(a: Tree, b: Tree, level: Int) -> Tree {
     branches = cut(branches, hole, level)
   }
 
-  tree_of(branches)
+  tree_of(branches, distinct: mine.size)
 }
 
+// Each branch keeps its place and its tree, and the pieces that are cut from them come after.
 fn cut(take branches: List<Branch>, hole: Branch, level: Int) -> List<Branch> {
   claim every situation: Situation {
     any_holds(result, level, situation)
@@ -326,22 +328,18 @@ fn cut(take branches: List<Branch>, hole: Branch, level: Int) -> List<Branch> {
   }
 
   var pieces = List<Branch>()
-  for branch in take branches {
-    Branch { values, rest } = take branch
-    var outside = values
-    if outside.has_any(hole.values) {
-      pieces.push(Branch {
-        values: shared(outside, hole.values),
-        rest: difference(rest, hole.rest, level + 1),
-      })
+  for edit branch in branches {
+    if not branch.values.has_any(hole.values) { continue }
+    pieces.push(Branch {
+      values: shared(branch.values, hole.values),
+      rest: difference(branch.rest, hole.rest, level + 1),
+    })
 
-      outside.remove_all(hole.values)
-    }
-
-    pieces.push(Branch { values: outside, rest })
+    branch.values.remove_all(hole.values)
   }
 
-  pieces
+  branches.append(pieces)
+  branches
 }
 
 fn union(a: Tree, b: Tree, level: Int) -> Tree {
@@ -362,9 +360,10 @@ fn union(a: Tree, b: Tree, level: Int) -> Tree {
     branches = graft(branches, extra, level)
   }
 
-  tree_of(branches)
+  tree_of(branches, distinct: mine.size)
 }
 
+// As in `cut`, the new pieces come last.
 fn graft(take branches: List<Branch>, extra: Branch, level: Int) -> List<Branch> {
   claim every situation: Situation {
     any_holds(result, level, situation)
@@ -372,33 +371,20 @@ fn graft(take branches: List<Branch>, extra: Branch, level: Int) -> List<Branch>
   }
 
   var pieces = List<Branch>(), unmatched = copy extra
-  for at, branch in take branches {
-    invariant every value: Int {
-      if unmatched.values.has(value) { extra.values.has(value) }
-    }
+  for edit branch in branches {
+    if not branch.values.has_any(extra.values) { continue }
+    pieces.push(Branch {
+      values: shared(branch.values, extra.values),
+      rest: union(branch.rest, extra.rest, level + 1),
+    })
 
-    invariant every situation: Situation {
-      (any_holds(pieces, level, situation) or unmatched.holds(level, situation))
-        == (any_holds((old branches)[..at], level, situation) or extra.holds(level, situation))
-    }
-
-    Branch { values, rest } = take branch
-    var outside = values
-    if outside.has_any(extra.values) {
-      pieces.push(Branch {
-        values: shared(outside, extra.values),
-        rest: union(rest, extra.rest, level + 1),
-      })
-
-      unmatched.values.remove_all(outside)
-      outside.remove_all(extra.values)
-    }
-
-    pieces.push(Branch { values: outside, rest })
+    unmatched.values.remove_all(branch.values)
+    branch.values.remove_all(extra.values)
   }
 
-  pieces.push(unmatched)
-  pieces
+  branches.append(pieces)
+  branches.push(unmatched)
+  branches
 }
 
 fn confined(tree: Tree, level: Int, axis: Int, value: Size) -> Tree {

@@ -97,3 +97,8 @@ for shape, count in [(overrides, 1500), (exceptions, 1500), (or_whens, 5000), (u
         found, seconds = work(shape, count, many, few)
         assert found == expected, found
         assert seconds < 3 * usual + 0.5, f"{seconds:.1f} s, against {usual:.1f} s for species"
+
+# With thousands of both, no order of the dimensions keeps every tree narrow.
+conditions = areas(1500) + areas(1500, "species", "zone")
+code, report = run(opening({"zone": 1500, "species": 1500}) + overrides(conditions), "check")
+assert code == 1 and report.endswith("2 unresolved clashes among 3,001 articles.\n"), report
