@@ -174,27 +174,37 @@ pub fn Vocabulary.read_condition(self, edit line: Line) -> Condition {
   }
 }
 
-// The dimension that the conditions divide most finely. In a tie it's species.
+// The dimension that would need the most branches in the trees of these conditions' regions. In a
+// tie it's species.
 pub fn Vocabulary.busiest(self, conditions: [Condition]) -> Dimension {
-  Dimension.all.max_by(dimension => (@class_count(dimension, conditions), dimension == :species))
+  Dimension.all.max_by(dimension => (@busyness(dimension, conditions), dimension == :species))
     else panic("there are five dimensions")
 }
 
-// How many of the dimension's values the conditions tell apart. It's only used for speed, so it
-// does no harm if two classes happen to get the same hash.
-fn Vocabulary.class_count(self, dimension: Dimension, conditions: [Condition]) -> Size {
-  var hashes = List.filled(@values(dimension).size, u64(0))
+// Two values need separate branches if they're named along with different things, and may if
+// they're just named by different conditions. So this multiplies the counts of both kinds of class.
+// It's only a guide to speed, so it does no harm if two classes get the same hash.
+fn Vocabulary.busyness(self, dimension: Dimension, conditions: [Condition]) -> Int {
+  size = @values(dimension).size
+  var by_company = List.filled(size, u64(0)), by_condition = List.filled(size, u64(0))
   for at, condition in conditions {
     // Either side tells the same values apart, and most conditions leave none out.
-    inside = condition[Int(dimension)]
-    fewer = if 2 * inside.count() > hashes.size {
-      inside.complement(hashes.size)
-    } else {
-      copy inside
+    var named = copy condition[Int(dimension)]
+    if 2 * named.count() > size { named = named.complement(size) }
+    if named.is_empty() { continue }
+    var company = u64(1)
+    for axis, values in condition {
+      if axis == Int(dimension) { continue }
+      for word in values.key() { company = mixed(company, word) }
     }
 
-    for value in fewer.iter() { hashes[value] = hashes[value] *% 1_000_003 +% u64(at + 1) }
+    for value in named.iter() {
+      by_company[value] = mixed(by_company[value], company)
+      by_condition[value] = mixed(by_condition[value], u64(at + 1))
+    }
   }
 
-  Set.of(hashes).size
+  Set.of(by_company).size * Set.of(by_condition).size
 }
+
+fn mixed(hash: u64, word: u64) -> u64 { (hash ^ (hash >> 32)) *% 0x9e37_79b9_7f4a_7c15 +% word }

@@ -92,3 +92,9 @@ test busiest {
   "zone north and species food\nzone not east and species food" => :zone
   "zone north, east and species cod\nzone north, south and species sprat" => :zone
 }
+
+test "values that are all named along with the same things don't make a dimension busy" {
+  alike = ["north", "south", "east", "west"].map(zone => "zone {zone} and gear trawl\n").join("")
+  expect busiest(alike) == :zone
+  expect busiest(alike + "species cod and season may\nspecies sprat and season april") == :species
+}
