@@ -2029,3 +2029,77 @@ test "a bare exception may be amended, or added in place of a deleted rule" with
 
   expect_run("check draft", proposals, CommandResult { exit_code: 1, stdout }, shark_fishery)
 }
+
+test "a clash that's hardened only for other parties is marked so, with an example" with scenarios {
+  top = """
+    party: Norland, Estria
+    species: cod, shark
+    zone: bank
+    season: spring
+    gear: trawl, line
+    action: keep, land, sell, sample, release
+    action sell implies land
+    action land implies keep
+    action sample implies keep
+    action release excludes keep
+    """
+
+  articles = """
+    article 8
+      must not keep
+      when species shark
+    article 9
+      may sell
+      when party Estria
+    article 10
+      may land
+      when gear line
+    proposal auction
+    amend 9
+      must sell
+      when party Estria and gear line
+    proposal land-all
+    amend 10
+      must land
+      when gear line
+    proposal estria-lands
+    amend 10
+      must land
+      when party Estria and gear line
+    """
+
+  stdout = """
+    For party Norland
+
+    Clash between 8 and 10: one rules out what the other permits
+      Article 8: must not keep
+      Article 10: may land
+      Because: land implies keep
+      Example: party Norland, species shark, zone bank, season spring, gear line
+      Extent: 1 situation, within party Norland and species shark and gear line
+      Removed by: no proposal
+
+    Proposal auction
+      Hardens the clash between 8 and 9: a party can't obey both
+        Only for other parties
+        Example: party Estria, species shark, zone bank, season spring, gear line
+      Would leave 1 unresolved clash
+
+    Proposal land-all
+      Hardens the clash between 8 and 10: a party can't obey both
+      Would leave 1 unresolved clash
+
+    Proposal estria-lands
+      Hardens the clash between 8 and 10: a party can't obey both
+        Only for other parties
+        Example: party Estria, species shark, zone bank, season spring, gear line
+      Narrows the clash between 8 and 10
+        Still in: 0 situations for this party, but some for others
+      Would leave 0 unresolved clashes
+
+    1 unresolved clash among 3 articles.
+
+    """
+
+  expect_run("check draft --party Norland", articles, CommandResult { exit_code: 1, stdout }, top)
+}
