@@ -137,6 +137,8 @@ pub proof fn shows_just_its_own(
 pub data Remarks {
   is_removed: Bool = false,
   new_severity: Severity? = none,
+  // an example, if it hardens and the audience wouldn't have it
+  only_for_others: Situation? = none,
   still_in: Region? = none,  // it's empty if the clash is only left to others
   newly_in: Region? = none,
 }
@@ -158,6 +160,18 @@ spec fn is_true_severity(
     } else {
       actual
     }
+}
+
+// A hardened clash is put down to others just if the party wouldn't have it, and they really would.
+spec fn is_true_of_others(
+  example: Situation?,
+  audience: Audience,
+  actual: Severity?,
+  after: Region,
+) -> Bool {
+  (example is not none)
+      == (actual == :hard and Audience.everyone.has_any(after) and not audience.has_any(after))
+    and if example is some(situation) { after.has(situation) }
 }
 
 // Whether the audience has a situation in one region that isn't in the other.
@@ -207,7 +221,10 @@ spec fn is_true_spread(
 pub fn Audience.remarks(self, before: Region, effect: Effect) -> Remarks {
   claim result.is_removed == (effect is :removed and (self == :everyone or @has_any(before)))
   claim if effect is :removed {
-    result.new_severity is none and result.still_in is none and result.newly_in is none
+    result.new_severity is none
+      and result.only_for_others is none
+      and result.still_in is none
+      and result.newly_in is none
   }
 
   // Whoever reads it, no hardening is hidden.
@@ -216,6 +233,7 @@ pub fn Audience.remarks(self, before: Region, effect: Effect) -> Remarks {
   claim every after: Region {
     if effect is :remains(new_severity, reach) and is_reach(reach, before, after) {
       is_true_severity(result.new_severity, self, new_severity, after)
+        and is_true_of_others(result.only_for_others, self, new_severity, after)
         and is_true_narrowing(result.still_in, self, before, after)
         and is_true_spread(result.newly_in, self, before, after)
     }

@@ -156,7 +156,10 @@ fn effect(world: World, before: Checked, after: Checked, pair: Pair, party: Size
 
   var lines = List<Text>()
   match (can_obey(world, before, pair), can_obey(world, after, pair)) {
-    (true, false) => lines.push("Hardens {clash}: {heading(world, after, pair)}")
+    (true, false) => {
+      lines.push("Hardens {clash}: {heading(world, after, pair)}")
+      if has.is_empty() { lines.append(["Only for other parties", example(left)]) }
+    }
     (false, true) if not has.is_empty() =>
       lines.push("Softens {clash}: {heading(world, after, pair)}")
     else => {}
