@@ -1,7 +1,7 @@
 # Notes
 
 ## Open questions about the spec
-1. **Should rules 6 and 10 be about the party alone under `--party`?** The ticket doesn't name them, so for now they're about the whole treaty. A proposal that ends Estria's part of a clash, while Norland keeps its own, only "Narrows" it in Estria's report. And Estria is shown a clash that a proposal causes, spreads or hardens for Norland alone. The lines on `--party` below have the details.
+None.
 
 ## Rules that must always hold
 1. A clash is reported only where both articles apply, and no declared override or exception settles it.
@@ -23,6 +23,7 @@
 17. With `--party`, every clash that the party has is listed, and no other.
 18. With `--party`, the example for a listed clash is one of that party's situations, and really has that clash.
 19. No `amend` leaves an article without a rule if it had one.
+20. With `--party`, a hardened clash is marked "Only for other parties" just when the party wouldn't have it.
 
 ## Other rules
 - If 1 overrides 2 and 2 overrides 3, then 1 prevails over 3, but only in situations where 2 applies too: within its scope, and not displaced, though it may be set aside. Elsewhere nobody has ranked 1 and 3, so their clash is reported.
@@ -53,7 +54,7 @@
 - A circle in the draft, after any adoptions, stops the report. A circle that an open proposal would make is shown under that proposal, and the rest of the report is printed. `explain` doesn't try open proposals, and `settle` passes over a set of them that makes a circle, with no error.
 - A clash's "Hardens" or "Softens" line comes before its "Narrows" or "Spreads" lines. A rewording that keeps a clash's heading and its situations doesn't change that clash.
 - The clashes that an open proposal would cause don't affect the exit code.
-- With `--party`, a proposal that ends the party's part of a clash, but not everyone's, isn't under "Removed by". It "Narrows" the clash, with `Still in: 0 situations for this party, but some for others` and no example, and "Would leave" doesn't count that clash.
+- With `--party`, rules 6 and 10 are still about the whole treaty. So a proposal that ends the party's part of a clash, but not everyone's, isn't under "Removed by". It "Narrows" the clash, with `Still in: 0 situations for this party, but some for others` and no example, and "Would leave" doesn't count that clash.
 - With `--party`, every clash that a proposal causes, spreads or hardens is shown, whoever has it, and earns "(but it causes another)". The new situations are the party's if it has any of them, and otherwise the other parties'. So one clash can get "Narrows" for the party, and then "Spreads" for others.
 - With `--party`, a clash that only other parties had, and that a proposal brings to this one, "Spreads" and isn't called new. "Softens" is only shown if the party would have the clash.
 - With `--party`, a circle is an error just as it is without, whichever parties its articles cover.

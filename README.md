@@ -58,7 +58,8 @@ gets "Changes no clash". Two things stay about the whole treaty:
 - A clash is only *removed* if it's gone for every party. If it's left to others, it *narrows* to
   "0 situations for this party".
 - A clash that a proposal causes, spreads or hardens is shown even if only other parties would have
-  it. "Would leave" doesn't count it then.
+  it. "Would leave" doesn't count it then. Under "Hardens", such a clash is marked "Only for other
+  parties", with its earliest situation under the proposal.
 
 ## Settling a draft
 
@@ -243,6 +244,8 @@ proofs are about runs that finish, so they don't rule out a crash or a very long
   party would have it.
 - No clash that spreads or hardens goes unmentioned, whoever has it. "Spreads" and a new clash have
   the party's new situations, or if it has none, those of the others.
+- A hardened clash is marked "Only for other parties" just when the party wouldn't have it, and the
+  example there is a situation that would.
 
 **Packages**
 - `settle` shows only best packages, and counts every one. That's proved within one topic, where the

@@ -246,6 +246,7 @@ pub fn Audience.remarks(self, before: Region, effect: Effect) -> Remarks {
     remarks.new_severity = severity
   }
 
+  if new_severity == :hard and not @is_affected(after) { remarks.only_for_others = after.first() }
   if reach is :same { return remarks }
   if reach is :spread(added, _) {
     if @is_affected(added) { return Remarks { ..remarks, newly_in: @part_of(added) } }

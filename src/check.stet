@@ -169,6 +169,10 @@ fn describe_remarks(treaty: Treaty, clash: Clash, remarks: Remarks) -> Text {
     text += "  {verb} the clash {between(clash)}: {severity.heading}\n"
   }
 
+  if remarks.only_for_others is some(example) {
+    text += "    Only for other parties\n    Example: {phrases.situation(treaty, example)}\n"
+  }
+
   if remarks.still_in is some(remaining) {
     text += "  Narrows the clash {between(clash)}\n"
     text += if remaining.is_empty() {

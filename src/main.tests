@@ -1906,6 +1906,8 @@ test "a party is shown what gets worse for others, but it isn't counted" with sc
       Removes the clash between 4 and 8
       Removes the clash between 4 and 11
       Hardens the clash between 8 and 9: a party can't obey both
+        Only for other parties
+        Example: party Estria, species shark, zone bank, season spring, gear trawl
       Would leave 0 unresolved clashes
 
     Proposal swap-fleets
