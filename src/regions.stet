@@ -36,6 +36,8 @@ type Branch { values: BitSet, rest: Tree }
 pub type Region { tree: Tree, last: Dimension }
 
 pub spec fn Region.has(self, situation: Situation) -> Bool {
+  opaque
+
   holds(@tree, 0, situation.exchanged(@last))
 }
 
@@ -78,7 +80,11 @@ spec fn Branch.holds(self, level: Int, situation: Situation) -> Bool {
     and holds(@rest, level + 1, situation)
 }
 
-pub fn Region.empty() -> Region { Region { tree: :nothing, last: :species } }
+pub fn Region.empty() -> Region {
+  claim every situation: Situation { not result.has(situation) }
+
+  Region { tree: :nothing, last: :species }
+}
 
 pub fn Region.of(values: Condition, last: Dimension = :species) -> Region {
   claim every situation: Situation {
@@ -328,7 +334,23 @@ fn cut(take branches: List<Branch>, hole: Branch, level: Int) -> List<Branch> {
   }
 
   var pieces = List<Branch>()
-  for edit branch in branches {
+  for at, edit branch in branches {
+    invariant every situation: Situation {
+      if any_holds(pieces, level, situation) {
+        any_holds(old branches, level, situation) and not hole.holds(level, situation)
+      }
+    }
+
+    invariant every done in 0..at {
+      every situation: Situation {
+        if (old branches)[done].holds(level, situation) and not hole.holds(level, situation) {
+          branches[done].holds(level, situation) or any_holds(pieces, level, situation)
+        } else {
+          not branches[done].holds(level, situation)
+        }
+      }
+    }
+
     if not branch.values.has_any(hole.values) { continue }
     pieces.push(Branch {
       values: shared(branch.values, hole.values),
@@ -371,7 +393,18 @@ fn graft(take branches: List<Branch>, extra: Branch, level: Int) -> List<Branch>
   }
 
   var pieces = List<Branch>(), unmatched = copy extra
-  for edit branch in branches {
+  for at, edit branch in branches {
+    invariant every value: Int {
+      if unmatched.values.has(value) { extra.values.has(value) }
+    }
+
+    invariant every situation: Situation {
+      (any_holds(branches[..at], level, situation)
+          or any_holds(pieces, level, situation)
+          or unmatched.holds(level, situation))
+        == (any_holds((old branches)[..at], level, situation) or extra.holds(level, situation))
+    }
+
     if not branch.values.has_any(extra.values) { continue }
     pieces.push(Branch {
       values: shared(branch.values, extra.values),
