@@ -93,14 +93,15 @@ don't interlock, and every combination within a topic may have to be tried. So e
 topic can double the time, and thirty may never finish. `--adopt` and `--reject` make it smaller.
 
 A proposal has a say in a clash if it changes one of the two articles, or could change where one is
-in force or gives way over the other's action. A conflict that's already settled only counts if some
-proposal could disturb what stands above one of the two. A link that an amendment repeats, with the
-same rule and scope, gives it no say.
+in force or gives way over the other's action. Two articles that don't clash in the draft only count
+if some proposal changes one of them, or could weaken what stands above one. A link that an
+amendment repeats, with the same rule and scope, gives it no say in the lower article's clashes.
 
 | Treaty | Time | Memory |
 |-|-|-|
 | 60 articles, with two rival wordings for each of ten unrelated clashes | 0.01 s | 15 MB |
 | 600 articles, with two rival wordings for each of 100 unrelated clashes | 0.1 s | 15 MB |
+| A duty with a settled exemption, and 300 bans that each have a proposal to override it | 1 s | 15 MB |
 | The first, with one more proposal that interlocks with all twenty | 6 s | 15 MB |
 | 60 random articles, with 16 proposals that overlap widely | 6 s | 15 MB |
 | 300 random articles, with 10 such proposals | 4 s | 20 MB |
@@ -258,7 +259,7 @@ It's proved that a draft with a circle can't pass that check.
 
 The rest is only tested:
 - reading the file into actions, scopes, links and needs, and refusing each line that can't be
-  understood
+  understood, or an `article` that's indented inside a proposal
 - that a draft with no circle is accepted, and that the circle that's named is a real one
 - that three or more articles never trap a party unless two of them clash. That's only tested on
   drafts with no overrides or exceptions
@@ -289,3 +290,7 @@ dimension's values, except in the row that says otherwise. `--party` takes about
 | 300 articles in six parts, each of which overrides the one before | 28 s | 220 MB |
 | 1,200 articles that each override three others | 7 s | 1.5 GB |
 | 5,000 articles, with 1.5 million clashes | 14 s | 1.9 GB |
+
+It doesn't matter which of the five dimensions a treaty has most of. A treaty with 1,500 closed areas
+that each protect three of 40 species, and 20 proposals, takes under a second to check, and 1.5 s to
+settle. So does one with the zones and species exchanged.

@@ -1,4 +1,6 @@
 # Reviews
+Both bugs below have since been fixed, and the owner has answered the questions. README.md and
+NOTES.md say what holds today.
 
 ## 2027-01-07, of da1c698
 One bug: `settle` can take minutes on unrelated clashes. I found no wrong answer and no crash.
