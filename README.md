@@ -101,7 +101,7 @@ amendment repeats, with the same rule and scope, gives it no say in the lower ar
 |-|-|-|
 | 60 articles, with two rival wordings for each of ten unrelated clashes | 0.01 s | 15 MB |
 | 600 articles, with two rival wordings for each of 100 unrelated clashes | 0.1 s | 15 MB |
-| A duty with a settled exemption, and 300 bans that each have a proposal to override it | 1 s | 15 MB |
+| A duty with a settled exemption, and 300 bans that each have a proposal to override it | 1 s | 20 MB |
 | The first, with one more proposal that interlocks with all twenty | 6 s | 15 MB |
 | 60 random articles, with 16 proposals that overlap widely | 6 s | 15 MB |
 | 300 random articles, with 10 such proposals | 4 s | 20 MB |
