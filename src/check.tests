@@ -2,9 +2,10 @@
 import random
 import ./model { Clause, Motion, Term }
 import ./model_report { expected_findings }
+import ./reader
 import ./worlds { Kind, World }
 
-fn findings(text: Str) -> List<Text> { model_report.findings(report(treaty.parse(text)).text) }
+fn findings(text: Str) -> List<Text> { model_report.findings(report(reader.parse(text)).text) }
 
 test "the report agrees with the model" (seed: u64) {
   var rng = random.new(seed)
@@ -89,7 +90,7 @@ test "each party's report agrees with the model when articles change parties" (s
 
   text = model.file_text(edit rng, world, draft) + motions.map(motion => motion.text()).join("")
   for party in 0..3 {
-    expect model_report.findings(report(treaty.parse(text), :party(party)).text)
+    expect model_report.findings(report(reader.parse(text), :party(party)).text)
       == expected_findings(world, draft, motions, party: party)
   }
 }
@@ -127,7 +128,7 @@ test "where no two articles contradict each other, a party can obey them all" (s
   duties = clauses.filter(clause => clause.mode != "may")
   can_comply = model.can_follow(world, duties)
     and clauses.all(clause => model.can_follow(world, duties + [clause]))
-  expect report(treaty.parse(model.file_text(edit rng, world, clauses))).has_clashes
+  expect report(reader.parse(model.file_text(edit rng, world, clauses))).has_clashes
     == not can_comply
 }
 
@@ -140,5 +141,5 @@ test "a damaged treaty is reported on or refused, and never causes a panic" (
   var damaged = copy example_treaty
   at = Int(position) % damaged.size
   if new_byte is some(byte) { damaged[at] = byte } else { damaged.truncate(at) }
-  _ = report(treaty.parse(damaged.utf8_lossy())) catch _ {}
+  _ = report(reader.parse(damaged.utf8_lossy())) catch _ {}
 }

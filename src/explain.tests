@@ -1,6 +1,7 @@
 import random
 import ./model { Clause }
 import ./model_report { expected_statuses, statuses }
+import ./reader
 import ./regions
 import ./worlds { Kind }
 
@@ -8,7 +9,7 @@ test "each article's status agrees with the model" (seed: u64) {
   var rng = random.new(seed)
   world = each(Kind.all).world(edit rng)
   draft = model.random_draft(edit rng, world)
-  parsed = treaty.parse(model.file_text(edit rng, world, draft))
+  parsed = reader.parse(model.file_text(edit rng, world, draft))
   point = world.points()[rng.below(48)]
   explained = report(parsed, regions.Situation { values: point })
 
@@ -33,7 +34,7 @@ test "outside its own scope, an exception changes no article's status" (seed: u6
   })
 
   reports = [draft, without_them, with_more].map(version => {
-    parsed = treaty.parse(model.file_text(edit rng, world, version))
+    parsed = reader.parse(model.file_text(edit rng, world, version))
     report(parsed, regions.Situation { values: point }).text
   })
 

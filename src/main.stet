@@ -7,6 +7,7 @@ import ./check { Report }
 import ./explain
 import ./lines { Mistake }
 import ./phrases
+import ./reader
 import ./settle
 import ./treaty { BadRequest, Treaty }
 
@@ -44,7 +45,7 @@ Explain is cli.Cli { adopt as "--adopt PROPOSAL" }
 Settle is cli.Cli { adopt as "--adopt PROPOSAL", reject as "--reject PROPOSAL" }
 
 fn load(file: cli.File, adopted: [Text]) -> Treaty {
-  treaty.parse(io.read_text(file.path())).adopting(adopted)
+  reader.parse(io.read_text(file.path())).adopting(adopted)
 }
 
 fn make_report(command: Command) -> Report {

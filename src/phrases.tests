@@ -1,6 +1,7 @@
 import random
 import ./actions { Mode }
 import ./model { Clause }
+import ./reader
 import ./worlds { Kind, action_names }
 
 // The reasons that have this verb, as links between actions.
@@ -30,7 +31,7 @@ fn clause_of(given: Rule) -> Clause {
 test "the reasons for a conflict were all declared, and are enough to cause it" (seed: u64) {
   var rng = random.new(seed)
   world = each(Kind.all).world(edit rng)
-  parsed = treaty.parse(world.declarations())
+  parsed = reader.parse(world.declarations())
   rules =
     Mode.all.flat_map(mode => List.filled_by(world.action_count, action => Rule { mode, action }))
   a = rules[rng.below(rules.size)]

@@ -1,7 +1,7 @@
 // Compares the says with what the model finds that each proposal really does.
 import random
 import ./model { Clause, Motion }
-import ./treaty
+import ./reader
 import ./worlds
 
 // It has few situations and actions, so that most articles meet, and long chains of effects form.
@@ -33,7 +33,7 @@ test "a proposal has a say in each clash that it changes, and can cause each tha
     motion = drawn_motion(edit rng, "p", draft)
     amended = model.amended(draft, [motion])
     if model.is_circular(amended) { continue }
-    parsed = treaty.parse(model.file_text(edit rng, world, draft) + motion.text())
+    parsed = reader.parse(model.file_text(edit rng, world, draft) + motion.text())
     prospects = Prospects(Talks { draft: parsed.draft, proposals: parsed.proposals })
     says = prospects.says(parsed.actions)
 

@@ -1,12 +1,12 @@
 import random
 import ./model { Motion }
 import ./model_packages
+import ./reader
 import ./samples { declarations }
-import ./treaty
 import ./worlds { Kind }
 
 fn best_names(text: Str) -> List<Text> {
-  parsed = treaty.parse(text)
+  parsed = reader.parse(text)
   best_packages(parsed.actions, Talks { draft: parsed.draft, proposals: parsed.proposals })
     .map(package => packages.names(parsed.proposals, package).join(" "))
     .sorted()

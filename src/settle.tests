@@ -1,6 +1,7 @@
 import random
 import ./model { Motion }
 import ./model_report
+import ./reader
 import ./samples { declarations }
 import ./worlds { Kind }
 
@@ -9,7 +10,7 @@ import ./worlds { Kind }
 fn ending(count: Size) -> Text {
   rivals = List.filled_by(count, at => "proposal p{at}\ndelete 1\n").join("")
   articles = "article 1\nmust keep\narticle 2\nmust not keep\narticle 3\nmay land\n"
-  text = report(treaty.parse("{declarations}\n{articles}{rivals}proposal q\ndelete 3"), []).text
+  text = report(reader.parse("{declarations}\n{articles}{rivals}proposal q\ndelete 3"), []).text
   copy (text.split_text("\n\n").last() else panic("a text has a last part"))
 }
 
@@ -25,7 +26,7 @@ test "the report agrees with the model when the proposals fall into several topi
   world = each(Kind.all).world(edit rng)
   (draft, motions) = model.loose_talks(edit rng, world, 5)
   text = model.file_text(edit rng, world, draft) + motions.map(motion => motion.text()).join("")
-  expect model_report.findings(report(treaty.parse(text), []).text)
+  expect model_report.findings(report(reader.parse(text), []).text)
     == model_report.expected_settlement(world, draft, motions)
 }
 
@@ -47,6 +48,6 @@ test "the report agrees with the model when proposals name what their needs add"
   motions[3].needs.push("b")
   model.link_to_needed(edit rng, edit motions)
   text = model.file_text(edit rng, world, draft) + motions.map(motion => motion.text()).join("")
-  expect model_report.findings(report(treaty.parse(text), []).text)
+  expect model_report.findings(report(reader.parse(text), []).text)
     == model_report.expected_settlement(world, draft, motions)
 }

@@ -1,7 +1,7 @@
 import random
 import ./model { Clause, Motion, Term }
+import ./reader
 import ./samples { declarations }
-import ./treaty
 import ./worlds { Kind }
 
 fn topics_for(actions: Actions, talks: Talks) -> List<Topic> {
@@ -11,7 +11,7 @@ fn topics_for(actions: Actions, talks: Talks) -> List<Topic> {
 fn topics_in(articles: Str) -> Text { topics_of("{declarations}\n{articles}") }
 
 fn topics_of(text: Str) -> Text {
-  parsed = treaty.parse(text)
+  parsed = reader.parse(text)
   topics_for(parsed.actions, Talks { draft: parsed.draft, proposals: parsed.proposals })
     .map(topic => topic.talks.proposals.map(proposal => proposal.name).join(" "))
     .join(", ")
@@ -76,7 +76,7 @@ test "proposals that could make a circle are tied, even if its articles never me
 test "a topic keeps the articles that its proposals could make clash, and all above them" {
   // An exception that covers the north leaves article 2 no clash, whatever is adopted.
   (scope, expected) = each(("when zone east", "1 2 5"), ("", "2 5"))
-  parsed = treaty.parse(
+  parsed = reader.parse(
     "{declarations}\n{two_bans}delete 3\narticle 4\nmust not discard\narticle 5\nexception to 2\n{scope}"
   )
 
@@ -106,7 +106,7 @@ test "what any set of proposals does is the sum of what it does in each topic" (
   var rng = random.new(seed)
   world = each(Kind.all).world(edit rng)
   (draft, motions) = model.loose_talks(edit rng, world, 5)
-  parsed = treaty.parse(
+  parsed = reader.parse(
     model.file_text(edit rng, world, draft) + motions.map(motion => motion.text()).join("")
   )
 
