@@ -1,6 +1,6 @@
 // Reads a treaty file. Once outline.stet has understood each line, this matches up the article
 // numbers and the proposals that they name.
-import bitset { BitSet }
+import graph
 import ./articles { Article, have_own_numbers, use_actions }
 import ./lines { Mistake }
 import ./outline { Bundle, Outline, Section, all_fit }
@@ -8,8 +8,6 @@ import ./packages
 import ./proposals { Proposal }
 import ./regions { Dimension }
 import ./treaty { Treaty }
-import ./vocabulary { Vocabulary }
-import ./wording { Wording }
 
 // Fails with the first line that can't be understood. Only if there's none does it match up numbers
 // and proposals, since a mistyped heading would make right lines look wrong.
@@ -19,25 +17,33 @@ pub fn parse(text: Str) -> Treaty {
   }
 
   outline = Outline(text)
-  busiest = outline.vocabulary.busiest(outline.conditions)
-  numbers = unique_names(outline.articles, "there is already an article")
-  draft =
-    outline.articles.map(section => read_article(section, outline.vocabulary, busiest, numbers))
-  proposals = read_proposals(outline, busiest, draft, numbers)
-  Treaty(outline.vocabulary, outline.actions, draft, proposals)
+  draft = read_draft(outline)
+  proposals = read_proposals(outline, draft)
+  Treaty(outline.vocabulary, outline.actions, draft.articles, proposals)
 }
 
-fn read_article(
-  section: Section,
-  vocabulary: Vocabulary,
-  busiest: Dimension,
-  known: Set<Text>,
-) -> Article {
+// What a proposal is matched up with. Its scopes need the same `busiest` as the draft's.
+type Draft { articles: List<Article>, numbers: Set<Text>, busiest: Dimension }
+
+fn read_draft(outline: Outline) -> Draft {
+  proved require all_fit(outline.articles, outline.actions.count)
+  claim if succeeds {
+    have_own_numbers(result.articles) and use_actions(result.articles, outline.actions.count)
+  }
+
+  busiest = outline.vocabulary.busiest(outline.conditions)
+  numbers = unique_names(outline.articles, "there is already an article")
+  articles = outline.articles.map(section => read_article(section, numbers, busiest))
+  Draft { articles, numbers, busiest }
+}
+
+// `known` has the article numbers that it may name.
+fn read_article(section: Section, known: Set<Text>, busiest: Dimension) -> Article {
   claim if succeeds {
     result.number == section.name and result.rule == section.wording.rule
   }
 
-  article = section.wording.article(vocabulary, busiest, known, section.name, section.heading)
+  article = section.wording.article(busiest, known, section.name, section.heading)
   Article { ..article, title: section.title }
 }
 
@@ -52,42 +58,42 @@ fn unique_names(sections: [Section], complaint: Str) -> Set<Text> {
   names
 }
 
-// `numbers` has those of the draft's articles.
-fn read_proposals(
-  outline: Outline,
-  busiest: Dimension,
-  draft: [Article],
-  numbers: Set<Text>,
-) -> List<Proposal> {
+fn read_proposals(outline: Outline, draft: Draft) -> List<Proposal> {
   proved require every bundle in outline.bundles { all_fit(bundle.changes, outline.actions.count) }
   claim if succeeds {
     every proposal in result {
       have_own_numbers(proposal.wordings)
         and use_actions(proposal.wordings, outline.actions.count)
-        and proposal.keeps_rules_of(draft)
+        and proposal.keeps_rules_of(draft.articles)
     }
   }
 
   bundles = outline.bundles
-  tops = bundles.map(bundle => bundle.top)
-  names = unique_names(tops, "there is already a proposal")
+  names = unique_names(bundles.map(bundle => bundle.top), "there is already a proposal")
   if outline.strays.first() is some(stray) {
     fail stray.heading.mistake("`{stray.kind.name}` has to be part of a proposal")
   }
 
-  with_needs = packages.with_needs(bundles.map(bundle => name_and_needs(bundle)))
+  needs = needs_among(bundles)
   proposals = List.filled_by(bundles.size, at => {
-    added = with_needs[at].list().flat_map(other => additions(bundles[other]))
-    read_proposal(outline.vocabulary, busiest, draft, numbers, added, names, bundles[at])
+    refuse_faulty_bundle(bundles[at], names)
+
+    // allow(slow-guard): it only looks at the starting nodes, as the search does anyway.
+    added = needs.reachable([at]).flat_map(needed => additions(bundles[needed]))
+    read_proposal(bundles[at], draft, added)
   })
 
-  refuse_needed_rivals(proposals, with_needs, tops)
+  refuse_needed_rivals(proposals, bundles)
   proposals
 }
 
-// Just its name and its needs, which have to be followed before its changes can be read.
-fn name_and_needs(bundle: Bundle) -> Proposal {
-  Proposal { name: bundle.top.name, needs: Set.of(bundle.top.needs.map(need => need.name)) }
+// It has an edge from each bundle to those that it needs. An unknown name is refused in its turn.
+fn needs_among(bundles: [Bundle]) -> graph.Graph {
+  var positions = Map<Text, Size>()
+  for at, bundle in bundles { positions[bundle.top.name] = at }
+  graph.Graph.of(bundles, (edges, bundle) => {
+    for need in bundle.top.needs { edges.add(positions.get(need.name) else continue) }
+  })
 }
 
 fn additions(bundle: Bundle) -> List<Text> {
@@ -95,17 +101,9 @@ fn additions(bundle: Bundle) -> List<Text> {
 }
 
 // `added` has the articles that are added by this proposal and all that it needs.
-fn read_proposal(
-  vocabulary: Vocabulary,
-  busiest: Dimension,
-  draft: [Article],
-  in_draft: Set<Text>,
-  added: [Text],
-  names: Set<Text>,
-  bundle: Bundle,
-) -> Proposal {
+fn read_proposal(bundle: Bundle, draft: Draft, added: [Text]) -> Proposal {
   claim if succeeds {
-    have_own_numbers(result.wordings) and result.keeps_rules_of(draft)
+    have_own_numbers(result.wordings) and result.keeps_rules_of(draft.articles)
   }
 
   // It makes up no rule.
@@ -115,20 +113,17 @@ fn read_proposal(
     }
   }
 
-  if bundle.changes.is_empty() {
-    fail bundle.top.heading.mistake("proposal {bundle.top.name} changes nothing")
-  }
-
-  refuse_faulty_needs(bundle.top, names)
-  var known = in_draft.union(unique_names(bundle.changes, "this proposal already changes article"))
+  var known =
+    draft.numbers.union(unique_names(bundle.changes, "this proposal already changes article"))
   known.extend(added)
-  var proposal = Proposal { ..name_and_needs(bundle), title: bundle.top.title }
+  needs = Set.of(bundle.top.needs.map(need => need.name))
+  var proposal = Proposal { name: bundle.top.name, title: bundle.top.title, needs }
   for change in bundle.changes {
-    if change.kind == :add and in_draft.has(change.name) {
+    if change.kind == :add and draft.numbers.has(change.name) {
       fail change.heading.mistake("there is already an article {change.name}")
     }
 
-    if change.kind != :add and not in_draft.has(change.name) {
+    if change.kind != :add and not draft.numbers.has(change.name) {
       fail change.heading.mistake("there is no article {change.name}")
     }
 
@@ -144,8 +139,8 @@ fn read_proposal(
     }
 
     if change.kind == :delete { continue }
-    refuse_lost_rule(change, draft)
-    proposal.wordings.push(read_article(change, vocabulary, busiest, known))
+    refuse_lost_rule(change, draft.articles)
+    proposal.wordings.push(read_article(change, known, draft.busiest))
   }
 
   proposal
@@ -163,7 +158,12 @@ fn refuse_lost_rule(change: Section, draft: [Article]) {
 }
 
 // `known` has the name of every proposal.
-fn refuse_faulty_needs(top: Section, known: Set<Text>) {
+fn refuse_faulty_bundle(bundle: Bundle, known: Set<Text>) {
+  top = bundle.top
+  if bundle.changes.is_empty() {
+    fail top.heading.mistake("proposal {top.name} changes nothing")
+  }
+
   for need in top.needs {
     if need.name == top.name {
       fail Mistake { line: need.line, message: "proposal {top.name} can't need itself" }
@@ -175,13 +175,14 @@ fn refuse_faulty_needs(top: Section, known: Set<Text>) {
   }
 }
 
-// `tops` has the section at the top of each proposal.
-fn refuse_needed_rivals(proposals: [Proposal], with_needs: [BitSet], tops: [Section]) {
-  for at, together in with_needs {
+// `bundles` has what each proposal was read from.
+fn refuse_needed_rivals(proposals: [Proposal], bundles: [Bundle]) {
+  for at, together in packages.with_needs(proposals) {
     if packages.rivalry(proposals, together) is some(rivals) {
       both = "{proposals[rivals.first].name} and {proposals[rivals.second].name}"
-      fail tops[at].heading.mistake(
-        "{tops[at].name} can't have all that it needs, as {both} both change article {rivals.number}"
+      fail bundles[at].top.heading.mistake(
+        "{proposals[at].name} can't have all that it needs, "
+          + "as {both} both change article {rivals.number}"
       )
     }
   }

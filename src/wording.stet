@@ -22,6 +22,7 @@ pub fn Wording.new(vocabulary: Vocabulary, body: [Line]) -> Wording {
 
   var wording = Wording {}
   for line in body { wording.read_line(vocabulary, line) }
+  if wording.when.is_empty() { wording.when.push(vocabulary.everywhere()) }
   wording
 }
 
@@ -34,7 +35,6 @@ pub fn Wording.conditions(self) -> List<Condition> { @when + @unless }
 // `known` has the article numbers that may be named, and `busiest` is the whole treaty's.
 pub fn Wording.article(
   self,
-  vocabulary: Vocabulary,
   busiest: Dimension,
   known: Set<Text>,
   number: Str,
@@ -52,13 +52,7 @@ pub fn Wording.article(
     )
   }
 
-  covered = if @when.is_empty() {
-    Region.of(vocabulary.everywhere(), busiest)
-  } else {
-    any_of(@when, busiest)
-  }
-
-  scope = covered.without(any_of(@unless, busiest))
+  scope = any_of(@when, busiest).without(any_of(@unless, busiest))
   if scope.is_empty() {
     fail heading.mistake("article {number}'s `unless` leaves it no situation")
   }
