@@ -2,11 +2,11 @@
 // numbers and the proposals that they name.
 import graph
 import ./articles { Article, have_own_numbers, use_actions }
+import ./levels { Order }
 import ./lines { Mistake }
 import ./outline { Bundle, Outline, Section, all_fit }
 import ./packages
 import ./proposals { Proposal }
-import ./regions { Dimension }
 import ./treaty { Treaty }
 
 // Fails with the first line that can't be understood. Only if there's none does it match up numbers
@@ -22,8 +22,8 @@ pub fn parse(text: Str) -> Treaty {
   Treaty(outline.vocabulary, outline.actions, draft.articles, proposals)
 }
 
-// What a proposal is matched up with. Its scopes need the same `busiest` as the draft's.
-type Draft { articles: List<Article>, numbers: Set<Text>, busiest: Dimension }
+// What a proposal is matched up with. Its scopes need the same `order` as the draft's.
+type Draft { articles: List<Article>, numbers: Set<Text>, order: Order }
 
 fn read_draft(outline: Outline) -> Draft {
   proved require all_fit(outline.articles, outline.actions.count)
@@ -31,19 +31,19 @@ fn read_draft(outline: Outline) -> Draft {
     have_own_numbers(result.articles) and use_actions(result.articles, outline.actions.count)
   }
 
-  busiest = outline.vocabulary.busiest(outline.conditions)
+  order = Order.best_for(outline.conditions, outline.vocabulary.sizes())
   numbers = unique_names(outline.articles, "there is already an article")
-  articles = outline.articles.map(section => read_article(section, numbers, busiest))
-  Draft { articles, numbers, busiest }
+  articles = outline.articles.map(section => read_article(section, numbers, order))
+  Draft { articles, numbers, order }
 }
 
 // `known` has the article numbers that it may name.
-fn read_article(section: Section, known: Set<Text>, busiest: Dimension) -> Article {
+fn read_article(section: Section, known: Set<Text>, order: Order) -> Article {
   claim if succeeds {
     result.number == section.name and result.rule == section.wording.rule
   }
 
-  article = section.wording.article(busiest, known, section.name, section.heading)
+  article = section.wording.article(order, known, section.name, section.heading)
   Article { ..article, title: section.title }
 }
 
@@ -140,7 +140,7 @@ fn read_proposal(bundle: Bundle, draft: Draft, added: [Text]) -> Proposal {
 
     if change.kind == :delete { continue }
     refuse_lost_rule(change, draft.articles)
-    proposal.wordings.push(read_article(change, known, draft.busiest))
+    proposal.wordings.push(read_article(change, known, draft.order))
   }
 
   proposal

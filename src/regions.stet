@@ -2,8 +2,10 @@
 //
 // A treaty can have billions of situations, so a set of them is never listed. It's kept as a tree
 // that tests one dimension at each level, with a branch for each group of values that fare alike.
+// levels.stet chooses which level tests which dimension.
 import big
 import bitset { BitSet }
+import ./levels { Order }
 
 pub type Dimension = party | species | zone | season | gear
 
@@ -15,78 +17,66 @@ pub data Situation { values: [Size; dimension_count] }
 // Some values for each dimension. It stands for every combination of them.
 pub type Condition = [BitSet; dimension_count]
 
-// The dimension that each level tests, unless a region has another change places with species.
-table dimension_at(level: Int) -> Dimension {
-  0    => :season
-  1    => :gear
-  2    => :party
-  3    => :zone
-  else => :species
-}
-
-fn axis_at(level: Int) -> Int { Int(dimension_at(level)) }
-
 // `everything` is only found below the last level. No two branches of a split share a value.
 type Tree = nothing | everything | split(Frozen<List<Branch>>)
 type Branch { values: BitSet, rest: Tree }
 
-// A set of situations. `last` is the dimension that its tree tests last, in place of species. That
-// level never needs more than one branch, so it's the place for the one with the most values in
-// use. Regions that are combined have to agree on it, as those of one treaty do.
-pub type Region { tree: Tree, last: Dimension }
+// A set of situations. Regions that are combined need the same order, as those of one treaty have.
+pub type Region { tree: Tree, order: Order }
 
 pub spec fn Region.has(self, situation: Situation) -> Bool {
   opaque
 
-  holds(@tree, 0, situation.exchanged(@last))
+  holds(@tree, 0, route_to(situation, @order))
 }
 
-// Where a tree has this dimension, if it tests `last` in place of species.
-fn place(axis: Int, last: Dimension) -> Int {
-  species = Int(Dimension.species)
-  if axis == Int(last) { species } else if axis == species { Int(last) } else { axis }
+// A value for each level. A tree is a set of these, so most of its code needn't know the order.
+data Route { values: [Size; dimension_count] }
+
+spec fn route_to(situation: Situation, order: Order) -> Route {
+  Route {
+    values: [
+      situation.values[order.axis_at(0)],
+      situation.values[order.axis_at(1)],
+      situation.values[order.axis_at(2)],
+      situation.values[order.axis_at(3)],
+      situation.values[order.axis_at(4)],
+    ],
+  }
 }
 
-// The situation as such a tree sees it, or the other way round.
-fn Situation.exchanged(self, last: Dimension) -> Situation {
-  claim every axis in 0..dimension_count { result.values[axis] == @values[place(axis, last)] }
-
-  var values = @values
-  values.swap(Int(last), Int(Dimension.species))
-  Situation { values }
-}
-
-spec fn holds(tree: Tree, level: Int, situation: Situation) -> Bool {
+spec fn holds(tree: Tree, level: Int, route: Route) -> Bool {
   decreases (dimension_count - level, 2)
 
   match tree {
     :nothing => false
     :everything => true
-    :split(branches) => any_holds(branches, level, situation)
+    :split(branches) => any_holds(branches, level, route)
   }
 }
 
-spec fn any_holds(branches: [Branch], level: Int, situation: Situation) -> Bool {
+spec fn any_holds(branches: [Branch], level: Int, route: Route) -> Bool {
   decreases (dimension_count - level, 1)
 
-  any branch in branches { branch.holds(level, situation) }
+  any branch in branches { branch.holds(level, route) }
 }
 
-spec fn Branch.holds(self, level: Int, situation: Situation) -> Bool {
+spec fn Branch.holds(self, level: Int, route: Route) -> Bool {
   decreases (dimension_count - level, 0)
 
   0 <= level < dimension_count
-    and @values.has(situation.values[axis_at(level)])
-    and holds(@rest, level + 1, situation)
+    and @values.has(route.values[level])
+    and holds(@rest, level + 1, route)
 }
 
 pub fn Region.empty() -> Region {
   claim every situation: Situation { not result.has(situation) }
 
-  Region { tree: :nothing, last: :species }
+  // It has no levels, so it can be combined with a region in any order.
+  Region { tree: :nothing, order: :species_last }
 }
 
-pub fn Region.of(values: Condition, last: Dimension = :species) -> Region {
+pub fn Region.of(values: Condition, order: Order) -> Region {
   claim every situation: Situation {
     result.has(situation)
       == every axis in 0..dimension_count { values[axis].has(situation.values[axis]) }
@@ -94,16 +84,16 @@ pub fn Region.of(values: Condition, last: Dimension = :species) -> Region {
 
   var tree = Tree.everything
   for level in reverse 0..dimension_count {
-    invariant every situation: Situation {
-      holds(tree, level, situation) == every below in level..dimension_count {
-        values[place(axis_at(below), last)].has(situation.values[axis_at(below)])
+    invariant every route: Route {
+      holds(tree, level, route) == every below in level..dimension_count {
+        values[order.axis_at(below)].has(route.values[below])
       }
     }
 
-    tree = tree_of([Branch { values: values[place(axis_at(level), last)], rest: tree }])
+    tree = tree_of([Branch { values: values[order.axis_at(level)], rest: tree }])
   }
 
-  Region { tree, last }
+  Region { tree, order }
 }
 
 // The region cut down to this one situation.
@@ -112,7 +102,7 @@ pub fn Region.at(self, situation: Situation) -> Region {
 
   var values = [BitSet.new(); dimension_count]
   for axis, value in situation.values { values[axis].add(value) }
-  @intersection(Region.of(values, @last))
+  @intersection(Region.of(values, @order))
 }
 
 // The earliest situation, by the order in which the treaty declares its values.
@@ -122,7 +112,7 @@ pub fn Region.first(self) -> Situation? {
     if @has(situation) { result is not none }
   }
 
-  (try first(@tree, 0, @last)).exchanged(@last)
+  first(@tree, 0, @order)
 }
 
 pub fn Region.is_empty(self) -> Bool {
@@ -136,7 +126,7 @@ pub fn Region.intersection(self, other: Region) -> Region {
     result.has(situation) == (@has(situation) and other.has(situation))
   }
 
-  Region { tree: intersection(@tree, other.tree, 0), last: @last_shared_with(other) }
+  Region { tree: intersection(@tree, other.tree, 0), order: @order_shared_with(other) }
 }
 
 pub fn Region.without(self, other: Region) -> Region {
@@ -144,7 +134,7 @@ pub fn Region.without(self, other: Region) -> Region {
     result.has(situation) == (@has(situation) and not other.has(situation))
   }
 
-  Region { tree: difference(@tree, other.tree, 0), last: @last_shared_with(other) }
+  Region { tree: difference(@tree, other.tree, 0), order: @order_shared_with(other) }
 }
 
 pub fn Region.union(self, other: Region) -> Region {
@@ -152,13 +142,13 @@ pub fn Region.union(self, other: Region) -> Region {
     result.has(situation) == (@has(situation) or other.has(situation))
   }
 
-  Region { tree: union(@tree, other.tree, 0), last: @last_shared_with(other) }
+  Region { tree: union(@tree, other.tree, 0), order: @order_shared_with(other) }
 }
 
-fn Region.last_shared_with(self, other: Region) -> Dimension {
-  if @tree is :nothing { return other.last }
-  if other.tree is not :nothing and other.last != @last { panic("the regions are of one treaty") }
-  @last
+fn Region.order_shared_with(self, other: Region) -> Order {
+  if @tree is :nothing { return other.order }
+  if other.tree is not :nothing and other.order != @order { panic("the regions are of one treaty") }
+  @order
 }
 
 // The part of the region that has this value of the dimension.
@@ -167,7 +157,7 @@ pub fn Region.confined(self, dimension: Dimension, value: Size) -> Region {
     result.has(situation) == (@has(situation) and situation.values[Int(dimension)] == value)
   }
 
-  Region { tree: confined(@tree, 0, place(Int(dimension), @last), value), last: @last }
+  Region { tree: confined(@tree, 0, @order.level_of(dimension), value), order: @order }
 }
 
 pub fn Region.count(self) -> big.Nat { count(@tree) }
@@ -175,7 +165,7 @@ pub fn Region.count(self) -> big.Nat { count(@tree) }
 // The values of this dimension that some situation in the region has.
 pub fn Region.values_of(self, dimension: Dimension) -> BitSet {
   var values = BitSet.new()
-  gather(edit values, @tree, 0, place(Int(dimension), @last))
+  gather(edit values, @tree, 0, @order.level_of(dimension))
   values
 }
 
@@ -185,8 +175,8 @@ pub fn Region.values_of(self, dimension: Dimension) -> BitSet {
 // pair.
 fn tree_of(take branches: List<Branch>, distinct: Size = 0) -> Tree {
   claim every level: Int {
-    every situation: Situation {
-      holds(result, level, situation) == any_holds(old branches, level, situation)
+    every route: Route {
+      holds(result, level, route) == any_holds(old branches, level, route)
     }
   }
 
@@ -203,9 +193,9 @@ fn tree_of(take branches: List<Branch>, distinct: Size = 0) -> Tree {
 
 fn join(edit branches: List<Branch>, take branch: Branch) {
   claim every level: Int {
-    every situation: Situation {
-      any_holds(branches, level, situation)
-        == (any_holds(old branches, level, situation) or (old branch).holds(level, situation))
+    every route: Route {
+      any_holds(branches, level, route)
+        == (any_holds(old branches, level, route) or (old branch).holds(level, route))
     }
   }
 
@@ -219,7 +209,7 @@ fn join(edit branches: List<Branch>, take branch: Branch) {
 fn is_same(a: Tree, b: Tree) -> Bool {
   claim if result {
     every level: Int {
-      every situation: Situation { holds(a, level, situation) == holds(b, level, situation) }
+      every route: Route { holds(a, level, route) == holds(b, level, route) }
     }
   }
 
@@ -242,20 +232,23 @@ fn shared(take values: BitSet, others: BitSet) -> BitSet {
   values
 }
 
-spec fn agree_from(level: Int, a: Situation, b: Situation) -> Bool {
-  every below in level..dimension_count { a.values[axis_at(below)] == b.values[axis_at(below)] }
+spec fn agree_from(level: Int, route: Route, situation: Situation, order: Order) -> Bool {
+  0 <= level and every below in level..dimension_count {
+    route.values[below] == situation.values[order.axis_at(below)]
+  }
 }
 
-fn first(tree: Tree, level: Int, last: Dimension) -> Situation? {
+// The dimensions that are tested above `level` are left at 0.
+fn first(tree: Tree, level: Int, order: Order) -> Situation? {
   proved require 0 <= level <= dimension_count
-  claim every situation: Situation {
-    if result is some(found) and agree_from(level, found, situation) {
-      holds(tree, level, situation)
+  claim every route: Route {
+    if result is some(found) and agree_from(level, route, found, order) {
+      holds(tree, level, route)
     }
   }
 
-  claim every situation: Situation {
-    if holds(tree, level, situation) { result is not none }
+  claim every route: Route {
+    if holds(tree, level, route) { result is not none }
   }
 
   branches = match tree {
@@ -267,19 +260,17 @@ fn first(tree: Tree, level: Int, last: Dimension) -> Situation? {
   if level == dimension_count { panic("a tree has a level for each dimension") }
   var earliest: Situation? = none
   for branch in branches {
-    var found = first(branch.rest, level + 1, last) else continue
-    found.values[axis_at(level)] = branch.values.first_from(0) else continue
-    if not (earliest is some(best) and best.exchanged(last).values < found.exchanged(last).values) {
-      earliest = found
-    }
+    var found = first(branch.rest, level + 1, order) else continue
+    found.values[order.axis_at(level)] = branch.values.first_from(0) else continue
+    if not (earliest is some(best) and best.values < found.values) { earliest = found }
   }
 
   earliest
 }
 
 fn intersection(a: Tree, b: Tree, level: Int) -> Tree {
-  claim every situation: Situation {
-    holds(result, level, situation) == (holds(a, level, situation) and holds(b, level, situation))
+  claim every route: Route {
+    holds(result, level, route) == (holds(a, level, route) and holds(b, level, route))
   }
 
   if a is :everything or b is :nothing { return b }
@@ -288,10 +279,10 @@ fn intersection(a: Tree, b: Tree, level: Int) -> Tree {
   var branches = List<Branch>()
   for at, left in mine {
     for next, right in theirs {
-      invariant every situation: Situation {
-        any_holds(branches, level, situation)
-          == ((any_holds(mine[..at], level, situation) and any_holds(theirs, level, situation))
-            or (left.holds(level, situation) and any_holds(theirs[..next], level, situation)))
+      invariant every route: Route {
+        any_holds(branches, level, route)
+          == ((any_holds(mine[..at], level, route) and any_holds(theirs, level, route))
+            or (left.holds(level, route) and any_holds(theirs[..next], level, route)))
       }
 
       if not left.values.has_any(right.values) { continue }
@@ -304,20 +295,19 @@ fn intersection(a: Tree, b: Tree, level: Int) -> Tree {
 }
 
 fn difference(a: Tree, b: Tree, level: Int) -> Tree {
-  claim every situation: Situation {
-    holds(result, level, situation)
-      == (holds(a, level, situation) and not holds(b, level, situation))
+  claim every route: Route {
+    holds(result, level, route) == (holds(a, level, route) and not holds(b, level, route))
   }
 
   if a is :nothing or b is :nothing { return a }
   if b is :everything { return :nothing }
-  (:split(mine), :split(holes)) = (a, b) else panic("every path tests every dimension")
+  (:split(mine), :split(holes)) = (a, b) else panic("every route tests every dimension")
 
   var branches = copy mine.value
   for at, hole in holes {
-    invariant every situation: Situation {
-      any_holds(branches, level, situation)
-        == (any_holds(mine, level, situation) and not any_holds(holes[..at], level, situation))
+    invariant every route: Route {
+      any_holds(branches, level, route)
+        == (any_holds(mine, level, route) and not any_holds(holes[..at], level, route))
     }
 
     branches = cut(branches, hole, level)
@@ -328,25 +318,25 @@ fn difference(a: Tree, b: Tree, level: Int) -> Tree {
 
 // Each branch keeps its place and its tree, and the pieces that are cut from them come after.
 fn cut(take branches: List<Branch>, hole: Branch, level: Int) -> List<Branch> {
-  claim every situation: Situation {
-    any_holds(result, level, situation)
-      == (any_holds(old branches, level, situation) and not hole.holds(level, situation))
+  claim every route: Route {
+    any_holds(result, level, route)
+      == (any_holds(old branches, level, route) and not hole.holds(level, route))
   }
 
   var pieces = List<Branch>()
   for at, edit branch in branches {
-    invariant every situation: Situation {
-      if any_holds(pieces, level, situation) {
-        any_holds(old branches, level, situation) and not hole.holds(level, situation)
+    invariant every route: Route {
+      if any_holds(pieces, level, route) {
+        any_holds(old branches, level, route) and not hole.holds(level, route)
       }
     }
 
     invariant every done in 0..at {
-      every situation: Situation {
-        if (old branches)[done].holds(level, situation) and not hole.holds(level, situation) {
-          branches[done].holds(level, situation) or any_holds(pieces, level, situation)
+      every route: Route {
+        if (old branches)[done].holds(level, route) and not hole.holds(level, route) {
+          branches[done].holds(level, route) or any_holds(pieces, level, route)
         } else {
-          not branches[done].holds(level, situation)
+          not branches[done].holds(level, route)
         }
       }
     }
@@ -365,8 +355,8 @@ fn cut(take branches: List<Branch>, hole: Branch, level: Int) -> List<Branch> {
 }
 
 fn union(a: Tree, b: Tree, level: Int) -> Tree {
-  claim every situation: Situation {
-    holds(result, level, situation) == (holds(a, level, situation) or holds(b, level, situation))
+  claim every route: Route {
+    holds(result, level, route) == (holds(a, level, route) or holds(b, level, route))
   }
 
   if a is :nothing or b is :everything { return b }
@@ -374,9 +364,9 @@ fn union(a: Tree, b: Tree, level: Int) -> Tree {
 
   var branches = copy mine.value
   for at, extra in theirs {
-    invariant every situation: Situation {
-      any_holds(branches, level, situation)
-        == (any_holds(mine, level, situation) or any_holds(theirs[..at], level, situation))
+    invariant every route: Route {
+      any_holds(branches, level, route)
+        == (any_holds(mine, level, route) or any_holds(theirs[..at], level, route))
     }
 
     branches = graft(branches, extra, level)
@@ -387,9 +377,9 @@ fn union(a: Tree, b: Tree, level: Int) -> Tree {
 
 // As in `cut`, the new pieces come last.
 fn graft(take branches: List<Branch>, extra: Branch, level: Int) -> List<Branch> {
-  claim every situation: Situation {
-    any_holds(result, level, situation)
-      == (any_holds(old branches, level, situation) or extra.holds(level, situation))
+  claim every route: Route {
+    any_holds(result, level, route)
+      == (any_holds(old branches, level, route) or extra.holds(level, route))
   }
 
   var pieces = List<Branch>(), unmatched = copy extra
@@ -398,11 +388,11 @@ fn graft(take branches: List<Branch>, extra: Branch, level: Int) -> List<Branch>
       if unmatched.values.has(value) { extra.values.has(value) }
     }
 
-    invariant every situation: Situation {
-      (any_holds(branches[..at], level, situation)
-          or any_holds(pieces, level, situation)
-          or unmatched.holds(level, situation))
-        == (any_holds((old branches)[..at], level, situation) or extra.holds(level, situation))
+    invariant every route: Route {
+      (any_holds(branches[..at], level, route)
+          or any_holds(pieces, level, route)
+          or unmatched.holds(level, route))
+        == (any_holds((old branches)[..at], level, route) or extra.holds(level, route))
     }
 
     if not branch.values.has_any(extra.values) { continue }
@@ -420,27 +410,27 @@ fn graft(take branches: List<Branch>, extra: Branch, level: Int) -> List<Branch>
   branches
 }
 
-fn confined(tree: Tree, level: Int, axis: Int, value: Size) -> Tree {
-  proved require 0 <= axis < dimension_count
-  claim every situation: Situation {
-    holds(result, level, situation)
-      == (holds(tree, level, situation) and situation.values[axis] == value)
+// Keeps the routes that have this value at the level `target`.
+fn confined(tree: Tree, level: Int, target: Int, value: Size) -> Tree {
+  proved require 0 <= target < dimension_count
+  claim every route: Route {
+    holds(result, level, route) == (holds(tree, level, route) and route.values[target] == value)
   }
 
   if tree is :nothing { return :nothing }
-  :split(branches) = tree else panic("every path tests every dimension")
+  :split(branches) = tree else panic("every route tests every dimension")
 
   var kept = List<Branch>()
   for at, branch in branches {
-    invariant every situation: Situation {
-      any_holds(kept, level, situation)
-        == (any_holds(branches[..at], level, situation) and situation.values[axis] == value)
+    invariant every route: Route {
+      any_holds(kept, level, route)
+        == (any_holds(branches[..at], level, route) and route.values[target] == value)
     }
 
-    if axis_at(level) != axis {
+    if level != target {
       kept.push(Branch {
         values: branch.values,
-        rest: confined(branch.rest, level + 1, axis, value),
+        rest: confined(branch.rest, level + 1, target, value),
       })
     } else if branch.values.has(value) {
       kept.push(Branch { values: BitSet.of([value]), rest: branch.rest })
@@ -460,13 +450,13 @@ fn count(tree: Tree) -> big.Nat {
   total
 }
 
-fn gather(edit values: BitSet, tree: Tree, level: Int, axis: Int) {
+fn gather(edit values: BitSet, tree: Tree, level: Int, target: Int) {
   :split(branches) = tree else return
   for branch in branches {
-    if axis_at(level) == axis {
+    if level == target {
       values.add_all(branch.values)
     } else {
-      gather(edit values, branch.rest, level + 1, axis)
+      gather(edit values, branch.rest, level + 1, target)
     }
   }
 }

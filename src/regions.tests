@@ -5,10 +5,10 @@ type Mask = u8 where it < 8
 type Operation = add | keep | remove
 data Step { operation: Operation, blocks: List<[Mask; dimension_count]> }
 
-fn block_of(masks: [Mask; dimension_count], last: Dimension) -> Region {
+fn block_of(masks: [Mask; dimension_count], order: Order) -> Region {
   var values = [BitSet.new(); dimension_count]
   for axis, mask in masks { values[axis] = BitSet.of_words([u64(mask)]) }
-  Region.of(values, last)
+  Region.of(values, order)
 }
 
 fn is_in(masks: [Mask; dimension_count], situation: Situation) -> Bool {
@@ -20,12 +20,12 @@ fn all_situations() -> List<Situation> {
   List.filled_by(243, n => Situation { values: [n / 81, n / 27 % 3, n / 9 % 3, n / 3 % 3, n % 3] })
 }
 
-test "a region agrees with a list of its situations" (steps: List<Step>, last: Dimension) {
+test "a region agrees with a list of its situations" (steps: List<Step>, order: Order) {
   everything = all_situations()
-  var region = block_of([7; 5], last), model = copy everything
+  var region = block_of([7; 5], order), model = copy everything
   for step in steps {
     var operand = Region.empty()
-    for masks in step.blocks { operand = operand.union(block_of(masks, last)) }
+    for masks in step.blocks { operand = operand.union(block_of(masks, order)) }
     region = match step.operation {
       :add => region.union(operand)
       :keep => region.intersection(operand)
@@ -59,5 +59,6 @@ test "a region agrees with a list of its situations" (steps: List<Step>, last: D
 
 test "a count can be larger than an Int" {
   many = BitSet.new().complement(10_000)
-  expect Region.of([many; dimension_count]).count().decimal() == "100000000000000000000"
+  expect Region.of([many; dimension_count], :species_last).count().decimal()
+    == "100000000000000000000"
 }

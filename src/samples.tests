@@ -9,7 +9,7 @@ pub fn one_action() -> Actions { Actions(1, [], []) }
 pub fn in_zones(zones: [Size]) -> Region {
   var values = [BitSet.of([0]); regions.dimension_count]
   values[Int(Dimension.zone)] = BitSet.of(zones)
-  Region.of(values)
+  Region.of(values, :species_last)
 }
 
 pub fn zones_of(region: Region) -> List<Size> { region.values_of(:zone).list() }

@@ -1,4 +1,5 @@
 // The names that a treaty declares before its articles, and the conditions that use them.
+import arrays
 import bitset { BitSet }
 import ./actions { Action, Actions }
 import ./lines { Line, Mistake }
@@ -28,6 +29,11 @@ pub fn Vocabulary.missing_dimension(self) -> Dimension? {
 }
 
 pub fn Vocabulary.values(self, dimension: Dimension) -> [Text] { @names[Int(dimension)].values }
+
+// How many values each dimension has.
+pub fn Vocabulary.sizes(self) -> [Size; dimension_count] {
+  arrays.map(@names, names => Size(names.values.size))
+}
 
 pub spec fn Vocabulary.action_count(self) -> Int { @action_names.size }
 
@@ -173,38 +179,3 @@ pub fn Vocabulary.read_condition(self, edit line: Line) -> Condition {
     if not line.eat("and") { return values }
   }
 }
-
-// The dimension that would need the most branches in the trees of these conditions' regions. In a
-// tie it's species.
-pub fn Vocabulary.busiest(self, conditions: [Condition]) -> Dimension {
-  Dimension.all.max_by(dimension => (@busyness(dimension, conditions), dimension == :species))
-    else panic("there are five dimensions")
-}
-
-// Two values need separate branches if they're named along with different things, and may if
-// they're just named by different conditions. So this multiplies the counts of both kinds of class.
-// It's only a guide to speed, so it does no harm if two classes get the same hash.
-fn Vocabulary.busyness(self, dimension: Dimension, conditions: [Condition]) -> Int {
-  size = @values(dimension).size
-  var by_company = List.filled(size, u64(0)), by_condition = List.filled(size, u64(0))
-  for at, condition in conditions {
-    // Either side tells the same values apart, and most conditions leave none out.
-    var named = copy condition[Int(dimension)]
-    if 2 * named.count() > size { named = named.complement(size) }
-    if named.is_empty() { continue }
-    var company = u64(1)
-    for axis, values in condition {
-      if axis == Int(dimension) { continue }
-      for word in values.key() { company = mixed(company, word) }
-    }
-
-    for value in named.iter() {
-      by_company[value] = mixed(by_company[value], company)
-      by_condition[value] = mixed(by_condition[value], u64(at + 1))
-    }
-  }
-
-  Set.of(by_company).size * Set.of(by_condition).size
-}
-
-fn mixed(hash: u64, word: u64) -> u64 { (hash ^ (hash >> 32)) *% 0x9e37_79b9_7f4a_7c15 +% word }

@@ -77,24 +77,3 @@ test "drawn actions are refused just when one can't be done, and else involve wh
     }
   }
 }
-
-fn busiest(conditions: Str) -> Dimension {
-  vocabulary = read("zone: east, west")
-  var written = lines.split(conditions), parsed = List<Condition>()
-  for edit line in written { parsed.push(vocabulary.read_condition(edit line)) }
-  vocabulary.busiest(parsed)
-}
-
-test busiest {
-  ""                            => :species
-  "season may"                  => :season
-  "zone north and species food" => :species
-  "zone north and species food\nzone not east and species food" => :zone
-  "zone north, east and species cod\nzone north, south and species sprat" => :zone
-}
-
-test "values that are all named along with the same things don't make a dimension busy" {
-  alike = ["north", "south", "east", "west"].map(zone => "zone {zone} and gear trawl\n").join("")
-  expect busiest(alike) == :zone
-  expect busiest(alike + "species cod and season may\nspecies sprat and season april") == :species
-}

@@ -1,8 +1,9 @@
 // Reads the lines below an article's heading.
 import ./actions { Mode, Rule }
 import ./articles { Article }
+import ./levels { Order }
 import ./lines { Line, Mistake }
-import ./regions { Condition, Dimension, Region }
+import ./regions { Condition, Region }
 import ./vocabulary { Vocabulary }
 
 // What the lines say. The article numbers in them may not exist.
@@ -32,10 +33,10 @@ pub spec fn Wording.fits(self, vocabulary: Vocabulary) -> Bool {
 
 pub fn Wording.conditions(self) -> List<Condition> { @when + @unless }
 
-// `known` has the article numbers that may be named, and `busiest` is the whole treaty's.
+// `known` has the article numbers that may be named, and `order` is the whole treaty's.
 pub fn Wording.article(
   self,
-  busiest: Dimension,
+  order: Order,
   known: Set<Text>,
   number: Str,
   heading: Line,
@@ -52,7 +53,7 @@ pub fn Wording.article(
     )
   }
 
-  scope = any_of(@when, busiest).without(any_of(@unless, busiest))
+  scope = any_of(@when, order).without(any_of(@unless, order))
   if scope.is_empty() {
     fail heading.mistake("article {number}'s `unless` leaves it no situation")
   }
@@ -60,9 +61,9 @@ pub fn Wording.article(
   Article { number, rule: @rule, scope, overrides: @overrides, exception_to: @exception_to }
 }
 
-fn any_of(conditions: [Condition], busiest: Dimension) -> Region {
+fn any_of(conditions: [Condition], order: Order) -> Region {
   var region = Region.empty()
-  for condition in conditions { region = region.union(Region.of(condition, busiest)) }
+  for condition in conditions { region = region.union(Region.of(condition, order)) }
   region
 }
 
