@@ -7,6 +7,7 @@ import ./regions { Region, Situation }
 
 // Two articles whose rules conflict clash where both are in force, neither is above the other, and
 // neither concedes the other's action. Only the earlier one could be above.
+// `Prospects.says` and `topics.could_clash` have to agree with this, which is only tested.
 pub spec fn is_clash(
   actions: Actions,
   articles: [Article],

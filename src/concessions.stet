@@ -1,5 +1,5 @@
 // An article that gives way to a winner concedes the winner's own action, and so has no clash there
-// with any article that requires or permits it.
+// with any article that requires or permits it. `Say.bears_on` in prospects.stet has to agree.
 import ./actions { Actions, Rule }
 import ./articles { Article }
 import ./precedence { Standing, are_right, is_in_force, wins }

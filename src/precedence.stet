@@ -2,6 +2,8 @@
 //
 // The three spec functions define that for one situation. The code finds it for all situations at
 // once. Both only look at earlier articles, since in a Ranking no later one has precedence.
+//
+// `Prospects.consequences` follows these rules too, and no proof will say if it falls behind them.
 import ./actions { Actions, Rule }
 import ./articles { Article, Ranking }
 import ./regions { Region, Situation }

@@ -2,7 +2,18 @@
 //
 // Adopting a proposal brings some versions in and takes others out. This follows each such change
 // down through the rules of precedence.stet, to all that it could alter within its own scope. It
-// may find a say that never comes to anything, but misses none.
+// may find a say that never comes to anything, but misses none. That's only tested, so if you
+// change a rule of precedence, change the part of `consequences` that names it too.
+//
+// The comments here and in topics.stet use this treaty, which their tests work through:
+//
+//   article 1   must land
+//   article 2   must not keep, in the north
+//   article 3   exception to 1, in the north
+//   article 4   must not keep, in the east
+//   ban-first   amends 2, so that it overrides 1 as well
+//   repeal      deletes 3
+//   open-east   deletes 4
 import graph
 import ./actions { Actions, Rule }
 import ./articles { Article }
@@ -11,11 +22,12 @@ import ./regions { Region }
 import ./search { Talks }
 
 // One wording of an article, from the draft or a proposal. `node` stands for the article's number.
+// The example has four nodes and five versions, since ban-first gives article 2 a second one.
 pub data Version { article: Article, node: Size, is_proposed: Bool }
 
 pub data Prospects {
-  nodes: Map<Text, Size>,
-  versions: List<Version>,
+  nodes: Map<Text, Size>,      // by article number
+  versions: List<Version>,     // the draft's, and then the proposed ones
   wordings: List<List<Int>>,   // for each node, its versions
   changers: List<List<Size>>,  // for each node, the proposals that change it
 }
@@ -84,54 +96,83 @@ fn Prospects.links(self) -> Links {
 }
 
 // What may be true of a version in a situation. A rule is that of another, which is in force there.
-type Fact = applies | in_force | outranked(by: Rule) | gives_way(to: Rule)
+type Fact =
+  | applies              // as in `precedence.applies`
+  | in_force             // as in `precedence.is_in_force`
+  | outranked(by: Rule)  // the other `prevails` over it, whether or not they conflict
+  | gives_way(to: Rule)  // the other `wins` against it, but it `only_gives_way`
 
 // A fact that a package could make true where the draft has it false, or else the reverse.
+//
+// With repeal, 3 loses `applies` and then `in_force`, so 1 gains `applies` and then `in_force`.
+// With ban-first, the new 2 gains both, so 1 gains `outranked` and then loses `in_force`.
 data Shift { version: Size, fact: Fact, is_gained: Bool }
 
-// The shifts that this one could lead to directly.
+// The shift of a fact that this one helps to make true, so both are gained or both are lost.
+fn Shift.supporting(self, version: Size, fact: Fact) -> Shift {
+  Shift { version, fact, is_gained: @is_gained }
+}
+
+// The shift of a fact that this one rules out, so one is gained where the other is lost.
+fn Shift.preventing(self, version: Size, fact: Fact) -> Shift {
+  Shift { version, fact, is_gained: not @is_gained }
+}
+
+// The shifts that this one could lead to directly. Each spec function in precedence.stet says what
+// a fact depends on, and this says what depends on a fact. So wherever one of those functions uses
+// a fact, that fact's arm needs a step. The comment on each step names its function.
 fn Prospects.consequences(self, actions: Actions, links: Links, shift: Shift) -> List<Shift> {
-  article = @versions[shift.version].article
-  var next = List<Shift>(), carried = List<Rule>()
+  own = shift.version
+  article = @versions[own].article
+  var next = List<Shift>()
   match shift.fact {
     :applies => {
-      next.push(Shift { ..shift, fact: :in_force })
-      carried += links.rules_above[shift.version]
+      // `is_in_force`: only an article that applies is in force.
+      next.push(shift.supporting(own, :in_force))
+
+      // `prevails`: a chain of overrides only passes through an article that applies.
+      for rule in links.rules_above[own] { outrank_overridden(edit next, links, shift, rule) }
     }
     :in_force => {
-      for lower in links.exceptions.successors(shift.version) {
+      for lower in links.exceptions.successors(own) {
         if displaces(actions, article, @versions[lower].article) {
-          next.push(Shift { version: lower, fact: :applies, is_gained: not shift.is_gained })
+          // `applies`: an exception in force stops the article that it displaces from applying.
+          next.push(shift.preventing(lower, :applies))
         } else if article.rule is some(rule) {
-          next.push(Shift { ..shift, version: lower, fact: :gives_way(rule) })
+          // `is_above`: an exception in force that doesn't displace an article still wins.
+          next.push(shift.supporting(lower, :gives_way(rule)))
         }
       }
 
-      if article.rule is some(rule) { carried.push(rule) }
+      // `is_in_force` and `is_above`: an override only counts while its article is in force.
+      if article.rule is some(rule) { outrank_overridden(edit next, links, shift, rule) }
     }
     :outranked(winner) => {
       if article.rule is some(rule) and actions.conflict(winner, rule) {
-        next.push(
-          if actions.only_gives_way(rule, winner) {
-            Shift { ..shift, fact: :gives_way(winner) }
-          } else {
-            Shift { ..shift, fact: :in_force, is_gained: not shift.is_gained }
-          }
-        )
+        if actions.only_gives_way(rule, winner) {
+          // `wins`: a loser that stays in force gives way.
+          next.push(shift.supporting(own, :gives_way(winner)))
+        } else {
+          // `is_in_force`: any other loser is set aside.
+          next.push(shift.preventing(own, :in_force))
+        }
       }
 
-      carried.push(winner)
+      // `prevails`: the chain goes on to all that this article overrides.
+      outrank_overridden(edit next, links, shift, winner)
     }
+    // No rule of precedence depends on this. It only matters to clashes, which `says` sees to.
     :gives_way(_) => {}
   }
 
-  for rule in carried {
-    for lower in links.overrides.successors(shift.version) {
-      next.push(Shift { ..shift, version: lower, fact: :outranked(rule) })
-    }
-  }
-
   next
+}
+
+// Carries a rule down to each version that the shifted one overrides.
+fn outrank_overridden(edit next: List<Shift>, links: Links, shift: Shift, rule: Rule) {
+  for lower in links.overrides.successors(shift.version) {
+    next.push(shift.supporting(lower, :outranked(rule)))
+  }
 }
 
 // The articles that the version links to just as every other version of its node does. There are
@@ -155,14 +196,16 @@ fn Prospects.repeated_links(self, version: Version) -> Set<Text> {
   })
 }
 
-// The version at `source`, by coming or going, could alter another's clashes.
+// The version at `source`, by coming or going, could alter another's clashes. In the example, two
+// have a say in those of 1: article 3 can cause one by going, and the new 2 can settle one by
+// coming.
 pub type Say {
   pub readonly source: Size,
   pub readonly can_cause_clash: Bool,  // otherwise it can only settle one
   conceded: Rule?,                     // it's only about the clashes over this rule's action
 }
 
-// Whether it's about the clash with this article.
+// Whether it's about the clash with this article. This follows `concessions.echoes`.
 pub fn Say.bears_on(self, actions: Actions, opponent: Article) -> Bool {
   won = @conceded else return true
   opponent.rule is some(asked) and actions.are_synonyms(asked.action, won.action)
@@ -174,19 +217,25 @@ pub fn Prospects.says(self, actions: Actions) -> List<List<Say>> {
   var says = List.filled(@versions.size, List<Say>())
   for source, version in @versions {
     if @changers[version.node].is_empty() { continue }
+
+    // A proposed version can only come, and one in the draft can only go.
     start = Shift { version: source, fact: :applies, is_gained: version.is_proposed }
     repeated = @repeated_links(version)
     var is_near = Map<Size, Bool>()
     shifts = graph.reachable([start], shift => {
       @consequences(actions, links, shift).filter(next => {
+        // What one version takes away by such a link, the next puts back.
         if shift.version == source and repeated.has(@versions[next.version].article.number) {
           return false
         }
 
+        // Nothing changes outside the source's own scope.
         is_near.get_or_insert_by(next.version, () => @meets(next.version, version.article.scope))
       })
     })
 
+    // This follows `clashes.is_clash`: each article has to be in force, and not concede the other's
+    // action.
     for shift in shifts {
       says[shift.version].push(match shift.fact {
         :in_force => Say { source, can_cause_clash: shift.is_gained, conceded: none }

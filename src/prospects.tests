@@ -1,8 +1,20 @@
-// Compares the says with what the model finds that each proposal really does.
 import random
 import ./model { Clause, Motion }
 import ./reader
+import ./samples { worked_example }
 import ./worlds
+
+test "the says in the worked example are as the comments give them" {
+  parsed = reader.parse(worked_example)
+  prospects = Prospects(Talks { draft: parsed.draft, proposals: parsed.proposals })
+  names = prospects.versions.map(version => {
+    "{if version.is_proposed { "new " } else { "" }}{version.article.number}"
+  })
+
+  expect prospects.nodes.size == 4 and names == ["1", "2", "3", "4", "new 2"]
+  says = prospects.says(parsed.actions)[0].map(say => (names[say.source], say.can_cause_clash))
+  expect says == [("3", true), ("new 2", false)]
+}
 
 // It has few situations and actions, so that most articles meet, and long chains of effects form.
 fn small_world() -> worlds.World {

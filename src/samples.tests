@@ -41,3 +41,28 @@ pub const declarations = """
   action land implies keep
   action discard excludes keep
   """
+
+// The treaty that the comments in prospects.stet and topics.stet use.
+pub const worked_example = """
+  {declarations}
+  article 1
+    must land
+  article 2
+    must not keep
+    when zone north
+  article 3
+    exception to 1
+    when zone north
+  article 4
+    must not keep
+    when zone east
+  proposal ban-first
+    amend 2
+      must not keep
+      when zone north
+      overrides 1
+  proposal repeal
+    delete 3
+  proposal open-east
+    delete 4
+  """

@@ -1,7 +1,7 @@
 import random
 import ./model { Clause, Motion, Term }
 import ./reader
-import ./samples { declarations }
+import ./samples { declarations, worked_example }
 import ./worlds { Kind }
 
 fn topics_for(actions: Actions, talks: Talks) -> List<Topic> {
@@ -15,6 +15,20 @@ fn topics_of(text: Str) -> Text {
   topics_for(parsed.actions, Talks { draft: parsed.draft, proposals: parsed.proposals })
     .map(topic => topic.talks.proposals.map(proposal => proposal.name).join(" "))
     .join(", ")
+}
+
+test "the contests and topics in the worked example are as the comments give them" {
+  parsed = reader.parse(worked_example)
+  prospects = Prospects(Talks { draft: parsed.draft, proposals: parsed.proposals })
+  var contests = List<Text>()
+  each_contest(parsed.actions, prospects, clashes.find(parsed.actions, parsed.draft), contest => {
+    numbers = contest.nodes.map(node => parsed.draft[node].number)
+    changers = packages.names(parsed.proposals, BitSet.of(contest.changers))
+    contests.push("{numbers.join(" and ")}: {changers.join(" ")}")
+  })
+
+  expect contests == ["1 and 2: ban-first repeal", "1 and 4: open-east"]
+  expect topics_of(worked_example) == "ban-first repeal, open-east"
 }
 
 const two_bans = """
