@@ -6,11 +6,9 @@ import ./outcomes { comparison_is_true, is_true }
 import ./packages
 import ./phrases
 import ./proposals { Comparison, Proposal }
-import ./regions { Region, Situation }
+import ./regions { Situation }
+import ./reports { Report }
 import ./treaty { Treaty }
-
-// `errors` has a message for each proposal that couldn't be tried.
-pub data Report { text: Text, has_clashes: Bool, errors: List<Text> }
 
 // What came of trying one proposal on the draft. `partners` names the open ones that it needs.
 data Trial { proposal: read Proposal, partners: List<Text>, outcome: Outcome }
@@ -49,7 +47,7 @@ pub fn report(treaty: Treaty, audience: Audience = :everyone) -> Report {
   proof lists_any_of_its_own(audience, treaty.actions, rank(treaty.draft).articles, found)
   var text = phrases.addressee(treaty, audience) + phrases.adoptions(treaty)
   for at in listed {
-    text += "Clash {describe_clash(treaty, audience.shown(found[at]), "  ")}"
+    text += "Clash {reports.describe_clash(treaty, audience.shown(found[at]), "  ")}"
     if not trials.is_empty() { text += "  Removed by: {removers(trials, at)}\n" }
     text += "\n"
   }
@@ -58,7 +56,7 @@ pub fn report(treaty: Treaty, audience: Audience = :everyone) -> Report {
     text += describe_trial(treaty, audience, found, trial) + "\n"
   }
 
-  text += "{count_clashes(listed.size)} among {treaty.draft.size.with_noun("article")}.\n"
+  text += "{reports.count_clashes(listed.size)} among {treaty.draft.size.with_noun("article")}.\n"
   Report { text, has_clashes: not listed.is_empty(), errors }
 }
 
@@ -90,24 +88,6 @@ fn try_proposal(treaty: Treaty, before: [Clash], proposal: Proposal) -> Outcome 
   :compared(proposals.compare(before, after))
 }
 
-fn between(clash: Clash) -> Text { "between {clash.first.number} and {clash.second.number}" }
-
-fn count_clashes(count: Int) -> Text { count.with_noun("unresolved clash", "unresolved clashes") }
-
-// The rest of a line that ends with "clash", and then the details.
-fn describe_clash(treaty: Treaty, clash: Clash, indent: Str) -> Text {
-  var text = "{between(clash)}: {clash.severity().heading}\n"
-  for side in [clash.first, clash.second] {
-    label = phrases.titled("Article", side.number, side.title)
-    text += "{indent}{label}: {phrases.rule(treaty, side.rule)}\n"
-  }
-
-  reasons = phrases.reasons(treaty, clash.first.rule, clash.second.rule)
-  if not reasons.is_empty() { text += "{indent}Because: {reasons.join(", ")}\n" }
-  text += "{indent}Example: {phrases.situation(treaty, clash.example)}\n"
-  text + "{indent}Extent: {phrases.extent(treaty, clash.situations)}\n"
-}
-
 // The proposals that remove the clash at this position.
 fn removers(trials: [Trial], at: Size) -> Text {
   var names = List<Text>()
@@ -123,7 +103,7 @@ fn removers(trials: [Trial], at: Size) -> Text {
 
 fn describe_trial(treaty: Treaty, audience: Audience, before: [Clash], trial: Trial) -> Text {
   details = match trial.outcome {
-    :compared(comparison) => describe_comparison(treaty, audience, before, comparison, :omitted)
+    :compared(comparison) => describe_comparison(treaty, audience, before, comparison)
     :circular(circle) => "  Error: {phrases.circle(circle)}\n"
     :not_tried(reason) => "  Not tried: {reason}\n"
   }
@@ -133,63 +113,25 @@ fn describe_trial(treaty: Treaty, audience: Audience, before: [Clash], trial: Tr
   text + details
 }
 
-// Whether a clash that doesn't change gets a line.
-pub type Unchanged = omitted | listed
-
-pub fn describe_comparison(
+fn describe_comparison(
   treaty: Treaty,
   audience: Audience,
   before: [Clash],
   comparison: Comparison,
-  unchanged: Unchanged,
 ) -> Text {
   var text = ""
   for at, effect in comparison.effects {
-    remarks = audience.remarks(before[at].situations, effect)
-    text += if unchanged == :listed and remarks.is_empty() {
-      "  Leaves the clash {between(before[at])}\n"
-    } else {
-      describe_remarks(treaty, before[at], remarks)
-    }
+    text += reports.describe_remarks(
+      treaty,
+      before[at],
+      audience.remarks(before[at].situations, effect),
+    )
   }
 
   for clash in comparison.new_clashes {
-    text += "  Causes a new clash {describe_clash(treaty, audience.shown(clash), "    ")}"
+    text += reports.describe_new_clash(treaty, audience.shown(clash))
   }
 
-  if text.is_empty() and unchanged == :omitted { text = "  Changes no clash\n" }
-  text + "  Would leave {count_clashes(audience.count_left(before, comparison))}\n"
-}
-
-fn describe_remarks(treaty: Treaty, clash: Clash, remarks: Remarks) -> Text {
-  if remarks.is_removed { return "  Removes the clash {between(clash)}\n" }
-  var text = ""
-  if remarks.new_severity is some(severity) {
-    verb = if severity == :hard { "Hardens" } else { "Softens" }
-    text += "  {verb} the clash {between(clash)}: {severity.heading}\n"
-  }
-
-  if remarks.only_for_others is some(example) {
-    text += "    Only for other parties\n    Example: {phrases.situation(treaty, example)}\n"
-  }
-
-  if remarks.still_in is some(remaining) {
-    text += "  Narrows the clash {between(clash)}\n"
-    text += if remaining.is_empty() {
-      "    Still in: 0 situations for this party, but some for others\n"
-    } else {
-      describe_part(treaty, "Still in", remaining)
-    }
-  }
-
-  if remarks.newly_in is some(added) {
-    text += "  Spreads the clash {between(clash)}\n" + describe_part(treaty, "Newly in", added)
-  }
-
-  text
-}
-
-fn describe_part(treaty: Treaty, label: Str, part: Region) -> Text {
-  example = part.first() else panic("a clash has a situation")
-  "    {label}: {phrases.extent(treaty, part)}\n    Example: {phrases.situation(treaty, example)}\n"
+  if text.is_empty() { text = "  Changes no clash\n" }
+  text + reports.describe_left(audience.count_left(before, comparison))
 }

@@ -1,7 +1,6 @@
 // The report that `duties explain` prints: how each article stands in one situation.
 import ./actions { Actions }
 import ./articles { Article, Ranking, have_own_numbers, number_order, rank }
-import ./check { Report }
 import ./clashes { is_clash, is_clash_between }
 import ./concessions { Concessions, concedes }
 import ./phrases
@@ -10,6 +9,7 @@ import ./precedence {
 }
 import ./regions { Situation }
 import ./reordering { alike_drafts_clash_alike, are_alike }
+import ./reports { Report }
 import ./treaty { Treaty }
 
 part proofs/explain

@@ -3,11 +3,12 @@ import cli
 import io
 import system
 import ./articles { CircularPrecedence }
-import ./check { Report }
+import ./check
 import ./explain
 import ./lines { Mistake }
 import ./phrases
 import ./reader
+import ./reports { Report }
 import ./settle
 import ./treaty { BadRequest, Treaty }
 

@@ -3,12 +3,12 @@ import bitset { BitSet }
 import ./actions { Actions }
 import ./articles { have_own_numbers, rank }
 import ./audience { Audience }
-import ./check { Report }
 import ./clashes { Clash, are_the_clashes }
 import ./outcomes { comparison_is_true, is_true }
 import ./packages
 import ./phrases
 import ./proposals { Comparison, Proposal }
+import ./reports { Report }
 import ./search { Talks }
 import ./shortlist { Shortlist }
 import ./topics
@@ -26,7 +26,7 @@ pub fn report(treaty: Treaty, rejected: [Text]) -> Report {
     comparison = try_package(treaty, before, names)
     if Audience.everyone.count_left(before, comparison) > 0 { has_clashes = true }
     text += "Package {at + 1}: {if names.is_empty() { "no proposals" } else { names.join(", ") }}\n"
-    text += check.describe_comparison(treaty, :everyone, before, comparison, :listed)
+    text += describe_package(treaty, before, comparison)
     text += "\n"
   }
 
@@ -94,6 +94,22 @@ fn try_package(treaty: Treaty, before: [Clash], package: [Text]) -> Comparison {
     after,
   )
   proposals.compare(before, after)
+}
+
+// Every clash of the draft gets a line, even one that the package doesn't change.
+fn describe_package(treaty: Treaty, before: [Clash], comparison: Comparison) -> Text {
+  var text = ""
+  for at, effect in comparison.effects {
+    remarks = Audience.everyone.remarks(before[at].situations, effect)
+    text += if remarks.is_empty() {
+      "  Leaves the clash {reports.between(before[at])}\n"
+    } else {
+      reports.describe_remarks(treaty, before[at], remarks)
+    }
+  }
+
+  for clash in comparison.new_clashes { text += reports.describe_new_clash(treaty, clash) }
+  text + reports.describe_left(Audience.everyone.count_left(before, comparison))
 }
 
 fn describe_total(proposals: [Proposal], best: Shortlist) -> Text {
