@@ -19,7 +19,7 @@ import ./actions { Actions, Rule }
 import ./articles { Article }
 import ./precedence { displaces }
 import ./regions { Region }
-import ./search { Talks }
+import ./talks { Talks }
 
 // One wording of an article, from the draft or a proposal. `node` stands for the article's number.
 // The example has four nodes and five versions, since ban-first gives article 2 a second one.

@@ -1,19 +1,12 @@
 // Finds a draft's best packages, by trying every one that could be among them.
 import bitset { BitSet }
 import ./actions { Actions }
-import ./articles { Article, have_own_numbers, rank }
+import ./articles { rank }
 import ./clashes { Clash, are_the_clashes }
 import ./packages { has_rivals, is_complete, is_with_needs, is_within }
-import ./proposals { Proposal }
+import ./talks { Talks }
 
 part proofs/search
-
-// A draft, and the proposals that may be added to it. All that they need is in one or the other.
-pub data Talks { draft: List<Article>, proposals: List<Proposal> }
-
-pub spec fn Talks.is_well_numbered(self) -> Bool {
-  have_own_numbers(@draft) and every proposal in @proposals { have_own_numbers(proposal.wordings) }
-}
 
 // How many clashes are left, by their heading. The lower score is the better one.
 data Score { hard: Size, soft: Size }

@@ -9,8 +9,9 @@ import ./packages
 import ./phrases
 import ./proposals { Comparison, Proposal }
 import ./reports { Report }
-import ./search { Talks }
+import ./search
 import ./shortlist { Shortlist }
+import ./talks { Talks }
 import ./topics
 import ./treaty { BadRequest, Treaty }
 

@@ -14,7 +14,7 @@ import ./clashes { Clash }
 import ./packages
 import ./precedence { conflict }
 import ./prospects { Prospects }
-import ./search { Talks }
+import ./talks { Talks }
 
 // Its draft has just the articles that bear on it. `positions` says where each of its proposals
 // stands in the talks that were split.
