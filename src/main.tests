@@ -3,7 +3,7 @@ import random
 import server/scenarios { CommandResult, run_command, write_file }
 import ./model { Clause, Motion }
 import ./model_report
-import ./samples { declarations }
+import ./samples { declarations, fishery }
 import ./worlds { Kind, World }
 
 // Runs a command on the file `draft`, which has the declarations in `top` and then `articles`.
@@ -393,8 +393,8 @@ test "settle agrees with the model, and each package leaves what it says" (seed:
   })
 }
 
-fn explain_in(zone: Str) -> Text {
-  "explain draft --party Norland --species cod --zone {zone} --season spring --gear trawl"
+fn explain_command(species: Str, zone: Str = "bank", gear: Str = "trawl") -> Text {
+  "explain draft --party Norland --species {species} --zone {zone} --season spring --gear {gear}"
 }
 
 const layered = """
@@ -431,7 +431,7 @@ test "explain shows who is overridden, and who clashes" with scenarios {
 
     """
 
-  expect_run(explain_in("north"), layered, CommandResult { exit_code: 1, stdout })
+  expect_run(explain_command("cod", "north"), layered, CommandResult { exit_code: 1, stdout })
 }
 
 test "explain shows which exception displaces an article" with scenarios {
@@ -445,41 +445,31 @@ test "explain shows which exception displaces an article" with scenarios {
 
     """
 
-  expect_run(explain_in("east"), layered, CommandResult { stdout })
+  expect_run(explain_command("cod", "east"), layered, CommandResult { stdout })
 }
 
 test "explain says so if no article covers the situation" with scenarios {
   stdout = "Situation: party Norland, species cod, zone west, season spring, gear trawl\n\n"
     + "No article covers it.\n"
 
-  expect_run(explain_in("west"), layered, CommandResult { stdout })
+  expect_run(explain_command("cod", "west"), layered, CommandResult { stdout })
 }
 
 test "explain refuses an unknown value" with scenarios {
-  expect_run(explain_in("sea"), layered, refused("draft: `sea` isn't a single declared zone"))
+  expect_run(
+    explain_command("cod", "sea"),
+    layered,
+    refused("draft: `sea` isn't a single declared zone"),
+  )
 }
 
 test "explain refuses a circle, even one that's elsewhere" with scenarios {
   expect_run(
-    explain_in("west"),
+    explain_command("cod", "west"),
     "article 1\nmay keep\nwhen zone east\noverrides 1",
     refused("draft: circular precedence: 1 overrides 1"),
   )
 }
-
-// Landing and sampling are two particular ways of keeping a catch.
-const sharks = """
-  party: Norland
-  species: cod, shark
-  zone: bank
-  season: spring
-  gear: trawl, line
-  action: keep, land, sell, sample, release
-  action sell implies land
-  action land implies keep
-  action sample implies keep
-  action release excludes keep
-  """
 
 test "leave to take samples doesn't remove a ban's clash with a duty to land" with scenarios {
   articles = """
@@ -511,7 +501,7 @@ test "leave to take samples doesn't remove a ban's clash with a duty to land" wi
 
     """
 
-  expect_run("check draft", articles, CommandResult { exit_code: 1, stdout }, sharks)
+  expect_run("check draft", articles, CommandResult { exit_code: 1, stdout }, fishery())
 }
 
 test "leave to take samples doesn't hide a clash between two duties" with scenarios {
@@ -538,7 +528,7 @@ test "leave to take samples doesn't hide a clash between two duties" with scenar
 
     """
 
-  expect_run("check draft", articles, CommandResult { exit_code: 1, stdout }, sharks)
+  expect_run("check draft", articles, CommandResult { exit_code: 1, stdout }, fishery())
 }
 
 test "leave for a synonym, or for the excluded action itself, sets an article aside"
@@ -570,11 +560,8 @@ test "leave for a synonym, or for the excluded action itself, sets an article as
     """
 
   stdout = "0 unresolved clashes among 6 articles.\n"
-  expect_run("check draft", articles, CommandResult { stdout }, sharks)
+  expect_run("check draft", articles, CommandResult { stdout }, fishery())
 }
-
-const explain_shark =
-  "explain draft --party Norland --species shark --zone bank --season spring --gear trawl"
 
 test "explain shows whom an article gives way to, and whom it still clashes with" with scenarios {
   articles = """
@@ -605,7 +592,7 @@ test "explain shows whom an article gives way to, and whom it still clashes with
 
     """
 
-  expect_run(explain_shark, articles, CommandResult { exit_code: 1, stdout }, sharks)
+  expect_run(explain_command("shark"), articles, CommandResult { exit_code: 1, stdout }, fishery())
 }
 
 test "an article that gives way still overrides others" with scenarios {
@@ -633,7 +620,7 @@ test "an article that gives way still overrides others" with scenarios {
 
     """
 
-  expect_run(explain_shark, articles, CommandResult { stdout }, sharks)
+  expect_run(explain_command("shark"), articles, CommandResult { stdout }, fishery())
 }
 
 test "an article that gives way still displaces others" with scenarios {
@@ -660,7 +647,7 @@ test "an article that gives way still displaces others" with scenarios {
 
     """
 
-  expect_run(explain_shark, articles, CommandResult { stdout }, sharks)
+  expect_run(explain_command("shark"), articles, CommandResult { stdout }, fishery())
 }
 
 test "an article that's set aside is overridden by all that win against it" with scenarios {
@@ -687,7 +674,7 @@ test "an article that's set aside is overridden by all that win against it" with
 
     """
 
-  expect_run(explain_shark, articles, CommandResult { stdout }, sharks)
+  expect_run(explain_command("shark"), articles, CommandResult { stdout }, fishery())
 }
 
 test "turning a permission into a duty hardens its clash" with scenarios {
@@ -726,7 +713,7 @@ test "turning a permission into a duty hardens its clash" with scenarios {
 
     """
 
-  expect_run("check draft", articles, CommandResult { exit_code: 1, stdout }, sharks)
+  expect_run("check draft", articles, CommandResult { exit_code: 1, stdout }, fishery())
 }
 
 test "hardening a clash earns a warning, even if it's narrowed too" with scenarios {
@@ -774,7 +761,7 @@ test "hardening a clash earns a warning, even if it's narrowed too" with scenari
 
     """
 
-  expect_run("check draft", articles, CommandResult { exit_code: 1, stdout }, sharks)
+  expect_run("check draft", articles, CommandResult { exit_code: 1, stdout }, fishery())
 }
 
 test "turning a duty into a permission softens its clash, which may spread too" with scenarios {
@@ -810,7 +797,7 @@ test "turning a duty into a permission softens its clash, which may spread too" 
 
     """
 
-  expect_run("check draft", articles, CommandResult { exit_code: 1, stdout }, sharks)
+  expect_run("check draft", articles, CommandResult { exit_code: 1, stdout }, fishery())
 }
 
 test "an exception for samples doesn't lift a whole ban, but one for keeping does" with scenarios {
@@ -851,7 +838,7 @@ test "an exception for samples doesn't lift a whole ban, but one for keeping doe
 
     """
 
-  expect_run("check draft", articles, CommandResult { exit_code: 1, stdout }, sharks)
+  expect_run("check draft", articles, CommandResult { exit_code: 1, stdout }, fishery())
 }
 
 test "an article gives way to an exception for samples, and keeps its other clashes"
@@ -888,7 +875,7 @@ test "an article gives way to an exception for samples, and keeps its other clas
 
     """
 
-  expect_run(explain_shark, articles, CommandResult { exit_code: 1, stdout }, sharks)
+  expect_run(explain_command("shark"), articles, CommandResult { exit_code: 1, stdout }, fishery())
 }
 
 test "every other exception displaces, and only those are listed as doing so" with scenarios {
@@ -933,12 +920,7 @@ test "every other exception displaces, and only those are listed as doing so" wi
 
     """
 
-  expect_run(
-    explain_shark.replace("shark", "cod").replace("trawl", "line"),
-    articles,
-    CommandResult { stdout },
-    sharks,
-  )
+  expect_run(explain_command("cod", gear: "line"), articles, CommandResult { stdout }, fishery())
 }
 
 test "an exception is among the winners against an article that's set aside" with scenarios {
@@ -965,7 +947,7 @@ test "an exception is among the winners against an article that's set aside" wit
 
     """
 
-  expect_run(explain_shark, articles, CommandResult { stdout }, sharks)
+  expect_run(explain_command("shark"), articles, CommandResult { stdout }, fishery())
 }
 
 // Precedence passes neither from 13 through 12 to 8, nor from 12 through 8 to 7.
@@ -998,7 +980,7 @@ test "an exception that wins is no link in a chain of precedence" with scenarios
 
     """
 
-  expect_run(explain_shark, articles, CommandResult { exit_code: 1, stdout }, sharks)
+  expect_run(explain_command("shark"), articles, CommandResult { exit_code: 1, stdout }, fishery())
 }
 
 test "leave to land, or for a synonym, settles the duty to land but not leave to sell"
@@ -1056,7 +1038,7 @@ test "leave to land, or for a synonym, settles the duty to land but not leave to
 
     """
 
-  expect_run("check draft", articles, CommandResult { exit_code: 1, stdout }, sharks)
+  expect_run("check draft", articles, CommandResult { exit_code: 1, stdout }, fishery())
 }
 
 test "a duty that gives way over sampling has no clash with a duty to sample" with scenarios {
@@ -1087,7 +1069,7 @@ test "a duty that gives way over sampling has no clash with a duty to sample" wi
 
     """
 
-  expect_run(explain_shark, articles, CommandResult { exit_code: 1, stdout }, sharks)
+  expect_run(explain_command("shark"), articles, CommandResult { exit_code: 1, stdout }, fishery())
 }
 
 test "leave that has itself been withdrawn settles no duty" with scenarios {
@@ -1126,7 +1108,7 @@ test "leave that has itself been withdrawn settles no duty" with scenarios {
 
     """
 
-  expect_run("check draft", articles, CommandResult { exit_code: 1, stdout }, sharks)
+  expect_run("check draft", articles, CommandResult { exit_code: 1, stdout }, fishery())
 }
 
 test "a `#` in a name is refused, and doesn't make up a zone" with scenarios {
@@ -1153,7 +1135,7 @@ test "a `when` after an `unless` is refused, in the draft or in a proposal" with
   )
 
   message = "draft:17: put every `when` before the first `unless`"
-  expect_run("check draft", articles, refused(message), sharks)
+  expect_run("check draft", articles, refused(message), fishery())
 }
 
 test "an override doesn't set aside an article that has no rule, but an exception does"
@@ -1161,18 +1143,18 @@ test "an override doesn't set aside an article that has no rule, but an exceptio
   articles = "article 4\nmust land\narticle 5\nexception to 4\narticle 8\nmust not keep\n"
   situation = "Situation: party Norland, species shark, zone bank, season spring, gear trawl\n\n"
   expect_run(
-    explain_shark,
+    explain_command("shark"),
     articles + "overrides 5",
     CommandResult {
       stdout: situation
         + "Article 4: must land\n  Displaced by the exception in 5\n"
         + "Article 5\n  In force\nArticle 8: must not keep\n  In force\n",
     },
-    sharks,
+    fishery(),
   )
 
   expect_run(
-    explain_shark,
+    explain_command("shark"),
     articles + "exception to 5",
     CommandResult {
       exit_code: 1,
@@ -1181,7 +1163,7 @@ test "an override doesn't set aside an article that has no rule, but an exceptio
         + "Article 5\n  Displaced by the exception in 8\n"
         + "Article 8: must not keep\n  In force, and clashes with 4\n",
     },
-    sharks,
+    fishery(),
   )
 }
 
@@ -1190,7 +1172,7 @@ test "a link to a deleted article lapses without mention" with scenarios {
     + each("overrides 4", "exception to 4")
 
   stdout = "As if adopted: p, q\n\n0 unresolved clashes among 1 article.\n"
-  expect_run("check draft --adopt p --adopt q", articles, CommandResult { stdout }, sharks)
+  expect_run("check draft --adopt p --adopt q", articles, CommandResult { stdout }, fishery())
 }
 
 test "a duty that loses to a duty is set aside whole" with scenarios {
@@ -1198,7 +1180,7 @@ test "a duty that loses to a duty is set aside whole" with scenarios {
     + each("overrides 8", "exception to 8")
 
   stdout = "0 unresolved clashes among 3 articles.\n"
-  expect_run("check draft", articles, CommandResult { stdout }, sharks)
+  expect_run("check draft", articles, CommandResult { stdout }, fishery())
 }
 
 const linked = """
@@ -1227,10 +1209,10 @@ const linked = """
   """
 
 test "a proposal can't be adopted without all that it needs" with scenarios {
-  command = each("check draft", explain_shark)
+  command = each("check draft", explain_command("shark"))
   adoptions = each("--adopt markets --adopt ban-first", "--adopt ban-first --adopt markets")
   expected = refused("draft: can't adopt markets: it needs quota too")
-  expect_run("{command} {adoptions}", linked, expected, sharks)
+  expect_run("{command} {adoptions}", linked, expected, fishery())
 }
 
 test "proposals that need each other are adopted together, in either order" with scenarios {
@@ -1285,7 +1267,7 @@ test "a proposal is tried together with all that it needs" with scenarios {
 
     """
 
-  expect_run("check draft", linked, CommandResult { exit_code: 1, stdout }, sharks)
+  expect_run("check draft", linked, CommandResult { exit_code: 1, stdout }, fishery())
 }
 
 test "a trial leaves out adopted needs, and stops at a needed one's rival or circle"
@@ -1341,7 +1323,7 @@ test "a trial leaves out adopted needs, and stops at a needed one's rival or cir
   stderr =
     ["upside-down", "circular"].map(name => "duties: draft: proposal {name}: {circle}\n").join("")
   expected = CommandResult { exit_code: 2, stdout, stderr }
-  expect_run("check draft --adopt first", articles, expected, sharks)
+  expect_run("check draft --adopt first", articles, expected, fishery())
 }
 
 test "a proposal overrides an article that's added by one it needs" with scenarios {
@@ -1375,12 +1357,12 @@ test "a proposal overrides an article that's added by one it needs" with scenari
 
     """
 
-  expect_run("check draft", articles, CommandResult { stdout }, sharks)
+  expect_run("check draft", articles, CommandResult { stdout }, fishery())
 
   // The override holds even if it's adopted before the article that it names.
   adopted = "As if adopted: markets, sharks\n\n0 unresolved clashes among 3 articles.\n"
   command = "check draft --adopt markets --adopt sharks"
-  expect_run(command, articles, CommandResult { stdout: adopted }, sharks)
+  expect_run(command, articles, CommandResult { stdout: adopted }, fishery())
 }
 
 const five_proposals = """
@@ -1432,7 +1414,7 @@ test "settle shows the best packages, smallest first, and what they share" with 
 
     """
 
-  expect_run("settle draft", five_proposals, CommandResult { stdout }, sharks)
+  expect_run("settle draft", five_proposals, CommandResult { stdout }, fishery())
 }
 
 test "settle builds on what's adopted, and leaves out what's rejected" with scenarios {
@@ -1457,7 +1439,7 @@ test "settle builds on what's adopted, and leaves out what's rejected" with scen
     "settle draft --adopt trawl-only --reject markets",
     five_proposals,
     CommandResult { exit_code: 1, stdout },
-    sharks,
+    fishery(),
   )
 }
 
@@ -1498,7 +1480,7 @@ test "any number of clashes with permissions is better than one that nobody can 
 
     """
 
-  expect_run("settle draft", articles, CommandResult { exit_code: 1, stdout }, sharks)
+  expect_run("settle draft", articles, CommandResult { exit_code: 1, stdout }, fishery())
 }
 
 test "one proposal in a package may undo another's circle" with scenarios {
@@ -1541,7 +1523,7 @@ test "one proposal in a package may undo another's circle" with scenarios {
 
     """
 
-  expect_run("settle draft", articles, CommandResult { stdout }, sharks)
+  expect_run("settle draft", articles, CommandResult { stdout }, fishery())
 }
 
 test "rejecting a proposal rules out all that need it" with scenarios {
@@ -1554,7 +1536,12 @@ test "rejecting a proposal rules out all that need it" with scenarios {
 
     """
 
-  expect_run("settle draft --reject quota", linked, CommandResult { exit_code: 1, stdout }, sharks)
+  expect_run(
+    "settle draft --reject quota",
+    linked,
+    CommandResult { exit_code: 1, stdout },
+    fishery(),
+  )
 }
 
 test "a draft with no clash needs no proposals" with scenarios {
@@ -1570,7 +1557,7 @@ test "settle refuses what can't be rejected or adopted" with scenarios {
     ("--adopt markets", "can't adopt markets: it needs quota too"),
   )
 
-  expect_run("settle draft {options}", linked, refused("draft: {message}"), sharks)
+  expect_run("settle draft {options}", linked, refused("draft: {message}"), fishery())
 }
 
 test "settle refuses a circle in the draft, even if a proposal would undo it" with scenarios {
@@ -1614,13 +1601,11 @@ test "unrelated clashes multiply the best packages, of which the first five are 
   }
 
   stdout += "1,024 best packages, 5 shown.\n"
-  top = sharks.replace("cod, shark", "s1, s2, s3, s4, s5, s6, s7, s8, s9, s10") + "\naction: log"
+  top = fishery(species: "s1, s2, s3, s4, s5, s6, s7, s8, s9, s10") + "\naction: log"
   expect_run("settle draft", ten_clashes(), CommandResult { stdout }, top)
 }
 
-fn three_parties() -> Text {
-  sharks.replace("Norland", "Norland, Estria, Sudmark\nparty group coastal: Norland, Estria")
-}
+const three_parties = fishery("Norland, Estria, Sudmark") + "\nparty group coastal: Norland, Estria"
 
 // Everyone has the clash between 4 and 8, Estria the one between 8 and 9, and Sudmark 4 and 11.
 const fleets = """
@@ -1669,7 +1654,7 @@ test "a party is shown just its own clashes, in its own situations" with scenari
     """
 
   expected = CommandResult { exit_code: 1, stdout }
-  expect_run("check draft --party Estria", fleets, expected, three_parties())
+  expect_run("check draft --party Estria", fleets, expected, three_parties)
 }
 
 test "a party with no clash passes, though another has one" with scenarios {
@@ -1682,18 +1667,18 @@ test "a party with no clash passes, though another has one" with scenarios {
     """
 
   stdout = "For party Norland\n\n0 unresolved clashes among 2 articles.\n"
-  expect_run("check draft --party Norland", articles, CommandResult { stdout }, three_parties())
+  expect_run("check draft --party Norland", articles, CommandResult { stdout }, three_parties)
 }
 
 test "a group or an unknown name isn't a party" with scenarios {
   name = each("coastal", "Westria", "estria", "cod")
   expected = refused("draft: `{name}` isn't a single declared party")
-  expect_run("check draft --party {name}", fleets, expected, three_parties())
+  expect_run("check draft --party {name}", fleets, expected, three_parties)
 }
 
 test "check takes only one party, and settle takes none" with scenarios {
   command = each("check draft --party Estria", "check draft --party Norland", "settle draft")
-  scenarios.run(main, autostart: false, files: [("draft", "{three_parties()}\n{fleets}")], () => {
+  scenarios.run(main, autostart: false, files: [("draft", "{three_parties}\n{fleets}")], () => {
     run = run_command("{command} --party Estria")
     expect run.exit_code == 2 and run.stdout == "" and run.stderr.contains("--party")
   })
@@ -1705,7 +1690,7 @@ test "a circle is an error for a party that its articles don't cover" with scena
     "check draft --party Estria",
     "article 1\nmust land\n{when}\noverrides 2\narticle 2\nmust not keep\n{when}\noverrides 1",
     refused("draft: circular precedence: 1 overrides 2, 2 overrides 1"),
-    three_parties(),
+    three_parties,
   )
 }
 
@@ -1752,7 +1737,7 @@ test "each proposal is shown with what it does to the party's clashes" with scen
     """
 
   expected = CommandResult { exit_code: 1, stdout }
-  expect_run("check draft --party Estria", fleets + proposals, expected, three_parties())
+  expect_run("check draft --party Estria", fleets + proposals, expected, three_parties)
 }
 
 test "a party is shown the clashes that a proposal hardens or causes for it" with scenarios {
@@ -1795,7 +1780,7 @@ test "a party is shown the clashes that a proposal hardens or causes for it" wit
     """
 
   expected = CommandResult { exit_code: 1, stdout }
-  expect_run("check draft --party Estria", fleets + proposals, expected, three_parties())
+  expect_run("check draft --party Estria", fleets + proposals, expected, three_parties)
 }
 
 test "a party's report builds on what's adopted" with scenarios {
@@ -1831,7 +1816,7 @@ test "a party's report builds on what's adopted" with scenarios {
     """
 
   command = "check draft --adopt ban-first --party Sudmark"
-  expect_run(command, fleets + proposals, CommandResult { exit_code: 1, stdout }, three_parties())
+  expect_run(command, fleets + proposals, CommandResult { exit_code: 1, stdout }, three_parties)
 }
 
 test "a clash that's left to other parties is narrowed, and not removed" with scenarios {
@@ -1855,7 +1840,7 @@ test "a clash that's left to other parties is narrowed, and not removed" with sc
     """
 
   expected = CommandResult { exit_code: 1, stdout }
-  expect_run("check draft --party Estria", fleets + proposal, expected, three_parties())
+  expect_run("check draft --party Estria", fleets + proposal, expected, three_parties)
 }
 
 test "a party is shown what gets worse for others, but it isn't counted" with scenarios {
@@ -1925,7 +1910,7 @@ test "a party is shown what gets worse for others, but it isn't counted" with sc
     """
 
   expected = CommandResult { exit_code: 1, stdout }
-  expect_run("check draft --party Sudmark", fleets + proposals, expected, three_parties())
+  expect_run("check draft --party Sudmark", fleets + proposals, expected, three_parties)
 }
 
 test "a clash that moves from one party to another is shown to both" with scenarios {
@@ -1946,36 +1931,30 @@ test "a clash that moves from one party to another is shown to both" with scenar
     ("Norland", "{spreads}\n  Would leave 2 unresolved clashes"),
   )
 
-  text = "{three_parties()}\n{fleets}{proposal}"
+  text = "{three_parties}\n{fleets}{proposal}"
   scenarios.run(main, autostart: false, files: [("draft", text)], () => {
     report = run_command("check draft --party {party}").stdout
     expect report.split_text("\n\n").has("Proposal swap-fleets\n{expected}")
   })
 }
 
-const shark_fishery = """
-  party: Norland
-  species: cod, shark
-  zone: bank
-  season: spring
-  gear: trawl, line
-  action: keep, land
-  action land implies keep
+const duty_and_ban = """
   article 4
     must land
   article 8
     must not keep
     when species shark
+
   """
 
 // The proposal is refused by every command, whether or not it's adopted.
 fn expect_proposal_refused(proposal: Str, message: Str) {
-  command = each("check draft", "settle draft", explain_shark) + each("", " --adopt p")
-  expect_run(command, proposal, refused(message), shark_fishery)
+  command = each("check draft", "settle draft", explain_command("shark")) + each("", " --adopt p")
+  expect_run(command, duty_and_ban + proposal, refused(message), fishery())
 }
 
 test "an `article` that's indented inside a proposal is refused" with scenarios {
-  (changes, line) = each(("  amend 4\n    must land\n    unless gear line\n", 17), ("", 14))
+  (changes, line) = each(("  amend 4\n    must land\n    unless gear line\n", 20), ("", 17))
   expect_proposal_refused(
     "proposal p\n{changes}  article 9\n    exception to 8",
     "draft:{line}: this `article` is indented inside a proposal, but would change the draft itself: "
@@ -1986,7 +1965,7 @@ test "an `article` that's indented inside a proposal is refused" with scenarios 
 test "an amendment that drops its article's rule is refused" with scenarios {
   expect_proposal_refused(
     "proposal p\n  amend 8\n    {each("exception to 4", "overrides 4")}",
-    "draft:14: an amendment replaces all of article 8's lines, "
+    "draft:17: an amendment replaces all of article 8's lines, "
       + "so repeat its `must`, `may` or `must not` line",
   )
 }
@@ -2029,23 +2008,16 @@ test "a bare exception may be amended, or added in place of a deleted rule" with
 
     """
 
-  expect_run("check draft", proposals, CommandResult { exit_code: 1, stdout }, shark_fishery)
+  expect_run(
+    "check draft",
+    duty_and_ban + proposals,
+    CommandResult { exit_code: 1, stdout },
+    fishery(),
+  )
 }
 
 test "a clash that's hardened only for other parties is marked so, with an example" with scenarios {
-  top = """
-    party: Norland, Estria
-    species: cod, shark
-    zone: bank
-    season: spring
-    gear: trawl, line
-    action: keep, land, sell, sample, release
-    action sell implies land
-    action land implies keep
-    action sample implies keep
-    action release excludes keep
-    """
-
+  top = fishery("Norland, Estria")
   articles = """
     article 8
       must not keep

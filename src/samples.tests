@@ -1,4 +1,4 @@
-// Small drafts for tests, with four zones. The other dimensions have one value each.
+// Small drafts for tests. Most have four zones, and one value of each other dimension.
 import bitset { BitSet }
 import ./actions { Actions, Mode, Rule }
 import ./articles { Article }
@@ -41,6 +41,22 @@ pub const declarations = """
   action land implies keep
   action discard excludes keep
   """
+
+// The top of a file with one zone. Landing and sampling are two particular ways of keeping a catch.
+pub fn fishery(parties: Str = "Norland", species: Str = "cod, shark") -> Text {
+  """
+    party: {parties}
+    species: {species}
+    zone: bank
+    season: spring
+    gear: trawl, line
+    action: keep, land, sell, sample, release
+    action sell implies land
+    action land implies keep
+    action sample implies keep
+    action release excludes keep
+    """
+}
 
 // The treaty that the comments in prospects.stet and topics.stet use.
 pub const worked_example = """
