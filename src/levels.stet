@@ -44,10 +44,12 @@ pub fn Order.best_for(conditions: [Condition], sizes: [Size; dimension_count]) -
 fn busyness(dimension: Dimension, size: Size, conditions: [Condition]) -> Int {
   var by_company = List.filled(size, u64(0)), by_condition = List.filled(size, u64(0))
   for at, condition in conditions {
-    // Either side tells the same values apart, and most conditions leave none out.
-    var named = copy condition[Int(dimension)]
-    if 2 * named.count() > size { named = named.complement(size) }
-    if named.is_empty() { continue }
+    allowed = condition[Int(dimension)]
+    count = allowed.count()
+    if count == size { continue }
+
+    // Either side tells the same values apart, so this takes the smaller.
+    named = if 2 * count > size { allowed.complement(size) } else { copy allowed }
     var company = u64(1)
     for axis, values in condition {
       if axis == Int(dimension) { continue }

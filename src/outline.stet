@@ -142,5 +142,5 @@ fn read_section(vocabulary: Vocabulary, take passage: Passage) -> Section {
     line.finish()
   }
 
-  Section { kind, name, title, heading, wording: Wording(vocabulary, []), needs }
+  Section { kind, name, title, heading, wording: Wording.empty(), needs }
 }

@@ -27,6 +27,9 @@ pub fn Wording.new(vocabulary: Vocabulary, body: [Line]) -> Wording {
   wording
 }
 
+// For a heading that has no article below it.
+pub fn Wording.empty() -> Wording { Wording {} }
+
 pub spec fn Wording.fits(self, vocabulary: Vocabulary) -> Bool {
   if @rule is some(rule) { rule.action < vocabulary.action_count() }
 }
