@@ -82,3 +82,29 @@ pub const worked_example = """
   proposal open-east
     delete 4
   """
+
+// Articles for `fishery`, with a chain of needs from ban-first through markets to quota.
+pub const linked = """
+  article 4
+    must land
+  article 8
+    must not keep
+    when species shark
+  article 9
+    may sell
+    when species cod
+  proposal quota
+  add 13
+    may sample
+    when species cod
+  proposal ban-first
+    needs markets
+  amend 8
+    must not keep
+    when species shark
+    overrides 4
+  proposal markets
+    needs quota
+  amend 9
+    may sell
+  """
