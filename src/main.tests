@@ -1,6 +1,6 @@
 // Helpers for the tests in commands/, which run the real main on a simulated machine.
 import server/scenarios { CommandResult, run_command }
-import ./samples { declarations, fishery, linked }
+import ./samples { declarations, duty_and_ban, fishery, linked }
 
 // Plays the scene on a machine where the file `draft` has this text.
 pub fn with_draft(text: Str, scene: fn()) {
@@ -63,14 +63,6 @@ test "circular precedence is an error, with no report" with scenarios {
     "article 1\nmust land\noverrides 2\narticle 2\nmust not keep\nexception to 1",
     refused("draft: circular precedence: 1 overrides 2, 2 is an exception to 1"),
   )
-}
-
-test "a mistake is reported with its file and line" with scenarios {
-  expect_run("check draft", "article 1\nmust sell", refused("draft:10: unknown action `sell`"))
-}
-
-test "a missing file is an error" with scenarios {
-  expect_run("check other", "", refused("other: no such file or folder"))
 }
 
 const negotiation = """
@@ -606,33 +598,6 @@ test "leave that has itself been withdrawn settles no duty" with scenarios {
   expect_run("check draft", articles, CommandResult { exit_code: 1, stdout }, fishery())
 }
 
-test "a `#` in a name is refused, and doesn't make up a zone" with scenarios {
-  top = """
-    # Zones as in annex#2
-    party: Norland
-    species: cod, shark   # see annex#1
-    zone: area#1, area#2
-    season: spring
-    gear: trawl
-    action: keep
-    """
-
-  articles =
-    "article 1\n  must keep\n  when zone area#1\narticle 2\n  must not keep\n  when zone area#2"
-  message = "draft:4: a comment needs a space before it, and `#` can't be part of a word"
-  expect_run("check draft", articles, refused(message), top)
-}
-
-test "a `when` after an `unless` is refused, in the draft or in a proposal" with scenarios {
-  articles = "article 4\n  must land\n" + each(
-    "article 8\n  must not keep\n  when species shark\n  unless gear line\n  or when species cod",
-    "proposal boats\namend 4\n  unless gear line\n  must land\n  when species cod",
-  )
-
-  message = "draft:17: put every `when` before the first `unless`"
-  expect_run("check draft", articles, refused(message), fishery())
-}
-
 test "a link to a deleted article lapses without mention" with scenarios {
   articles = "article 4\nmust land\nproposal p\ndelete 4\nproposal q\nadd 8\nmust not keep\n"
     + each("overrides 4", "exception to 4")
@@ -647,13 +612,6 @@ test "a duty that loses to a duty is set aside whole" with scenarios {
 
   stdout = "0 unresolved clashes among 3 articles.\n"
   expect_run("check draft", articles, CommandResult { stdout }, fishery())
-}
-
-test "a proposal can't be adopted without all that it needs" with scenarios {
-  command = each("check draft", explain_command("shark"))
-  adoptions = each("--adopt markets --adopt ban-first", "--adopt ban-first --adopt markets")
-  expected = refused("draft: can't adopt markets: it needs quota too")
-  expect_run("{command} {adoptions}", linked, expected, fishery())
 }
 
 test "proposals that need each other are adopted together, in either order" with scenarios {
@@ -804,38 +762,6 @@ test "a proposal overrides an article that's added by one it needs" with scenari
   adopted = "As if adopted: markets, sharks\n\n0 unresolved clashes among 3 articles.\n"
   command = "check draft --adopt markets --adopt sharks"
   expect_run(command, articles, CommandResult { stdout: adopted }, fishery())
-}
-
-const duty_and_ban = """
-  article 4
-    must land
-  article 8
-    must not keep
-    when species shark
-
-  """
-
-// The proposal is refused by every command, whether or not it's adopted.
-fn expect_proposal_refused(proposal: Str, message: Str) {
-  command = each("check draft", "settle draft", explain_command("shark")) + each("", " --adopt p")
-  expect_run(command, duty_and_ban + proposal, refused(message), fishery())
-}
-
-test "an `article` that's indented inside a proposal is refused" with scenarios {
-  (changes, line) = each(("  amend 4\n    must land\n    unless gear line\n", 20), ("", 17))
-  expect_proposal_refused(
-    "proposal p\n{changes}  article 9\n    exception to 8",
-    "draft:{line}: this `article` is indented inside a proposal, but would change the draft itself: "
-      + "write `add` to propose it, or else indent it no further than `proposal`",
-  )
-}
-
-test "an amendment that drops its article's rule is refused" with scenarios {
-  expect_proposal_refused(
-    "proposal p\n  amend 8\n    {each("exception to 4", "overrides 4")}",
-    "draft:17: an amendment replaces all of article 8's lines, "
-      + "so repeat its `must`, `may` or `must not` line",
-  )
 }
 
 // Article 5 is indented, but no further than the proposal that it ends.

@@ -108,3 +108,13 @@ pub const linked = """
   amend 9
     may sell
   """
+
+// Two articles for `fishery`, which clash over sharks.
+pub const duty_and_ban = """
+  article 4
+    must land
+  article 8
+    must not keep
+    when species shark
+
+  """
