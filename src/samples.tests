@@ -42,12 +42,12 @@ pub const declarations = """
   action discard excludes keep
   """
 
-// The top of a file with one zone. Landing and sampling are two particular ways of keeping a catch.
-pub fn fishery(parties: Str = "Norland", species: Str = "cod, shark") -> Text {
+// The top of a treaty file in which landing and sampling are two ways of keeping a catch.
+pub fn fishery(parties: Str = "Norland", species: Str = "cod, shark", zones: Str = "bank") -> Text {
   """
     party: {parties}
     species: {species}
-    zone: bank
+    zone: {zones}
     season: spring
     gear: trawl, line
     action: keep, land, sell, sample, release

@@ -37,11 +37,95 @@ test "each clash is shown with its reason and a situation" with scenarios {
   expect_run("check draft", clashing, CommandResult { exit_code: 1, stdout })
 }
 
+test "clashes are listed by number, and a scope may have groups and several conditions"
+    with scenarios {
+  top = fishery(species: "cod, hake, herring, shark", zones: "coast, bank, deep")
+    + "\nspecies group demersal: cod, hake"
+
+  articles = """
+    article 10
+      must release
+      when species shark
+    article 4bis
+      may release
+      when species hake
+    article 4.10
+      must land
+      when species demersal
+      or when species shark and zone not deep
+      unless species hake and gear line
+      unless zone coast and gear line
+    article 4.9
+      must not keep
+      when zone bank
+    """
+
+  stdout = """
+    Clash between 4.9 and 4.10: a party can't obey both
+      Article 4.9: must not keep
+      Article 4.10: must land
+      Because: land implies keep
+      Example: party Norland, species cod, zone bank, season spring, gear trawl
+      Extent: 5 situations, within species not herring and zone bank
+
+    Clash between 4.10 and 4bis: one rules out what the other permits
+      Article 4.10: must land
+      Article 4bis: may release
+      Because: land implies keep, keep excludes release
+      Example: party Norland, species hake, zone coast, season spring, gear trawl
+      Extent: 3 situations, within species hake and gear trawl
+
+    Clash between 4.10 and 10: a party can't obey both
+      Article 4.10: must land
+      Article 10: must release
+      Because: land implies keep, keep excludes release
+      Example: party Norland, species shark, zone coast, season spring, gear trawl
+      Extent: 3 situations, within species shark and zone not deep
+
+    3 unresolved clashes among 4 articles.
+
+    """
+
+  expect_run("check draft", articles, CommandResult { exit_code: 1, stdout }, top)
+}
+
 test "a draft whose clashes are settled passes" with scenarios {
   settled = "article 1\nmust land\narticle 2\nmust not keep\noverrides 1"
   expect_run("check draft", settled, CommandResult {
     stdout: "0 unresolved clashes among 2 articles.\n",
   })
+}
+
+test "a chain of overrides is broken just where its middle article is displaced" with scenarios {
+  articles = """
+    article 1
+      must keep
+      overrides 2
+    article 2
+      may sample
+      overrides 3
+    article 3
+      must not keep
+    article 4
+      when gear line
+      exception to 2
+    article 5
+      when species shark
+      exception to 4
+    """
+
+  stdout = """
+    Clash between 1 and 3: a party can't obey both
+      Article 1: must keep
+      Article 3: must not keep
+      Example: party Norland, species cod, zone bank, season spring, gear line
+      Extent: 1 situation, within species cod and gear line
+
+    1 unresolved clash among 5 articles.
+
+    """
+
+  expect_run("check draft", articles, CommandResult { exit_code: 1, stdout }, fishery())
 }
 
 test "leave to take samples doesn't hide a clash between two duties" with scenarios {

@@ -114,6 +114,48 @@ test "each proposal is shown with what it does to the party's clashes" with scen
   expect_run("check draft --party Estria", fleets + proposals, expected, three_parties)
 }
 
+test "a party's extent is the narrowest single condition that all of it meets" with scenarios {
+  top = fishery("Norland, Estria", "cod, hake, shark", "z1, z2, z3, z4, z5, z6")
+  articles = """
+    article 4
+      must land
+    article 8
+      must not keep
+      when zone z1 and species shark
+      or when zone z2 and species hake
+      or when zone z3 and species shark
+      or when zone z4 and species cod
+      or when zone z5 and species hake
+    proposal open-z4
+    add 9
+      when zone z4
+      exception to 8
+    """
+
+  stdout = """
+    For party Estria
+
+    Clash between 4 and 8: a party can't obey both
+      Article 4: must land
+      Article 8: must not keep
+      Because: land implies keep
+      Example: party Estria, species cod, zone z4, season spring, gear trawl
+      Extent: 10 situations, within party Estria and zone not z6
+      Removed by: no proposal
+
+    Proposal open-z4
+      Narrows the clash between 4 and 8
+        Still in: 8 situations, within party Estria and species not cod and zone not z4, z6
+        Example: party Estria, species hake, zone z2, season spring, gear trawl
+      Would leave 1 unresolved clash
+
+    1 unresolved clash among 2 articles.
+
+    """
+
+  expect_run("check draft --party Estria", articles, CommandResult { exit_code: 1, stdout }, top)
+}
+
 test "a party is shown the clashes that a proposal hardens or causes for it" with scenarios {
   proposals = """
     proposal auction

@@ -418,6 +418,54 @@ test "each proposal that makes a circle gets its own error" with scenarios {
   })
 }
 
+test "the other proposals are still tried when one makes a circle" with scenarios {
+  articles = """
+    article 4
+      must land
+      overrides 7
+    article 7
+      must not keep
+      when species cod
+    article 8
+      must not keep
+      when species shark
+    proposal closure
+    amend 7
+      must not keep
+      when species cod
+      exception to 4
+    proposal sharks
+    amend 8
+      must not keep
+      when species shark
+      overrides 4
+    """
+
+  stdout = """
+    Clash between 4 and 8: a party can't obey both
+      Article 4: must land
+      Article 8: must not keep
+      Because: land implies keep
+      Example: party Norland, species shark, zone bank, season spring, gear trawl
+      Extent: 2 situations, within species shark
+      Removed by: sharks
+
+    Proposal closure
+      Error: circular precedence: 4 overrides 7, 7 is an exception to 4
+
+    Proposal sharks
+      Removes the clash between 4 and 8
+      Would leave 0 unresolved clashes
+
+    1 unresolved clash among 3 articles.
+
+    """
+
+  circle = "circular precedence: 4 overrides 7, 7 is an exception to 4"
+  expected = CommandResult { ..refused("draft: proposal closure: {circle}"), stdout }
+  expect_run("check draft", articles, expected, fishery())
+}
+
 const harmless_alone = """
   article 1
     must keep
@@ -541,6 +589,56 @@ test "a proposal is tried together with all that it needs" with scenarios {
     """
 
   expect_run("check draft", linked, CommandResult { exit_code: 1, stdout }, fishery())
+}
+
+test "an adopted amendment keeps its title, and stops whatever needs its rival" with scenarios {
+  articles = """
+    article 4: Landing obligation
+      must land
+    article 8: Sharks
+      must not keep
+      when species shark
+    proposal trawl-only
+    amend 4
+      must land
+      when gear trawl
+    proposal repeal
+    delete 4
+    proposal markets
+      needs repeal
+    add 9
+      may sell
+      when species cod
+    """
+
+  stdout = """
+    As if adopted: trawl-only
+
+    Clash between 4 and 8: a party can't obey both
+      Article 4 (Landing obligation): must land
+      Article 8 (Sharks): must not keep
+      Because: land implies keep
+      Example: party Norland, species shark, zone bank, season spring, gear trawl
+      Extent: 1 situation, within species shark and gear trawl
+      Removed by: no proposal
+
+    Proposal repeal
+      Not tried: proposal trawl-only already changes article 4
+
+    Proposal markets
+      Together with: repeal
+      Not tried: proposal trawl-only already changes article 4
+
+    1 unresolved clash among 2 articles.
+
+    """
+
+  expect_run(
+    "check draft --adopt trawl-only",
+    articles,
+    CommandResult { exit_code: 1, stdout },
+    fishery(),
+  )
 }
 
 test "a trial leaves out adopted needs, and stops at a needed one's rival or circle"

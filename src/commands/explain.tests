@@ -61,6 +61,31 @@ test "explain says so if no article covers the situation" with scenarios {
   expect_run(explain_command("cod", "west"), layered, CommandResult { stdout })
 }
 
+test "explain leaves out an article that an adopted proposal deletes" with scenarios {
+  articles = """
+    article 4
+      must land
+    article 8
+      must not keep
+      when species shark
+      overrides 4
+    proposal repeal
+    delete 4
+    """
+
+  stdout = """
+    As if adopted: repeal
+
+    Situation: party Norland, species cod, zone bank, season spring, gear line
+
+    No article covers it.
+
+    """
+
+  command = explain_command("cod", gear: "line") + " --adopt repeal"
+  expect_run(command, articles, CommandResult { stdout }, fishery())
+}
+
 test "explain shows whom an article gives way to, and whom it still clashes with" with scenarios {
   articles = """
     article 4
@@ -391,4 +416,22 @@ test "explain refuses a circle, even one that's elsewhere" with scenarios {
     "article 1\nmay keep\nwhen zone east\noverrides 1",
     refused("draft: circular precedence: 1 overrides 1"),
   )
+}
+
+test "explain refuses a circle of two articles about another species" with scenarios {
+  articles = """
+    article 4
+      must land
+    article 7
+      must not keep
+      when species shark
+      overrides 8
+    article 8
+      may keep
+      when species shark
+      overrides 7
+    """
+
+  expected = refused("draft: circular precedence: 7 overrides 8, 8 overrides 7")
+  expect_run(explain_command("cod"), articles, expected, fishery())
 }

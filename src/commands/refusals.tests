@@ -38,6 +38,22 @@ test "a `when` after an `unless` is refused, in the draft or in a proposal" with
   expect_run("check draft", articles, refused(message), fishery())
 }
 
+test "a change is refused once an `article` has ended its proposal" with scenarios {
+  articles = """
+    article 4
+      must land
+    proposal repeal
+    delete 4
+    article 8
+      must not keep
+    add 9
+      may sell
+    """
+
+  expected = refused("draft:17: `add` has to be part of a proposal")
+  expect_run("settle draft", articles, expected, fishery())
+}
+
 // The proposal is refused by every command, whether or not it's adopted.
 fn expect_proposal_refused(proposal: Str, message: Str) {
   command = each("check draft", "settle draft", explain_command("shark")) + each("", " --adopt p")
