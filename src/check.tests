@@ -1,5 +1,6 @@
 // Compares the report with the model's findings, on random treaties.
 import random
+import ./draws
 import ./model { Clause, Motion, Term }
 import ./model_report { expected_findings }
 import ./reader
@@ -10,13 +11,13 @@ fn findings(text: Str) -> List<Text> { model_report.findings(report(reader.parse
 test "the report agrees with the model" (seed: u64) {
   var rng = random.new(seed)
   world = each(Kind.all).world(edit rng)
-  draft = model.random_draft(edit rng, world)
-  var text = model.file_text(edit rng, world, draft), motions = List<Motion>()
+  draft = draws.random_draft(edit rng, world)
+  var text = draws.file_text(edit rng, world, draft), motions = List<Motion>()
   for name in ["p", "q", "r"][..=rng.below(3)] {
-    motions.push(model.random_motion(edit rng, world, name, draft))
+    motions.push(draws.random_motion(edit rng, world, name, draft))
   }
 
-  model.add_random_needs(edit rng, edit motions)
+  draws.add_random_needs(edit rng, edit motions)
   text += motions.map(motion => motion.text()).join("")
   expect findings(text) == expected_findings(world, draft, motions)
 }
@@ -25,7 +26,7 @@ test "the report agrees with the model" (seed: u64) {
 test "the report agrees with the model when duties and permissions change places" (seed: u64) {
   var rng = random.new(seed)
   world = each(Kind.all).world(edit rng)
-  draft = model.random_draft(edit rng, world).map(clause => Clause { ..clause, when: [] })
+  draft = draws.random_draft(edit rng, world).map(clause => Clause { ..clause, when: [] })
   deleted = draft[rng.below(draft.size)].number
   var motion = Motion { name: "p", deletions: [deleted] }
   for clause in draft {
@@ -41,7 +42,7 @@ test "the report agrees with the model when duties and permissions change places
     })
   }
 
-  text = model.file_text(edit rng, world, draft) + motion.text()
+  text = draws.file_text(edit rng, world, draft) + motion.text()
   expect findings(text) == expected_findings(world, draft, [motion])
 }
 
@@ -52,13 +53,13 @@ test "the report agrees with the model when every action is also required or per
 ) {
   var rng = random.new(seed)
   world = each(Kind.all).world(edit rng)
-  var draft = model.random_draft(edit rng, world)
+  var draft = draws.random_draft(edit rng, world)
   for action in 0..world.action_count {
-    clause = model.random_clause(edit rng, world, 20 + action, [])
+    clause = draws.random_clause(edit rng, world, 20 + action, [])
     draft.push(Clause { ..clause, mode: ["must", "may"][rng.below(2)], action })
   }
 
-  expect findings(model.file_text(edit rng, world, draft)) == expected_findings(world, draft, [])
+  expect findings(draws.file_text(edit rng, world, draft)) == expected_findings(world, draft, [])
 }
 
 // It covers one party or all but one, and may be confined to one species too.
@@ -78,7 +79,7 @@ test "each party's report agrees with the model when articles change parties" (s
   world = worlds.world_of([3, 2, 1, 1, 1], 3, [(1, 0), (2, 1)], [])
   var draft = List<Clause>(), motions = List<Motion>()
   for number in 1..=5 {
-    clause = model.random_clause(edit rng, world, number, draft.map(lower => lower.number))
+    clause = draws.random_clause(edit rng, world, number, draft.map(lower => lower.number))
     draft.push(for_some_parties(edit rng, world, Clause { ..clause, overrides: [] }))
   }
 
@@ -88,7 +89,7 @@ test "each party's report agrees with the model when articles change parties" (s
     motions.push(Motion { name: "p{clause.number}", amendments: [moved] })
   }
 
-  text = model.file_text(edit rng, world, draft) + motions.map(motion => motion.text()).join("")
+  text = draws.file_text(edit rng, world, draft) + motions.map(motion => motion.text()).join("")
   for party in 0..3 {
     expect model_report.findings(report(reader.parse(text), :party(party)).text)
       == expected_findings(world, draft, motions, party: party)
@@ -99,7 +100,7 @@ test "each party's report agrees with the model when articles change parties" (s
 test "leave for one particular action changes no clash, by override or by exception" (seed: u64) {
   var rng = random.new(seed)
   world = each(Kind.all).world(edit rng)
-  draft = model.random_draft(edit rng, world)
+  draft = draws.random_draft(edit rng, world)
   implied = rng.below(world.action_count)
   var text = world.declarations()
     + "action: tag\naction tag implies {worlds.action_names[implied]}\n"
@@ -121,14 +122,14 @@ test "leave for one particular action changes no clash, by override or by except
 test "where no two articles contradict each other, a party can obey them all" (seed: u64) {
   var rng = random.new(seed)
   world = each(Kind.all).world(edit rng)
-  clauses = model.random_draft(edit rng, world)
+  clauses = draws.random_draft(edit rng, world)
     .map(clause => Clause { ..clause, when: [], unless: [], overrides: [], exception_to: [] })
     .filter(clause => clause.mode != "")
 
   duties = clauses.filter(clause => clause.mode != "may")
   can_comply = model.can_follow(world, duties)
     and clauses.all(clause => model.can_follow(world, duties + [clause]))
-  expect report(reader.parse(model.file_text(edit rng, world, clauses))).has_clashes
+  expect report(reader.parse(draws.file_text(edit rng, world, clauses))).has_clashes
     == not can_comply
 }
 

@@ -1,4 +1,5 @@
 import random
+import ./draws
 import ./model { Clause }
 import ./model_report { expected_statuses, statuses }
 import ./reader
@@ -8,8 +9,8 @@ import ./worlds { Kind }
 test "each article's status agrees with the model" (seed: u64) {
   var rng = random.new(seed)
   world = each(Kind.all).world(edit rng)
-  draft = model.random_draft(edit rng, world)
-  parsed = reader.parse(model.file_text(edit rng, world, draft))
+  draft = draws.random_draft(edit rng, world)
+  parsed = reader.parse(draws.file_text(edit rng, world, draft))
   point = world.points()[rng.below(48)]
   explained = report(parsed, regions.Situation { values: point })
 
@@ -21,7 +22,7 @@ test "each article's status agrees with the model" (seed: u64) {
 test "outside its own scope, an exception changes no article's status" (seed: u64) {
   var rng = random.new(seed)
   world = each(Kind.all).world(edit rng)
-  draft = model.random_draft(edit rng, world)
+  draft = draws.random_draft(edit rng, world)
   point = world.points()[rng.below(48)]
   without_them = draft.map(clause => {
     if clause.covers(point) { return clause }
@@ -34,7 +35,7 @@ test "outside its own scope, an exception changes no article's status" (seed: u6
   })
 
   reports = [draft, without_them, with_more].map(version => {
-    parsed = reader.parse(model.file_text(edit rng, world, version))
+    parsed = reader.parse(draws.file_text(edit rng, world, version))
     report(parsed, regions.Situation { values: point }).text
   })
 

@@ -1,4 +1,5 @@
 import random
+import ./draws
 import ./model { Clause, Motion }
 import ./reader
 import ./samples { worked_example }
@@ -24,7 +25,7 @@ fn small_world() -> worlds.World {
 // Either any change at all, or one that only adds and drops links.
 fn drawn_motion(edit rng: random.Rng, name: Str, draft: [Clause]) -> Motion {
   if rng.below(2) == 0 {
-    return model.random_motion(edit rng, small_world(), name, draft)
+    return draws.random_motion(edit rng, small_world(), name, draft)
   }
 
   at = rng.below(draft.size)
@@ -41,11 +42,11 @@ test "a proposal has a say in each clash that it changes, and can cause each tha
   var rng = random.new(seed)
   world = small_world()
   for _ in 0..10 {
-    draft = model.random_draft(edit rng, world)
+    draft = draws.random_draft(edit rng, world)
     motion = drawn_motion(edit rng, "p", draft)
     amended = model.amended(draft, [motion])
     if model.is_circular(amended) { continue }
-    parsed = reader.parse(model.file_text(edit rng, world, draft) + motion.text())
+    parsed = reader.parse(draws.file_text(edit rng, world, draft) + motion.text())
     prospects = Prospects(Talks { draft: parsed.draft, proposals: parsed.proposals })
     says = prospects.says(parsed.actions)
 

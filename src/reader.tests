@@ -1,7 +1,7 @@
 import random
 import ./actions { Rule }
 import ./check
-import ./model
+import ./draws
 import ./samples { declarations, zones_of }
 import ./worlds
 
@@ -232,10 +232,10 @@ test "of two lines that can't be understood, the first is reported" {
 
 fn random_lines(edit rng: random.Rng) -> List<Text> {
   world = worlds.Kind.drawn.world(edit rng)
-  draft = model.random_draft(edit rng, world)
-  var text = model.file_text(edit rng, world, draft)
+  draft = draws.random_draft(edit rng, world)
+  var text = draws.file_text(edit rng, world, draft)
   for name in ["p", "q"] {
-    text += model.random_motion(edit rng, world, name, draft).text()
+    text += draws.random_motion(edit rng, world, name, draft).text()
   }
 
   text.lines().map(line => copy line)
@@ -371,10 +371,10 @@ test "indentation only matters where an `article` ends a proposal, and is deeper
 ) {
   var rng = random.new(seed)
   world = worlds.Kind.drawn.world(edit rng)
-  draft = model.random_draft(edit rng, world)
+  draft = draws.random_draft(edit rng, world)
   var passages = draft.map(clause => clause.text("article"))
   for name in ["p", "q"] {
-    passages.push(model.random_motion(edit rng, world, name, draft).text())
+    passages.push(draws.random_motion(edit rng, world, name, draft).text())
   }
 
   rng.shuffle(edit passages)
@@ -413,10 +413,10 @@ test "an indented `article` is reported in its turn, and not what it makes look 
 test "an amendment is refused just if it has no rule, and its article has one" (seed: u64) {
   var rng = random.new(seed)
   world = worlds.Kind.drawn.world(edit rng)
-  draft = model.random_draft(edit rng, world)
-  top = model.file_text(edit rng, world, draft) + "proposal p\n"
+  draft = draws.random_draft(edit rng, world)
+  top = draws.file_text(edit rng, world, draft) + "proposal p\n"
   for clause in draft {
-    amendment = model.random_clause(edit rng, world, clause.number, [draft[0].number])
+    amendment = draws.random_clause(edit rng, world, clause.number, [draft[0].number])
     file = (top + amendment.text("amend")).lines().map(line => copy line)
     drops_rule = clause.mode != "" and amendment.mode == ""
     expect faulty_line(file) == if drops_rule { top.lines().size + 1 } else { none }

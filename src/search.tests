@@ -1,4 +1,5 @@
 import random
+import ./draws
 import ./model { Motion }
 import ./model_packages
 import ./reader
@@ -15,14 +16,14 @@ fn best_names(text: Str) -> List<Text> {
 test "the best packages are those that the model finds" (seed: u64) {
   var rng = random.new(seed)
   world = each(Kind.all).world(edit rng)
-  draft = model.random_draft(edit rng, world)
+  draft = draws.random_draft(edit rng, world)
   var motions = List<Motion>()
   for name in ["p", "q", "r", "s"] {
-    motions.push(model.random_motion(edit rng, world, name, draft))
+    motions.push(draws.random_motion(edit rng, world, name, draft))
   }
 
-  model.add_random_needs(edit rng, edit motions)
-  text = model.file_text(edit rng, world, draft) + motions.map(motion => motion.text()).join("")
+  draws.add_random_needs(edit rng, edit motions)
+  text = draws.file_text(edit rng, world, draft) + motions.map(motion => motion.text()).join("")
   expect best_names(text)
     == model_packages.best(world, draft, motions)
       .map(package => package.map(motion => motion.name).join(" "))

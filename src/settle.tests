@@ -1,4 +1,5 @@
 import random
+import ./draws
 import ./model { Motion }
 import ./model_report
 import ./reader
@@ -24,8 +25,8 @@ test ending {
 test "the report agrees with the model when the proposals fall into several topics" (seed: u64) {
   var rng = random.new(seed)
   world = each(Kind.all).world(edit rng)
-  (draft, motions) = model.loose_talks(edit rng, world, 5)
-  text = model.file_text(edit rng, world, draft) + motions.map(motion => motion.text()).join("")
+  (draft, motions) = draws.loose_talks(edit rng, world, 5)
+  text = draws.file_text(edit rng, world, draft) + motions.map(motion => motion.text()).join("")
   expect model_report.findings(report(reader.parse(text), []).text)
     == model_report.expected_settlement(world, draft, motions)
 }
@@ -34,20 +35,20 @@ test "the report agrees with the model when the proposals fall into several topi
 test "the report agrees with the model when proposals name what their needs add" (seed: u64) {
   var rng = random.new(seed)
   world = each(Kind.all).world(edit rng)
-  (draft, drawn) = model.loose_talks(edit rng, world, 3)
+  (draft, drawn) = draws.loose_talks(edit rng, world, 3)
   var motions = drawn
   for edit motion in motions {
     if rng.below(3) > 0 { motion.needs.push(["a", "b"][rng.below(2)]) }
   }
 
   for (name, number) in [("a", 30), ("b", 31)] {
-    clause = model.random_clause(edit rng, world, number, [draft[rng.below(draft.size)].number])
+    clause = draws.random_clause(edit rng, world, number, [draft[rng.below(draft.size)].number])
     motions.push(Motion { name, additions: [clause] })
   }
 
   motions[3].needs.push("b")
-  model.link_to_needed(edit rng, edit motions)
-  text = model.file_text(edit rng, world, draft) + motions.map(motion => motion.text()).join("")
+  draws.link_to_needed(edit rng, edit motions)
+  text = draws.file_text(edit rng, world, draft) + motions.map(motion => motion.text()).join("")
   expect model_report.findings(report(reader.parse(text), []).text)
     == model_report.expected_settlement(world, draft, motions)
 }

@@ -1,4 +1,5 @@
 import random
+import ./draws
 import ./model { Clause, Motion, Term }
 import ./reader
 import ./samples { declarations, worked_example }
@@ -119,9 +120,9 @@ fn difference(actions: Actions, talks: Talks, names: [Text]) -> (Int, Int)? {
 test "what any set of proposals does is the sum of what it does in each topic" (seed: u64) {
   var rng = random.new(seed)
   world = each(Kind.all).world(edit rng)
-  (draft, motions) = model.loose_talks(edit rng, world, 5)
+  (draft, motions) = draws.loose_talks(edit rng, world, 5)
   parsed = reader.parse(
-    model.file_text(edit rng, world, draft) + motions.map(motion => motion.text()).join("")
+    draws.file_text(edit rng, world, draft) + motions.map(motion => motion.text()).join("")
   )
 
   talks = Talks { draft: parsed.draft, proposals: parsed.proposals }
@@ -144,12 +145,12 @@ test "what any set of proposals does is the sum of what it does in each topic" (
 test "proposals that only have a say in their own articles' clashes are never tied" (seed: u64) {
   var rng = random.new(seed)
   world = each(Kind.all).world(edit rng)
-  general = model.random_draft(edit rng, world)
+  general = draws.random_draft(edit rng, world)
   clashing = model.clashes_in(world, general).keys()
   var draft = copy general, motions = List<Motion>()
   for at, name in world.names[1][..world.sizes[1]] {
     when: List<List<Term>> = [[Term { axis: 1, names: [name], is_negated: false }]]
-    own = Clause { ..model.random_clause(edit rng, world, 20 + at, []), when, unless: [] }
+    own = Clause { ..draws.random_clause(edit rng, world, 20 + at, []), when, unless: [] }
     overridden = general.filter(clause => {
       has_clash = clashing.any(((a, b)) => [a, b].has(clause.number))
       is_lowest = (clause.overrides + clause.exception_to).is_empty()
@@ -161,7 +162,7 @@ test "proposals that only have a say in their own articles' clashes are never ti
     motions.push(Motion { name: "p{at}", amendments: [amendment] })
   }
 
-  text = model.file_text(edit rng, world, draft) + motions.map(motion => motion.text()).join("")
+  text = draws.file_text(edit rng, world, draft) + motions.map(motion => motion.text()).join("")
   expect topics_of(text) == motions.map(motion => motion.name).join(", ")
 }
 

@@ -1,6 +1,7 @@
 // Compares all three commands with the model, on drawn treaties and command lines.
 import random
 import server/scenarios { CommandResult, run_command }
+import /src/draws
 import /src/main { with_draft }
 import /src/model { Clause, Motion }
 import /src/model_report
@@ -17,14 +18,14 @@ data Negotiation {
 
 fn random_negotiation(edit rng: random.Rng, kind: Kind, adoptions_in_ten: Int = 7) -> Negotiation {
   world = kind.world(edit rng)
-  draft = model.random_draft(edit rng, world)
-  var text = model.file_text(edit rng, world, draft)
+  draft = draws.random_draft(edit rng, world)
+  var text = draws.file_text(edit rng, world, draft)
   var motions = List<Motion>(), adopted = List<Motion>()
   for name in ["p", "q", "r", "s"] {
-    motions.push(model.random_motion(edit rng, world, name, draft))
+    motions.push(draws.random_motion(edit rng, world, name, draft))
   }
 
-  model.add_random_needs(edit rng, edit motions)
+  draws.add_random_needs(edit rng, edit motions)
   for motion in motions {
     text += motion.text()
 
