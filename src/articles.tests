@@ -1,27 +1,19 @@
 import ./model { Clause }
-
-fn article(number: Str, overrides: [Str] = [], exception_to: [Str] = []) -> Article {
-  Article {
-    number,
-    scope: Region.empty(),
-    overrides: Set.of(overrides.map(target => copy target)),
-    exception_to: Set.of(exception_to.map(target => copy target)),
-  }
-}
+import ./samples { article }
 
 fn step(number: Str, is_exception: Bool = false) -> Step { Step { number, is_exception } }
 
 test "an article is ranked after those that have precedence over it" {
-  ranking = rank([article("1"), article("2", ["1"]), article("3", exception_to: ["2"])])
+  ranking = rank([article("1"), article("2", overrides: ["1"]), article("3", exception_to: ["2"])])
   expect ranking.articles.map(each_one => each_one.number) == ["3", "2", "1"]
 }
 
 test "a circle of overrides and exceptions is refused, and named from its lowest number" {
   draft = [
-    article("10", ["2"]),
-    article("7", ["2"]),
+    article("10", overrides: ["2"]),
+    article("7", overrides: ["2"]),
     article("3", exception_to: ["10"]),
-    article("2", ["3"]),
+    article("2", overrides: ["3"]),
   ]
 
   steps = [step("2"), step("3", is_exception: true), step("10")]
@@ -29,7 +21,7 @@ test "a circle of overrides and exceptions is refused, and named from its lowest
 }
 
 test "an article can't override itself" {
-  expect rank([article("1", ["1"])]) fails CircularPrecedence { .. }
+  expect rank([article("1", overrides: ["1"])]) fails CircularPrecedence { .. }
 }
 
 test "of all the ways to link three articles, just those with a circle are refused" {
@@ -70,11 +62,6 @@ test "a draft is refused just when it has a circle, and the one that's named is 
 ) {
   clauses = [9, 12, 7, 10, 8, 11].map(number => Clause {
     number,
-    title: "",
-    mode: "",
-    action: 0,
-    when: [],
-    unless: [],
     overrides: targets(links, number, false),
     exception_to: targets(links, number, true),
   })

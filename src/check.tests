@@ -12,13 +12,9 @@ test "the report agrees with the model" (seed: u64) {
   var rng = random.new(seed)
   world = each(Kind.all).world(edit rng)
   draft = draws.random_draft(edit rng, world)
-  var text = draws.file_text(edit rng, world, draft), motions = List<Motion>()
-  for name in ["p", "q", "r"][..=rng.below(3)] {
-    motions.push(draws.random_motion(edit rng, world, name, draft))
-  }
-
-  draws.add_random_needs(edit rng, edit motions)
-  text += motions.map(motion => motion.text()).join("")
+  names = ["p", "q", "r"][..=rng.below(3)]
+  motions = draws.random_motions(edit rng, world, names, draft)
+  text = draws.file_text(edit rng, world, draft, motions)
   expect findings(text) == expected_findings(world, draft, motions)
 }
 
@@ -42,7 +38,7 @@ test "the report agrees with the model when duties and permissions change places
     })
   }
 
-  text = draws.file_text(edit rng, world, draft) + motion.text()
+  text = draws.file_text(edit rng, world, draft, [motion])
   expect findings(text) == expected_findings(world, draft, [motion])
 }
 
@@ -89,7 +85,7 @@ test "each party's report agrees with the model when articles change parties" (s
     motions.push(Motion { name: "p{clause.number}", amendments: [moved] })
   }
 
-  text = draws.file_text(edit rng, world, draft) + motions.map(motion => motion.text()).join("")
+  text = draws.file_text(edit rng, world, draft, motions)
   for party in 0..3 {
     expect model_report.findings(report(reader.parse(text), :party(party)).text)
       == expected_findings(world, draft, motions, party: party)

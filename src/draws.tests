@@ -1,7 +1,12 @@
 // Draws random articles and proposals in the model's terms, for a world from worlds.tests.
 import random
 import ./model { Clause, Motion, Term }
-import ./worlds { World }
+import ./worlds { Point, World }
+
+pub fn random_point(edit rng: random.Rng, world: World) -> Point {
+  points = world.points()
+  points[rng.below(points.size)]
+}
 
 // A condition may name a dimension twice, but some situation meets it, as the program insists.
 fn random_conditions(edit rng: random.Rng, world: World) -> List<List<Term>> {
@@ -81,9 +86,22 @@ pub fn random_motion(edit rng: random.Rng, world: World, name: Str, draft: [Clau
   motion
 }
 
+// A motion for each name. Some of them may need others.
+pub fn random_motions(
+  edit rng: random.Rng,
+  world: World,
+  names: [Str],
+  draft: [Clause],
+) -> List<Motion> {
+  var motions = List<Motion>()
+  for name in names { motions.push(random_motion(edit rng, world, name, draft)) }
+  add_random_needs(edit rng, edit motions)
+  motions
+}
+
 // Has some of the motions need others, but never so that one needs two rivals. Their clauses may
 // then claim precedence over what those add.
-pub fn add_random_needs(edit rng: random.Rng, edit motions: List<Motion>) {
+fn add_random_needs(edit rng: random.Rng, edit motions: List<Motion>) {
   for _ in 0..rng.below(2) * rng.below(2 * motions.size) {
     (needer, needed) = (rng.below(motions.size), rng.below(motions.size))
     var linked = copy motions
@@ -146,8 +164,15 @@ pub fn loose_talks(
   (draft, motions)
 }
 
-// A treaty file, with the articles in a random order.
-pub fn file_text(edit rng: random.Rng, world: World, take draft: List<Clause>) -> Text {
+// A treaty file, with the articles in a random order, and then the proposals.
+pub fn file_text(
+  edit rng: random.Rng,
+  world: World,
+  take draft: List<Clause>,
+  motions: [Motion] = [],
+) -> Text {
   rng.shuffle(edit draft)
-  world.declarations() + draft.map(clause => clause.text("article")).join("")
+  world.declarations()
+    + draft.map(clause => clause.text("article")).join("")
+    + motions.map(motion => motion.text()).join("")
 }

@@ -11,7 +11,7 @@ test "each article's status agrees with the model" (seed: u64) {
   world = each(Kind.all).world(edit rng)
   draft = draws.random_draft(edit rng, world)
   parsed = reader.parse(draws.file_text(edit rng, world, draft))
-  point = world.points()[rng.below(48)]
+  point = draws.random_point(edit rng, world)
   explained = report(parsed, regions.Situation { values: point })
 
   expected = expected_statuses(world, draft, point)
@@ -23,7 +23,7 @@ test "outside its own scope, an exception changes no article's status" (seed: u6
   var rng = random.new(seed)
   world = each(Kind.all).world(edit rng)
   draft = draws.random_draft(edit rng, world)
-  point = world.points()[rng.below(48)]
+  point = draws.random_point(edit rng, world)
   without_them = draft.map(clause => {
     if clause.covers(point) { return clause }
     Clause { ..clause, mode: "may", exception_to: [] }

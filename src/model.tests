@@ -6,13 +6,13 @@ pub data Term { axis: Int, names: List<Name>, is_negated: Bool }
 
 pub data Clause {
   number: Int,
-  title: Text,
-  mode: Text,  // empty if it has no rule
-  action: Int,
-  when: List<List<Term>>,
-  unless: List<List<Term>>,
-  overrides: List<Int>,
-  exception_to: List<Int>,
+  title: Text = "",
+  mode: Text = "",  // empty if it has no rule
+  action: Int = 0,
+  when: List<List<Term>> = [],
+  unless: List<List<Term>> = [],
+  overrides: List<Int> = [],
+  exception_to: List<Int> = [],
 }
 
 pub fn meets(point: Point, condition: [Term]) -> Bool {

@@ -16,16 +16,7 @@ fn links(given: [Text], verb: Str) -> List<(Int, Int)> {
 }
 
 fn clause_of(given: Rule) -> Clause {
-  Clause {
-    number: 1,
-    title: "",
-    mode: given.mode.words,
-    action: given.action,
-    when: [],
-    unless: [],
-    overrides: [],
-    exception_to: [],
-  }
+  Clause { number: 1, mode: given.mode.words, action: given.action }
 }
 
 test "the reasons for a conflict were all declared, and are enough to cause it" (seed: u64) {

@@ -7,7 +7,7 @@ import ./worlds
 
 test "the says in the worked example are as the comments give them" {
   parsed = reader.parse(worked_example)
-  prospects = Prospects(Talks { draft: parsed.draft, proposals: parsed.proposals })
+  prospects = Prospects(samples.talks_of(parsed))
   names = prospects.versions.map(version => {
     "{if version.is_proposed { "new " } else { "" }}{version.article.number}"
   })
@@ -46,8 +46,8 @@ test "a proposal has a say in each clash that it changes, and can cause each tha
     motion = drawn_motion(edit rng, "p", draft)
     amended = model.amended(draft, [motion])
     if model.is_circular(amended) { continue }
-    parsed = reader.parse(draws.file_text(edit rng, world, draft) + motion.text())
-    prospects = Prospects(Talks { draft: parsed.draft, proposals: parsed.proposals })
+    parsed = reader.parse(draws.file_text(edit rng, world, draft, [motion]))
+    prospects = Prospects(samples.talks_of(parsed))
     says = prospects.says(parsed.actions)
 
     (before, after) = (model.clashes_in(world, draft), model.clashes_in(world, amended))

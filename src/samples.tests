@@ -3,6 +3,8 @@ import bitset { BitSet }
 import ./actions { Actions, Mode, Rule }
 import ./articles { Article }
 import ./regions { Dimension, Region }
+import ./talks { Talks }
+import ./treaty { Treaty }
 
 pub fn one_action() -> Actions { Actions(1, [], []) }
 
@@ -16,7 +18,7 @@ pub fn zones_of(region: Region) -> List<Size> { region.values_of(:zone).list() }
 
 pub fn article(
   number: Str,
-  mode: Mode?,
+  mode: Mode? = none,
   zones: [Size] = [0, 1, 2, 3],
   overrides: [Str] = [],
   exception_to: [Str] = [],
@@ -28,6 +30,10 @@ pub fn article(
     overrides: Set.of(overrides.map(target => copy target)),
     exception_to: Set.of(exception_to.map(target => copy target)),
   }
+}
+
+pub fn talks_of(treaty: Treaty) -> Talks {
+  Talks { draft: treaty.draft, proposals: treaty.proposals }
 }
 
 // The top of a treaty file with the same zones.

@@ -1,6 +1,5 @@
 import random
 import ./draws
-import ./model { Motion }
 import ./model_packages
 import ./reader
 import ./samples { declarations }
@@ -8,7 +7,7 @@ import ./worlds { Kind }
 
 fn best_names(text: Str) -> List<Text> {
   parsed = reader.parse(text)
-  best_packages(parsed.actions, Talks { draft: parsed.draft, proposals: parsed.proposals })
+  best_packages(parsed.actions, samples.talks_of(parsed))
     .map(package => packages.names(parsed.proposals, package).join(" "))
     .sorted()
 }
@@ -17,13 +16,8 @@ test "the best packages are those that the model finds" (seed: u64) {
   var rng = random.new(seed)
   world = each(Kind.all).world(edit rng)
   draft = draws.random_draft(edit rng, world)
-  var motions = List<Motion>()
-  for name in ["p", "q", "r", "s"] {
-    motions.push(draws.random_motion(edit rng, world, name, draft))
-  }
-
-  draws.add_random_needs(edit rng, edit motions)
-  text = draws.file_text(edit rng, world, draft) + motions.map(motion => motion.text()).join("")
+  motions = draws.random_motions(edit rng, world, ["p", "q", "r", "s"], draft)
+  text = draws.file_text(edit rng, world, draft, motions)
   expect best_names(text)
     == model_packages.best(world, draft, motions)
       .map(package => package.map(motion => motion.name).join(" "))

@@ -26,7 +26,7 @@ test "the report agrees with the model when the proposals fall into several topi
   var rng = random.new(seed)
   world = each(Kind.all).world(edit rng)
   (draft, motions) = draws.loose_talks(edit rng, world, 5)
-  text = draws.file_text(edit rng, world, draft) + motions.map(motion => motion.text()).join("")
+  text = draws.file_text(edit rng, world, draft, motions)
   expect model_report.findings(report(reader.parse(text), []).text)
     == model_report.expected_settlement(world, draft, motions)
 }
@@ -48,7 +48,7 @@ test "the report agrees with the model when proposals name what their needs add"
 
   motions[3].needs.push("b")
   draws.link_to_needed(edit rng, edit motions)
-  text = draws.file_text(edit rng, world, draft) + motions.map(motion => motion.text()).join("")
+  text = draws.file_text(edit rng, world, draft, motions)
   expect model_report.findings(report(reader.parse(text), []).text)
     == model_report.expected_settlement(world, draft, motions)
 }

@@ -13,14 +13,14 @@ fn topics_in(articles: Str) -> Text { topics_of("{declarations}\n{articles}") }
 
 fn topics_of(text: Str) -> Text {
   parsed = reader.parse(text)
-  topics_for(parsed.actions, Talks { draft: parsed.draft, proposals: parsed.proposals })
+  topics_for(parsed.actions, samples.talks_of(parsed))
     .map(topic => topic.talks.proposals.map(proposal => proposal.name).join(" "))
     .join(", ")
 }
 
 test "the contests and topics in the worked example are as the comments give them" {
   parsed = reader.parse(worked_example)
-  prospects = Prospects(Talks { draft: parsed.draft, proposals: parsed.proposals })
+  prospects = Prospects(samples.talks_of(parsed))
   var contests = List<Text>()
   each_contest(parsed.actions, prospects, clashes.find(parsed.actions, parsed.draft), contest => {
     numbers = contest.nodes.map(node => parsed.draft[node].number)
@@ -121,11 +121,9 @@ test "what any set of proposals does is the sum of what it does in each topic" (
   var rng = random.new(seed)
   world = each(Kind.all).world(edit rng)
   (draft, motions) = draws.loose_talks(edit rng, world, 5)
-  parsed = reader.parse(
-    draws.file_text(edit rng, world, draft) + motions.map(motion => motion.text()).join("")
-  )
+  parsed = reader.parse(draws.file_text(edit rng, world, draft, motions))
 
-  talks = Talks { draft: parsed.draft, proposals: parsed.proposals }
+  talks = samples.talks_of(parsed)
   topics = topics_for(parsed.actions, talks)
   for chosen in model.subsets(motions).filter(chosen => not model.has_rivals(chosen)) {
     names = chosen.map(motion => motion.name)
@@ -162,7 +160,7 @@ test "proposals that only have a say in their own articles' clashes are never ti
     motions.push(Motion { name: "p{at}", amendments: [amendment] })
   }
 
-  text = draws.file_text(edit rng, world, draft) + motions.map(motion => motion.text()).join("")
+  text = draws.file_text(edit rng, world, draft, motions)
   expect topics_of(text) == motions.map(motion => motion.name).join(", ")
 }
 

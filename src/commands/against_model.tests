@@ -19,16 +19,10 @@ data Negotiation {
 fn random_negotiation(edit rng: random.Rng, kind: Kind, adoptions_in_ten: Int = 7) -> Negotiation {
   world = kind.world(edit rng)
   draft = draws.random_draft(edit rng, world)
-  var text = draws.file_text(edit rng, world, draft)
-  var motions = List<Motion>(), adopted = List<Motion>()
-  for name in ["p", "q", "r", "s"] {
-    motions.push(draws.random_motion(edit rng, world, name, draft))
-  }
-
-  draws.add_random_needs(edit rng, edit motions)
+  motions = draws.random_motions(edit rng, world, ["p", "q", "r", "s"], draft)
+  text = draws.file_text(edit rng, world, draft, motions)
+  var adopted = List<Motion>()
   for motion in motions {
-    text += motion.text()
-
     // Rivals and missing needs are refused at once, so most adoptions have neither.
     together = if rng.below(5) == 0 { [motion] } else { model.with_needs(motions, motion) }
     added = together.filter(other => not adopted.has(other))
@@ -88,8 +82,7 @@ test "check and explain agree with the model, whatever is adopted and in whateve
     with scenarios {
   var rng = random.new(seed)
   negotiation = random_negotiation(edit rng, each(Kind.all))
-  points = negotiation.world.points()
-  point = points[rng.below(points.size)]
+  point = draws.random_point(edit rng, negotiation.world)
   var reordered = copy negotiation
   reordered.adopted.reverse()
   if reordered.adopted.size > 2 { rng.shuffle(edit reordered.adopted) }
