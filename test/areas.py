@@ -3,24 +3,22 @@
 
 It mustn't matter which dimension the treaty has so many of.
 """
-import os
+import functools
 import random
 import re
 import resource
-import subprocess
+
+import duties
+from duties import DIMENSIONS, names
 
 TIME_LIMIT = 15  # seconds, which is over ten times what a treaty here needs
-DIMENSIONS = ["party", "species", "zone", "season", "gear"]
+run = functools.partial(duties.run, time_limit=TIME_LIMIT)
 rng = random.Random(1)
 PROTECTED = [rng.sample(range(40), 3) for _ in range(5000)]
 
 
-def names(values):
-    return ", ".join(f"v{value}" for value in values)
-
-
 def opening(sizes):
-    lines = [f"{name}: {names(range(sizes.get(name, 1)))}" for name in DIMENSIONS]
+    lines = duties.declarations(sizes)
     return lines + ["action: keep, land", "action land implies keep", "article 1", "must land"]
 
 
@@ -53,15 +51,6 @@ def exceptions(conditions):
         area, species = condition.split(" and ")
         lines += [f"article 3.{n}", "exception to 1", f"when {area}", f"unless {species}"]
     return lines
-
-
-def run(lines, command, *options):
-    with open("areas.treaty", "w") as file:
-        file.write("\n".join(lines))
-
-    arguments = [os.environ["PROGRAM"], command, "areas.treaty", *options]
-    done = subprocess.run(arguments, capture_output=True, text=True, timeout=TIME_LIMIT)
-    return done.returncode, done.stdout
 
 
 code, report = run(opening({"zone": 1500, "species": 40}) + overrides(areas(1500), 20), "check")

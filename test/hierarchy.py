@@ -4,21 +4,18 @@
 The findings are compared with a model that works out one situation at a time.
 """
 import collections
-import os
 import random
 import re
 import subprocess
 
-SIZES = {"party": 30, "species": 200, "zone": 60, "season": 12, "gear": 20}
+import duties
+from duties import LARGE_SIZES as SIZES
+
 TIME_LIMIT = 20  # seconds, which is over ten times what a treaty here needs
 rng = random.Random(1)
 
 # An article only overrides those with lower numbers, and its number is its place in the draft.
 Article = collections.namedtuple("Article", "rule scope overrides")
-
-
-def names(values):
-    return ", ".join(f"v{value}" for value in values)
 
 
 def random_article(overrides):
@@ -27,15 +24,14 @@ def random_article(overrides):
     return Article(rng.choice(["must keep", "must not keep", "may report"]), scope, set(overrides))
 
 
-def text(draft):
-    lines = [f"{name}: {names(range(size))}" for name, size in SIZES.items()]
+def treaty(draft):
+    lines = duties.declarations(SIZES)
     lines.append("action: keep, report")
     for number, article in enumerate(draft):
-        terms = [f"{name} {names(values)}" for name, values in article.scope.items()]
-        lines += [f"article {number}", article.rule, "when " + " and ".join(terms)]
+        lines += [f"article {number}", article.rule, duties.when(article.scope)]
         if article.overrides:
             lines.append("overrides " + ", ".join(map(str, sorted(article.overrides))))
-    return "\n".join(lines)
+    return lines
 
 
 def clashes_in(draft, situation):
@@ -56,13 +52,9 @@ def clashes_in(draft, situation):
 
 
 def check(draft):
-    with open("hierarchy.treaty", "w") as file:
-        file.write(text(draft))
-
-    command = [os.environ["PROGRAM"], "check", "hierarchy.treaty"]
-    run = subprocess.run(command, capture_output=True, text=True, timeout=TIME_LIMIT)
-    found = re.findall(r"Clash between (\d+) and (\d+).*?Example: (.*?)\n", run.stdout, re.DOTALL)
-    assert run.returncode == (1 if found else 0), run.stderr
+    code, report = duties.run(treaty(draft), "check", time_limit=TIME_LIMIT)
+    found = re.findall(r"Clash between (\d+) and (\d+).*?Example: (.*?)\n", report, re.DOTALL)
+    assert code == (1 if found else 0), code
 
     pairs = {(int(a), int(b)) for a, b, _ in found}
     for a, b, example in rng.sample(found, min(len(found), 200)):

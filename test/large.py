@@ -3,26 +3,19 @@
 
 The expected counts come from integers that have a bit for each situation.
 """
-import os
 import random
 import re
-import subprocess
 
-SIZES = {"party": 30, "species": 200, "zone": 60, "season": 12, "gear": 20}
+import duties
+from duties import LARGE_SIZES as SIZES, when
+
+TIME_LIMIT = 60  # seconds
 rng = random.Random(1)
-
-
-def names(values):
-    return ", ".join(f"v{value}" for value in values)
 
 
 def random_condition(term_count):
     dimensions = rng.sample(list(SIZES), term_count)
     return {name: rng.sample(range(SIZES[name]), SIZES[name] // 4) for name in dimensions}
-
-
-def when(condition):
-    return "when " + " and ".join(f"{name} {names(values)}" for name, values in condition.items())
 
 
 def bits(condition):
@@ -52,37 +45,36 @@ party_counts = [count for count in counts_within({"party": [7]}) if count > 0]
 assert 0 < len(party_counts) < len(counts)
 
 
-def report(*options):
-    command = [os.environ["PROGRAM"], "check", "large.treaty", *options]
-    run = subprocess.run(command, capture_output=True, text=True, timeout=60)
-    assert run.returncode == 1, run.stderr
-    return run.stdout
-
-
-def check(general_rule, exception_rule, opposing_rule):
-    lines = [f"{name}: {names(range(size))}" for name, size in SIZES.items()]
+def treaty(general_rule, exception_rule, opposing_rule):
+    lines = duties.declarations(SIZES)
     lines += ["action: keep, land", "action land implies keep", "article 1", general_rule]
     for number, condition in enumerate(exceptions, 2):
         lines += [f"article {number}", exception_rule, "exception to 1", when(condition)]
     for number, condition in enumerate(opponents, 152):
         lines += [f"article {number}", opposing_rule, when(condition)]
 
-    lines += ["proposal repeal", "delete 1", "proposal trim", "delete 152"]
-    with open("large.treaty", "w") as file:
-        file.write("\n".join(lines))
+    return lines + ["proposal repeal", "delete 1", "proposal trim", "delete 152"]
 
-    whole = report()
+
+def report(lines, *options):
+    code, text = duties.run(lines, "check", *options, time_limit=TIME_LIMIT)
+    assert code == 1, code
+    return text
+
+
+def check(lines):
+    whole = report(lines)
     assert [int(count) for count in re.findall(r"Extent: (\d+)", whole)] == counts
     assert re.findall(r"Removed by: (.*)", whole) == ["repeal, trim"] + ["repeal"] * 19
 
 
-def check_party():
-    """It reads the treaty that the last check wrote."""
-    own = report("--party", "v7")
+def check_party(lines):
+    own = report(lines, "--party", "v7")
     assert [int(count) for count in re.findall(r"Extent: (\d+)", own)] == party_counts
     assert re.findall(r"Example: party (\w+)", own) == ["v7"] * len(party_counts)
 
 
-check("must land", "", "must not keep")  # The duty is displaced.
-check_party()
-check("must not keep", "may land", "must land")  # The ban gives way over landing.
+displaced = treaty("must land", "", "must not keep")  # The duty is displaced.
+check(displaced)
+check_party(displaced)
+check(treaty("must not keep", "may land", "must land"))  # The ban gives way over landing.

@@ -1,7 +1,6 @@
 #!/usr/bin/env python3
 """Checks that `settle` is quick where clashes are unrelated, and exact where proposals interlock."""
-import os
-import subprocess
+import duties
 
 TIME_LIMIT = 30  # seconds, which is over ten times what a treaty here needs
 
@@ -9,34 +8,29 @@ TIME_LIMIT = 30  # seconds, which is over ten times what a treaty here needs
 def treaty(count, has_one_duty):
     """Each species has a clash, two rival wordings that remove it, and four harmless articles."""
     species = range(1, count + 1)
-    lines = ["party: Norland", "zone: bank", "season: spring", "gear: trawl, line"]
-    lines += ["species: " + ", ".join(f"s{n}" for n in species), "action: keep, land, log"]
-    lines += ["action land implies keep"]
+    lines = duties.declarations({"species": count, "gear": 2})
+    lines += ["action: keep, land, log", "action land implies keep"]
     if has_one_duty:
         lines += ["article 0", "must land"]
 
     for n in species:
-        when = f"when species s{n}"
+        when = duties.when({"species": [n - 1]})
         duty = "0" if has_one_duty else f"{n}.1"
         if not has_one_duty:
             lines += [f"article {duty}", "must land", when]
         lines += [f"article {n}.2", "must not keep", when]
         for paragraph in range(3, 7):
             lines += [f"article {n}.{paragraph}", "must log", when]
-        for name, limit in [("a", ""), ("b", " and gear trawl")]:
+        for name, limit in [("a", ""), ("b", " and gear v0")]:
             lines += [f"proposal {name}{n}", f"amend {n}.2", "must not keep", when + limit]
             lines += [f"overrides {duty}"]
     return lines
 
 
 def settle(lines, exit_code):
-    with open("settle.treaty", "w") as file:
-        file.write("\n".join(lines))
-
-    command = [os.environ["PROGRAM"], "settle", "settle.treaty"]
-    run = subprocess.run(command, capture_output=True, text=True, timeout=TIME_LIMIT)
-    assert run.returncode == exit_code, run.stderr
-    return run.stdout.splitlines()
+    code, report = duties.run(lines, "settle", time_limit=TIME_LIMIT)
+    assert code == exit_code, code
+    return report.splitlines()
 
 
 def expect_every_choice(count, lines):
@@ -58,12 +52,11 @@ expect_every_choice(8, treaty(8, False) + ["proposal market", "add 99", "may kee
 def expect_thirty_mended(general, duty, also_overridden="", left=()):
     """Each species has a ban, and a proposal that has it override its duty, which is `duty(n)`."""
     species = range(1, 31)
-    lines = ["party: Norland", "zone: bank", "season: spring", "gear: trawl, handline"]
-    lines += ["species: " + ", ".join(f"s{n}" for n in species)]
+    lines = duties.declarations({"species": 30, "gear": 2})
     lines += ["action: keep, land, release, report"]
     lines += ["action land implies keep", "action release excludes keep", *general]
     for n in species:
-        when = f"when species s{n}"
+        when = duties.when({"species": [n - 1]})
         if f"article {duty(n)}" not in general:
             lines += [f"article {duty(n)}", "must land", when]
         lines += [f"article 3.{n}", "must not keep", when, f"proposal p{n}", f"amend 3.{n}"]
@@ -81,7 +74,7 @@ def expect_thirty_mended(general, duty, also_overridden="", left=()):
 
 # An exemption from the duty can clash with nothing, so it ties no proposals together.
 for link in ["overrides 1", "exception to 1"]:
-    exempted = ["article 1", "must land", "article 2", "may release", "when gear handline", link]
+    exempted = ["article 1", "must land", "article 2", "may release", "when gear v1", link]
     expect_thirty_mended(exempted, lambda n: "1")
 
 # Nor does an article that they all override, if none of them conflicts with it.
