@@ -36,7 +36,7 @@
 - A proposal has to change something itself, even if it has `needs`. It can only amend or delete the draft's articles.
 - A proposal's `overrides` and `exception to` may name the draft's articles, its own, and those added by a proposal that it needs, directly or through others. They can't name one that it deletes.
 - An amended article keeps its title unless it's given one, and other articles' overrides of it and exceptions to it stay. A link to a deleted article lapses without mention.
-- A proposal isn't tried if it, or one that it needs, has an adopted rival. It still gets its "Together with" line, and the earliest adopted of the rivals is named. It's in no package, and nor is one that needs a rejected proposal.
+- A proposal isn't tried if it, or one that it needs, has an adopted rival. It still gets any "Together with" line, and the earliest adopted of the rivals is named. It's in no package, and nor is one that needs a rejected proposal.
 - If a proposal and those that it needs include two rivals, the error is put at its heading.
 - If adopted proposals lack several that they name in `needs`, the error gives the earliest in the file.
 - Naming a proposal twice, in `needs`, `--adopt` or `--reject`, is the same as naming it once.
