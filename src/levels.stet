@@ -3,7 +3,7 @@
 // Each level but the last needs a branch for every group of values that lead to different trees.
 // The last never needs more than one. So a treaty's regions all test its busiest dimension last,
 // which is the one that would need the most branches. With thousands of closed areas, that takes
-// seconds where any other order takes minutes.
+// seconds where another order can take minutes.
 import ./regions { Condition, Dimension, dimension_count }
 
 // Above the last level, those that usually have the fewest values come first, since each branch has

@@ -1,5 +1,4 @@
 // The names that a treaty declares before its articles, and the conditions that use them.
-import arrays
 import bitset { BitSet }
 import ./actions { Action, Actions }
 import ./lines { Line, Mistake }
@@ -32,7 +31,9 @@ pub fn Vocabulary.values(self, dimension: Dimension) -> [Text] { @names[Int(dime
 
 // How many values each dimension has.
 pub fn Vocabulary.sizes(self) -> [Size; dimension_count] {
-  arrays.map(@names, names => Size(names.values.size))
+  var sizes: [Size; dimension_count] = [0; dimension_count]
+  for axis, names in @names { sizes[axis] = names.values.size }
+  sizes
 }
 
 pub spec fn Vocabulary.action_count(self) -> Int { @action_names.size }
